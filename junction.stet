@@ -1,0 +1,2 @@
+// Decides which lights are green at an intersection. The caller owns the lamps, the detectors and
+// the clock.
