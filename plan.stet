@@ -1,0 +1,112 @@
+// The engineer's timing plan, and the checks that it has to pass before it may run.
+
+pub type Ring = one | two
+
+pub data Crosswalk {
+  walk: Duration,
+  // How long it takes to get across. It's counted from the end of the walk signal.
+  crossing: Duration,
+}
+
+// One stream of traffic, with the crosswalk that runs beside it, if there is one.
+pub data Phase {
+  name: Text,
+  // A ring runs one phase at a time, in the order that the plan lists them.
+  ring: Ring,
+  // The two rings only run phases of the same group together, and cross the barrier to the next
+  // group together. Groups run in rising order.
+  group: Int,
+  min_green: Duration,
+  // The longest that traffic can keep the green once somebody is waiting for it to end.
+  max_green: Duration,
+  // How long each detection keeps the green.
+  passage: Duration,
+  yellow: Duration,
+  red_clearance: Duration,
+  crosswalk: Crosswalk?,
+  // Whether the phase runs in every cycle, even if nobody is detected.
+  is_on_recall: Bool,
+}
+
+pub type MovementKind = traffic | crosswalk
+
+// A phase is always named by its index in the plan's list.
+pub data Movement { phase: Int, kind: MovementKind }
+
+pub data Conflict { first: Movement, second: Movement }
+
+pub data Plan { phases: List<Phase>, conflicts: List<Conflict> }
+
+pub type PlanProblem = no_phases | bad_time | unknown_movement | conflict_allowed
+
+// Why a plan was refused. The explanation is a sentence for the engineer.
+pub data Refusal { problem: PlanProblem, explanation: Text }
+
+// Fails with the first thing that's wrong with the plan.
+pub fn Plan.check(self) fails Refusal {
+  if @phases.is_empty() {
+    fail Refusal { problem: :no_phases, explanation: "there are no phases" }
+  }
+
+  for phase in @phases {
+    if phase.timing_mistake() is some(mistake) {
+      fail Refusal { problem: :bad_time, explanation: "{phase.name}: {mistake}" }
+    }
+  }
+
+  for conflict in @conflicts { @check_conflict(conflict) }
+}
+
+fn Phase.timing_mistake(self) -> Str? {
+  if @min_green <= 0s { return "the minimum green must be more than 0" }
+  if @max_green < @min_green { return "the maximum green is less than the minimum" }
+  if @passage < 0s { return "the passage time is negative" }
+  if @yellow <= 0s { return "the yellow must be more than 0" }
+  if @red_clearance < 0s { return "the red clearance is negative" }
+
+  crosswalk = try @crosswalk
+  if crosswalk.walk <= 0s { return "the walk time must be more than 0" }
+  if crosswalk.crossing <= 0s { return "the crossing time must be more than 0" }
+  none
+}
+
+fn Plan.check_conflict(self, conflict: Conflict) fails Refusal {
+  first = @phase_of(conflict.first)
+  second = @phase_of(conflict.second)
+  cause = if conflict.first.phase == conflict.second.phase {
+    "they're in the same phase"
+  } else if first.group == second.group and first.ring != second.ring {
+    "they're in different rings of the same group"
+  } else {
+    return
+  }
+
+  names = "{first.name_of(conflict.first.kind)} and {second.name_of(conflict.second.kind)}"
+  fail Refusal {
+    problem: :conflict_allowed,
+    explanation: "{names} conflict, but could be green together, because {cause}",
+  }
+}
+
+fn Plan.phase_of(self, movement: Movement) -> read Phase fails Refusal {
+  phase = @phases.get(movement.phase) else fail Refusal {
+    problem: :unknown_movement,
+    explanation: "a conflict names the phase at index {movement.phase}, and there is none",
+  }
+
+  if movement.kind is :crosswalk and phase.crosswalk is none {
+    fail Refusal {
+      problem: :unknown_movement,
+      explanation: "a conflict names {phase.name_of(:crosswalk)}, and there is none",
+    }
+  }
+
+  phase
+}
+
+fn Phase.name_of(self, kind: MovementKind) -> Text {
+  match kind {
+    :traffic => @name
+    :crosswalk => "the crosswalk beside {@name}"
+  }
+}

@@ -1,0 +1,51 @@
+// A small junction that the tests share.
+
+import ./plan { Conflict, Crosswalk, Movement, Phase, Plan, Ring }
+
+//           group 1          group 2
+// ring one  turn, east       north
+// ring two  west             south
+pub const turn = 0
+pub const east = 1
+pub const west = 2
+pub const north = 3
+pub const south = 4
+
+pub fn sample_phase(name: Str, ring: Ring, group: Int) -> Phase {
+  Phase {
+    name,
+    ring,
+    group,
+    min_green: 5s,
+    max_green: 20s,
+    passage: 2s,
+    yellow: 3s,
+    red_clearance: 2s,
+    crosswalk: Crosswalk { walk: 7s, crossing: 18s },
+    is_on_recall: false,
+  }
+}
+
+pub fn traffic(phase: Int) -> Movement { Movement { phase, kind: :traffic } }
+
+pub fn crosswalk(phase: Int) -> Movement { Movement { phase, kind: :crosswalk } }
+
+pub fn crossroads() -> Plan {
+  var conflicts: List<Conflict> = [Conflict { first: traffic(turn), second: traffic(east) }]
+  for main in [turn, east, west] {
+    for side in [north, south] {
+      conflicts.push(Conflict { first: traffic(main), second: traffic(side) })
+      conflicts.push(Conflict { first: traffic(main), second: crosswalk(side) })
+    }
+  }
+
+  phases: List<Phase> = [
+    Phase { ..sample_phase("turn", :one, 1), crosswalk: none },
+    sample_phase("east", :one, 1),
+    sample_phase("west", :two, 1),
+    sample_phase("north", :one, 2),
+    sample_phase("south", :two, 2),
+  ]
+
+  Plan { phases, conflicts }
+}
