@@ -28,6 +28,10 @@ pub data Phase {
   is_on_recall: Bool,
 }
 
+pub fn Phase.can_run_with(self, other: Phase) -> Bool {
+  @group == other.group and @ring != other.ring
+}
+
 pub type MovementKind = traffic | crosswalk
 
 // A phase is always named by its index in the plan's list.
@@ -75,7 +79,7 @@ fn Plan.check_conflict(self, conflict: Conflict) fails Refusal {
   second = @phase_of(conflict.second)
   cause = if conflict.first.phase == conflict.second.phase {
     "they're in the same phase"
-  } else if first.group == second.group and first.ring != second.ring {
+  } else if first.can_run_with(second) {
     "they're in different rings of the same group"
   } else {
     return

@@ -1,0 +1,123 @@
+import ./samples { crossroads, turn, east, west, north, south }
+
+// A detector that's on from the first of these seconds to the last.
+type Input = cars(Int, Int, Int)
+
+fn at(second: Int) -> Moment { Moment.epoch() + 1s * second }
+
+fn read_detectors(inputs: [Input], phase: Int, second: Int) -> Reading {
+  Reading {
+    is_occupied: inputs.any(
+      input => input is :cars(on, from, to) and on == phase and from <= second <= to
+    ),
+  }
+}
+
+// Ticks once a second, and returns the signals after each tick.
+fn run(plan: Plan, inputs: [Input], seconds: Int) -> List<List<Signal>> {
+  var controller = Controller.new(plan, at(0)), history = List<List<Signal>>()
+  for second in 0..=seconds {
+    readings = List.filled_by(plan.phases.size, phase => read_detectors(inputs, phase, second))
+    history.push(controller.tick(at(second), readings))
+  }
+
+  history
+}
+
+// Lists a phase's greens as "START-END WHY_STARTED/WHY_ENDED".
+fn greens(history: [List<Signal>], phase: Int) -> Text {
+  var found = List<Text>(), start = 0, why = Reason.start_up
+  for second, signals in history {
+    signal = signals[phase]
+    if signal.light_since != at(second) { continue }
+    if signal.light is :green { (start, why) = (second, signal.light_reason) }
+    if signal.light is :yellow { found.push("{start}-{second} {why}/{signal.light_reason}") }
+  }
+
+  if history[history.size - 1][phase].light is :green { found.push("{start}- {why}") }
+  found.join(", ")
+}
+
+test "a green rests until somebody else is waiting" {
+  history = run(crossroads(), [:cars(east, 3, 3)], 100)
+  expect greens(history, east) == "3- vehicle"
+  expect [turn, west, north, south].all(phase => greens(history, phase) == "")
+}
+
+test "a green lasts its minimum, and clears before the next one" {
+  history = run(crossroads(), [:cars(east, 0, 0), :cars(north, 1, 1)], 30)
+  expect greens(history, east) == "0-5 vehicle/gap_out"
+  expect [7, 8, 9, 10].map(second => history[second][east].light)
+    == [:yellow, :red_clearance, :red_clearance, :red]
+  expect greens(history, north) == "10- vehicle"
+}
+
+test "traffic keeps a green until there's a gap" {
+  history = run(crossroads(), [:cars(east, 0, 10), :cars(north, 1, 1)], 30)
+  expect greens(history, east) == "0-12 vehicle/gap_out"
+}
+
+test "the maximum counts from the first wait, and a vehicle caught by the yellow is called back" {
+  history = run(crossroads(), [:cars(east, 0, 49), :cars(north, 30, 30)], 80)
+  expect greens(history, east) == "0-50 vehicle/max_out, 65- vehicle"
+}
+
+test "the rings move separately within a group, and cross the barrier together" {
+  inputs: List<Input> = [
+    :cars(turn, 0, 0),
+    :cars(east, 0, 0),
+    :cars(west, 0, 0),
+    :cars(south, 0, 0),
+  ]
+  history = run(crossroads(), inputs, 30)
+  expect greens(history, turn) == "0-5 vehicle/gap_out"
+  expect greens(history, east) == "10-15 vehicle/gap_out"
+  expect greens(history, west) == "0-15 vehicle/gap_out"
+  expect greens(history, south) == "20- vehicle"
+}
+
+test "a ring goes back to an earlier phase without stopping the other ring" {
+  history = run(crossroads(), [:cars(east, 0, 0), :cars(west, 0, 0), :cars(turn, 10, 10)], 30)
+  expect greens(history, turn) == "15- vehicle"
+  expect greens(history, west) == "0- vehicle"
+}
+
+test "a ring doesn't go back while another group is waiting" {
+  history = run(crossroads(), [:cars(east, 0, 0), :cars(turn, 1, 1), :cars(north, 2, 2)], 30)
+  expect greens(history, north) == "10-15 vehicle/gap_out"
+  expect greens(history, turn) == "20- vehicle"
+}
+
+test "a call that comes after the rings have set off for the barrier waits for the next visit" {
+  history = run(crossroads(), [:cars(east, 0, 0), :cars(north, 1, 1), :cars(west, 6, 6)], 30)
+  expect greens(history, west) == "20- vehicle"
+}
+
+test "groups run in rising order, whatever order they're listed in" {
+  var plan = crossroads()
+  plan.phases[turn].group = 9
+  history = run(plan, [:cars(north, 0, 0), :cars(east, 1, 1), :cars(turn, 2, 2)], 30)
+  expect greens(history, turn) == "10-15 vehicle/gap_out"
+  expect greens(history, east) == "20- vehicle"
+}
+
+test "a phase on recall comes back with nobody detected" {
+  var plan = crossroads()
+  plan.phases[east].is_on_recall = true
+  expect greens(run(plan, [:cars(north, 8, 8)], 30), east) == "0-8 recall/gap_out, 23- recall"
+}
+
+test "a late tick doesn't skip the red clearance" {
+  var controller = Controller.new(crossroads(), at(0))
+  readings =
+    List.filled_by(5, phase => read_detectors([:cars(east, 0, 0), :cars(north, 0, 0)], phase, 0))
+  lights = [0, 1000, 2000, 3000].map(second => controller.tick(at(second), readings)[east].light)
+  expect lights == [:green, :yellow, :red_clearance, :red]
+}
+
+test "a bad tick is refused" {
+  var controller = Controller.new(crossroads(), at(5))
+  readings = List.filled_by(5, phase => read_detectors([], phase, 0))
+  expect controller.tick(at(4), readings) fails :time_went_back
+  expect controller.tick(at(5), readings[..4]) fails :wrong_reading_count
+}

@@ -1,0 +1,75 @@
+// The timers and calls of one phase. It knows nothing of the others, so rings.stet tells it when
+// its green starts and ends.
+
+import ./plan { Phase }
+import ./signal { Call, Reason, Signal }
+
+// What one phase's detectors say at a tick.
+pub data Reading { is_occupied: Bool }
+
+pub data PhaseState {
+  signal: Signal,
+  // Whether a vehicle is on the detector, or was within the passage time.
+  has_traffic: Bool = false,
+  last_vehicle: Moment? = none,
+  // When somebody began to wait for this green to end. The maximum green counts from then.
+  opposed_since: Moment? = none,
+}
+
+pub fn PhaseState.new(now: Moment) -> PhaseState {
+  PhaseState { signal: Signal { light_since: now } }
+}
+
+// Makes the changes that only depend on time. There's at most one in a tick, and the next interval
+// counts from then, so a late tick can't shorten or skip one.
+pub fn PhaseState.run_timers(edit self, phase: Phase, now: Moment) {
+  shown_for = now - @signal.light_since
+  match @signal.light {
+    :yellow => if shown_for >= phase.yellow { @signal.show(:red_clearance, :yellow_over, now) }
+    :red_clearance => if shown_for >= phase.red_clearance {
+      @signal.show(:red, :clearance_over, now)
+    }
+    :green | :red => {}
+  }
+}
+
+pub fn PhaseState.observe(edit self, phase: Phase, reading: Reading, now: Moment) {
+  if reading.is_occupied { @last_vehicle = now }
+  @has_traffic = reading.is_occupied or (@last_vehicle is some(seen) and now - seen < phase.passage)
+  @place_call(phase, now)
+}
+
+fn PhaseState.place_call(edit self, phase: Phase, now: Moment) {
+  if @signal.call is none and @signal.light is not :green and @demand(phase) is some(reason) {
+    @signal.call = Call { since: now, reason }
+  }
+}
+
+fn PhaseState.demand(self, phase: Phase) -> Reason? {
+  if @has_traffic { return :vehicle }
+  if phase.is_on_recall { return :recall }
+  none
+}
+
+pub fn PhaseState.start_green(edit self, now: Moment) {
+  call = @signal.call else panic("only a phase with a call is started")
+  @signal.show(:green, call.reason, now)
+  @signal.call = none
+}
+
+// Returns why the green is ready to end, or none if it should go on.
+pub fn PhaseState.reason_to_end(self, phase: Phase, now: Moment) -> Reason? {
+  opposed_since = try @opposed_since
+  if now - @signal.light_since < phase.min_green { return none }
+  if not @has_traffic { return :gap_out }
+  if now - opposed_since >= phase.max_green { return :max_out }
+  none
+}
+
+pub fn PhaseState.end_green(edit self, phase: Phase, reason: Reason, now: Moment) {
+  @signal.show(:yellow, reason, now)
+  @opposed_since = none
+
+  // A vehicle that has passed the detector may be stopped by this yellow, and not be seen again.
+  @place_call(phase, now)
+}

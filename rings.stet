@@ -1,0 +1,142 @@
+// Takes the two rings through their phases, and across the barriers between groups.
+
+import ./phase_state { PhaseState, Reading }
+import ./plan { Plan, Ring }
+
+pub type Rings {
+  pub readonly plan: Plan,
+  pub readonly now: Moment,
+  // There's one for each of the plan's phases.
+  pub readonly states: List<PhaseState>,
+  // The group that's running. It starts above them all, so that the lowest comes next.
+  group: Int = Int.max_value(),
+  // The phase that each ring started last, in this visit to the group.
+  latest: [Size?; 2] = [none, none],
+  // Once the rings have set off for the next group, a new call in this one has to wait.
+  is_crossing: Bool = true,
+}
+
+pub fn Rings.new(plan: Plan, now: Moment) -> Rings {
+  Rings { plan, now, states: List.filled(plan.phases.size, PhaseState.new(now)) }
+}
+
+pub fn Rings.step(edit self, now: Moment, readings: [Reading]) {
+  @now = now
+  for index, phase in @plan.phases {
+    @states[index].run_timers(phase, now)
+    @states[index].observe(phase, readings[index], now)
+  }
+
+  @cross_barrier()
+  for ring in Ring.all { @start_next(ring) }
+  for ring in Ring.all { @note_opposition(ring) }
+  @end_greens()
+}
+
+// Moves on to the next group that has a call, once this one is finished and has cleared.
+fn Rings.cross_barrier(edit self) {
+  if Ring.all.any(ring => @running(ring) is not none or @next_phase(ring) is not none) { return }
+
+  @group = @next_group() else return
+  @latest = [none, none]
+  @is_crossing = false
+}
+
+fn Rings.next_group(self) -> Int? {
+  var best: Int? = none
+  for index, phase in @plan.phases {
+    if @is_called(index) and (best is not some(group) or @comes_sooner(phase.group, group)) {
+      best = phase.group
+    }
+  }
+
+  best
+}
+
+// Groups come in rising order, from the one after this one and round to this one again.
+fn Rings.comes_sooner(self, group: Int, other: Int) -> Bool {
+  if (group > @group) == (other > @group) { group < other } else { group > @group }
+}
+
+fn Rings.start_next(edit self, ring: Ring) {
+  if @running(ring) is not none { return }
+
+  index = @next_phase(ring) else return
+  @states[index].start_green(@now)
+  @latest[Int(ring)] = index
+}
+
+// Returns the phase that a ring can run next without crossing the barrier. Phases with no call are
+// skipped. The ring may go back to an earlier one only if no other group is waiting.
+fn Rings.next_phase(self, ring: Ring) -> Size? {
+  if @is_crossing { return none }
+
+  from = if @latest[Int(ring)] is some(latest) { latest + 1 } else { 0 }
+  @first_call(ring, from) else if @is_other_group_waiting() { none } else { @first_call(ring, 0) }
+}
+
+fn Rings.first_call(self, ring: Ring, from: Size) -> Size? {
+  for index in from..@states.size {
+    phase = @plan.phases[index]
+    if phase.ring == ring and phase.group == @group and @is_called(index) { return index }
+  }
+
+  none
+}
+
+fn Rings.note_opposition(edit self, ring: Ring) {
+  index = @green(ring) else return
+  if @states[index].opposed_since is none and @is_opposed(index) {
+    @states[index].opposed_since = @now
+  }
+}
+
+// Whether anybody is waiting who can't go until this green ends.
+fn Rings.is_opposed(self, green: Size) -> Bool {
+  any index, phase in @plan.phases {
+    index != green and @is_called(index) and not phase.can_run_with(@plan.phases[green])
+  }
+}
+
+// A ring that has another phase to run ends its green by itself. At the barrier, the rings stay
+// green until both are ready, since nobody else could use the time.
+fn Rings.end_greens(edit self) {
+  if Ring.all.all(ring => @is_at_barrier(ring)) {
+    for ring in Ring.all { @end_green(ring) }
+    @is_crossing = true
+  } else {
+    for ring in Ring.all {
+      if @next_phase(ring) is not none { @end_green(ring) }
+    }
+  }
+}
+
+fn Rings.is_at_barrier(self, ring: Ring) -> Bool {
+  if @next_phase(ring) is not none { return false }
+
+  index = @green(ring) else return true
+  @states[index].reason_to_end(@plan.phases[index], @now) is not none
+}
+
+fn Rings.end_green(edit self, ring: Ring) {
+  index = @green(ring) else return
+  reason = @states[index].reason_to_end(@plan.phases[index], @now) else return
+  @states[index].end_green(@plan.phases[index], reason, @now)
+}
+
+// Returns the ring's phase that's green or still clearing.
+fn Rings.running(self, ring: Ring) -> Size? {
+  index = try @latest[Int(ring)]
+  if @states[index].signal.light is :red { none } else { index }
+}
+
+fn Rings.green(self, ring: Ring) -> Size? {
+  index = try @latest[Int(ring)]
+  if @states[index].signal.light is :green { index } else { none }
+}
+
+fn Rings.is_called(self, index: Size) -> Bool { @states[index].signal.call is not none }
+
+fn Rings.is_other_group_waiting(self) -> Bool {
+  any index, phase in @plan.phases { phase.group != @group and @is_called(index) }
+}
