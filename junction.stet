@@ -7,7 +7,7 @@ import ./rings { Rings }
 import ./signal { Reason, Signal }
 
 // Why a tick was refused. A refused tick changes nothing.
-pub type BadTick = time_went_back | wrong_reading_count
+pub type BadTick = time_went_back | wrong_reading_count | button_without_crosswalk
 
 pub type Controller { rings: Rings }
 
@@ -22,6 +22,11 @@ export fn Controller.tick(edit self, now: Moment, readings: [Reading]) -> List<S
     fails BadTick {
   if now < @rings.now { fail :time_went_back }
   if readings.size != @rings.plan.phases.size { fail :wrong_reading_count }
+  if any index, phase in @rings.plan.phases {
+    readings[index].is_pressed and phase.crosswalk is none
+  } {
+    fail :button_without_crosswalk
+  }
 
   @rings.step(now, readings)
   @rings.states.map(state => state.signal)

@@ -1,7 +1,8 @@
 import ./samples { crossroads, turn, east, west, north, south }
+import ./signal { Call }
 
 // A detector that's on from the first of these seconds to the last.
-type Input = cars(Int, Int, Int)
+type Input = cars(Int, Int, Int) | press(Int, Int, Int)
 
 fn at(second: Int) -> Moment { Moment.epoch() + 1s * second }
 
@@ -9,6 +10,9 @@ fn read_detectors(inputs: [Input], phase: Int, second: Int) -> Reading {
   Reading {
     is_occupied: inputs.any(
       input => input is :cars(on, from, to) and on == phase and from <= second <= to
+    ),
+    is_pressed: inputs.any(
+      input => input is :press(on, from, to) and on == phase and from <= second <= to
     ),
   }
 }
@@ -35,6 +39,19 @@ fn greens(history: [List<Signal>], phase: Int) -> Text {
   }
 
   if history[history.size - 1][phase].light is :green { found.push("{start}- {why}") }
+  found.join(", ")
+}
+
+// Lists the changes of a phase's walk signal.
+fn walks(history: [List<Signal>], phase: Int) -> Text {
+  var found = List<Text>()
+  for second, signals in history {
+    signal = signals[phase]
+    if signal.walk_since == at(second) and signal.walk_reason is not :start_up {
+      found.push("{second} {signal.walk}")
+    }
+  }
+
   found.join(", ")
 }
 
@@ -120,4 +137,35 @@ test "a bad tick is refused" {
   readings = List.filled_by(5, phase => read_detectors([], phase, 0))
   expect controller.tick(at(4), readings) fails :time_went_back
   expect controller.tick(at(5), readings[..4]) fails :wrong_reading_count
+
+  pressed = List.filled_by(5, phase => read_detectors([:press(turn, 0, 0)], phase, 0))
+  expect controller.tick(at(5), pressed) fails :button_without_crosswalk
+}
+
+test "a walk and its crossing time outlast the maximum green" {
+  history = run(crossroads(), [:press(north, 0, 0), :cars(east, 1, 1)], 40)
+  expect walks(history, north) == "0 walk, 7 flashing, 25 dont_walk"
+  expect greens(history, north) == "0-25 button/gap_out"
+  expect greens(history, east) == "30- vehicle"
+}
+
+test "a green for vehicles alone gives no walk, and a press while it's opposed waits for the next" {
+  history = run(crossroads(), [:cars(east, 0, 0), :cars(north, 0, 0), :press(east, 2, 2)], 25)
+  expect walks(history, east) == "20 walk"
+}
+
+test "a resting green gives a walk at once, and another once the crossing is over" {
+  history = run(crossroads(), [:cars(east, 0, 0), :press(east, 10, 10), :press(east, 17, 17)], 40)
+  expect walks(history, east) == "10 walk, 17 flashing, 35 walk"
+}
+
+test "a press during the walk asks for nothing more" {
+  expect walks(run(crossroads(), [:press(east, 0, 6)], 60), east)
+    == "0 walk, 7 flashing, 25 dont_walk"
+}
+
+test "a press joins a vehicle's call" {
+  history = run(crossroads(), [:cars(east, 0, 0), :cars(north, 1, 1), :press(north, 3, 3)], 12)
+  expect history[3][north].call == Call { since: at(1), reason: :vehicle, wants_walk: true }
+  expect walks(history, north) == "10 walk"
 }

@@ -5,7 +5,7 @@ import ./plan { Phase }
 import ./signal { Call, Reason, Signal }
 
 // What one phase's detectors say at a tick.
-pub data Reading { is_occupied: Bool }
+pub data Reading { is_occupied: Bool, is_pressed: Bool }
 
 pub data PhaseState {
   signal: Signal,
@@ -17,11 +17,11 @@ pub data PhaseState {
 }
 
 pub fn PhaseState.new(now: Moment) -> PhaseState {
-  PhaseState { signal: Signal { light_since: now } }
+  PhaseState { signal: Signal { light_since: now, walk_since: now } }
 }
 
-// Makes the changes that only depend on time. There's at most one in a tick, and the next interval
-// counts from then, so a late tick can't shorten or skip one.
+// Makes the changes that only depend on time. Each lamp makes at most one in a tick, and its next
+// interval counts from then, so a late tick can't shorten or skip one.
 pub fn PhaseState.run_timers(edit self, phase: Phase, now: Moment) {
   shown_for = now - @signal.light_since
   match @signal.light {
@@ -31,12 +31,27 @@ pub fn PhaseState.run_timers(edit self, phase: Phase, now: Moment) {
     }
     :green | :red => {}
   }
+
+  crosswalk = phase.crosswalk else return
+  walk_shown_for = now - @signal.walk_since
+  match @signal.walk {
+    :walk => if walk_shown_for >= crosswalk.walk { @signal.show_walk(:flashing, :walk_over, now) }
+    :flashing => if walk_shown_for >= crosswalk.crossing {
+      @signal.show_walk(:dont_walk, :crossing_over, now)
+    }
+    :dont_walk => {}
+  }
 }
 
 pub fn PhaseState.observe(edit self, phase: Phase, reading: Reading, now: Moment) {
   if reading.is_occupied { @last_vehicle = now }
   @has_traffic = reading.is_occupied or (@last_vehicle is some(seen) and now - seen < phase.passage)
   @place_call(phase, now)
+
+  if reading.is_pressed and @signal.walk is not :walk {
+    call = @signal.call else Call { since: now, reason: :button }
+    @signal.call = Call { ..call, wants_walk: true }
+  }
 }
 
 fn PhaseState.place_call(edit self, phase: Phase, now: Moment) {
@@ -54,13 +69,23 @@ fn PhaseState.demand(self, phase: Phase) -> Reason? {
 pub fn PhaseState.start_green(edit self, now: Moment) {
   call = @signal.call else panic("only a phase with a call is started")
   @signal.show(:green, call.reason, now)
+  if call.wants_walk { @signal.show_walk(:walk, :button, now) }
   @signal.call = none
+}
+
+// Gives a walk during a green that has already begun.
+pub fn PhaseState.start_late_walk(edit self, now: Moment) {
+  if @signal.walk is :dont_walk and @signal.call is some(call) and call.wants_walk {
+    @signal.show_walk(:walk, :button, now)
+    @signal.call = none
+  }
 }
 
 // Returns why the green is ready to end, or none if it should go on.
 pub fn PhaseState.reason_to_end(self, phase: Phase, now: Moment) -> Reason? {
   opposed_since = try @opposed_since
-  if now - @signal.light_since < phase.min_green { return none }
+  if now - @signal.light_since < phase.min_green or @signal.walk is not :dont_walk { return none }
+
   if not @has_traffic { return :gap_out }
   if now - opposed_since >= phase.max_green { return :max_out }
   none

@@ -29,7 +29,7 @@ pub fn Rings.step(edit self, now: Moment, readings: [Reading]) {
 
   @cross_barrier()
   for ring in Ring.all { @start_next(ring) }
-  for ring in Ring.all { @note_opposition(ring) }
+  for ring in Ring.all { @rest_or_oppose(ring) }
   @end_greens()
 }
 
@@ -84,10 +84,16 @@ fn Rings.first_call(self, ring: Ring, from: Size) -> Size? {
   none
 }
 
-fn Rings.note_opposition(edit self, ring: Ring) {
+// A green rests until it's opposed, and can give further walks meanwhile. After that it can't, or
+// a steady stream of people would keep it for good.
+fn Rings.rest_or_oppose(edit self, ring: Ring) {
   index = @green(ring) else return
-  if @states[index].opposed_since is none and @is_opposed(index) {
+  if @states[index].opposed_since is not none { return }
+
+  if @is_opposed(index) {
     @states[index].opposed_since = @now
+  } else {
+    @states[index].start_late_walk(@now)
   }
 }
 

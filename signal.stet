@@ -3,15 +3,21 @@
 // A red clearance looks like any other red. It's the time that the last vehicles get to leave.
 pub type Light = red | green | yellow | red_clearance
 
+// People may only step off on `walk`. Those who did are still crossing while it's `flashing`.
+pub type Walk = dont_walk | walk | flashing
+
 // Why a signal changed.
 pub table Reason | words: Str {
   start_up       | "starting up"
   vehicle        | "a vehicle is waiting"
+  button         | "the button was pressed"
   recall         | "it runs every cycle"
   gap_out        | "no more traffic"
   max_out        | "maximum green reached"
   yellow_over    | "the yellow is over"
   clearance_over | "the junction has cleared"
+  walk_over      | "the walk time is over"
+  crossing_over  | "the crossing time is over"
 }
 
 // A request for a turn. It stays until it's served, even if whoever made it is no longer detected.
@@ -19,12 +25,16 @@ pub data Call {
   since: Moment,
   // Who asked first.
   reason: Reason,
+  wants_walk: Bool = false,
 }
 
 pub data Signal {
   light: Light = :red,
   light_since: Moment,
   light_reason: Reason = :start_up,
+  walk: Walk = :dont_walk,
+  walk_since: Moment,
+  walk_reason: Reason = :start_up,
   call: Call? = none,
 }
 
@@ -32,4 +42,10 @@ pub fn Signal.show(edit self, light: Light, reason: Reason, now: Moment) {
   @light = light
   @light_since = now
   @light_reason = reason
+}
+
+pub fn Signal.show_walk(edit self, walk: Walk, reason: Reason, now: Moment) {
+  @walk = walk
+  @walk_since = now
+  @walk_reason = reason
 }
