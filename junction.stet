@@ -5,9 +5,15 @@ import ./phase_state { Reading }
 import ./plan { Plan, Refusal }
 import ./rings { Rings }
 import ./signal { Reason, Signal }
+import ./trams { Tram }
 
 // Why a tick was refused. A refused tick changes nothing.
-pub type BadTick = time_went_back | wrong_reading_count | button_without_crosswalk
+pub type BadTick =
+  | time_went_back
+  | wrong_reading_count
+  | button_without_crosswalk
+  | unknown_tram_phase
+  | negative_arrival
 
 pub type Controller { rings: Rings }
 
@@ -18,18 +24,33 @@ export fn Controller.new(plan: Plan, now: Moment) -> Controller fails Refusal {
 }
 
 // Takes a reading for each phase, and returns a signal for each, both in the plan's order.
-export fn Controller.tick(edit self, now: Moment, readings: [Reading]) -> List<Signal>
-    fails BadTick {
-  if now < @rings.now { fail :time_went_back }
-  if readings.size != @rings.plan.phases.size { fail :wrong_reading_count }
-  if any index, phase in @rings.plan.phases {
-    readings[index].is_pressed and phase.crosswalk is none
-  } {
-    fail :button_without_crosswalk
+export fn Controller.tick(
+  edit self,
+  now: Moment,
+  readings: [Reading],
+  trams: [Tram],
+) -> List<Signal> fails BadTick {
+  if @mistake_in(now, readings, trams) is some(mistake) { fail mistake }
+
+  @rings.step(now, readings, trams)
+  @rings.states.map(state => state.signal)
+}
+
+fn Controller.mistake_in(self, now: Moment, readings: [Reading], trams: [Tram]) -> BadTick? {
+  phases = @rings.plan.phases
+  if now < @rings.now { return :time_went_back }
+  if readings.size != phases.size { return :wrong_reading_count }
+
+  for index, reading in readings {
+    if reading.is_pressed and phases[index].crosswalk is none { return :button_without_crosswalk }
   }
 
-  @rings.step(now, readings)
-  @rings.states.map(state => state.signal)
+  for tram in trams {
+    if not 0 <= tram.phase < phases.size { return :unknown_tram_phase }
+    if tram.arrives_in < 0s { return :negative_arrival }
+  }
+
+  none
 }
 
 // Returns a few words for a timeline.

@@ -1,8 +1,9 @@
 import ./samples { crossroads, turn, east, west, north, south }
-import ./signal { Call }
+import ./signal { Call, Hold }
 
-// A detector that's on from the first of these seconds to the last.
-type Input = cars(Int, Int, Int) | press(Int, Int, Int)
+// Each holds a phase, and the first and last seconds that it's detected. A tram arrives at the
+// last.
+type Input = cars(Int, Int, Int) | press(Int, Int, Int) | tram(Int, Int, Int)
 
 fn at(second: Int) -> Moment { Moment.epoch() + 1s * second }
 
@@ -17,12 +18,24 @@ fn read_detectors(inputs: [Input], phase: Int, second: Int) -> Reading {
   }
 }
 
+// A tram's id is its index among the inputs.
+fn report_trams(inputs: [Input], second: Int) -> List<Tram> {
+  var trams = List<Tram>()
+  for id, input in inputs {
+    if input is :tram(phase, from, to) and from <= second <= to {
+      trams.push(Tram { id, phase, arrives_in: 1s * (to - second) })
+    }
+  }
+
+  trams
+}
+
 // Ticks once a second, and returns the signals after each tick.
 fn run(plan: Plan, inputs: [Input], seconds: Int) -> List<List<Signal>> {
   var controller = Controller.new(plan, at(0)), history = List<List<Signal>>()
   for second in 0..=seconds {
     readings = List.filled_by(plan.phases.size, phase => read_detectors(inputs, phase, second))
-    history.push(controller.tick(at(second), readings))
+    history.push(controller.tick(at(second), readings, report_trams(inputs, second)))
   }
 
   history
@@ -128,18 +141,27 @@ test "a late tick doesn't skip the red clearance" {
   var controller = Controller.new(crossroads(), at(0))
   readings =
     List.filled_by(5, phase => read_detectors([:cars(east, 0, 0), :cars(north, 0, 0)], phase, 0))
-  lights = [0, 1000, 2000, 3000].map(second => controller.tick(at(second), readings)[east].light)
+  lights =
+    [0, 1000, 2000, 3000].map(second => controller.tick(at(second), readings, [])[east].light)
   expect lights == [:green, :yellow, :red_clearance, :red]
 }
 
 test "a bad tick is refused" {
   var controller = Controller.new(crossroads(), at(5))
   readings = List.filled_by(5, phase => read_detectors([], phase, 0))
-  expect controller.tick(at(4), readings) fails :time_went_back
-  expect controller.tick(at(5), readings[..4]) fails :wrong_reading_count
+  expect controller.tick(at(4), readings, []) fails :time_went_back
+  expect controller.tick(at(5), readings[..4], []) fails :wrong_reading_count
 
   pressed = List.filled_by(5, phase => read_detectors([:press(turn, 0, 0)], phase, 0))
-  expect controller.tick(at(5), pressed) fails :button_without_crosswalk
+  expect controller.tick(at(5), pressed, []) fails :button_without_crosswalk
+
+  tram = Tram { id: 1, phase: east, arrives_in: 0s }
+  expect controller.tick(at(5), readings, [
+    Tram { ..tram, phase: each(-1, 5) },
+  ]) fails :unknown_tram_phase
+  expect controller.tick(at(5), readings, [
+    Tram { ..tram, arrives_in: -1s },
+  ]) fails :negative_arrival
 }
 
 test "a walk and its crossing time outlast the maximum green" {
@@ -168,4 +190,47 @@ test "a press joins a vehicle's call" {
   history = run(crossroads(), [:cars(east, 0, 0), :cars(north, 1, 1), :press(north, 3, 3)], 12)
   expect history[3][north].call == Call { since: at(1), reason: :vehicle, wants_walk: true }
   expect walks(history, north) == "10 walk"
+}
+
+test "a tram asks for its green once it's within the lead" {
+  expect greens(run(crossroads(), [:tram(east, 0, 40)], 40), east) == "25- tram"
+}
+
+// In the next tests, the green would end at 5, so a hold runs out at 15.
+
+test "a green is held for a tram that can reach it, until the tram has passed" {
+  history = run(crossroads(), [:tram(east, 0, 12), :cars(north, 1, 1)], 20)
+  expect history[4][east].hold is none
+  expect history[5][east].hold == Hold { tram: 0, until: at(15) }
+  expect greens(history, east) == "0-13 tram/gap_out"
+}
+
+test "a green isn't held at all for a tram that would only arrive as it ends" {
+  history = run(crossroads(), [:tram(east, 0, 15), :cars(north, 1, 1)], 9)
+  expect greens(history, east) == "0-5 tram/gap_out"
+}
+
+test "a hold is dropped as soon as the tram falls behind" {
+  history = run(crossroads(), [:tram(east, 0, 7), :tram(east, 8, 30), :cars(north, 1, 1)], 12)
+  expect greens(history, east) == "0-8 tram/gap_out"
+}
+
+test "a string of trams shares one extension" {
+  var inputs: List<Input> = [:cars(north, 1, 1)]
+  for second in 0..60 by 2 { inputs.push(:tram(east, second, second + 2)) }
+  expect greens(run(crossroads(), inputs, 20), north) == "20- vehicle"
+}
+
+test "the other ring stays green beside a held one" {
+  history = run(crossroads(), [:tram(east, 0, 12), :cars(west, 0, 0), :cars(north, 1, 1)], 20)
+  expect greens(history, west) == "0-13 vehicle/gap_out"
+}
+
+test "time spent waiting for the other ring isn't taken from the extension" {
+  history = run(
+    crossroads(),
+    [:cars(east, 0, 0), :cars(west, 0, 15), :cars(north, 1, 1), :tram(east, 2, 26)],
+    30,
+  )
+  expect greens(history, east) == "0-27 vehicle/gap_out"
 }

@@ -2,10 +2,14 @@
 // its green starts and ends.
 
 import ./plan { Phase }
-import ./signal { Call, Reason, Signal }
+import ./signal { Call, Hold, Reason, Signal }
+import ./trams { Approach }
 
 // What one phase's detectors say at a tick.
 pub data Reading { is_occupied: Bool, is_pressed: Bool }
+
+// When and why a green would have ended, if there had been no tram to wait for.
+pub data Due { at: Moment, reason: Reason }
 
 pub data PhaseState {
   signal: Signal,
@@ -14,6 +18,9 @@ pub data PhaseState {
   last_vehicle: Moment? = none,
   // When somebody began to wait for this green to end. The maximum green counts from then.
   opposed_since: Moment? = none,
+  trams: Approach = Approach {},
+  // This is set once in a green, so that a string of trams shares one extension.
+  due: Due? = none,
 }
 
 pub fn PhaseState.new(now: Moment) -> PhaseState {
@@ -43,7 +50,9 @@ pub fn PhaseState.run_timers(edit self, phase: Phase, now: Moment) {
   }
 }
 
-pub fn PhaseState.observe(edit self, phase: Phase, reading: Reading, now: Moment) {
+pub fn PhaseState.observe(edit self, phase: Phase, reading: Reading, trams: Approach, now: Moment) {
+  @trams = trams
+  @signal.hold = none
   if reading.is_occupied { @last_vehicle = now }
   @has_traffic = reading.is_occupied or (@last_vehicle is some(seen) and now - seen < phase.passage)
   @place_call(phase, now)
@@ -61,6 +70,7 @@ fn PhaseState.place_call(edit self, phase: Phase, now: Moment) {
 }
 
 fn PhaseState.demand(self, phase: Phase) -> Reason? {
+  if @trams.is_calling { return :tram }
   if @has_traffic { return :vehicle }
   if phase.is_on_recall { return :recall }
   none
@@ -68,7 +78,7 @@ fn PhaseState.demand(self, phase: Phase) -> Reason? {
 
 pub fn PhaseState.start_green(edit self, now: Moment) {
   call = @signal.call else panic("only a phase with a call is started")
-  @signal.show(:green, call.reason, now)
+  @signal.show(:green, if @trams.is_calling { :tram } else { call.reason }, now)
   if call.wants_walk { @signal.show_walk(:walk, :button, now) }
   @signal.call = none
 }
@@ -83,6 +93,8 @@ pub fn PhaseState.start_late_walk(edit self, now: Moment) {
 
 // Returns why the green is ready to end, or none if it should go on.
 pub fn PhaseState.reason_to_end(self, phase: Phase, now: Moment) -> Reason? {
+  if @due is some(due) { return due.reason }
+
   opposed_since = try @opposed_since
   if now - @signal.light_since < phase.min_green or @signal.walk is not :dont_walk { return none }
 
@@ -91,9 +103,24 @@ pub fn PhaseState.reason_to_end(self, phase: Phase, now: Moment) -> Reason? {
   none
 }
 
-pub fn PhaseState.end_green(edit self, phase: Phase, reason: Reason, now: Moment) {
-  @signal.show(:yellow, reason, now)
+// Notes that the green would end now, and holds it if a tram can arrive before the extension is
+// over.
+pub fn PhaseState.fall_due(edit self, phase: Phase, reason: Reason, now: Moment) {
+  due = @due else Due { at: now, reason }
+  @due = due
+  if @trams.nearest is some(tram) and tram.arrives_in < phase.tram_extension - (now - due.at) {
+    @signal.hold = Hold { tram: tram.id, until: due.at + phase.tram_extension }
+  }
+}
+
+// Ends the green if it's due and isn't held.
+pub fn PhaseState.end_green(edit self, phase: Phase, now: Moment) {
+  due = @due else return
+  if @signal.hold is not none { return }
+
+  @signal.show(:yellow, due.reason, now)
   @opposed_since = none
+  @due = none
 
   // A vehicle that has passed the detector may be stopped by this yellow, and not be seen again.
   @place_call(phase, now)

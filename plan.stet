@@ -26,6 +26,8 @@ pub data Phase {
   crosswalk: Crosswalk?,
   // Whether the phase runs in every cycle, even if nobody is detected.
   is_on_recall: Bool,
+  // How long the green may be held for trams, after it would otherwise have ended.
+  tram_extension: Duration,
 }
 
 pub fn Phase.can_run_with(self, other: Phase) -> Bool {
@@ -39,7 +41,12 @@ pub data Movement { phase: Int, kind: MovementKind }
 
 pub data Conflict { first: Movement, second: Movement }
 
-pub data Plan { phases: List<Phase>, conflicts: List<Conflict> }
+pub data Plan {
+  phases: List<Phase>,
+  conflicts: List<Conflict>,
+  // A tram that's this close, or closer, asks for its green.
+  tram_lead: Duration,
+}
 
 pub type PlanProblem = no_phases | bad_time | unknown_movement | conflict_allowed
 
@@ -52,6 +59,10 @@ pub fn Plan.check(self) fails Refusal {
     fail Refusal { problem: :no_phases, explanation: "there are no phases" }
   }
 
+  if @timing_mistake() is some(mistake) {
+    fail Refusal { problem: :bad_time, explanation: mistake }
+  }
+
   for phase in @phases {
     if phase.timing_mistake() is some(mistake) {
       fail Refusal { problem: :bad_time, explanation: "{phase.name}: {mistake}" }
@@ -61,12 +72,18 @@ pub fn Plan.check(self) fails Refusal {
   for conflict in @conflicts { @check_conflict(conflict) }
 }
 
+fn Plan.timing_mistake(self) -> Str? {
+  if @tram_lead < 0s { return "the tram lead is negative" }
+  none
+}
+
 fn Phase.timing_mistake(self) -> Str? {
   if @min_green <= 0s { return "the minimum green must be more than 0" }
   if @max_green < @min_green { return "the maximum green is less than the minimum" }
   if @passage < 0s { return "the passage time is negative" }
   if @yellow <= 0s { return "the yellow must be more than 0" }
   if @red_clearance < 0s { return "the red clearance is negative" }
+  if @tram_extension < 0s { return "the tram extension is negative" }
 
   crosswalk = try @crosswalk
   if crosswalk.walk <= 0s { return "the walk time must be more than 0" }

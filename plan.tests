@@ -62,3 +62,9 @@ test "times that make no sense are refused" {
   expect with_east((edit phase) => phase.crosswalk = Crosswalk { walk: 7s, crossing: 0s })
     == "bad_time: east: the crossing time must be more than 0"
 }
+
+test "the times for trams can't be negative" {
+  expect verdict(Plan { ..crossroads(), tram_lead: -1s }) == "bad_time: the tram lead is negative"
+  expect with_east((edit phase) => phase.tram_extension = -1s)
+    == "bad_time: east: the tram extension is negative"
+}

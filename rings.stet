@@ -2,6 +2,8 @@
 
 import ./phase_state { PhaseState, Reading }
 import ./plan { Plan, Ring }
+import ./signal { Reason }
+import ./trams { Tram, approach }
 
 pub type Rings {
   pub readonly plan: Plan,
@@ -20,11 +22,11 @@ pub fn Rings.new(plan: Plan, now: Moment) -> Rings {
   Rings { plan, now, states: List.filled(plan.phases.size, PhaseState.new(now)) }
 }
 
-pub fn Rings.step(edit self, now: Moment, readings: [Reading]) {
+pub fn Rings.step(edit self, now: Moment, readings: [Reading], trams: [Tram]) {
   @now = now
   for index, phase in @plan.phases {
     @states[index].run_timers(phase, now)
-    @states[index].observe(phase, readings[index], now)
+    @states[index].observe(phase, readings[index], approach(trams, index, @plan.tram_lead), now)
   }
 
   @cross_barrier()
@@ -108,11 +110,17 @@ fn Rings.is_opposed(self, green: Size) -> Bool {
 // green until both are ready, since nobody else could use the time.
 fn Rings.end_greens(edit self) {
   if Ring.all.all(ring => @is_at_barrier(ring)) {
+    for ring in Ring.all { @fall_due(ring) }
+    if Ring.all.any(ring => @is_held(ring)) { return }
+
     for ring in Ring.all { @end_green(ring) }
     @is_crossing = true
   } else {
     for ring in Ring.all {
-      if @next_phase(ring) is not none { @end_green(ring) }
+      if @next_phase(ring) is not none {
+        @fall_due(ring)
+        @end_green(ring)
+      }
     }
   }
 }
@@ -121,13 +129,26 @@ fn Rings.is_at_barrier(self, ring: Ring) -> Bool {
   if @next_phase(ring) is not none { return false }
 
   index = @green(ring) else return true
-  @states[index].reason_to_end(@plan.phases[index], @now) is not none
+  @reason_to_end(index) is not none
+}
+
+fn Rings.reason_to_end(self, green: Size) -> Reason? {
+  @states[green].reason_to_end(@plan.phases[green], @now)
+}
+
+fn Rings.fall_due(edit self, ring: Ring) {
+  index = @green(ring) else return
+  reason = @reason_to_end(index) else return
+  @states[index].fall_due(@plan.phases[index], reason, @now)
+}
+
+fn Rings.is_held(self, ring: Ring) -> Bool {
+  @green(ring) is some(index) and @states[index].signal.hold is not none
 }
 
 fn Rings.end_green(edit self, ring: Ring) {
   index = @green(ring) else return
-  reason = @states[index].reason_to_end(@plan.phases[index], @now) else return
-  @states[index].end_green(@plan.phases[index], reason, @now)
+  @states[index].end_green(@plan.phases[index], @now)
 }
 
 // Returns the ring's phase that's green or still clearing.

@@ -23,6 +23,7 @@ pub fn sample_phase(name: Str, ring: Ring, group: Int) -> Phase {
     red_clearance: 2s,
     crosswalk: Crosswalk { walk: 7s, crossing: 18s },
     is_on_recall: false,
+    tram_extension: 10s,
   }
 }
 
@@ -47,5 +48,5 @@ pub fn crossroads() -> Plan {
     sample_phase("south", :two, 2),
   ]
 
-  Plan { phases, conflicts }
+  Plan { phases, conflicts, tram_lead: 15s }
 }

@@ -11,6 +11,7 @@ pub table Reason | words: Str {
   start_up       | "starting up"
   vehicle        | "a vehicle is waiting"
   button         | "the button was pressed"
+  tram           | "a tram is coming"
   recall         | "it runs every cycle"
   gap_out        | "no more traffic"
   max_out        | "maximum green reached"
@@ -28,6 +29,13 @@ pub data Call {
   wants_walk: Bool = false,
 }
 
+// A green that would have ended, and is being kept for a tram.
+pub data Hold {
+  tram: Int,
+  // When the hold runs out.
+  until: Moment,
+}
+
 pub data Signal {
   light: Light = :red,
   light_since: Moment,
@@ -36,6 +44,7 @@ pub data Signal {
   walk_since: Moment,
   walk_reason: Reason = :start_up,
   call: Call? = none,
+  hold: Hold? = none,
 }
 
 pub fn Signal.show(edit self, light: Light, reason: Reason, now: Moment) {
