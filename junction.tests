@@ -234,3 +234,48 @@ test "time spent waiting for the other ring isn't taken from the extension" {
   )
   expect greens(history, east) == "0-27 vehicle/gap_out"
 }
+
+test "a tram cuts other greens short, but not below their minimum, and skips nobody" {
+  history = run(crossroads(), [:cars(north, 0, 30), :cars(turn, 1, 30), :tram(east, 1, 16)], 30)
+  expect greens(history, north) == "0-5 vehicle/cut_for_tram, 30- vehicle"
+  expect greens(history, turn) == "10-15 vehicle/cut_for_tram"
+  expect greens(history, east) == "20-25 tram/gap_out"
+}
+
+test "a tram doesn't cut a walk or a crossing" {
+  history = run(crossroads(), [:press(north, 0, 0), :cars(north, 0, 40), :tram(east, 1, 10)], 40)
+  expect walks(history, north) == "0 walk, 7 flashing, 25 dont_walk"
+  expect greens(history, east) == "30-35 tram/gap_out"
+}
+
+test "a tram doesn't cut a green that can run beside its own" {
+  history = run(
+    crossroads(),
+    [:cars(turn, 0, 0), :cars(west, 0, 40), :cars(north, 0, 0), :tram(east, 0, 12)],
+    25,
+  )
+  expect greens(history, west) == "0-20 vehicle/max_out"
+}
+
+test "a tram that has to wait for a whole cycle cuts the other ring too" {
+  inputs: List<Input> = [
+    :cars(east, 0, 0),
+    :cars(west, 0, 40),
+    :cars(north, 0, 0),
+    :tram(turn, 1, 15),
+  ]
+  expect greens(run(crossroads(), inputs, 9), west) == "0-5 vehicle/cut_for_tram"
+}
+
+test "of two trams, the one that has the green keeps it" {
+  history = run(crossroads(), [:cars(east, 0, 16), :tram(east, 0, 15), :tram(north, 1, 16)], 22)
+  expect greens(history, east) == "0-16 tram/cut_for_tram"
+  expect greens(history, north) == "21- tram"
+}
+
+test "under a string of trams, a busy side street gets its maximum every other time" {
+  var inputs: List<Input> = [:cars(north, 0, 200)]
+  for second in 0..200 by 2 { inputs.push(:tram(east, second, second + 2)) }
+  expect greens(run(crossroads(), inputs, 150), north)
+    == "20-25 vehicle/cut_for_tram, 50-70 vehicle/max_out, 94-99 vehicle/cut_for_tram, 124-144 vehicle/max_out"
+}

@@ -21,6 +21,8 @@ pub data PhaseState {
   trams: Approach = Approach {},
   // This is set once in a green, so that a string of trams shares one extension.
   due: Due? = none,
+  // Whether the last green was cut short for a tram.
+  was_cut: Bool = false,
 }
 
 pub fn PhaseState.new(now: Moment) -> PhaseState {
@@ -92,7 +94,7 @@ pub fn PhaseState.start_late_walk(edit self, now: Moment) {
 }
 
 // Returns why the green is ready to end, or none if it should go on.
-pub fn PhaseState.reason_to_end(self, phase: Phase, now: Moment) -> Reason? {
+pub fn PhaseState.reason_to_end(self, phase: Phase, is_in_trams_way: Bool, now: Moment) -> Reason? {
   if @due is some(due) { return due.reason }
 
   opposed_since = try @opposed_since
@@ -100,7 +102,16 @@ pub fn PhaseState.reason_to_end(self, phase: Phase, now: Moment) -> Reason? {
 
   if not @has_traffic { return :gap_out }
   if now - opposed_since >= phase.max_green { return :max_out }
+  if is_in_trams_way and @may_be_cut() { return :cut_for_tram }
   none
+}
+
+// A street that only ever got its minimum would fill up, so it's never cut twice in a row. And of
+// two trams that compete, the one that has the green keeps it, since it would lose a whole cycle.
+fn PhaseState.may_be_cut(self) -> Bool { not @was_cut and not @trams.is_calling }
+
+pub fn PhaseState.wants_early_green(self) -> Bool {
+  @trams.is_calling and @signal.light is not :green
 }
 
 // Notes that the green would end now, and holds it if a tram can arrive before the extension is
@@ -121,6 +132,7 @@ pub fn PhaseState.end_green(edit self, phase: Phase, now: Moment) {
   @signal.show(:yellow, due.reason, now)
   @opposed_since = none
   @due = none
+  @was_cut = due.reason is :cut_for_tram
 
   // A vehicle that has passed the detector may be stopped by this yellow, and not be seen again.
   @place_call(phase, now)

@@ -73,8 +73,13 @@ fn Rings.start_next(edit self, ring: Ring) {
 fn Rings.next_phase(self, ring: Ring) -> Size? {
   if @is_crossing { return none }
 
-  from = if @latest[Int(ring)] is some(latest) { latest + 1 } else { 0 }
-  @first_call(ring, from) else if @is_other_group_waiting() { none } else { @first_call(ring, 0) }
+  @first_call(ring, @first_ahead(ring))
+    else if @is_other_group_waiting() { none } else { @first_call(ring, 0) }
+}
+
+// The ring's phases from this index on are still to have their turn in this group.
+fn Rings.first_ahead(self, ring: Ring) -> Size {
+  if @latest[Int(ring)] is some(latest) { latest + 1 } else { 0 }
 }
 
 fn Rings.first_call(self, ring: Ring, from: Size) -> Size? {
@@ -133,7 +138,17 @@ fn Rings.is_at_barrier(self, ring: Ring) -> Bool {
 }
 
 fn Rings.reason_to_end(self, green: Size) -> Reason? {
-  @states[green].reason_to_end(@plan.phases[green], @now)
+  @states[green].reason_to_end(@plan.phases[green], @is_in_trams_way(green), @now)
+}
+
+// Whether a tram can't get its green until this one ends. That includes a tram in the other ring
+// that has missed its turn in this group, and has to wait for the rings to go all the way round.
+fn Rings.is_in_trams_way(self, green: Size) -> Bool {
+  any index, phase in @plan.phases {
+    @states[index].wants_early_green()
+      and (not phase.can_run_with(@plan.phases[green])
+        or (index < @first_ahead(phase.ring) and @is_other_group_waiting()))
+  }
 }
 
 fn Rings.fall_due(edit self, ring: Ring) {

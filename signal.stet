@@ -15,6 +15,7 @@ pub table Reason | words: Str {
   recall         | "it runs every cycle"
   gap_out        | "no more traffic"
   max_out        | "maximum green reached"
+  cut_for_tram   | "cut short for a tram"
   yellow_over    | "the yellow is over"
   clearance_over | "the junction has cleared"
   walk_over      | "the walk time is over"
