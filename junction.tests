@@ -3,7 +3,12 @@ import ./signal { Call, Hold }
 
 // Each holds a phase, and the first and last seconds that it's detected. A tram arrives at the
 // last.
-type Input = cars(Int, Int, Int) | press(Int, Int, Int) | tram(Int, Int, Int)
+// A parked tram says that it's at the stop line all along.
+type Input =
+  | cars(Int, Int, Int)
+  | press(Int, Int, Int)
+  | tram(Int, Int, Int)
+  | parked_tram(Int, Int, Int)
 
 fn at(second: Int) -> Moment { Moment.epoch() + 1s * second }
 
@@ -24,6 +29,10 @@ fn report_trams(inputs: [Input], second: Int) -> List<Tram> {
   for id, input in inputs {
     if input is :tram(phase, from, to) and from <= second <= to {
       trams.push(Tram { id, phase, arrives_in: 1s * (to - second) })
+    }
+
+    if input is :parked_tram(phase, from, to) and from <= second <= to {
+      trams.push(Tram { id, phase, arrives_in: 0s })
     }
   }
 
@@ -278,4 +287,60 @@ test "under a string of trams, a busy side street gets its maximum every other t
   for second in 0..200 by 2 { inputs.push(:tram(east, second, second + 2)) }
   expect greens(run(crossroads(), inputs, 150), north)
     == "20-25 vehicle/cut_for_tram, 50-70 vehicle/max_out, 94-99 vehicle/cut_for_tram, 124-144 vehicle/max_out"
+}
+
+fn quick_to_distrust() -> Plan { Plan { ..crossroads(), stuck_after: 30s } }
+
+test "a detector that's stuck on gets the fallback green, until it clears" {
+  history =
+    run(quick_to_distrust(), [:cars(north, 0, 60), :cars(east, 1, 1), :cars(east, 40, 40)], 65)
+  expect [29, 30, 60, 61].map(second => history[second][north].detector)
+    == [:working, :stuck_on, :stuck_on, :working]
+  expect greens(history, north)
+    == "0-21 vehicle/max_out, 36-48 vehicle/fallback_over, 63- failed_detector"
+}
+
+test "a street whose detector has gone silent is served anyway" {
+  var plan = crossroads()
+  plan.phases[east].is_on_recall = true
+  plan.phases[north].silent_after = 60s
+  history = run(plan, [:cars(north, 85, 85)], 86)
+  expect [59, 60, 85].map(second => history[second][north].detector)
+    == [:working, :silent, :working]
+  expect greens(history, north) == "65-77 failed_detector/fallback_over"
+}
+
+test "a stuck button is reported, and gets a walk in each cycle without stopping the others" {
+  history = run(quick_to_distrust(), [:press(north, 0, 100), :cars(east, 1, 1)], 45)
+  expect not history[29][north].is_button_stuck and history[30][north].is_button_stuck
+  expect walks(history, north) == "0 walk, 7 flashing, 25 dont_walk, 40 walk"
+  expect greens(history, east) == "30-35 vehicle/gap_out"
+}
+
+test "a tram that never passes loses its priority, but keeps its turn" {
+  var plan = quick_to_distrust()
+  plan.phases[north].is_on_recall = true
+  history = run(plan, [:parked_tram(east, 0, 100), :cars(north, 21, 45)], 70)
+  expect not history[29][east].has_stuck_tram and history[30][east].has_stuck_tram
+  expect greens(history, east) == "0-15 tram/gap_out, 30-35 tram/gap_out, 52-57 tram/gap_out"
+  expect greens(history, north)
+    == "20-25 recall/cut_for_tram, 40-47 vehicle/gap_out, 62-67 recall/gap_out"
+}
+
+test "a stuck tram doesn't take priority from the next one" {
+  history = run(
+    quick_to_distrust(),
+    [:parked_tram(east, 0, 100), :tram(east, 35, 45), :cars(north, 40, 40)],
+    48,
+  )
+  expect greens(history, east) == "0-46 tram/gap_out"
+}
+
+test "a tram's lateness is forgotten once it's gone" {
+  var controller = Controller.new(quick_to_distrust(), at(0))
+  readings = List.filled_by(5, phase => read_detectors([], phase, 0))
+  tram = Tram { id: 7, phase: east, arrives_in: 0s }
+  _ = controller.tick(at(0), readings, [tram])
+  _ = controller.tick(at(1), readings, [])
+  expect not controller.tick(at(100), readings, [tram])[east].has_stuck_tram
 }

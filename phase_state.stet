@@ -1,6 +1,7 @@
 // The timers and calls of one phase. It knows nothing of the others, so rings.stet tells it when
 // its green starts and ends.
 
+import ./detector { Detector }
 import ./plan { Phase }
 import ./signal { Call, Hold, Reason, Signal }
 import ./trams { Approach }
@@ -13,6 +14,8 @@ pub data Due { at: Moment, reason: Reason }
 
 pub data PhaseState {
   signal: Signal,
+  detector: Detector,
+  button: Detector,
   // Whether a vehicle is on the detector, or was within the passage time.
   has_traffic: Bool = false,
   last_vehicle: Moment? = none,
@@ -26,7 +29,8 @@ pub data PhaseState {
 }
 
 pub fn PhaseState.new(now: Moment) -> PhaseState {
-  PhaseState { signal: Signal { light_since: now, walk_since: now } }
+  idle = Detector { changed_at: now }
+  PhaseState { signal: Signal { light_since: now, walk_since: now }, detector: idle, button: idle }
 }
 
 // Makes the changes that only depend on time. Each lamp makes at most one in a tick, and its next
@@ -52,8 +56,22 @@ pub fn PhaseState.run_timers(edit self, phase: Phase, now: Moment) {
   }
 }
 
+pub fn PhaseState.diagnose(
+  edit self,
+  phase: Phase,
+  reading: Reading,
+  stuck_after: Duration,
+  now: Moment,
+) {
+  @detector.record(reading.is_occupied, now)
+  @button.record(reading.is_pressed, now)
+  @signal.detector = @detector.health(stuck_after, phase.silent_after, now)
+  @signal.is_button_stuck = @button.health(stuck_after, none, now) is :stuck_on
+}
+
 pub fn PhaseState.observe(edit self, phase: Phase, reading: Reading, trams: Approach, now: Moment) {
   @trams = trams
+  @signal.has_stuck_tram = trams.has_stuck_tram
   @signal.hold = none
   if reading.is_occupied { @last_vehicle = now }
   @has_traffic = reading.is_occupied or (@last_vehicle is some(seen) and now - seen < phase.passage)
@@ -73,6 +91,7 @@ fn PhaseState.place_call(edit self, phase: Phase, now: Moment) {
 
 fn PhaseState.demand(self, phase: Phase) -> Reason? {
   if @trams.is_calling { return :tram }
+  if @signal.detector is not :working { return :failed_detector }
   if @has_traffic { return :vehicle }
   if phase.is_on_recall { return :recall }
   none
@@ -100,7 +119,12 @@ pub fn PhaseState.reason_to_end(self, phase: Phase, is_in_trams_way: Bool, now: 
   opposed_since = try @opposed_since
   if now - @signal.light_since < phase.min_green or @signal.walk is not :dont_walk { return none }
 
-  if not @has_traffic { return :gap_out }
+  if @signal.detector is :working {
+    if not @has_traffic { return :gap_out }
+  } else {
+    if now - @signal.light_since >= phase.fallback_green { return :fallback_over }
+  }
+
   if now - opposed_since >= phase.max_green { return :max_out }
   if is_in_trams_way and @may_be_cut() { return :cut_for_tram }
   none
@@ -108,10 +132,10 @@ pub fn PhaseState.reason_to_end(self, phase: Phase, is_in_trams_way: Bool, now: 
 
 // A street that only ever got its minimum would fill up, so it's never cut twice in a row. And of
 // two trams that compete, the one that has the green keeps it, since it would lose a whole cycle.
-fn PhaseState.may_be_cut(self) -> Bool { not @was_cut and not @trams.is_calling }
+fn PhaseState.may_be_cut(self) -> Bool { not @was_cut and not @trams.has_priority }
 
 pub fn PhaseState.wants_early_green(self) -> Bool {
-  @trams.is_calling and @signal.light is not :green
+  @trams.has_priority and @signal.light is not :green
 }
 
 // Notes that the green would end now, and holds it if a tram can arrive before the extension is

@@ -28,6 +28,11 @@ pub data Phase {
   is_on_recall: Bool,
   // How long the green may be held for trams, after it would otherwise have ended.
   tram_extension: Duration,
+  // A detector that sees nothing for this long has failed. It's none if the phase has no detector,
+  // or may be unused for long.
+  silent_after: Duration?,
+  // While its detector has failed, the phase runs in every cycle with this much green.
+  fallback_green: Duration,
 }
 
 pub fn Phase.can_run_with(self, other: Phase) -> Bool {
@@ -46,6 +51,8 @@ pub data Plan {
   conflicts: List<Conflict>,
   // A tram that's this close, or closer, asks for its green.
   tram_lead: Duration,
+  // A detector or a button that stays on for this long is stuck, and so is a tram that's this late.
+  stuck_after: Duration,
 }
 
 pub type PlanProblem = no_phases | bad_time | unknown_movement | conflict_allowed
@@ -74,6 +81,10 @@ pub fn Plan.check(self) fails Refusal {
 
 fn Plan.timing_mistake(self) -> Str? {
   if @tram_lead < 0s { return "the tram lead is negative" }
+  if @stuck_after <= 0s {
+    return "the time until a detector counts as stuck must be more than 0"
+  }
+
   none
 }
 
@@ -84,6 +95,13 @@ fn Phase.timing_mistake(self) -> Str? {
   if @yellow <= 0s { return "the yellow must be more than 0" }
   if @red_clearance < 0s { return "the red clearance is negative" }
   if @tram_extension < 0s { return "the tram extension is negative" }
+  if not @min_green <= @fallback_green <= @max_green {
+    return "the fallback green must be between the minimum and the maximum"
+  }
+
+  if @silent_after is some(limit) and limit <= 0s {
+    return "the time until a detector counts as silent must be more than 0"
+  }
 
   crosswalk = try @crosswalk
   if crosswalk.walk <= 0s { return "the walk time must be more than 0" }

@@ -68,3 +68,14 @@ test "the times for trams can't be negative" {
   expect with_east((edit phase) => phase.tram_extension = -1s)
     == "bad_time: east: the tram extension is negative"
 }
+
+test "the times for failed detectors have to make sense" {
+  expect verdict(Plan { ..crossroads(), stuck_after: 0s })
+    == "bad_time: the time until a detector counts as stuck must be more than 0"
+  expect with_east((edit phase) => phase.silent_after = 0s)
+    == "bad_time: east: the time until a detector counts as silent must be more than 0"
+
+  green = each(4s, 21s)
+  expect with_east((edit phase) => phase.fallback_green = green)
+    == "bad_time: east: the fallback green must be between the minimum and the maximum"
+}

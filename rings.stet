@@ -3,13 +3,14 @@
 import ./phase_state { PhaseState, Reading }
 import ./plan { Plan, Ring }
 import ./signal { Reason }
-import ./trams { Tram, approach }
+import ./trams { Tracker, Tram }
 
 pub type Rings {
   pub readonly plan: Plan,
   pub readonly now: Moment,
   // There's one for each of the plan's phases.
   pub readonly states: List<PhaseState>,
+  tracker: Tracker = Tracker.new(),
   // The group that's running. It starts above them all, so that the lowest comes next.
   group: Int = Int.max_value(),
   // The phase that each ring started last, in this visit to the group.
@@ -24,9 +25,12 @@ pub fn Rings.new(plan: Plan, now: Moment) -> Rings {
 
 pub fn Rings.step(edit self, now: Moment, readings: [Reading], trams: [Tram]) {
   @now = now
+  @tracker.record(trams, now)
   for index, phase in @plan.phases {
+    approach = @tracker.approach(trams, index, @plan, now)
     @states[index].run_timers(phase, now)
-    @states[index].observe(phase, readings[index], approach(trams, index, @plan.tram_lead), now)
+    @states[index].diagnose(phase, readings[index], @plan.stuck_after, now)
+    @states[index].observe(phase, readings[index], approach, now)
   }
 
   @cross_barrier()

@@ -24,6 +24,8 @@ pub fn sample_phase(name: Str, ring: Ring, group: Int) -> Phase {
     crosswalk: Crosswalk { walk: 7s, crossing: 18s },
     is_on_recall: false,
     tram_extension: 10s,
+    silent_after: none,
+    fallback_green: 12s,
   }
 }
 
@@ -48,5 +50,5 @@ pub fn crossroads() -> Plan {
     sample_phase("south", :two, 2),
   ]
 
-  Plan { phases, conflicts, tram_lead: 15s }
+  Plan { phases, conflicts, tram_lead: 15s, stuck_after: 5m }
 }

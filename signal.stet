@@ -1,5 +1,7 @@
 // What the caller is told about each phase.
 
+import ./detector { Health }
+
 // A red clearance looks like any other red. It's the time that the last vehicles get to leave.
 pub type Light = red | green | yellow | red_clearance
 
@@ -7,19 +9,21 @@ pub type Light = red | green | yellow | red_clearance
 pub type Walk = dont_walk | walk | flashing
 
 // Why a signal changed.
-pub table Reason | words: Str {
-  start_up       | "starting up"
-  vehicle        | "a vehicle is waiting"
-  button         | "the button was pressed"
-  tram           | "a tram is coming"
-  recall         | "it runs every cycle"
-  gap_out        | "no more traffic"
-  max_out        | "maximum green reached"
-  cut_for_tram   | "cut short for a tram"
-  yellow_over    | "the yellow is over"
-  clearance_over | "the junction has cleared"
-  walk_over      | "the walk time is over"
-  crossing_over  | "the crossing time is over"
+pub table Reason  | words: Str {
+  start_up        | "starting up"
+  vehicle         | "a vehicle is waiting"
+  button          | "the button was pressed"
+  tram            | "a tram is coming"
+  recall          | "it runs every cycle"
+  failed_detector | "its detector has failed"
+  gap_out         | "no more traffic"
+  max_out         | "maximum green reached"
+  fallback_over   | "the fallback green is over"
+  cut_for_tram    | "cut short for a tram"
+  yellow_over     | "the yellow is over"
+  clearance_over  | "the junction has cleared"
+  walk_over       | "the walk time is over"
+  crossing_over   | "the crossing time is over"
 }
 
 // A request for a turn. It stays until it's served, even if whoever made it is no longer detected.
@@ -46,6 +50,10 @@ pub data Signal {
   walk_reason: Reason = :start_up,
   call: Call? = none,
   hold: Hold? = none,
+  detector: Health = :working,
+  // A stuck button still gets its walk in every cycle, since somebody may be standing there.
+  is_button_stuck: Bool = false,
+  has_stuck_tram: Bool = false,
 }
 
 pub fn Signal.show(edit self, light: Light, reason: Reason, now: Moment) {

@@ -1,4 +1,6 @@
-// Sums up the approaching trams for each phase.
+// Follows the approaching trams, and sums them up for each phase.
+
+import ./plan { Plan }
 
 // Report a tram on every tick, from when it's first detected until it has crossed the stop line.
 pub data Tram {
@@ -8,14 +10,47 @@ pub data Tram {
   arrives_in: Duration,
 }
 
+// A tram that's still reported long after it should have arrived is probably a stuck detector. In
+// case it's real, it still gets its turn like any vehicle, but it has no priority.
 pub data Approach {
-  // The first tram to arrive. If it can't catch a green, none behind it can.
+  // The first to arrive of those that aren't stuck. If it can't catch a green, none behind it can.
   nearest: Tram? = none,
-  // Whether a tram is close enough to ask for its green.
+  // Whether any tram is close enough to ask for its green.
   is_calling: Bool = false,
+  // The same, leaving out those that are stuck.
+  has_priority: Bool = false,
+  has_stuck_tram: Bool = false,
 }
 
-pub fn approach(trams: [Tram], phase: Int, lead: Duration) -> Approach {
-  nearest = trams.filter(tram => tram.phase == phase).min_by(tram => tram.arrives_in)
-  Approach { nearest, is_calling: nearest is some(tram) and tram.arrives_in <= lead }
+pub type Tracker {
+  // When each tram that's being reported first said that it would arrive.
+  first_expected: Map<Int, Moment> = Map(),
+}
+
+pub fn Tracker.new() -> Tracker { Tracker {} }
+
+pub fn Tracker.record(edit self, trams: [Tram], now: Moment) {
+  @first_expected =
+    Map.of(trams, tram => (tram.id, @first_expected.get(tram.id) else (now + tram.arrives_in)))
+}
+
+pub fn Tracker.approach(self, trams: [Tram], phase: Int, plan: Plan, now: Moment) -> Approach {
+  var approach = Approach {}
+  for tram in trams {
+    if tram.phase != phase { continue }
+
+    is_close = tram.arrives_in <= plan.tram_lead
+    if is_close { approach.is_calling = true }
+    if @first_expected.get(tram.id) is some(expected) and now - expected >= plan.stuck_after {
+      approach.has_stuck_tram = true
+      continue
+    }
+
+    if is_close { approach.has_priority = true }
+    if approach.nearest is not some(other) or tram.arrives_in < other.arrives_in {
+      approach.nearest = tram
+    }
+  }
+
+  approach
 }
