@@ -6,6 +6,7 @@ import ./plan { Plan, Refusal }
 import ./rings { Rings }
 import ./signal { Reason, Signal }
 import ./trams { Tram }
+import ./wait_limit
 
 // Why a tick was refused. A refused tick changes nothing.
 pub type BadTick =
@@ -51,6 +52,14 @@ fn Controller.mistake_in(self, now: Moment, readings: [Reading], trams: [Tram]) 
   }
 
   none
+}
+
+// Returns the longest that a call on this phase can wait, whatever the trams and the detectors do,
+// as long as no tick is late. It's none if there's no such phase.
+export fn Controller.longest_wait(self, phase: Int) -> Duration? {
+  if not 0 <= phase < @rings.plan.phases.size { return none }
+
+  wait_limit.longest_wait(@rings.plan, phase)
 }
 
 // Returns a few words for a timeline.

@@ -344,3 +344,13 @@ test "a tram's lateness is forgotten once it's gone" {
   _ = controller.tick(at(1), readings, [])
   expect not controller.tick(at(100), readings, [tram])[east].has_stuck_tram
 }
+
+test "the limit on a wait is about one turn of every phase" {
+  controller = Controller.new(crossroads(), at(0))
+
+  // With their ticks, the turn takes 21 + 11 + 7 seconds, and the other four 27 + 11 + 7.
+  expect controller.longest_wait(turn) == 219s
+  expect controller.longest_wait(north) == 219s + 19s
+  expect controller.longest_wait(east) == 219s + 19s + 7s
+  expect controller.longest_wait(each(-1, 5)) is none
+}

@@ -49,6 +49,8 @@ pub data Conflict { first: Movement, second: Movement }
 pub data Plan {
   phases: List<Phase>,
   conflicts: List<Conflict>,
+  // The longest time between two ticks. A later tick is still safe, but waits may pass their limit.
+  tick: Duration,
   // A tram that's this close, or closer, asks for its green.
   tram_lead: Duration,
   // A detector or a button that stays on for this long is stuck, and so is a tram that's this late.
@@ -80,6 +82,7 @@ pub fn Plan.check(self) fails Refusal {
 }
 
 fn Plan.timing_mistake(self) -> Str? {
+  if @tick <= 0s { return "the tick must be more than 0" }
   if @tram_lead < 0s { return "the tram lead is negative" }
   if @stuck_after <= 0s {
     return "the time until a detector counts as stuck must be more than 0"

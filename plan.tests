@@ -79,3 +79,7 @@ test "the times for failed detectors have to make sense" {
   expect with_east((edit phase) => phase.fallback_green = green)
     == "bad_time: east: the fallback green must be between the minimum and the maximum"
 }
+
+test "a tick has to take time" {
+  expect verdict(Plan { ..crossroads(), tick: 0s }) == "bad_time: the tick must be more than 0"
+}

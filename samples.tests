@@ -50,5 +50,5 @@ pub fn crossroads() -> Plan {
     sample_phase("south", :two, 2),
   ]
 
-  Plan { phases, conflicts, tram_lead: 15s, stuck_after: 5m }
+  Plan { phases, conflicts, tick: 1s, tram_lead: 15s, stuck_after: 5m }
 }
