@@ -1,0 +1,237 @@
+// Runs random plans under random traffic, and checks the rules in NOTES.md as someone at the
+// roadside would: from the lamps and the inputs, with none of the library's own bookkeeping.
+
+import random
+import ./junction { Controller }
+import ./phase_state { Reading }
+import ./plan { Conflict, Crosswalk, Movement, Phase, Plan, Ring }
+import ./samples { crosswalk, traffic }
+import ./signal { Signal }
+import ./trams { Tram }
+
+fn seconds(edit rng: random.Rng, low: Int, high: Int) -> Duration {
+  1s * (low + rng.below(high - low + 1))
+}
+
+fn random_phase(edit rng: random.Rng) -> Phase {
+  min_green = seconds(edit rng, 1, 4)
+  max_green = min_green + seconds(edit rng, 0, 8)
+  Phase {
+    name: "street",
+    ring: Ring.all[rng.below(2)],
+    group: rng.below(3),
+    min_green,
+    max_green,
+    passage: seconds(edit rng, 0, 3),
+    yellow: seconds(edit rng, 1, 3),
+    red_clearance: seconds(edit rng, 0, 2),
+    crosswalk: if rng.below(2) == 0 {
+      Crosswalk { walk: seconds(edit rng, 1, 4), crossing: seconds(edit rng, 1, 9) }
+    } else {
+      none
+    },
+    is_on_recall: rng.below(5) == 0,
+    tram_extension: seconds(edit rng, 0, 6),
+    silent_after: if rng.below(3) == 0 { seconds(edit rng, 1, 60) } else { none },
+    fallback_green: min_green + (max_green - min_green) / 2,
+  }
+}
+
+// The plan lists every conflict that the library will accept in it.
+fn random_plan(edit rng: random.Rng) -> Plan {
+  var plan = Plan {
+    phases: [],
+    conflicts: [],
+    tick: 1s,
+    tram_lead: seconds(edit rng, 0, 10),
+    stuck_after: seconds(edit rng, 5, 90),
+  }
+
+  var movements = List<Movement>()
+  for index in 0..=rng.below(8) {
+    plan.phases.push(random_phase(edit rng))
+    movements.extend([traffic(index), crosswalk(index)])
+  }
+
+  for index, first in movements {
+    for second in movements[..index] {
+      conflict = Conflict { first, second }
+      _ = Controller.new(Plan { ..plan, conflicts: [conflict] }, Moment.epoch()) catch _ {
+        continue
+      }
+
+      plan.conflicts.push(conflict)
+    }
+  }
+
+  plan
+}
+
+// The chances, in percent, of each input on one phase at a tick. They change now and then, so that
+// a run has quiet spells, jams and stuck detectors.
+data Mood { vehicle: Int = 0, press: Int = 0, tram: Int = 0 }
+
+const chances = [0, 0, 3, 30, 100]
+
+fn random_mood(edit rng: random.Rng) -> Mood {
+  Mood { vehicle: chances[rng.below(5)], press: chances[rng.below(5)], tram: chances[rng.below(5)] }
+}
+
+data Street { readings: List<Reading> = [], trams: List<Tram> = [], moods: List<Mood> }
+
+fn Street.change(edit self, edit rng: random.Rng, plan: Plan) {
+  (@readings, @trams) = ([], [])
+  for index, phase in plan.phases {
+    if rng.below(60) == 0 { @moods[index] = random_mood(edit rng) }
+
+    mood = @moods[index]
+    @readings.push(Reading {
+      is_occupied: rng.below(100) < mood.vehicle,
+      is_pressed: phase.crosswalk is not none and rng.below(100) < mood.press,
+    })
+
+    if rng.below(100) < mood.tram {
+      @trams.push(Tram {
+        id: index + 8 * rng.below(1 + index % 2),
+        phase: index,
+        arrives_in: seconds(edit rng, 0, 12),
+      })
+    }
+  }
+}
+
+// What the monitor remembers of one phase.
+data Watch {
+  signal: Signal? = none,
+  green_began: Moment = Moment.epoch(),
+  yellow_began: Moment = Moment.epoch(),
+  traffic_clear_at: Moment = Moment.epoch(),
+  crosswalk_clear_at: Moment = Moment.epoch(),
+  driver_since: Moment? = none,
+  walker_since: Moment? = none,
+  hold_ends: Moment? = none,
+  was_cut: Bool = false,
+}
+
+fn Watch.check_lamps(edit self, phase: Phase, signal: Signal, now: Moment) {
+  (light, walk) = if @signal is some(last) { (last.light, last.walk) } else { (:red, :dont_walk) }
+  if light is not :green and signal.light is :green {
+    expect light is not :yellow
+    (@green_began, @hold_ends) = (now, none)
+  }
+
+  if light is :green and signal.light is not :green {
+    expect signal.light is :yellow and now - @green_began >= phase.min_green
+    expect not (@was_cut and signal.light_reason is :cut_for_tram)
+    (@yellow_began, @was_cut) = (now, signal.light_reason is :cut_for_tram)
+  }
+
+  if light is :yellow and signal.light is not :yellow { expect now - @yellow_began >= phase.yellow }
+
+  // A lamp stays as it was until this tick, so its clearance counts from now.
+  if light is :green | :yellow or signal.light is :green | :yellow {
+    @traffic_clear_at = now + phase.red_clearance
+  }
+
+  if (walk is :walk or signal.walk is :walk) and phase.crosswalk is some(times) {
+    @crosswalk_clear_at = now + times.crossing
+  }
+
+  if now < @crosswalk_clear_at {
+    expect signal.walk is not :dont_walk and signal.light is :green
+  }
+
+  @signal = signal
+}
+
+fn Watch.is_going(self, movement: Movement) -> Bool {
+  signal = @signal else return false
+  if movement.kind is :traffic { signal.light is :green | :yellow } else { signal.walk is :walk }
+}
+
+fn Watch.is_clear(self, movement: Movement, now: Moment) -> Bool {
+  not @is_going(movement)
+    and now >= if movement.kind is :traffic { @traffic_clear_at } else { @crosswalk_clear_at }
+}
+
+fn Watch.check_hold(edit self, phase: Phase, signal: Signal, trams: [Tram], now: Moment) {
+  hold = signal.hold else return
+  expect signal.light is :green and hold.until <= now + phase.tram_extension
+  expect trams.any(tram => tram.id == hold.tram and now + tram.arrives_in < hold.until)
+  expect hold.until == (@hold_ends else hold.until)
+  @hold_ends = hold.until
+}
+
+fn Watch.check_waits(
+  edit self,
+  signal: Signal,
+  has_driver: Bool,
+  is_pressed: Bool,
+  limit: Duration,
+  now: Moment,
+) {
+  if has_driver { @driver_since = @driver_since else now }
+  if is_pressed { @walker_since = @walker_since else now }
+  if @driver_since is some(since) { expect now - since <= limit }
+  if @walker_since is some(since) { expect now - since <= limit }
+  if signal.light is :green { @driver_since = none }
+  if signal.walk is :walk { @walker_since = none }
+}
+
+fn watch_a_run(seed: u32, has_late_ticks: Bool) {
+  var rng = random.new(seed)
+  plan = random_plan(edit rng)
+  var now = Moment.epoch(), controller = Controller.new(plan, now)
+  var street = Street { moods: plan.phases.map(_ => random_mood(edit rng)) }
+  var watches = List.filled(plan.phases.size, Watch {})
+  for _ in 0..600 {
+    now += if has_late_ticks and rng.below(10) == 0 {
+      20s
+    } else {
+      [0s, 300ms, 1s, 1s][rng.below(4)]
+    }
+
+    street.change(edit rng, plan)
+    signals = controller.tick(now, street.readings, street.trams)
+    for index, phase in plan.phases {
+      (signal, reading) = (signals[index], street.readings[index])
+      trams = street.trams.filter(tram => tram.phase == index)
+      watches[index].check_lamps(phase, signal, now)
+      watches[index].check_hold(phase, signal, trams, now)
+      if has_late_ticks { continue }
+
+      has_driver = reading.is_occupied or trams.any(tram => tram.arrives_in <= plan.tram_lead)
+      limit = controller.longest_wait(index) else panic("the phase is in the plan")
+      watches[index].check_waits(signal, has_driver, reading.is_pressed, limit, now)
+    }
+
+    for conflict in plan.conflicts {
+      (first, second) = (conflict.first, conflict.second)
+      expect not watches[first.phase].is_going(first) or watches[second.phase].is_clear(second, now)
+      expect not watches[second.phase].is_going(second) or watches[first.phase].is_clear(first, now)
+    }
+  }
+}
+
+test "the rules hold under random plans and traffic" (seed: u32) { watch_a_run(seed, false) }
+
+test "late ticks are still safe" (seed: u32) { watch_a_run(seed, true) }
+
+test "a tram that's beyond both the lead and the extension changes nothing" (seed: u32) {
+  var rng = random.new(seed)
+  plan = random_plan(edit rng)
+  var with_trams = Controller.new(plan, Moment.epoch())
+  var without = Controller.new(plan, Moment.epoch())
+  var street = Street { moods: plan.phases.map(_ => random_mood(edit rng)) }
+  for second in 0..300 {
+    now = Moment.epoch() + 1s * second
+    street.change(edit rng, plan)
+    far = List.filled_by(plan.phases.size, phase => Tram {
+      id: second * 8 + phase,
+      phase,
+      arrives_in: max(plan.tram_lead + 1us, plan.phases[phase].tram_extension),
+    })
+
+    expect with_trams.tick(now, street.readings, far) == without.tick(now, street.readings, [])
+  }
+}
