@@ -24,8 +24,46 @@ expect_refusal 'conflict east nowhere' 2 "there's no phase called nowhere"
 expect_refusal 'phase east 1 3  5 9 2 3 1 5' 2 "there's already a phase called east"
 expect_refusal 'phase extra 3 3  5 9 2 3 1 5' 2 'the ring must be 1 or 2'
 expect_refusal 'east cars nan' 2 'expected a number from 0 to 1e9, not nan'
+expect_refusal 'east cars 36001' 2 "the bench can't simulate more than one arrival in a tick"
 expect_refusal 'east crosswalk 7' 2 'the line ends too soon'
 expect_refusal 'east-left people 5' 2 'people need a crosswalk'
 expect_refusal 'tram_lead 5 5' 2 'unexpected 5'
 
-[ "$(dist/bench plans/rush-hour.plan)" = 'The plan is accepted.' ]
+# Runs the sample plan with these lines added, and checks the lamps and the waits that it prints.
+run_with() {
+  printf '%s\n' "$@" | cat plans/rush-hour.plan - > "$work/plan"
+  dist/bench "$work/plan" > "$work/out"
+  awk '
+    function going(phase) { return substr($0, 9 + 3 * phase, 2) != ". " }
+    /^ *[0-9]+:[0-9.]+ / {
+      rows++
+      main = going(1) + going(2) + going(3) + going(4)
+      side = going(5) + going(6) + going(7) + going(8)
+      if (main && side) bad = $0
+      for (left = 1; left < 8; left += 2) if (going(left) && going(left + 1)) bad = $0
+    }
+    $1 == "calls" && $3 > $4 { bad = $0 }
+    END { if (bad || rows < 500) { print "Bad run, of " rows " rows: " bad; exit 1 } }
+  ' "$work/out"
+}
+
+expect_line() { grep -q "$1" "$work/out" || { echo "The bench never printed: $1"; exit 1; }; }
+expect_true() { awk "BEGIN { exit !($1) }" || { echo "Not so: $2 ($1)"; exit 1; }; }
+mean_wait() { awk -v who="$1" '$1 == who { total += $3 * $4; count += $3 } END { print total / count }' "$work/out"; }
+
+run_with '# nothing'
+expect_line 'held for a tram'
+expect_line 'yellow (cut short for a tram)'
+expect_line '15:00.0 .* south: the detector is stuck on'
+expect_line 'north: green (its detector has failed)'
+with_priority=$(mean_wait trams)
+dist/bench --no-priority plans/rush-hour.plan > "$work/out"
+expect_true "2 * $with_priority < $(mean_wait trams)" 'priority halves the wait of a tram'
+
+# With a tram every five seconds each way, the side street's queue doesn't build up.
+run_with 'east trams 720' 'west trams 720' 'north dead 0 0' 'run_for 14400'
+longest=$(awk '$1 == "cars" && $2 == "north" { print $5 }' "$work/out")
+expect_true "$longest < 240" 'the side street keeps moving'
+
+# A whole day, with every street jammed.
+run_with 'run_for 86400' 'east cars 3000' 'west cars 3000' 'north cars 3000 people 900' 'south cars 3000 people 900'

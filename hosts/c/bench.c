@@ -1,8 +1,10 @@
-// Stands in for the roadside cabinet, and hands a plan to the library.
+// Stands in for the roadside cabinet. It hands a plan to the library, and then on every tick tells
+// it what the detectors see, and sets the lamps from its answer.
 #include <stdio.h>
 #include <stdlib.h>
+#include <string.h>
 
-#include "scenario.h"
+#include "report.h"
 
 static junction_Controller start_controller(const junction_Plan *plan) {
   // The call would stop the program if a name in the file weren't UTF-8.
@@ -19,15 +21,106 @@ static junction_Controller start_controller(const junction_Plan *plan) {
   exit(1);
 }
 
+typedef struct {
+  Scenario scenario;
+  bool has_priority;
+  junction_Controller controller;
+
+  // Each of these has an item for each phase.
+  Street *streets;
+  junction_Reading *readings;
+  junction_Signal *lamps;
+  junction_Duration *longest_calls;
+
+  junction_Tram *trams;
+  size_t tram_count, tram_capacity;
+} Bench;
+
+static void *zeroed(size_t count, size_t item_size) { return memset(resize(NULL, count, item_size), 0, count * item_size); }
+
+// Without priority, a tram is only seen at the stop line, as a car is.
+static void detect_trams(Bench *bench, size_t phase, junction_Moment now) {
+  const Queue *queue = &bench->streets[phase].queues[TRAMS];
+  if (!bench->has_priority) {
+    if (is_waiting(queue, now)) bench->readings[phase].is_occupied = true;
+    return;
+  }
+
+  for (size_t i = queue->first; i < queue->size; i++) {
+    if (bench->tram_count == bench->tram_capacity) {
+      bench->tram_capacity = 2 * bench->tram_capacity + 16;
+      bench->trams = resize(bench->trams, bench->tram_capacity, sizeof(junction_Tram));
+    }
+    bench->trams[bench->tram_count++] = (junction_Tram){
+      .id = (int64_t)(i * bench->scenario.plan.phases.size + phase),
+      .phase = (int64_t)phase,
+      .arrives_in = queue->arrivals[i] > now ? queue->arrivals[i] - now : 0,
+    };
+  }
+}
+
+static void tick(Bench *bench, junction_Moment now) {
+  Scenario *scenario = &bench->scenario;
+  size_t count = scenario->plan.phases.size;
+  bench->tram_count = 0;
+  for (size_t i = 0; i < count; i++) {
+    add_arrivals(&bench->streets[i], &scenario->traffic[i], &scenario->seed, now);
+    bench->readings[i] = read_detectors(&bench->streets[i], &scenario->traffic[i], now);
+    detect_trams(bench, i, now);
+  }
+
+  junction_SignalListOrBadTick answer = junction_Controller_tick(
+    &bench->controller, now, (junction_ReadingSlice){bench->readings, count}, (junction_TramSlice){bench->trams, bench->tram_count});
+  if (answer.kind != junction_SignalListOrBadTick_ok) {
+    fprintf(stderr, "The bench has a bug: its tick was refused, with code %d.\n", answer.failed);
+    abort();
+  }
+
+  print_changes(&scenario->plan, bench->lamps, answer.ok.data, now);
+  for (size_t i = 0; i < count; i++) {
+    junction_CallOrNone call = bench->lamps[i].call;
+    if (call.is_some && now - call.value.since > bench->longest_calls[i]) bench->longest_calls[i] = now - call.value.since;
+    bench->lamps[i] = answer.ok.data[i];
+    move_traffic(&bench->streets[i], &bench->lamps[i], now);
+  }
+  junction_drop_SignalList(&answer.ok);
+}
+
+static void free_bench(Bench *bench) {
+  for (size_t i = 0; i < bench->scenario.plan.phases.size; i++) {
+    for (Kind kind = 0; kind < KIND_COUNT; kind++) free(bench->streets[i].queues[kind].arrivals);
+  }
+  free(bench->streets);
+  free(bench->readings);
+  free(bench->lamps);
+  free(bench->longest_calls);
+  free(bench->trams);
+  junction_drop_Controller(&bench->controller);
+  free_scenario(&bench->scenario);
+}
+
 int main(int argc, char **argv) {
-  if (argc != 2) {
-    fprintf(stderr, "usage: bench PLAN\n");
+  bool has_priority = argc < 2 || strcmp(argv[1], "--no-priority");
+  if (argc != (has_priority ? 2 : 3)) {
+    fprintf(stderr, "usage: bench [--no-priority] PLAN\n");
     return 2;
   }
 
-  Scenario scenario = read_scenario(argv[1]);
-  junction_Controller controller = start_controller(&scenario.plan);
-  puts("The plan is accepted.");
-  junction_drop_Controller(&controller);
-  free_scenario(&scenario);
+  Bench bench = {.scenario = read_scenario(argv[argc - 1]), .has_priority = has_priority};
+  const junction_Plan *plan = &bench.scenario.plan;
+  bench.controller = start_controller(plan);
+  bench.streets = zeroed(plan->phases.size, sizeof(Street));
+  bench.readings = zeroed(plan->phases.size, sizeof(junction_Reading));
+  bench.lamps = zeroed(plan->phases.size, sizeof(junction_Signal));
+  bench.longest_calls = zeroed(plan->phases.size, sizeof(junction_Duration));
+
+  print_legend(plan);
+  for (junction_Moment now = 0; now <= bench.scenario.length; now += TICK) tick(&bench, now);
+  print_waits(plan, bench.streets, bench.scenario.length);
+  print_calls(plan, &bench.controller, bench.longest_calls);
+  free_bench(&bench);
+  if (fflush(stdout) == 0 && !ferror(stdout)) return 0;
+
+  perror("bench: standard output");
+  return 2;
 }

@@ -45,6 +45,12 @@ static int64_t read_whole_number(Line line) {
 
 static junction_Duration read_seconds(Line line) { return (junction_Duration)(read_number(line) * SECOND + 0.5); }
 
+static double read_rate(Line line) {
+  double per_hour = read_number(line);
+  if (per_hour > 3600 * SECOND / TICK) reject(line, "the bench can't simulate more than one arrival in a tick", "");
+  return per_hour;
+}
+
 static Spell read_spell(Line line) {
   Spell spell;
   spell.from = read_seconds(line);
@@ -112,9 +118,9 @@ static void read_settings(Line line, junction_Phase *phase, Traffic *traffic) {
     if (!strcmp(word, "recall")) phase->is_on_recall = true;
     else if (!strcmp(word, "tram_extension")) phase->tram_extension = read_seconds(line);
     else if (!strcmp(word, "silent_after")) phase->silent_after = (junction_DurationOrNone){true, read_seconds(line)};
-    else if (!strcmp(word, "cars")) traffic->per_hour[CARS] = read_number(line);
-    else if (!strcmp(word, "people")) traffic->per_hour[PEOPLE] = read_number(line);
-    else if (!strcmp(word, "trams")) traffic->per_hour[TRAMS] = read_number(line);
+    else if (!strcmp(word, "cars")) traffic->per_hour[CARS] = read_rate(line);
+    else if (!strcmp(word, "people")) traffic->per_hour[PEOPLE] = read_rate(line);
+    else if (!strcmp(word, "trams")) traffic->per_hour[TRAMS] = read_rate(line);
     else if (!strcmp(word, "stuck")) traffic->stuck = read_spell(line);
     else if (!strcmp(word, "dead")) traffic->dead = read_spell(line);
     else if (!strcmp(word, "crosswalk")) {

@@ -1,0 +1,69 @@
+#include "street.h"
+
+// How long before the stop line a tram is first detected.
+#define TRAM_NOTICE (40 * SECOND)
+// The time between two cars that leave a queue, which is also how long the first takes to start.
+#define HEADWAY (2 * SECOND)
+
+// Returns a number from 0 up to 1, by SplitMix64.
+static double draw(uint64_t *seed) {
+  uint64_t bits = *seed += 0x9e3779b97f4a7c15;
+  bits = (bits ^ bits >> 30) * 0xbf58476d1ce4e5b9;
+  bits = (bits ^ bits >> 27) * 0x94d049bb133111eb;
+  return (double)((bits ^ bits >> 31) >> 11) * 0x1p-53;
+}
+
+static void join(Queue *queue, junction_Moment arrival) {
+  if (queue->size == queue->capacity) {
+    queue->capacity = 2 * queue->capacity + 16;
+    queue->arrivals = resize(queue->arrivals, queue->capacity, sizeof arrival);
+  }
+  queue->arrivals[queue->size++] = arrival;
+}
+
+static void leave(Queue *queue, junction_Moment now) {
+  junction_Duration wait = now - queue->arrivals[queue->first++];
+  queue->total_wait += wait;
+  if (wait > queue->longest_wait) queue->longest_wait = wait;
+}
+
+bool is_waiting(const Queue *queue, junction_Moment now) {
+  return queue->first < queue->size && queue->arrivals[queue->first] <= now;
+}
+
+void add_arrivals(Street *street, const Traffic *traffic, uint64_t *seed, junction_Moment now) {
+  for (Kind kind = 0; kind < KIND_COUNT; kind++) {
+    double chance = traffic->per_hour[kind] * TICK / (3600 * SECOND);
+    if (draw(seed) < chance) join(&street->queues[kind], kind == TRAMS ? now + TRAM_NOTICE : now);
+  }
+}
+
+static bool is_during(Spell spell, junction_Moment now) { return spell.from <= now && now < spell.until; }
+
+junction_Reading read_detectors(const Street *street, const Traffic *traffic, junction_Moment now) {
+  // A working detector sees a short gap behind each car, even in a queue.
+  bool has_car = is_waiting(&street->queues[CARS], now) && now > street->last_car_left + TICK;
+  return (junction_Reading){
+    .is_occupied = is_during(traffic->stuck, now) || (has_car && !is_during(traffic->dead, now)),
+    .is_pressed = is_waiting(&street->queues[PEOPLE], now),
+  };
+}
+
+// Nobody enters on a yellow, and trams have a track of their own.
+void move_traffic(Street *street, const junction_Signal *signal, junction_Moment now) {
+  Queue *cars = &street->queues[CARS], *people = &street->queues[PEOPLE], *trams = &street->queues[TRAMS];
+  while (signal->walk == junction_Walk_walk && is_waiting(people, now)) leave(people, now);
+  if (signal->light != junction_Light_green) return;
+
+  while (is_waiting(trams, now)) leave(trams, now);
+  if (is_waiting(cars, now) && now >= signal->light_since + HEADWAY && now >= street->last_car_left + HEADWAY) {
+    leave(cars, now);
+    street->last_car_left = now;
+  }
+}
+
+size_t close_queue(Queue *queue, junction_Moment now) {
+  size_t count = 0;
+  for (; is_waiting(queue, now); count++) leave(queue, now);
+  return count;
+}

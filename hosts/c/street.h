@@ -1,0 +1,30 @@
+// The simulated cars, people and trams of one phase.
+#ifndef STREET_H
+#define STREET_H
+
+#include "scenario.h"
+
+// When each member reached the stop line or the curb, or for a tram, will reach it. Those before
+// `first` have gone, and their waits are in the totals.
+typedef struct {
+  junction_Moment *arrivals;
+  size_t first, size, capacity;
+  junction_Duration total_wait, longest_wait;
+} Queue;
+
+typedef struct {
+  Queue queues[KIND_COUNT];
+  junction_Moment last_car_left;
+} Street;
+
+// The same seed gives the same arrivals, whatever the signals do.
+void add_arrivals(Street *street, const Traffic *traffic, uint64_t *seed, junction_Moment now);
+junction_Reading read_detectors(const Street *street, const Traffic *traffic, junction_Moment now);
+void move_traffic(Street *street, const junction_Signal *signal, junction_Moment now);
+
+// Counts the waits of those who are still there at the end, and returns how many they are.
+size_t close_queue(Queue *queue, junction_Moment now);
+
+bool is_waiting(const Queue *queue, junction_Moment now);
+
+#endif
