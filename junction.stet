@@ -20,6 +20,8 @@ pub type Controller { rings: Rings }
 
 // Starts with every signal red, or explains why the plan can't be run.
 export fn Controller.new(plan: Plan, now: Moment) -> Controller fails Refusal {
+  claim succeeds == plan.is_valid()
+
   plan.check()
   Controller { rings: Rings.new(plan, now) }
 }

@@ -62,8 +62,43 @@ pub type PlanProblem = no_phases | bad_time | unknown_movement | conflict_allowe
 // Why a plan was refused. The explanation is a sentence for the engineer.
 pub data Refusal { problem: PlanProblem, explanation: Text }
 
+pub spec fn Plan.is_valid(self) -> Bool {
+  @phases.size > 0
+    and @tick > 0s
+    and @tram_lead >= 0s
+    and @stuck_after > 0s
+    and every phase in @phases { phase.has_valid_times() }
+    and every conflict in @conflicts { @keeps_apart(conflict) }
+}
+
+pub spec fn Phase.has_valid_times(self) -> Bool {
+  0s < @min_green <= @fallback_green <= @max_green
+    and @yellow > 0s
+    and @red_clearance >= 0s
+    and @passage >= 0s
+    and @tram_extension >= 0s
+    and (@silent_after is not some(limit) or limit > 0s)
+    and (@crosswalk is not some(crosswalk) or (crosswalk.walk > 0s and crosswalk.crossing > 0s))
+}
+
+// Two phases take turns if they share a ring, or if there's a barrier between them.
+pub spec fn Plan.keeps_apart(self, conflict: Conflict) -> Bool {
+  if not @has(conflict.first) or not @has(conflict.second) { return false }
+
+  (first, second) = (@phases[conflict.first.phase], @phases[conflict.second.phase])
+  conflict.first.phase != conflict.second.phase
+    and (first.ring == second.ring or first.group != second.group)
+}
+
+pub spec fn Plan.has(self, movement: Movement) -> Bool {
+  0 <= movement.phase < @phases.size
+    and (movement.kind is :traffic or @phases[movement.phase].crosswalk is not none)
+}
+
 // Fails with the first thing that's wrong with the plan.
 pub fn Plan.check(self) fails Refusal {
+  claim succeeds == @is_valid()
+
   if @phases.is_empty() {
     fail Refusal { problem: :no_phases, explanation: "there are no phases" }
   }
