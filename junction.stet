@@ -4,6 +4,7 @@
 import ./phase_state { Reading }
 import ./plan { Plan, Refusal }
 import ./rings { Rings }
+import ./rules { is_in_use, light_is_in_order, walk_is_in_order }
 import ./signal { Reason, Signal }
 import ./trams { Tram }
 import ./wait_limit
@@ -17,10 +18,20 @@ pub type BadTick =
   | negative_arrival
 
 pub type Controller { rings: Rings }
+  claim @rings.is_sound()
+
+spec fn Controller.plan(self) -> Plan { @rings.plan }
+
+// What the last tick returned.
+spec fn Controller.signals(self) -> [Signal] { @rings.states.map(state => state.signal) }
 
 // Starts with every signal red, or explains why the plan can't be run.
 export fn Controller.new(plan: Plan, now: Moment) -> Controller fails Refusal {
   claim succeeds == plan.is_valid()
+  claim if succeeds { result.plan() == plan }
+  claim if succeeds {
+    every signal in result.signals() { signal.light is :red and signal.walk is :dont_walk }
+  }
 
   plan.check()
   Controller { rings: Rings.new(plan, now) }
@@ -33,10 +44,52 @@ export fn Controller.tick(
   readings: [Reading],
   trams: [Tram],
 ) -> List<Signal> fails BadTick {
+  spec plan = old @plan()
+  spec before = old @signals()
+
+  claim fails == not (old self).can_take(now, readings, trams)
+  claim if fails { identical(self, old self) }
+  claim if succeeds {
+    result == @signals() and result.size == plan.phases.size and @plan() == plan
+  }
+
+  // **No conflicts.** Neither starts until the other has cleared.
+  claim if succeeds {
+    every conflict in plan.conflicts {
+      not (is_in_use(result, conflict.first) and is_in_use(result, conflict.second))
+    }
+  }
+
+  // **Full times.** No green, yellow, red clearance, walk or crossing time is skipped or shortened.
+  claim if succeeds {
+    every index, phase in plan.phases {
+      light_is_in_order(phase, before[index], result[index], now)
+        and walk_is_in_order(phase, before[index], result[index], now)
+    }
+  }
+
+  // **Nobody is caught in the road.** While a walk signal is on or flashing, all traffic is stopped
+  // but its own phase's, which stays green, and that of a phase which the plan runs beside it.
+  claim if succeeds {
+    every walk, signal in result {
+      every other, phase in plan.phases {
+        if signal.walk is not :dont_walk and not phase.can_run_with(plan.phases[walk]) {
+          result[other].light == if other == walk { :green } else { :red }
+        }
+      }
+    }
+  }
+
   if @mistake_in(now, readings, trams) is some(mistake) { fail mistake }
 
   @rings.step(now, readings, trams)
   @rings.states.map(state => state.signal)
+}
+
+spec fn Controller.can_take(self, now: Moment, readings: [Reading], trams: [Tram]) -> Bool {
+  @rings.can_take(now, readings) and every tram in trams {
+    0 <= tram.phase < @plan().phases.size and tram.arrives_in >= 0s
+  }
 }
 
 fn Controller.mistake_in(self, now: Moment, readings: [Reading], trams: [Tram]) -> BadTick? {

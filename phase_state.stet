@@ -1,8 +1,11 @@
 // The timers and calls of one phase. It knows nothing of the others, so rings.stet tells it when
 // its green starts and ends.
 
+part proofs/phase_state
+
 import ./detector { Detector }
 import ./plan { Phase }
+import ./rules { light_is_in_order, walk_is_in_order }
 import ./signal { Call, Hold, Reason, Signal }
 import ./trams { Approach }
 
@@ -33,9 +36,23 @@ pub fn PhaseState.new(now: Moment) -> PhaseState {
   PhaseState { signal: Signal { light_since: now, walk_since: now }, detector: idle, button: idle }
 }
 
+// Brings the phase up to the time of a tick, and takes in what its detectors say.
+pub fn PhaseState.sense(
+  edit self,
+  phase: Phase,
+  reading: Reading,
+  trams: Approach,
+  stuck_after: Duration,
+  now: Moment,
+) {
+  @run_timers(phase, now)
+  @diagnose(phase, reading, stuck_after, now)
+  @observe(phase, reading, trams, now)
+}
+
 // Makes the changes that only depend on time. Each lamp makes at most one in a tick, and its next
 // interval counts from then, so a late tick can't shorten or skip one.
-pub fn PhaseState.run_timers(edit self, phase: Phase, now: Moment) {
+fn PhaseState.run_timers(edit self, phase: Phase, now: Moment) {
   shown_for = now - @signal.light_since
   match @signal.light {
     :yellow => if shown_for >= phase.yellow { @signal.show(:red_clearance, :yellow_over, now) }
@@ -56,7 +73,7 @@ pub fn PhaseState.run_timers(edit self, phase: Phase, now: Moment) {
   }
 }
 
-pub fn PhaseState.diagnose(
+fn PhaseState.diagnose(
   edit self,
   phase: Phase,
   reading: Reading,
@@ -69,7 +86,7 @@ pub fn PhaseState.diagnose(
   @signal.is_button_stuck = @button.health(stuck_after, none, now) is :stuck_on
 }
 
-pub fn PhaseState.observe(edit self, phase: Phase, reading: Reading, trams: Approach, now: Moment) {
+fn PhaseState.observe(edit self, phase: Phase, reading: Reading, trams: Approach, now: Moment) {
   @trams = trams
   @signal.has_stuck_tram = trams.has_stuck_tram
   @signal.hold = none

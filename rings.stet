@@ -1,7 +1,10 @@
 // Takes the two rings through their phases, and across the barriers between groups.
 
+part proofs/rings
+
 import ./phase_state { PhaseState, Reading }
 import ./plan { Plan, Ring }
+import ./rules { light_is_in_order, walk_is_in_order }
 import ./signal { Reason }
 import ./trams { Tracker, Tram }
 
@@ -20,32 +23,65 @@ pub type Rings {
 }
 
 pub fn Rings.new(plan: Plan, now: Moment) -> Rings {
+  proved require plan.is_valid()
+  claim result.is_sound()
+
   Rings { plan, now, states: List.filled(plan.phases.size, PhaseState.new(now)) }
 }
 
 pub fn Rings.step(edit self, now: Moment, readings: [Reading], trams: [Tram]) {
+  proved require @is_sound() and @can_take(now, readings)
+  claim @is_sound() and @plan == old @plan and @now == now
+  claim every index, phase in @plan.phases {
+    light_is_in_order(phase, (old self).states[index].signal, @states[index].signal, now)
+      and walk_is_in_order(phase, (old self).states[index].signal, @states[index].signal, now)
+  }
+
+  @sense(now, readings, trams)
+  @decide()
+}
+
+fn Rings.sense(edit self, now: Moment, readings: [Reading], trams: [Tram]) {
+  proved require @is_sound() and @can_take(now, readings)
+  claim @is_sound() and @plan == old @plan and @now == now
+  claim every index, state in @states {
+    state.is_sensed_from((old self).states[index], @plan.phases[index], now)
+  }
+
   @now = now
   @tracker.record(trams, now)
   for index, phase in @plan.phases {
     approach = @tracker.approach(trams, index, @plan, now)
-    @states[index].run_timers(phase, now)
-    @states[index].diagnose(phase, readings[index], @plan.stuck_after, now)
-    @states[index].observe(phase, readings[index], approach, now)
+    @states[index].sense(phase, readings[index], approach, @plan.stuck_after, now)
   }
+}
+
+fn Rings.decide(edit self) {
+  proved require @is_sound()
+  claim @is_decided_from(old self)
 
   @cross_barrier()
-  for ring in Ring.all { @start_next(ring) }
-  for ring in Ring.all { @rest_or_oppose(ring) }
+  @start_next(:one)
+  @start_next(:two)
+  @rest_or_oppose(:one)
+  @rest_or_oppose(:two)
   @end_greens()
 }
 
 // Moves on to the next group that has a call, once this one is finished and has cleared.
 fn Rings.cross_barrier(edit self) {
-  if Ring.all.any(ring => @running(ring) is not none or @next_phase(ring) is not none) { return }
+  proved require @is_sound()
+  claim @is_decided_from(old self)
+
+  if not @is_finished(:one) or not @is_finished(:two) { return }
 
   @group = @next_group() else return
   @latest = [none, none]
   @is_crossing = false
+}
+
+fn Rings.is_finished(self, ring: Ring) -> Bool {
+  @running(ring) is none and @next_phase(ring) is none
 }
 
 fn Rings.next_group(self) -> Int? {
@@ -65,6 +101,9 @@ fn Rings.comes_sooner(self, group: Int, other: Int) -> Bool {
 }
 
 fn Rings.start_next(edit self, ring: Ring) {
+  proved require @is_sound()
+  claim @is_decided_from(old self)
+
   if @running(ring) is not none { return }
 
   index = @next_phase(ring) else return
@@ -98,6 +137,9 @@ fn Rings.first_call(self, ring: Ring, from: Size) -> Size? {
 // A green rests until it's opposed, and can give further walks meanwhile. After that it can't, or
 // a steady stream of people would keep it for good.
 fn Rings.rest_or_oppose(edit self, ring: Ring) {
+  proved require @is_sound()
+  claim @is_decided_from(old self)
+
   index = @green(ring) else return
   if @states[index].opposed_since is not none { return }
 
@@ -118,20 +160,43 @@ fn Rings.is_opposed(self, green: Size) -> Bool {
 // A ring that has another phase to run ends its green by itself. At the barrier, the rings stay
 // green until both are ready, since nobody else could use the time.
 fn Rings.end_greens(edit self) {
-  if Ring.all.all(ring => @is_at_barrier(ring)) {
-    for ring in Ring.all { @fall_due(ring) }
-    if Ring.all.any(ring => @is_held(ring)) { return }
+  proved require @is_sound()
+  claim @is_decided_from(old self)
 
-    for ring in Ring.all { @end_green(ring) }
-    @is_crossing = true
+  if @is_at_barrier(:one) and @is_at_barrier(:two) {
+    @leave_group()
   } else {
-    for ring in Ring.all {
-      if @next_phase(ring) is not none {
-        @fall_due(ring)
-        @end_green(ring)
-      }
-    }
+    @move_on(:one)
+    @move_on(:two)
   }
+}
+
+fn Rings.leave_group(edit self) {
+  proved require @is_sound() and @is_at_barrier(:one) and @is_at_barrier(:two)
+  claim @is_decided_from(old self)
+
+  @fall_due(:one)
+  prove @is_at_barrier(:two)
+  @fall_due(:two)
+  prove every state in @states { state.signal.light is not :green or state.due is not none }
+  if @is_held(:one) or @is_held(:two) { return }
+
+  @end_green(:one)
+  prove @green(:one) is none
+  prove not @is_held(:two) and (@green(:two) is not some(index) or @states[index].due is not none)
+  @end_green(:two)
+  prove @green(:one) is none and @green(:two) is none
+  @is_crossing = true
+}
+
+fn Rings.move_on(edit self, ring: Ring) {
+  proved require @is_sound()
+  claim @is_decided_from(old self)
+
+  if @next_phase(ring) is none { return }
+
+  @fall_due(ring)
+  @end_green(ring)
 }
 
 fn Rings.is_at_barrier(self, ring: Ring) -> Bool {
@@ -156,6 +221,9 @@ fn Rings.is_in_trams_way(self, green: Size) -> Bool {
 }
 
 fn Rings.fall_due(edit self, ring: Ring) {
+  proved require @is_sound()
+  claim @is_decided_from(old self)
+
   index = @green(ring) else return
   reason = @reason_to_end(index) else return
   @states[index].fall_due(@plan.phases[index], reason, @now)
@@ -166,6 +234,9 @@ fn Rings.is_held(self, ring: Ring) -> Bool {
 }
 
 fn Rings.end_green(edit self, ring: Ring) {
+  proved require @is_sound()
+  claim @is_decided_from(old self)
+
   index = @green(ring) else return
   @states[index].end_green(@plan.phases[index], @now)
 }

@@ -1,0 +1,39 @@
+part of rings
+
+// What holds between any two steps of a tick. Only a ring's latest phase can be anything but red,
+// and that's in the running group, which is why conflicting movements never meet.
+pub spec fn Rings.is_sound(self) -> Bool {
+  @plan.is_valid()
+    and @states.size == @plan.phases.size
+    and @has_sound_latest(:one)
+    and @has_sound_latest(:two)
+    and every index, state in @states {
+      state.is_sound(@plan.phases[index], @now)
+        and (state.signal.light is :red or @latest[Int(@plan.phases[index].ring)] == index)
+        and not (@is_crossing and state.signal.light is :green)
+    }
+}
+
+spec fn Rings.has_sound_latest(self, ring: Ring) -> Bool {
+  index = @latest[Int(ring)] else return true
+  index < @plan.phases.size
+    and @plan.phases[index].ring == ring
+    and @plan.phases[index].group == @group
+}
+
+// What each of the rings' decisions keeps true, and so any number of them.
+spec fn Rings.is_decided_from(self, before: Rings) -> Bool {
+  @is_sound()
+    and @plan == before.plan
+    and @now == before.now
+    and @states.size == before.states.size
+    and every index, state in @states {
+      state.is_decided_from(before.states[index], @plan.phases[index], @now)
+    }
+}
+
+pub spec fn Rings.can_take(self, now: Moment, readings: [Reading]) -> Bool {
+  now >= @now and readings.size == @plan.phases.size and every index, reading in readings {
+    not reading.is_pressed or @plan.phases[index].crosswalk is not none
+  }
+}
