@@ -4,7 +4,7 @@
 import ./phase_state { Reading }
 import ./plan { Plan, Refusal }
 import ./rings { Rings }
-import ./rules { is_in_use, light_is_in_order, walk_is_in_order }
+import ./rules
 import ./signal { Reason, Signal }
 import ./trams { Tram }
 import ./wait_limit
@@ -56,15 +56,15 @@ export fn Controller.tick(
   // **No conflicts.** Neither starts until the other has cleared.
   claim if succeeds {
     every conflict in plan.conflicts {
-      not (is_in_use(result, conflict.first) and is_in_use(result, conflict.second))
+      not (rules.is_in_use(result, conflict.first) and rules.is_in_use(result, conflict.second))
     }
   }
 
   // **Full times.** No green, yellow, red clearance, walk or crossing time is skipped or shortened.
   claim if succeeds {
     every index, phase in plan.phases {
-      light_is_in_order(phase, before[index], result[index], now)
-        and walk_is_in_order(phase, before[index], result[index], now)
+      rules.light_is_in_order(phase, before[index], result[index], now)
+        and rules.walk_is_in_order(phase, before[index], result[index], now)
     }
   }
 
@@ -78,6 +78,39 @@ export fn Controller.tick(
         }
       }
     }
+  }
+
+  // **Nobody is forgotten.** Whoever is detected gets their signal or a call, and the call is kept.
+  claim if succeeds {
+    every index, signal in result {
+      rules.call_is_kept(before[index], signal, now)
+        and (rules.is_green_or_called(signal) or not readings[index].is_occupied)
+        and (rules.is_walk_or_called(signal) or not readings[index].is_pressed)
+    }
+  }
+
+  claim if succeeds {
+    every tram in trams {
+      tram.arrives_in > plan.tram_lead or rules.is_green_or_called(result[tram.phase])
+    }
+  }
+
+  // **Useful holds.** A hold runs out one extension after the green first fell due.
+  claim if succeeds {
+    every index, signal in result { rules.hold_is_useful(signal, index, trams, now) }
+  }
+
+  claim every index, state in @rings.states {
+    if state.signal.hold is some(hold) {
+      state.due is some(due)
+        and due.at <= @rings.now
+        and hold.until == due.at + plan.phases[index].tram_extension
+    }
+  }
+
+  // **Fair shares.** A green falls due only once, and is never cut short twice in a row.
+  claim every index, state in @rings.states {
+    state.shares_out_priority((old self).rings.states[index])
   }
 
   if @mistake_in(now, readings, trams) is some(mistake) { fail mistake }

@@ -5,7 +5,9 @@ part proofs/phase_state
 
 import ./detector { Detector }
 import ./plan { Phase }
-import ./rules { light_is_in_order, walk_is_in_order }
+import ./rules {
+  call_is_kept, is_green_or_called, is_walk_or_called, light_is_in_order, walk_is_in_order,
+}
 import ./signal { Call, Hold, Reason, Signal }
 import ./trams { Approach }
 
@@ -160,8 +162,9 @@ pub fn PhaseState.wants_early_green(self) -> Bool {
 pub fn PhaseState.fall_due(edit self, phase: Phase, reason: Reason, now: Moment) {
   due = @due else Due { at: now, reason }
   @due = due
-  if @trams.nearest is some(tram) and tram.arrives_in < phase.tram_extension - (now - due.at) {
-    @signal.hold = Hold { tram: tram.id, until: due.at + phase.tram_extension }
+  until = due.at + phase.tram_extension
+  if @trams.nearest is some(tram) and tram.arrives_in < until - now {
+    @signal.hold = Hold { tram: tram.id, until }
   }
 }
 

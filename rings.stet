@@ -4,7 +4,6 @@ part proofs/rings
 
 import ./phase_state { PhaseState, Reading }
 import ./plan { Plan, Ring }
-import ./rules { light_is_in_order, walk_is_in_order }
 import ./signal { Reason }
 import ./trams { Tracker, Tram }
 
@@ -32,9 +31,9 @@ pub fn Rings.new(plan: Plan, now: Moment) -> Rings {
 pub fn Rings.step(edit self, now: Moment, readings: [Reading], trams: [Tram]) {
   proved require @is_sound() and @can_take(now, readings)
   claim @is_sound() and @plan == old @plan and @now == now
-  claim every index, phase in @plan.phases {
-    light_is_in_order(phase, (old self).states[index].signal, @states[index].signal, now)
-      and walk_is_in_order(phase, (old self).states[index].signal, @states[index].signal, now)
+  claim @has_heard(readings, trams)
+  claim every index, state in @states {
+    state.follows((old self).states[index], @plan.phases[index], now)
   }
 
   @sense(now, readings, trams)
@@ -44,6 +43,7 @@ pub fn Rings.step(edit self, now: Moment, readings: [Reading], trams: [Tram]) {
 fn Rings.sense(edit self, now: Moment, readings: [Reading], trams: [Tram]) {
   proved require @is_sound() and @can_take(now, readings)
   claim @is_sound() and @plan == old @plan and @now == now
+  claim @has_heard(readings, trams)
   claim every index, state in @states {
     state.is_sensed_from((old self).states[index], @plan.phases[index], now)
   }
@@ -176,14 +176,14 @@ fn Rings.leave_group(edit self) {
   claim @is_decided_from(old self)
 
   @fall_due(:one)
-  prove @is_at_barrier(:two)
+  prove @is_at_barrier(:two) and @is_due(:one)
   @fall_due(:two)
-  prove every state in @states { state.signal.light is not :green or state.due is not none }
+  prove @is_due(:one) and @is_due(:two)
   if @is_held(:one) or @is_held(:two) { return }
 
   @end_green(:one)
   prove @green(:one) is none
-  prove not @is_held(:two) and (@green(:two) is not some(index) or @states[index].due is not none)
+  prove not @is_held(:two) and @is_due(:two)
   @end_green(:two)
   prove @green(:one) is none and @green(:two) is none
   @is_crossing = true

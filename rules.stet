@@ -2,7 +2,8 @@
 // the caller sees.
 
 import ./plan { Movement, Phase }
-import ./signal { Signal }
+import ./signal { Call, Signal }
+import ./trams { Tram }
 
 // Whether a movement may go, or still has time to finish.
 pub spec fn is_in_use(signals: [Signal], movement: Movement) -> Bool {
@@ -36,5 +37,33 @@ pub spec fn walk_is_in_order(phase: Phase, before: Signal, after: Signal, now: M
     :dont_walk => after.walk is :walk
     :walk => after.walk is :flashing and shown_for >= crosswalk.walk
     :flashing => shown_for >= crosswalk.crossing
+  }
+}
+
+// A call keeps its age and its wish to walk until it gets what it asked for, and a new one is dated
+// now.
+pub spec fn call_is_kept(before: Signal, after: Signal, now: Moment) -> Bool {
+  call = before.call else return after.call is not some(new) or new.since == now
+  kept = after.call else return serves(after, call)
+  kept.since == call.since and (kept.wants_walk or not call.wants_walk)
+}
+
+pub spec fn serves(signal: Signal, call: Call) -> Bool {
+  signal.light is :green and (signal.walk is :walk or not call.wants_walk)
+}
+
+pub spec fn is_green_or_called(signal: Signal) -> Bool {
+  signal.light is :green or signal.call is not none
+}
+
+pub spec fn is_walk_or_called(signal: Signal) -> Bool {
+  signal.walk is :walk or (signal.call is some(call) and call.wants_walk)
+}
+
+// If the green is held, it's for a tram on this phase that will arrive before the hold runs out.
+pub spec fn hold_is_useful(signal: Signal, phase: Int, trams: [Tram], now: Moment) -> Bool {
+  hold = signal.hold else return true
+  signal.light is :green and any tram in trams {
+    tram.id == hold.tram and tram.phase == phase and tram.arrives_in < hold.until - now
   }
 }

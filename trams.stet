@@ -22,6 +22,11 @@ pub data Approach {
   has_stuck_tram: Bool = false,
 }
 
+pub spec fn Approach.sums_up(self, trams: [Tram], phase: Int, lead: Duration) -> Bool {
+  (@nearest is not some(nearest) or (nearest.phase == phase and trams.has(nearest)))
+    and (@is_calling or every tram in trams { tram.phase != phase or tram.arrives_in > lead })
+}
+
 pub type Tracker {
   // When each tram that's being reported first said that it would arrive.
   first_expected: Map<Int, Moment> = Map(),
@@ -35,8 +40,12 @@ pub fn Tracker.record(edit self, trams: [Tram], now: Moment) {
 }
 
 pub fn Tracker.approach(self, trams: [Tram], phase: Int, plan: Plan, now: Moment) -> Approach {
+  claim result.sums_up(trams, phase, plan.tram_lead)
+
   var approach = Approach {}
-  for tram in trams {
+  for at, tram in trams {
+    invariant approach.sums_up(trams[..at], phase, plan.tram_lead)
+
     if tram.phase != phase { continue }
 
     is_close = tram.arrives_in <= plan.tram_lead

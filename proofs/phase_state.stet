@@ -7,14 +7,34 @@ pub spec fn PhaseState.is_sound(self, phase: Phase, now: Moment) -> Bool {
     and @signal.walk_since <= now
     and (@signal.walk is :dont_walk or (is_green and phase.crosswalk is not none))
     and (@opposed_since is not some(since) or (is_green and @signal.light_since <= since <= now))
-    and (@due is not some(due) or (due.at <= now and @may_end(phase, now)))
+    and (@due is not some(due) or @may_be_due(due, phase, now))
     and (@signal.call is not some(call) or @may_have(call, phase, now))
+    and (@signal.hold is not some(hold) or @may_hold(hold, phase, now))
+    and (is_green_or_called(@signal) or not (@has_traffic or @trams.is_calling))
 }
 
-spec fn PhaseState.may_end(self, phase: Phase, now: Moment) -> Bool {
-  @opposed_since is not none
+spec fn PhaseState.may_be_due(self, due: Due, phase: Phase, now: Moment) -> Bool {
+  due.at <= now
+    and not (@was_cut and due.reason is :cut_for_tram)
+    and @opposed_since is not none
     and @signal.walk is :dont_walk
     and now - @signal.light_since >= phase.min_green
+}
+
+spec fn PhaseState.may_hold(self, hold: Hold, phase: Phase, now: Moment) -> Bool {
+  (@due is some(due) and hold.until == due.at + phase.tram_extension)
+    and (@trams.nearest is some(tram)
+      and tram.id == hold.tram
+      and tram.arrives_in < hold.until - now)
+}
+
+// A green falls due once, and its end is noted if it's a cut. A cut never follows a cut.
+pub spec fn PhaseState.shares_out_priority(self, before: PhaseState) -> Bool {
+  if before.signal.light is :green and @signal.light is not :green {
+    @was_cut == (@signal.light_reason is :cut_for_tram) and not (@was_cut and before.was_cut)
+  } else {
+    @was_cut == before.was_cut and (before.due is none or @due == before.due)
+  }
 }
 
 // Nobody waits for a signal that's already showing.
@@ -28,6 +48,9 @@ spec fn PhaseState.may_have(self, call: Call, phase: Phase, now: Moment) -> Bool
 pub spec fn PhaseState.is_sensed_from(self, before: PhaseState, phase: Phase, now: Moment) -> Bool {
   light_is_in_order(phase, before.signal, @signal, now)
     and walk_is_in_order(phase, before.signal, @signal, now)
+    and call_is_kept(before.signal, @signal, now)
+    and (@signal.call is not none or before.signal.call is none)
+    and @shares_out_priority(before)
     and (@signal.light is :green) == (before.signal.light is :green)
     and (@signal.walk is not :walk or before.signal.walk is :walk)
 }
@@ -43,4 +66,27 @@ pub spec fn PhaseState.is_decided_from(
     and walk_is_in_order(phase, before.signal, @signal, now)
     and (@signal.light == before.signal.light or before.signal.light is :red | :green)
     and (@signal.walk == before.signal.walk or before.signal.walk is :dont_walk)
+    and call_is_kept(before.signal, @signal, now)
+    and (before.signal.call is none
+      or @signal.call is not none
+      or @signal.walk is :walk
+      or before.signal.light is :red)
+    and @shares_out_priority(before)
+    and (@signal.light != before.signal.light or @signal.light_reason == before.signal.light_reason)
+    and (@signal.call is none or @signal.call == before.signal.call or @signal.light is :yellow)
+    and @has_traffic == before.has_traffic
+    and @trams == before.trams
+}
+
+// What a whole tick may do.
+pub spec fn PhaseState.follows(self, before: PhaseState, phase: Phase, now: Moment) -> Bool {
+  light_is_in_order(phase, before.signal, @signal, now)
+    and walk_is_in_order(phase, before.signal, @signal, now)
+    and call_is_kept(before.signal, @signal, now)
+    and @shares_out_priority(before)
+}
+
+pub spec fn PhaseState.has_heard(self, reading: Reading) -> Bool {
+  (@has_traffic or not reading.is_occupied)
+    and (is_walk_or_called(@signal) or not reading.is_pressed)
 }

@@ -37,3 +37,23 @@ pub spec fn Rings.can_take(self, now: Moment, readings: [Reading]) -> Bool {
     not reading.is_pressed or @plan.phases[index].crosswalk is not none
   }
 }
+
+pub spec fn Rings.has_heard(self, readings: [Reading], trams: [Tram]) -> Bool {
+  readings.size == @states.size and every index, state in @states {
+    state.has_heard(readings[index]) and state.trams.sums_up(trams, index, @plan.tram_lead)
+  }
+}
+
+proof fn decisions_add_up(first: Rings, second: Rings, third: Rings) {
+  about second.is_decided_from(first), third.is_decided_from(second)
+
+  require first.is_sound(), second.is_decided_from(first), third.is_decided_from(second)
+
+  claim third.is_decided_from(first)
+}
+
+spec fn Rings.is_due(self, ring: Ring) -> Bool {
+  require @is_sound()
+
+  @green(ring) is not some(index) or @states[index].due is not none
+}
