@@ -18,7 +18,7 @@ pub type BadTick =
   | negative_arrival
 
 pub type Controller { rings: Rings }
-  claim @rings.is_sound()
+  claim @rings.is_sound() and @rings.is_making_progress()
 
 spec fn Controller.plan(self) -> Plan { @rings.plan }
 
@@ -47,7 +47,7 @@ export fn Controller.tick(
   spec plan = old @plan()
   spec before = old @signals()
 
-  claim fails == not (old self).can_take(now, readings, trams)
+  claim fails == not (old self).rings.can_take(now, readings, trams)
   claim if fails { identical(self, old self) }
   claim if succeeds {
     result == @signals() and result.size == plan.phases.size and @plan() == plan
@@ -117,12 +117,6 @@ export fn Controller.tick(
 
   @rings.step(now, readings, trams)
   @rings.states.map(state => state.signal)
-}
-
-spec fn Controller.can_take(self, now: Moment, readings: [Reading], trams: [Tram]) -> Bool {
-  @rings.can_take(now, readings) and every tram in trams {
-    0 <= tram.phase < @plan().phases.size and tram.arrives_in >= 0s
-  }
 }
 
 fn Controller.mistake_in(self, now: Moment, readings: [Reading], trams: [Tram]) -> BadTick? {

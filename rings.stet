@@ -1,6 +1,6 @@
 // Takes the two rings through their phases, and across the barriers between groups.
 
-part proofs/rings
+part proofs/rings, proofs/progress
 
 import ./phase_state { PhaseState, Reading }
 import ./plan { Plan, Ring }
@@ -23,15 +23,15 @@ pub type Rings {
 
 pub fn Rings.new(plan: Plan, now: Moment) -> Rings {
   proved require plan.is_valid()
-  claim result.is_sound()
+  claim result.is_sound() and result.is_making_progress()
 
   Rings { plan, now, states: List.filled(plan.phases.size, PhaseState.new(now)) }
 }
 
 pub fn Rings.step(edit self, now: Moment, readings: [Reading], trams: [Tram]) {
-  proved require @is_sound() and @can_take(now, readings)
+  proved require @is_sound() and @can_take(now, readings, trams)
   claim @is_sound() and @plan == old @plan and @now == now
-  claim @has_heard(readings, trams)
+  claim @has_heard(readings, trams) and @is_making_progress()
   claim every index, state in @states {
     state.follows((old self).states[index], @plan.phases[index], now)
   }
@@ -41,7 +41,7 @@ pub fn Rings.step(edit self, now: Moment, readings: [Reading], trams: [Tram]) {
 }
 
 fn Rings.sense(edit self, now: Moment, readings: [Reading], trams: [Tram]) {
-  proved require @is_sound() and @can_take(now, readings)
+  proved require @is_sound() and @can_take(now, readings, trams)
   claim @is_sound() and @plan == old @plan and @now == now
   claim @has_heard(readings, trams)
   claim every index, state in @states {
@@ -59,6 +59,7 @@ fn Rings.sense(edit self, now: Moment, readings: [Reading], trams: [Tram]) {
 fn Rings.decide(edit self) {
   proved require @is_sound()
   claim @is_decided_from(old self)
+  claim @is_making_progress()
 
   @cross_barrier()
   @start_next(:one)
@@ -72,6 +73,7 @@ fn Rings.decide(edit self) {
 fn Rings.cross_barrier(edit self) {
   proved require @is_sound()
   claim @is_decided_from(old self)
+  claim @has_work_if_called()
 
   if not @is_finished(:one) or not @is_finished(:two) { return }
 
@@ -85,6 +87,16 @@ fn Rings.is_finished(self, ring: Ring) -> Bool {
 }
 
 fn Rings.next_group(self) -> Int? {
+  claim if result is some(group) {
+    any index, phase in @plan.phases { phase.group == group and @is_called(index) }
+  }
+
+  claim every index, phase in @plan.phases {
+    if @is_called(index) {
+      result is some(group) and not @comes_sooner(phase.group, group)
+    }
+  }
+
   var best: Int? = none
   for index, phase in @plan.phases {
     if @is_called(index) and (best is not some(group) or @comes_sooner(phase.group, group)) {
@@ -103,6 +115,9 @@ fn Rings.comes_sooner(self, group: Int, other: Int) -> Bool {
 fn Rings.start_next(edit self, ring: Ring) {
   proved require @is_sound()
   claim @is_decided_from(old self)
+  claim @only_changes(ring, old self)
+  claim @has_started(ring) and @is_finished(ring) == old @is_finished(ring)
+  claim if old @is_finished(ring) { self == old self }
 
   if @running(ring) is not none { return }
 
@@ -126,12 +141,19 @@ fn Rings.first_ahead(self, ring: Ring) -> Size {
 }
 
 fn Rings.first_call(self, ring: Ring, from: Size) -> Size? {
+  claim if result is some(first) { from <= first < @states.size and @is_called_in(ring, first) }
+  claim every index in from..(result else @states.size) { not @is_called_in(ring, index) }
+
   for index in from..@states.size {
-    phase = @plan.phases[index]
-    if phase.ring == ring and phase.group == @group and @is_called(index) { return index }
+    if @is_called_in(ring, index) { return index }
   }
 
   none
+}
+
+fn Rings.is_called_in(self, ring: Ring, index: Size) -> Bool {
+  phase = @plan.phases[index]
+  phase.ring == ring and phase.group == @group and @is_called(index)
 }
 
 // A green rests until it's opposed, and can give further walks meanwhile. After that it can't, or
@@ -139,6 +161,9 @@ fn Rings.first_call(self, ring: Ring, from: Size) -> Size? {
 fn Rings.rest_or_oppose(edit self, ring: Ring) {
   proved require @is_sound()
   claim @is_decided_from(old self)
+  claim @only_changes(ring, old self)
+  claim @knows_who_waits(ring) and @running(ring) == old @running(ring)
+  claim if @running(ring) is none { self == old self }
 
   index = @green(ring) else return
   if @states[index].opposed_since is not none { return }
@@ -161,7 +186,9 @@ fn Rings.is_opposed(self, green: Size) -> Bool {
 // green until both are ready, since nobody else could use the time.
 fn Rings.end_greens(edit self) {
   proved require @is_sound()
+  proved require @is_ready_to_end_greens()
   claim @is_decided_from(old self)
+  claim @is_making_progress()
 
   if @is_at_barrier(:one) and @is_at_barrier(:two) {
     @leave_group()
@@ -173,7 +200,9 @@ fn Rings.end_greens(edit self) {
 
 fn Rings.leave_group(edit self) {
   proved require @is_sound() and @is_at_barrier(:one) and @is_at_barrier(:two)
+  proved require @is_ready_to_end_greens()
   claim @is_decided_from(old self)
+  claim @is_making_progress()
 
   @fall_due(:one)
   prove @is_at_barrier(:two) and @is_due(:one)
@@ -192,6 +221,12 @@ fn Rings.leave_group(edit self) {
 fn Rings.move_on(edit self, ring: Ring) {
   proved require @is_sound()
   claim @is_decided_from(old self)
+  claim @only_changes(ring, old self) and @latest == old @latest
+  claim self == old self or @is_timing(ring)
+  claim if old @next_phase(ring) is not none and old @running(ring) is some(index) {
+    @is_timing(ring)
+      or (@states[index].signal.light is :green and @states[index].opposed_since is none)
+  }
 
   if @next_phase(ring) is none { return }
 
@@ -223,6 +258,7 @@ fn Rings.is_in_trams_way(self, green: Size) -> Bool {
 fn Rings.fall_due(edit self, ring: Ring) {
   proved require @is_sound()
   claim @is_decided_from(old self)
+  claim @only_changes(ring, old self) and @latest == old @latest
 
   index = @green(ring) else return
   reason = @reason_to_end(index) else return
@@ -236,6 +272,7 @@ fn Rings.is_held(self, ring: Ring) -> Bool {
 fn Rings.end_green(edit self, ring: Ring) {
   proved require @is_sound()
   claim @is_decided_from(old self)
+  claim @only_changes(ring, old self) and @latest == old @latest
 
   index = @green(ring) else return
   @states[index].end_green(@plan.phases[index], @now)

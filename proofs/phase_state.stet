@@ -5,12 +5,26 @@ pub spec fn PhaseState.is_sound(self, phase: Phase, now: Moment) -> Bool {
   is_green = @signal.light is :green
   @signal.light_since <= now
     and @signal.walk_since <= now
+    and @has_no_overdue_timer(phase, now)
     and (@signal.walk is :dont_walk or (is_green and phase.crosswalk is not none))
     and (@opposed_since is not some(since) or (is_green and @signal.light_since <= since <= now))
     and (@due is not some(due) or @may_be_due(due, phase, now))
     and (@signal.call is not some(call) or @may_have(call, phase, now))
     and (@signal.hold is not some(hold) or @may_hold(hold, phase, now))
+    and (@trams.nearest is not some(tram) or tram.arrives_in >= 0s)
     and (is_green_or_called(@signal) or not (@has_traffic or @trams.is_calling))
+}
+
+spec fn PhaseState.has_no_overdue_timer(self, phase: Phase, now: Moment) -> Bool {
+  if @signal.light is :yellow { return now - @signal.light_since <= phase.yellow }
+  if @signal.light is :red_clearance { return now - @signal.light_since <= phase.red_clearance }
+
+  crosswalk = phase.crosswalk else return true
+  match @signal.walk {
+    :walk => now - @signal.walk_since <= crosswalk.walk
+    :flashing => now - @signal.walk_since <= crosswalk.crossing
+    :dont_walk => true
+  }
 }
 
 spec fn PhaseState.may_be_due(self, due: Due, phase: Phase, now: Moment) -> Bool {
@@ -89,4 +103,14 @@ pub spec fn PhaseState.follows(self, before: PhaseState, phase: Phase, now: Mome
 pub spec fn PhaseState.has_heard(self, reading: Reading) -> Bool {
   (@has_traffic or not reading.is_occupied)
     and (is_walk_or_called(@signal) or not reading.is_pressed)
+}
+
+// Whether the phase is using up one of its times. A green that's resting, or that's only waiting
+// for the other ring, isn't.
+pub spec fn PhaseState.is_timing(self, phase: Phase, now: Moment) -> Bool {
+  if @signal.light is not :green { return @signal.light is not :red }
+  if @due is some(due) { return now - due.at <= phase.tram_extension }
+
+  @opposed_since is some(since)
+    and (@signal.walk is not :dont_walk or now - since <= phase.max_green)
 }

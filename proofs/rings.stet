@@ -5,8 +5,7 @@ part of rings
 pub spec fn Rings.is_sound(self) -> Bool {
   @plan.is_valid()
     and @states.size == @plan.phases.size
-    and @has_sound_latest(:one)
-    and @has_sound_latest(:two)
+    and every ring: Ring { @has_sound_latest(ring) }
     and every index, state in @states {
       state.is_sound(@plan.phases[index], @now)
         and (state.signal.light is :red or @latest[Int(@plan.phases[index].ring)] == index)
@@ -32,10 +31,15 @@ spec fn Rings.is_decided_from(self, before: Rings) -> Bool {
     }
 }
 
-pub spec fn Rings.can_take(self, now: Moment, readings: [Reading]) -> Bool {
-  now >= @now and readings.size == @plan.phases.size and every index, reading in readings {
-    not reading.is_pressed or @plan.phases[index].crosswalk is not none
-  }
+pub spec fn Rings.can_take(self, now: Moment, readings: [Reading], trams: [Tram]) -> Bool {
+  now >= @now
+    and every tram in trams {
+      0 <= tram.phase < @plan.phases.size and tram.arrives_in >= 0s
+    }
+    and readings.size == @plan.phases.size
+    and every index, reading in readings {
+      not reading.is_pressed or @plan.phases[index].crosswalk is not none
+    }
 }
 
 pub spec fn Rings.has_heard(self, readings: [Reading], trams: [Tram]) -> Bool {
