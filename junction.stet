@@ -17,8 +17,13 @@ pub type BadTick =
   | unknown_tram_phase
   | negative_arrival
 
-pub type Controller { rings: Rings }
+pub type Controller {
+  rings: Rings,
+  // Whether every tick so far has come within the plan's `tick` of the one before.
+  is_punctual: ProofOnly<Bool> = proof_only(true),
+}
   claim @rings.is_sound() and @rings.is_making_progress()
+  claim if @is_punctual { @rings.is_on_schedule() }
 
 spec fn Controller.plan(self) -> Plan { @rings.plan }
 
@@ -28,7 +33,7 @@ spec fn Controller.signals(self) -> [Signal] { @rings.states.map(state => state.
 // Starts with every signal red, or explains why the plan can't be run.
 export fn Controller.new(plan: Plan, now: Moment) -> Controller fails Refusal {
   claim succeeds == plan.is_valid()
-  claim if succeeds { result.plan() == plan }
+  claim if succeeds { result.plan() == plan and result.is_punctual }
   claim if succeeds {
     every signal in result.signals() { signal.light is :red and signal.walk is :dont_walk }
   }
@@ -113,8 +118,14 @@ export fn Controller.tick(
     state.shares_out_priority((old self).rings.states[index])
   }
 
+  // `longest_wait` has the limit on waits, which holds for as long as this does.
+  claim if succeeds {
+    @is_punctual == old (@is_punctual and now - @rings.now <= plan.tick)
+  }
+
   if @mistake_in(now, readings, trams) is some(mistake) { fail mistake }
 
+  @is_punctual = proof_only(@is_punctual and now - @rings.now <= @rings.plan.tick)
   @rings.step(now, readings, trams)
   @rings.states.map(state => state.signal)
 }
@@ -139,7 +150,20 @@ fn Controller.mistake_in(self, now: Moment, readings: [Reading], trams: [Tram]) 
 // Returns the longest that a call on this phase can wait, whatever the trams and the detectors do,
 // as long as no tick is late. It's none if there's no such phase.
 export fn Controller.longest_wait(self, phase: Int) -> Duration? {
+  claim (result is not none) == (0 <= phase < @plan().phases.size)
+
+  // **Limited waits.** No call is ever older than this.
+  claim if @is_punctual and result is some(limit) and @signals()[phase].call is some(call) {
+    @rings.now - call.since <= limit
+  }
+
   if not 0 <= phase < @rings.plan.phases.size { return none }
+
+  prove if @is_punctual and @signals()[phase].call is some(call) {
+    (@rings.now - call.since).micros() <= wait_limit.wait_bound(@plan(), phase)
+  } by {
+    rings.schedule_limits_age(@rings, phase)
+  }
 
   wait_limit.longest_wait(@rings.plan, phase)
 }

@@ -10,6 +10,7 @@ import ./rules {
 }
 import ./signal { Call, Hold, Reason, Signal }
 import ./trams { Approach }
+import ./wait_limit { clearing_time, timer, turn_time }
 
 // What one phase's detectors say at a tick.
 pub data Reading { is_occupied: Bool, is_pressed: Bool }

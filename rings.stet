@@ -1,11 +1,12 @@
 // Takes the two rings through their phases, and across the barriers between groups.
 
-part proofs/rings, proofs/progress
+part proofs/rings, proofs/progress, proofs/waiting
 
 import ./phase_state { PhaseState, Reading }
 import ./plan { Plan, Ring }
 import ./signal { Reason }
 import ./trams { Tracker, Tram }
+import ./wait_limit
 
 pub type Rings {
   pub readonly plan: Plan,
@@ -23,30 +24,34 @@ pub type Rings {
 
 pub fn Rings.new(plan: Plan, now: Moment) -> Rings {
   proved require plan.is_valid()
-  claim result.is_sound() and result.is_making_progress()
+  claim result.is_sound() and result.is_making_progress() and result.is_on_schedule()
 
   Rings { plan, now, states: List.filled(plan.phases.size, PhaseState.new(now)) }
 }
 
 pub fn Rings.step(edit self, now: Moment, readings: [Reading], trams: [Tram]) {
-  proved require @is_sound() and @can_take(now, readings, trams)
+  proved require @is_sound() and @is_making_progress() and @can_take(now, readings, trams)
   claim @is_sound() and @plan == old @plan and @now == now
   claim @has_heard(readings, trams) and @is_making_progress()
   claim every index, state in @states {
     state.follows((old self).states[index], @plan.phases[index], now)
   }
 
+  claim if (old self).is_on_schedule() and now - old @now <= @plan.tick { @is_on_schedule() }
+
+  spec before = self
+  spec is_punctual = @is_on_schedule() and now - @now <= @plan.tick
   @sense(now, readings, trams)
+  prove if is_punctual { @is_on_schedule() } by { sensing_keeps_schedule(before, self) }
+
+  spec sensed = self
   @decide()
+  prove if is_punctual { @is_on_schedule() } by { deciding_keeps_schedule(sensed, self) }
 }
 
 fn Rings.sense(edit self, now: Moment, readings: [Reading], trams: [Tram]) {
   proved require @is_sound() and @can_take(now, readings, trams)
-  claim @is_sound() and @plan == old @plan and @now == now
-  claim @has_heard(readings, trams)
-  claim every index, state in @states {
-    state.is_sensed_from((old self).states[index], @plan.phases[index], now)
-  }
+  claim @is_sensed_from(old self) and @now == now and @has_heard(readings, trams)
 
   @now = now
   @tracker.record(trams, now)
@@ -58,7 +63,7 @@ fn Rings.sense(edit self, now: Moment, readings: [Reading], trams: [Tram]) {
 
 fn Rings.decide(edit self) {
   proved require @is_sound()
-  claim @is_decided_from(old self)
+  claim @is_decided_from(old self) and @delays_nobody(old self)
   claim @is_making_progress()
 
   @cross_barrier()
@@ -72,7 +77,7 @@ fn Rings.decide(edit self) {
 // Moves on to the next group that has a call, once this one is finished and has cleared.
 fn Rings.cross_barrier(edit self) {
   proved require @is_sound()
-  claim @is_decided_from(old self)
+  claim @is_decided_from(old self) and @delays_nobody(old self)
   claim @has_work_if_called()
 
   if not @is_finished(:one) or not @is_finished(:two) { return }
@@ -114,7 +119,7 @@ fn Rings.comes_sooner(self, group: Int, other: Int) -> Bool {
 
 fn Rings.start_next(edit self, ring: Ring) {
   proved require @is_sound()
-  claim @is_decided_from(old self)
+  claim @is_decided_from(old self) and @delays_nobody(old self)
   claim @only_changes(ring, old self)
   claim @has_started(ring) and @is_finished(ring) == old @is_finished(ring)
   claim if old @is_finished(ring) { self == old self }
@@ -160,7 +165,7 @@ fn Rings.is_called_in(self, ring: Ring, index: Size) -> Bool {
 // a steady stream of people would keep it for good.
 fn Rings.rest_or_oppose(edit self, ring: Ring) {
   proved require @is_sound()
-  claim @is_decided_from(old self)
+  claim @is_decided_from(old self) and @delays_nobody(old self)
   claim @only_changes(ring, old self)
   claim @knows_who_waits(ring) and @running(ring) == old @running(ring)
   claim if @running(ring) is none { self == old self }
@@ -187,7 +192,7 @@ fn Rings.is_opposed(self, green: Size) -> Bool {
 fn Rings.end_greens(edit self) {
   proved require @is_sound()
   proved require @is_ready_to_end_greens()
-  claim @is_decided_from(old self)
+  claim @is_decided_from(old self) and @delays_nobody(old self)
   claim @is_making_progress()
 
   if @is_at_barrier(:one) and @is_at_barrier(:two) {
@@ -201,7 +206,7 @@ fn Rings.end_greens(edit self) {
 fn Rings.leave_group(edit self) {
   proved require @is_sound() and @is_at_barrier(:one) and @is_at_barrier(:two)
   proved require @is_ready_to_end_greens()
-  claim @is_decided_from(old self)
+  claim @is_decided_from(old self) and @delays_nobody(old self)
   claim @is_making_progress()
 
   @fall_due(:one)
@@ -220,7 +225,7 @@ fn Rings.leave_group(edit self) {
 
 fn Rings.move_on(edit self, ring: Ring) {
   proved require @is_sound()
-  claim @is_decided_from(old self)
+  claim @is_decided_from(old self) and @delays_nobody(old self)
   claim @only_changes(ring, old self) and @latest == old @latest
   claim self == old self or @is_timing(ring)
   claim if old @next_phase(ring) is not none and old @running(ring) is some(index) {
@@ -257,7 +262,7 @@ fn Rings.is_in_trams_way(self, green: Size) -> Bool {
 
 fn Rings.fall_due(edit self, ring: Ring) {
   proved require @is_sound()
-  claim @is_decided_from(old self)
+  claim @is_decided_from(old self) and @delays_nobody(old self)
   claim @only_changes(ring, old self) and @latest == old @latest
 
   index = @green(ring) else return
@@ -271,7 +276,7 @@ fn Rings.is_held(self, ring: Ring) -> Bool {
 
 fn Rings.end_green(edit self, ring: Ring) {
   proved require @is_sound()
-  claim @is_decided_from(old self)
+  claim @is_decided_from(old self) and @delays_nobody(old self)
   claim @only_changes(ring, old self) and @latest == old @latest
 
   index = @green(ring) else return

@@ -4,14 +4,27 @@ import ./plan { Phase, Plan }
 
 // At worst every phase takes one whole turn first, with the two rings never overlapping.
 pub fn longest_wait(plan: Plan, caller: Size) -> Duration {
+  proved require plan.is_valid() and caller < plan.phases.size
+  claim result.micros() == min(wait_bound(plan, caller), most_micros)
+
   var total = 0s
-  for other in 0..plan.phases.size { total += longest_delay(plan, other, caller) }
+  for other in 0..plan.phases.size {
+    invariant total >= 0s
+    invariant total.micros()
+      == min(range_list(0, other).sum(index => delay_bound(plan, index, caller)), most_micros)
+
+    total += longest_delay(plan, other, caller)
+  }
+
   total
 }
 
 // Returns how long one phase can delay a call. Any timer may run out just after a tick, so each
 // counts for one tick more.
 fn longest_delay(plan: Plan, other: Size, caller: Size) -> Duration {
+  proved require plan.is_valid() and other < plan.phases.size and caller < plan.phases.size
+  claim result >= 0s and result.micros() == min(delay_bound(plan, other, caller), most_micros)
+
   (phase, called, tick) = (plan.phases[other], plan.phases[caller], plan.tick)
   clearing = phase.yellow + tick + phase.red_clearance + tick
   turn = longest_green(phase, tick) + phase.tram_extension + tick + clearing
@@ -33,3 +46,42 @@ fn longest_green(phase: Phase, tick: Duration) -> Duration {
   crosswalk = phase.crosswalk else return phase.max_green + tick
   max(phase.max_green + tick, crosswalk.walk + tick + crosswalk.crossing + tick)
 }
+
+// The rest says the same for proofs, in exact microseconds. A Duration stops at this many, which no
+// two Moments are further apart than.
+const most_micros = 1 << 60
+
+pub spec fn wait_bound(plan: Plan, caller: Size) -> Int {
+  range_list(0, plan.phases.size).sum(other => delay_bound(plan, other, caller))
+}
+
+pub spec fn delay_bound(plan: Plan, other: Int, caller: Size) -> Int {
+  phase = plan.phases.get(other) else return 0
+  called = plan.phases.get(caller) else return 0
+  is_earlier = other < caller and phase.ring == called.ring and phase.group == called.group
+  turn_time(phase, plan.tick)
+    + (if other == caller and phase.crosswalk is some(crosswalk) {
+      timer(crosswalk.crossing, plan.tick)
+    } else {
+      0
+    })
+    + (if is_earlier { clearing_time(phase, plan.tick) } else { 0 })
+}
+
+pub spec fn turn_time(phase: Phase, tick: Duration) -> Int {
+  walking = if phase.crosswalk is some(crosswalk) {
+    timer(crosswalk.walk, tick) + timer(crosswalk.crossing, tick)
+  } else {
+    0
+  }
+
+  max(timer(phase.max_green, tick), walking)
+    + timer(phase.tram_extension, tick)
+    + clearing_time(phase, tick)
+}
+
+pub spec fn clearing_time(phase: Phase, tick: Duration) -> Int {
+  timer(phase.yellow, tick) + timer(phase.red_clearance, tick)
+}
+
+pub spec fn timer(length: Duration, tick: Duration) -> Int { length.micros() + tick.micros() }

@@ -114,3 +114,58 @@ pub spec fn PhaseState.is_timing(self, phase: Phase, now: Moment) -> Bool {
   @opposed_since is some(since)
     and (@signal.walk is not :dont_walk or now - since <= phase.max_green)
 }
+
+// The most microseconds that the phase can use before it has cleared. That leaves out time spent
+// resting, or waiting for the other ring.
+pub spec fn PhaseState.time_left(self, phase: Phase, tick: Duration, now: Moment) -> Int {
+  shown_for = now - @signal.light_since
+  match @signal.light {
+    :red => 0
+    :red_clearance => rest_of(phase.red_clearance, shown_for, tick)
+    :yellow => rest_of(phase.yellow, shown_for, tick) + timer(phase.red_clearance, tick)
+    :green => @green_left(phase, tick, now) + clearing_time(phase, tick)
+  }
+}
+
+spec fn PhaseState.green_left(self, phase: Phase, tick: Duration, now: Moment) -> Int {
+  if @due is some(due) { return rest_of(phase.tram_extension, now - due.at, tick) }
+
+  since = @opposed_since else return turn_time(phase, tick) - clearing_time(phase, tick)
+  walking = if @signal.walk is :walk and phase.crosswalk is some(crosswalk) {
+    rest_of(crosswalk.walk, now - @signal.walk_since, tick) + timer(crosswalk.crossing, tick)
+  } else {
+    @crossing_left(phase, tick, now)
+  }
+
+  max(rest_of(phase.max_green, now - since, tick), walking) + timer(phase.tram_extension, tick)
+}
+
+pub spec fn PhaseState.crossing_left(self, phase: Phase, tick: Duration, now: Moment) -> Int {
+  crosswalk = phase.crosswalk else return 0
+  if @signal.walk is :flashing {
+    rest_of(crosswalk.crossing, now - @signal.walk_since, tick)
+  } else {
+    0
+  }
+}
+
+spec fn rest_of(length: Duration, used: Duration, tick: Duration) -> Int {
+  max(timer(length, tick) - used.micros(), 0)
+}
+
+// No time that's left grows between two ticks, and one that's running falls by all that has passed.
+pub spec fn PhaseState.uses_up_time(
+  self,
+  before: PhaseState,
+  phase: Phase,
+  tick: Duration,
+  then: Moment,
+  now: Moment,
+) -> Bool {
+  passed = if now - then <= tick { (now - then).micros() } else { 0 }
+  used = before.time_left(phase, tick, then) - @time_left(phase, tick, now)
+  crossed = before.crossing_left(phase, tick, then) - @crossing_left(phase, tick, now)
+  used >= (if before.is_timing(phase, then) { passed } else { 0 })
+    and (before.signal.walk is :walk
+      or crossed >= (if before.signal.walk is :flashing { passed } else { 0 }))
+}

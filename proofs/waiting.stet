@@ -1,0 +1,206 @@
+// Shows that no call outlasts its limit. Each phase can still delay a call by some time. No
+// decision adds to any of those delays, and each tick takes its own length off one of them, since a
+// timer is always running (progress.stet). So a call's age plus its delays never grows.
+
+part of rings
+
+pub spec fn Rings.is_on_schedule(self) -> Bool {
+  require @is_sound()
+
+  every caller, state in @states {
+    state.signal.call is not some(call)
+      or (@now - call.since).micros() + @total_delay(caller) <= wait_limit.wait_bound(@plan, caller)
+  }
+}
+
+spec fn Rings.total_delay(self, caller: Size) -> Int {
+  require @is_sound(), caller < @states.size
+
+  range_list(0, @states.size).sum(other => @delay(other, caller))
+}
+
+// The most that one phase can still delay another's call, in microseconds.
+spec fn Rings.delay(self, other: Int, caller: Size) -> Int {
+  require @is_sound(), caller < @states.size
+
+  phase = @plan.phases.get(other) else return 0
+  called = @plan.phases[caller]
+  is_in_line = phase.ring == called.ring and phase.group == called.group
+  turn = wait_limit.turn_time(phase, @plan.tick)
+  running = @states[other].time_left(phase, @plan.tick, @now)
+    + if other == caller { @states[other].crossing_left(phase, @plan.tick, @now) } else { 0 }
+
+  // A call that's ahead of its ring only waits for the phases between.
+  if @is_ahead(caller) {
+    if not is_in_line { return 0 }
+    return running + if other < caller and @is_ahead(other) { turn } else { 0 }
+  }
+
+  // Until another group is waiting, the other ring can go back and start any of its phases again.
+  if not @is_leaving() and phase.group == @group and not is_in_line { return turn }
+
+  goes_first =
+    @is_ahead(other) or @comes_sooner(phase.group, called.group) or (is_in_line and other < caller)
+  running + if goes_first { turn } else { 0 }
+}
+
+// No call that was already waiting has been put off.
+spec fn Rings.delays_nobody(self, before: Rings) -> Bool {
+  require @is_sound(), before.is_sound(), @states.size == before.states.size
+
+  every caller in 0..@states.size {
+    every other in 0..@states.size {
+      if @is_called(caller) and before.is_called(caller) {
+        @delay(other, caller) <= before.delay(other, caller)
+      }
+    }
+  }
+}
+
+proof fn delays_are_bounded(rings: Rings, caller: Size) {
+  require rings.is_sound(), caller < rings.states.size
+  claim 0 <= rings.total_delay(caller) <= wait_limit.wait_bound(rings.plan, caller)
+
+  prove every other in 0..rings.states.size {
+    0 <= rings.delay(other, caller) <= wait_limit.delay_bound(rings.plan, other, caller)
+  }
+
+  sum_le(range_list(0, rings.states.size), _ => 0, other => rings.delay(other, caller))
+  sum_le(
+    range_list(0, rings.states.size),
+    other => rings.delay(other, caller),
+    other => wait_limit.delay_bound(rings.plan, other, caller),
+  )
+}
+
+proof fn total_falls(before: Rings, after: Rings, caller: Size, timer: Size, gain: Int) {
+  require before.is_sound(), after.is_sound(), after.states.size == before.states.size
+  require caller < before.states.size, timer < before.states.size
+  require before.is_called(caller), after.is_called(caller), after.delays_nobody(before)
+  require after.delay(timer, caller) + gain <= before.delay(timer, caller)
+  claim after.total_delay(caller) + gain <= before.total_delay(caller)
+
+  spec all = range_list(0, before.states.size)
+  sum_le(
+    all,
+    other => after.delay(other, caller) + if other == timer { gain } else { 0 },
+    other => before.delay(other, caller),
+  )
+  sum_differs_at(
+    all,
+    timer,
+    other => after.delay(other, caller) + if other == timer { gain } else { 0 },
+    other => after.delay(other, caller),
+  )
+}
+
+// What `sense` does, as far as waits are concerned.
+spec fn Rings.is_sensed_from(self, before: Rings) -> Bool {
+  @is_sound()
+    and @plan == before.plan
+    and @now >= before.now
+    and @states.size == before.states.size
+    and (@group, @latest, @is_crossing) == (before.group, before.latest, before.is_crossing)
+    and every index, state in @states {
+      state.is_sensed_from(before.states[index], @plan.phases[index], @now)
+        and state.uses_up_time(
+          before.states[index],
+          @plan.phases[index],
+          @plan.tick,
+          before.now,
+          @now,
+        )
+    }
+}
+
+proof fn sensing_delays_nobody(before: Rings, after: Rings) {
+  require before.is_sound(), after.is_sensed_from(before)
+  claim after.delays_nobody(before)
+
+  prove if before.is_leaving() { after.is_leaving() }
+}
+
+proof fn a_tick_gains(before: Rings, after: Rings, caller: Size) {
+  require before.is_sound(), before.is_making_progress(), after.is_sensed_from(before)
+  require after.now - before.now <= before.plan.tick
+  require caller < before.states.size, before.is_called(caller)
+  claim after.total_delay(caller) + (after.now - before.now).micros() <= before.total_delay(caller)
+
+  sensing_delays_nobody(before, after)
+  prove if before.is_leaving() { after.is_leaving() }
+  prove before.has_timer_for(caller)
+  spec own = before.plan.phases[caller].ring
+  spec ring = if before.is_timing(own) {
+    own
+  } else if before.is_timing(:one) {
+    Ring.one
+  } else {
+    Ring.two
+  }
+
+  spec timer = if before.states[caller].signal.walk is :flashing {
+    caller
+  } else {
+    before.latest[Int(ring)] else caller
+  }
+
+  total_falls(before, after, caller, timer, (after.now - before.now).micros())
+}
+
+proof fn sensing_keeps_schedule(before: Rings, after: Rings) {
+  require before.is_sound(), before.is_making_progress(), after.is_sensed_from(before)
+  require before.is_on_schedule(), after.now - before.now <= before.plan.tick
+  claim after.is_on_schedule()
+
+  prove every caller in 0..after.states.size {
+    after.total_delay(caller) <= wait_limit.wait_bound(after.plan, caller)
+  } by {
+    delays_are_bounded(after, caller)
+  }
+
+  prove every caller in 0..after.states.size {
+    if before.is_called(caller) {
+      after.total_delay(caller) + (after.now - before.now).micros() <= before.total_delay(caller)
+    }
+  } by {
+    a_tick_gains(before, after, caller)
+  }
+}
+
+proof fn deciding_keeps_schedule(before: Rings, after: Rings) {
+  require before.is_sound(), after.is_decided_from(before), after.delays_nobody(before)
+  require before.is_on_schedule()
+  claim after.is_on_schedule()
+
+  prove every caller in 0..after.states.size {
+    after.total_delay(caller) <= wait_limit.wait_bound(after.plan, caller)
+  } by {
+    delays_are_bounded(after, caller)
+  }
+
+  prove every caller in 0..after.states.size {
+    if before.is_called(caller) and after.is_called(caller) {
+      after.total_delay(caller) <= before.total_delay(caller)
+    }
+  } by {
+    total_falls(before, after, caller, caller, 0)
+  }
+}
+
+proof fn delays_add_up(first: Rings, second: Rings, third: Rings) {
+  about second.delays_nobody(first), third.delays_nobody(second)
+
+  require first.is_sound(), second.is_decided_from(first), third.is_decided_from(second)
+  require second.delays_nobody(first), third.delays_nobody(second)
+
+  claim third.delays_nobody(first)
+}
+
+pub proof fn schedule_limits_age(rings: Rings, caller: Size) {
+  require rings.is_sound(), rings.is_on_schedule(), caller < rings.states.size
+  claim if rings.states[caller].signal.call is some(call) {
+    (rings.now - call.since).micros() <= wait_limit.wait_bound(rings.plan, caller)
+  }
+
+  delays_are_bounded(rings, caller)
+}
