@@ -1,6 +1,10 @@
 // Decides which lights are green at an intersection. The caller owns the lamps, the detectors and
 // the clock.
 
+// A panic would end the C program with the lamps as they were.
+must not panic
+must terminate
+
 import ./phase_state { Reading }
 import ./plan { Plan, Refusal }
 import ./rings { Rings }

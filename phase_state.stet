@@ -118,6 +118,8 @@ fn PhaseState.demand(self, phase: Phase) -> Reason? {
 }
 
 pub fn PhaseState.start_green(edit self, now: Moment) {
+  proved require @signal.call is not none
+
   call = @signal.call else panic("only a phase with a call is started")
   @signal.show(:green, if @trams.is_calling { :tram } else { call.reason }, now)
   if call.wants_walk { @signal.show_walk(:walk, :button, now) }

@@ -21,6 +21,8 @@ pub type Rings {
   // Once the rings have set off for the next group, a new call in this one has to wait.
   is_crossing: Bool = true,
 }
+  where states.size == plan.phases.size
+    and every phase in latest { phase is not some(index) or index < states.size }
 
 pub fn Rings.new(plan: Plan, now: Moment) -> Rings {
   proved require plan.is_valid()
@@ -157,6 +159,8 @@ fn Rings.first_call(self, ring: Ring, from: Size) -> Size? {
 }
 
 fn Rings.is_called_in(self, ring: Ring, index: Size) -> Bool {
+  require index < @states.size
+
   phase = @plan.phases[index]
   phase.ring == ring and phase.group == @group and @is_called(index)
 }
@@ -182,6 +186,8 @@ fn Rings.rest_or_oppose(edit self, ring: Ring) {
 
 // Whether anybody is waiting who can't go until this green ends.
 fn Rings.is_opposed(self, green: Size) -> Bool {
+  require green < @states.size
+
   any index, phase in @plan.phases {
     index != green and @is_called(index) and not phase.can_run_with(@plan.phases[green])
   }
@@ -247,12 +253,16 @@ fn Rings.is_at_barrier(self, ring: Ring) -> Bool {
 }
 
 fn Rings.reason_to_end(self, green: Size) -> Reason? {
+  require green < @states.size
+
   @states[green].reason_to_end(@plan.phases[green], @is_in_trams_way(green), @now)
 }
 
 // Whether a tram can't get its green until this one ends. That includes a tram in the other ring
 // that has missed its turn in this group, and has to wait for the rings to go all the way round.
 fn Rings.is_in_trams_way(self, green: Size) -> Bool {
+  require green < @states.size
+
   any index, phase in @plan.phases {
     @states[index].wants_early_green()
       and (not phase.can_run_with(@plan.phases[green])
@@ -264,6 +274,7 @@ fn Rings.fall_due(edit self, ring: Ring) {
   proved require @is_sound()
   claim @is_decided_from(old self) and @delays_nobody(old self)
   claim @only_changes(ring, old self) and @latest == old @latest
+  claim if old @is_at_barrier(ring) { @is_due(ring) }
 
   index = @green(ring) else return
   reason = @reason_to_end(index) else return
@@ -278,6 +289,7 @@ fn Rings.end_green(edit self, ring: Ring) {
   proved require @is_sound()
   claim @is_decided_from(old self) and @delays_nobody(old self)
   claim @only_changes(ring, old self) and @latest == old @latest
+  claim if old (@is_due(ring) and not @is_held(ring)) { @green(ring) is none }
 
   index = @green(ring) else return
   @states[index].end_green(@plan.phases[index], @now)
@@ -294,7 +306,11 @@ fn Rings.green(self, ring: Ring) -> Size? {
   if @states[index].signal.light is :green { index } else { none }
 }
 
-fn Rings.is_called(self, index: Size) -> Bool { @states[index].signal.call is not none }
+fn Rings.is_called(self, index: Size) -> Bool {
+  require index < @states.size
+
+  @states[index].signal.call is not none
+}
 
 fn Rings.is_other_group_waiting(self) -> Bool {
   any index, phase in @plan.phases { phase.group != @group and @is_called(index) }
