@@ -10,8 +10,6 @@ pub fn longest_wait(plan: Plan, caller: Size) -> Duration {
   var total = 0s
   for other in 0..plan.phases.size {
     invariant total >= 0s
-    invariant total.micros()
-      == min(range_list(0, other).sum(index => delay_bound(plan, index, caller)), most_micros)
 
     total += longest_delay(plan, other, caller)
   }

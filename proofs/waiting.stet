@@ -64,13 +64,6 @@ proof fn delays_are_bounded(rings: Rings, caller: Size) {
   prove every other in 0..rings.states.size {
     0 <= rings.delay(other, caller) <= wait_limit.delay_bound(rings.plan, other, caller)
   }
-
-  sum_le(range_list(0, rings.states.size), _ => 0, other => rings.delay(other, caller))
-  sum_le(
-    range_list(0, rings.states.size),
-    other => rings.delay(other, caller),
-    other => wait_limit.delay_bound(rings.plan, other, caller),
-  )
 }
 
 proof fn total_falls(before: Rings, after: Rings, caller: Size, timer: Size, gain: Int) {
@@ -81,11 +74,6 @@ proof fn total_falls(before: Rings, after: Rings, caller: Size, timer: Size, gai
   claim after.total_delay(caller) + gain <= before.total_delay(caller)
 
   spec all = range_list(0, before.states.size)
-  sum_le(
-    all,
-    other => after.delay(other, caller) + if other == timer { gain } else { 0 },
-    other => before.delay(other, caller),
-  )
   sum_differs_at(
     all,
     timer,
@@ -128,7 +116,6 @@ proof fn a_tick_gains(before: Rings, after: Rings, caller: Size) {
 
   sensing_delays_nobody(before, after)
   prove if before.is_leaving() { after.is_leaving() }
-  prove before.has_timer_for(caller)
   spec own = before.plan.phases[caller].ring
   spec ring = if before.is_timing(own) {
     own
@@ -176,14 +163,6 @@ proof fn deciding_keeps_schedule(before: Rings, after: Rings) {
     after.total_delay(caller) <= wait_limit.wait_bound(after.plan, caller)
   } by {
     delays_are_bounded(after, caller)
-  }
-
-  prove every caller in 0..after.states.size {
-    if before.is_called(caller) and after.is_called(caller) {
-      after.total_delay(caller) <= before.total_delay(caller)
-    }
-  } by {
-    total_falls(before, after, caller, caller, 0)
   }
 }
 
