@@ -37,7 +37,10 @@ spec fn Controller.signals(self) -> [Signal] { @rings.states.map(state => state.
 // Starts with every signal red, or explains why the plan can't be run.
 export fn Controller.new(plan: Plan, now: Moment) -> Controller fails Refusal {
   claim succeeds == plan.is_valid()
-  claim if succeeds { result.plan() == plan and result.is_punctual }
+  claim if succeeds {
+    result.plan() == plan and result.rings.now == now and result.is_punctual
+  }
+
   claim if succeeds {
     every signal in result.signals() { signal.light is :red and signal.walk is :dont_walk }
   }
@@ -57,7 +60,7 @@ export fn Controller.tick(
   spec before = old @signals()
 
   claim fails == not (old self).rings.can_take(now, readings, trams)
-  claim if fails { identical(self, old self) }
+  claim if fails { identical(self, old self) } else { @rings.now == now }
   claim if succeeds {
     result == @signals() and result.size == plan.phases.size and @plan() == plan
   }
