@@ -12,3 +12,18 @@
 4. A green is held for a tram only if that tram can reach it before the hold runs out.
 5. Once I've been detected or have pressed the button, I'm not forgotten, and I get my turn within a time that's known from the plan, whatever the trams and the detectors do.
 6. Trams never cut a street's green short twice in a row.
+
+## Other rules
+- Every signal starts red, and the first call is served at once. There's no start-up flash.
+- With nobody else waiting, a green rests where it is. The maximum green counts from when somebody starts to wait for it to end.
+- A walk and its crossing time may outlast the maximum green.
+- A press during a green gets a walk in that green only if nobody else is waiting. Otherwise it waits for the next one.
+- A vehicle that was detected within the passage time before a yellow calls the phase back, since the yellow may have stopped it.
+- At the barrier, a ring that's ready stays green until the other is too. So the green beside a held one lasts longer as well, and time spent waiting there isn't taken from a tram's extension.
+- A ring goes back to an earlier phase of its group only if no other group is waiting. Once the rings have set off for the barrier, a new call in the old group waits for its next visit.
+- A tram has to arrive strictly before the hold runs out. The hold is dropped as soon as no tram can.
+- A tram is overdue from the arrival time that it first gave. That's forgotten once a tick leaves its id out.
+- A failed detector is trusted again as soon as its reading changes.
+- A dead detector is only noticed on a phase that has a `silent_after`, and a dead button or tram detector never is. Whoever isn't detected has no limit on their wait, unless their phase is on recall, which gives a green but no walk.
+- A tick may repeat the last one's time. Each interval counts from the tick that first showed it.
+- On the bench, a tick is 0.1 s, arrivals are random, a queue moves one car every 2 s, nobody enters on a yellow, and trams have their own track and are seen 40 s ahead. Those still waiting at the end count in the waits.

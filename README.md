@@ -1,2 +1,96 @@
 # Junction
-A library, called from C, that decides which lights are green at a simulated intersection. SPEC.md says what it's for, and NOTES.md has its rules.
+A library, called from C, that decides which lights are green at a simulated intersection. It runs a two-ring timing plan, helps trams through, protects people on the crosswalks, and keeps side streets moving. It comes with a bench, a small C program that stands in for the roadside cabinet and tries a plan on simulated traffic.
+
+## Run the bench
+```sh
+stet build --lib c junction.stet -o dist/c
+cc -O2 -iquote dist/c hosts/c/*.c dist/c/junction_rt.c dist/c/libjunction.a -pthread -o dist/bench
+dist/bench plans/rush-hour.plan
+dist/bench --no-priority plans/rush-hour.plan
+```
+It prints a timeline with a column for each phase, and then everyone's waits. With `--no-priority` the same traffic arrives, but trams are treated as cars. Here are a few rows:
+```text
+     time  1  2  3  4  5  6  7  8
+   3:12.5  .  .  .  .  .  y  .  y   north: yellow (cut short for a tram)
+   3:16.0  .  .  .  .  .  r  .  r   north: red (the yellow is over)
+   3:18.0  .  GW .  G  .  .  .  .   east: walk (the button was pressed)
+   3:18.0  .  GW .  G  .  .  .  .   west: green (a tram is coming)
+
+Waits, in seconds        count     mean  longest  still waiting
+cars    north              235     31.3    168.7              4
+trams   west                16      0.6      9.4              0
+```
+To try your own plan, edit a copy of [plans/rush-hour.plan](plans/rush-hour.plan), which uses every setting. The bench exits with 1 if the library refuses the plan, and with 2 if the file can't be read.
+
+## Call the library
+Make a controller from a plan. Then on every tick, pass it the time, a reading for each phase, and the trams that are approaching. It returns a signal for each phase, with when and why each lamp last changed. Times are in microseconds, and a phase is named by its index in the plan. dist/c/junction.h has all the types.
+```c
+#include <stdio.h>
+#include "junction.h"
+
+#define SECOND 1000000LL
+
+static junction_Phase street(junction_Text name, int group) {
+  return (junction_Phase){
+    .name = name, .ring = junction_Ring_one, .group = group,
+    .min_green = 5 * SECOND, .max_green = 30 * SECOND, .fallback_green = 15 * SECOND, .passage = 2 * SECOND,
+    .yellow = 3 * SECOND, .red_clearance = 2 * SECOND, .tram_extension = 10 * SECOND,
+  };
+}
+
+int main(void) {
+  junction_Phase phases[] = {street((junction_Text){"main", 4, 0}, 1), street((junction_Text){"side", 4, 0}, 2)};
+  junction_Conflict conflict = {.first = {.phase = 0}, .second = {.phase = 1}};
+  junction_Plan plan = {
+    .phases = {phases, 2, 0}, .conflicts = {&conflict, 1, 0},
+    .tick = SECOND, .tram_lead = 20 * SECOND, .stuck_after = 300 * SECOND,
+  };
+  junction_ControllerOrRefusal made = junction_Controller_new(&plan, 0);
+  if (made.kind == junction_ControllerOrRefusal_failed) {
+    printf("%.*s\n", (int)made.failed.explanation.size, made.failed.explanation.data);
+    junction_drop_Refusal(&made.failed);
+    return 1;
+  }
+
+  // A car waits on the side street, and a tram reaches the main street's stop line at 12 s.
+  for (int second = 0; second <= 20; second++) {
+    junction_Reading readings[] = {{.is_occupied = false}, {.is_occupied = true}};
+    junction_Tram tram = {.id = 1, .phase = 0, .arrives_in = (12 - second) * SECOND};
+    junction_SignalListOrBadTick signals = junction_Controller_tick(
+      &made.ok, second * SECOND, (junction_ReadingSlice){readings, 2}, (junction_TramSlice){&tram, second <= 12});
+    if (signals.kind == junction_SignalListOrBadTick_failed) return 1;
+
+    junction_Signal side = signals.ok.data[1];
+    if (side.light == junction_Light_green && side.light_since == second * SECOND) {
+      junction_Str why = junction_describe(side.light_reason);
+      printf("side is green at %d s: %.*s\n", second, (int)why.size, why.data);
+    }
+    junction_drop_SignalList(&signals.ok);
+  }
+  junction_drop_Controller(&made.ok);
+}
+```
+Build it as above, with your file in place of `hosts/c/*.c`. It prints `side is green at 18 s: a vehicle is waiting`.
+
+## How it decides
+- **Rings.** Each ring runs its phases in the plan's order, skipping those that nobody has called. The rings only run phases of the same *group* together, and cross the barrier to the next group together. A green ends at a gap in its traffic or at its maximum, and only if somebody else is waiting.
+- **Holding a green.** When a green would end, it's held if a tram will arrive within the phase's `tram_extension`. A string of trams shares that one extension.
+- **An early green.** A tram within `tram_lead` cuts the greens in its way down to their minimum. It never skips a phase that's called, and never cuts a walk, a crossing or a clearance. A street that was cut can't be cut on its next turn.
+- **Competing trams.** The one that has the green keeps it, since it would otherwise lose a whole cycle. The rest are served in ring order.
+- **Failed detectors.** A phase whose detector has been on for `stuck_after`, or off for `silent_after`, runs in every cycle with its `fallback_green`. A stuck button gets a walk in every cycle. A tram that's overdue by `stuck_after` keeps its turn and loses its priority. Each is reported in the phase's signal.
+
+NOTES.md has the finer points.
+
+## What's proved
+These hold for every plan and every series of ticks. The claims are in junction.stet, and use the terms in rules.stet.
+- A plan is accepted exactly when its times make sense and the rings keep each of its listed conflicts apart.
+- Of two movements that are listed as conflicting, one stays stopped until the other has finished its yellow and red clearance, or its crossing time.
+- A walk signal is always followed by the full crossing time. No minimum green, yellow, red clearance or walk is skipped or shortened, even by a late tick.
+- A green is marked as held only for a tram that's reported on that phase, and that says it will arrive before the hold runs out. A green has only one extension.
+- No two greens in a row of one phase end as "cut short for a tram".
+- A detected vehicle, a button press or a tram within the lead gets its signal or places a call, and a call stays until it's served. No call waits longer than `junction_Controller_longest_wait`, as long as no two ticks are further apart than the plan's `tick`. That limit is about one full turn of every phase, and usual waits are far shorter.
+- A tick is refused only for a reason in `BadTick`, and then changes nothing. The library never panics, and every call ends.
+
+**Only tested:** that a tram does get its hold or its early green, that a distant tram changes nothing, how competing trams are weighed, just when a green that isn't held ends, how failed detectors are noticed and handled, the reasons and explanations that are given, and all of the C. A monitor also checks the proved rules from the lamps alone, on random plans and traffic.
+
+**Checked at run time:** C's values are tested as they come in. A bad enum, a name that isn't UTF-8 or a time beyond 18,000 years aborts the program, unless the call is inside `junction_TRY`.

@@ -1,5 +1,5 @@
 #!/bin/sh
-# Builds the library and the bench, and runs the bench on good and bad plans.
+# Builds the library and the bench, and runs the bench on good and bad plans, and README.md's example.
 set -eu
 
 stet build --lib c junction.stet -o dist/c
@@ -67,3 +67,9 @@ expect_true "$longest < 240" 'the side street keeps moving'
 
 # A whole day, with every street jammed.
 run_with 'run_for 86400' 'east cars 3000' 'west cars 3000' 'north cars 3000 people 900' 'south cars 3000 people 900'
+
+# The example in README.md does what it says.
+sed -n '/^```c$/,/^```$/p' README.md | sed '/^```/d' > "$work/example.c"
+cc -Wall -Wextra -Werror -iquote dist/c "$work/example.c" dist/c/junction_rt.c dist/c/libjunction.a -pthread -o "$work/example"
+"$work/example" > "$work/out"
+expect_line '^side is green at 18 s: a vehicle is waiting$'
