@@ -20,6 +20,7 @@
 - A press during a green gets a walk in that green only if nobody else is waiting. Otherwise it waits for the next one.
 - A vehicle that was detected within the passage time before a yellow calls the phase back, since the yellow may have stopped it.
 - At the barrier, a ring that's ready stays green until the other is too. So the green beside a held one lasts longer as well, and time spent waiting there isn't taken from a tram's extension.
+- Only time that a green is held uses its extension. A hold starts when the green would otherwise end, so not while the other ring is held, and what's left is kept for a later tram in the same green. So the two rings' holds can follow one another, and the next group then waits for both.
 - A ring goes back to an earlier phase of its group only if no other group is waiting. Once the rings have set off for the barrier, a new call in the old group waits for its next visit.
 - A tram has to arrive strictly before the hold runs out. The hold is dropped as soon as no tram can.
 - A tram is overdue from the arrival time that it first gave. That's forgotten once a tick leaves its id out.

@@ -5,6 +5,7 @@
 must not panic
 must terminate
 
+import ./bookkeeping
 import ./phase_state { Reading }
 import ./plan { Plan, Refusal }
 import ./rings { Rings }
@@ -107,16 +108,22 @@ export fn Controller.tick(
     }
   }
 
-  // **Useful holds.** A hold runs out one extension after the green first fell due.
+  // **Useful holds.** All of a green's holds share one extension, and nothing else uses it up.
   claim if succeeds {
     every index, signal in result { rules.hold_is_useful(signal, index, trams, now) }
   }
 
   claim every index, state in @rings.states {
     if state.signal.hold is some(hold) {
-      state.due is some(due)
-        and due.at <= @rings.now
-        and hold.until == due.at + plan.phases[index].tram_extension
+      state.due is not none
+        and state.held_for >= 0s
+        and hold.until == @rings.now + (plan.phases[index].tram_extension - state.held_for)
+    }
+  }
+
+  claim if succeeds {
+    every index, state in @rings.states {
+      bookkeeping.counts_holds((old self).rings.states[index], state, now - old @rings.now)
     }
   }
 

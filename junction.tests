@@ -244,6 +244,57 @@ test "time spent waiting for the other ring isn't taken from the extension" {
   expect greens(history, east) == "0-27 vehicle/gap_out"
 }
 
+// In the next tests east turns green at 0 and west at 3, so both are ready for the barrier at 8.
+// East is held from then, for a tram that has passed by 13.
+fn beside_a_hold(inputs: [Input]) -> List<List<Signal>> {
+  run(crossroads(), [:tram(east, 0, 12), :cars(north, 1, 1), :cars(west, 3, 3)] + inputs, 40)
+}
+
+test "time spent beside the other ring's hold isn't taken from the extension" {
+  history = run(crossroads(), [:tram(east, 0, 12), :cars(north, 1, 1), :tram(west, 3, 18)], 40)
+  expect greens(history, east) == "0-19 tram/gap_out"
+  expect greens(history, west) == "3-19 tram/gap_out"
+  expect history[12][west].hold is none
+  expect history[13][west].hold == Hold { tram: 2, until: at(23) }
+}
+
+test "a green that has waited beside a hold gets one whole extension, and no more" {
+  arrival = each(13..=25)
+  history = beside_a_hold([:tram(west, 4, arrival)])
+  end = if arrival < 23 { arrival + 1 } else { 13 }
+  expect greens(history, east) == "0-{end} tram/gap_out"
+}
+
+test "two holds that start together run together" {
+  history = beside_a_hold([:tram(west, 4, 17), :tram(west, 4, 20)])
+  expect [east, west].map(phase => history[8][phase].hold?.until) == [at(18), at(18)]
+  expect greens(history, east) == "0-18 tram/gap_out"
+}
+
+test "what's left of an extension is kept while the other ring is held" {
+  // East has used 5 of its 10 seconds when west's tram has passed, at 19.
+  history = beside_a_hold([:tram(west, 4, 18), :tram(east, 10, 23), :tram(east, 10, 24)])
+  expect history[18][east].hold is none
+  expect history[19][east].hold == Hold { tram: 4, until: at(24) }
+  expect greens(history, west) == "3-24 vehicle/gap_out"
+}
+
+test "what's left of an extension is kept while the other ring runs one more phase" {
+  // West is held from 5, until east is called at 7. That runs from 12 to 17.
+  inputs: List<Input> = [
+    :cars(turn, 0, 0),
+    :tram(west, 0, 9),
+    :cars(north, 1, 1),
+    :cars(east, 7, 7),
+    :tram(west, 10, 24),
+  ]
+  history = run(crossroads(), inputs, 30)
+  expect history[6][west].hold == Hold { tram: 1, until: at(15) }
+  expect history[7][west].hold is none
+  expect history[17][west].hold == Hold { tram: 4, until: at(25) }
+  expect greens(history, west) == "0-25 tram/gap_out"
+}
+
 test "a tram cuts other greens short, but not below their minimum, and skips nobody" {
   history = run(crossroads(), [:cars(north, 0, 30), :cars(turn, 1, 30), :tram(east, 1, 16)], 30)
   expect greens(history, north) == "0-5 vehicle/cut_for_tram, 30- vehicle"

@@ -109,7 +109,9 @@ data Watch {
   crosswalk_clear_at: Moment = Moment.epoch(),
   driver_since: Moment? = none,
   walker_since: Moment? = none,
-  hold_ends: Moment? = none,
+  // When the last tick was, if it showed a hold, and how long this green has been held in all.
+  held_at: Moment? = none,
+  held_for: Duration = 0s,
   was_cut: Bool = false,
 }
 
@@ -117,7 +119,7 @@ fn Watch.check_lamps(edit self, phase: Phase, signal: Signal, now: Moment) {
   (light, walk) = if @signal is some(last) { (last.light, last.walk) } else { (:red, :dont_walk) }
   if light is not :green and signal.light is :green {
     expect light is not :yellow
-    (@green_began, @hold_ends) = (now, none)
+    (@green_began, @held_for) = (now, 0s)
   }
 
   if light is :green and signal.light is not :green {
@@ -155,11 +157,12 @@ fn Watch.is_clear(self, movement: Movement, now: Moment) -> Bool {
 }
 
 fn Watch.check_hold(edit self, phase: Phase, signal: Signal, trams: [Tram], now: Moment) {
+  if @held_at is some(then) { @held_for += now - then }
+  @held_at = signal.hold.map(_ => now)
   hold = signal.hold else return
   expect signal.light is :green and hold.until <= now + phase.tram_extension
   expect trams.any(tram => tram.id == hold.tram and now + tram.arrives_in < hold.until)
-  expect hold.until == (@hold_ends else hold.until)
-  @hold_ends = hold.until
+  expect @held_for + (hold.until - now) == phase.tram_extension
 }
 
 fn Watch.check_waits(

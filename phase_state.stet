@@ -15,9 +15,6 @@ import ./wait_limit { clearing_time, timer, turn_time }
 // What one phase's detectors say at a tick.
 pub data Reading { is_occupied: Bool, is_pressed: Bool }
 
-// When and why a green would have ended, if there had been no tram to wait for.
-pub data Due { at: Moment, reason: Reason }
-
 pub data PhaseState {
   signal: Signal,
   detector: Detector,
@@ -28,8 +25,10 @@ pub data PhaseState {
   // When somebody began to wait for this green to end. The maximum green counts from then.
   opposed_since: Moment? = none,
   trams: Approach = Approach {},
-  // This is set once in a green, so that a string of trams shares one extension.
-  due: Due? = none,
+  // Why this green would have ended by now, if there had been no tram to wait for.
+  due: Reason? = none,
+  // How much of its extension this green has used. A string of trams shares that one extension.
+  held_for: Duration = 0s,
   // Whether the last green was cut short for a tram.
   was_cut: Bool = false,
 }
@@ -46,11 +45,16 @@ pub fn PhaseState.sense(
   reading: Reading,
   trams: Approach,
   stuck_after: Duration,
+  elapsed: Duration,
   now: Moment,
 ) {
   @run_timers(phase, now)
   @diagnose(phase, reading, stuck_after, now)
   @observe(phase, reading, trams, now)
+  if @signal.hold is not none {
+    @held_for += elapsed
+    @hold_for_tram(phase, now)
+  }
 }
 
 // Makes the changes that only depend on time. Each lamp makes at most one in a tick, and its next
@@ -92,7 +96,6 @@ fn PhaseState.diagnose(
 fn PhaseState.observe(edit self, phase: Phase, reading: Reading, trams: Approach, now: Moment) {
   @trams = trams
   @signal.has_stuck_tram = trams.has_stuck_tram
-  @signal.hold = none
   if reading.is_occupied { @last_vehicle = now }
   @has_traffic = reading.is_occupied or (@last_vehicle is some(seen) and now - seen < phase.passage)
   @place_call(phase, now)
@@ -136,7 +139,7 @@ pub fn PhaseState.start_late_walk(edit self, now: Moment) {
 
 // Returns why the green is ready to end, or none if it should go on.
 pub fn PhaseState.reason_to_end(self, phase: Phase, is_in_trams_way: Bool, now: Moment) -> Reason? {
-  if @due is some(due) { return due.reason }
+  if @due is some(due) { return due }
 
   opposed_since = try @opposed_since
   if now - @signal.light_since < phase.min_green or @signal.walk is not :dont_walk { return none }
@@ -160,14 +163,15 @@ pub fn PhaseState.wants_early_green(self) -> Bool {
   @trams.has_priority and @signal.light is not :green
 }
 
-// Notes that the green would end now, and holds it if a tram can arrive before the extension is
-// over.
-pub fn PhaseState.fall_due(edit self, phase: Phase, reason: Reason, now: Moment) {
-  due = @due else Due { at: now, reason }
-  @due = due
-  until = due.at + phase.tram_extension
-  if @trams.nearest is some(tram) and tram.arrives_in < until - now {
-    @signal.hold = Hold { tram: tram.id, until }
+// Holds a green that's due, if and only if a tram can arrive within what's left of its extension.
+pub fn PhaseState.hold_for_tram(edit self, phase: Phase, now: Moment) {
+  if @due is none { return }
+
+  until = now + (phase.tram_extension - @held_for)
+  @signal.hold = if @trams.nearest is some(tram) and tram.arrives_in < until - now {
+    Hold { tram: tram.id, until }
+  } else {
+    none
   }
 }
 
@@ -176,10 +180,11 @@ pub fn PhaseState.end_green(edit self, phase: Phase, now: Moment) {
   due = @due else return
   if @signal.hold is not none { return }
 
-  @signal.show(:yellow, due.reason, now)
+  @signal.show(:yellow, due, now)
   @opposed_since = none
   @due = none
-  @was_cut = due.reason is :cut_for_tram
+  @held_for = 0s
+  @was_cut = due is :cut_for_tram
 
   // A vehicle that has passed the detector may be stopped by this yellow, and not be seen again.
   @place_call(phase, now)

@@ -2,6 +2,7 @@
 
 part proofs/rings, proofs/progress, proofs/waiting
 
+import ./bookkeeping
 import ./phase_state { PhaseState, Reading }
 import ./plan { Plan, Ring }
 import ./signal { Reason }
@@ -37,6 +38,7 @@ pub fn Rings.step(edit self, now: Moment, readings: [Reading], trams: [Tram]) {
   claim @has_heard(readings, trams) and @is_making_progress()
   claim every index, state in @states {
     state.follows((old self).states[index], @plan.phases[index], now)
+      and bookkeeping.counts_holds((old self).states[index], state, now - old @now)
   }
 
   claim if (old self).is_on_schedule() and now - old @now <= @plan.tick { @is_on_schedule() }
@@ -55,11 +57,12 @@ fn Rings.sense(edit self, now: Moment, readings: [Reading], trams: [Tram]) {
   proved require @is_sound() and @can_take(now, readings, trams)
   claim @is_sensed_from(old self) and @now == now and @has_heard(readings, trams)
 
+  elapsed = now - @now
   @now = now
   @tracker.record(trams, now)
   for index, phase in @plan.phases {
     approach = @tracker.approach(trams, index, @plan, now)
-    @states[index].sense(phase, readings[index], approach, @plan.stuck_after, now)
+    @states[index].sense(phase, readings[index], approach, @plan.stuck_after, elapsed, now)
   }
 }
 
@@ -219,6 +222,13 @@ fn Rings.leave_group(edit self) {
   prove @is_at_barrier(:two) and @is_due(:one)
   @fall_due(:two)
   prove @is_due(:one) and @is_due(:two)
+
+  // A hold only starts once no other is keeping the rings here, so waiting uses no extension.
+  if @is_held(:one) or @is_held(:two) { return }
+
+  @hold_for_tram(:one)
+  @hold_for_tram(:two)
+  prove @is_due(:one) and @is_due(:two)
   if @is_held(:one) or @is_held(:two) { return }
 
   @end_green(:one)
@@ -233,15 +243,20 @@ fn Rings.move_on(edit self, ring: Ring) {
   proved require @is_sound()
   claim @is_decided_from(old self) and @delays_nobody(old self)
   claim @only_changes(ring, old self) and @latest == old @latest
-  claim self == old self or @is_timing(ring)
+  claim if old @next_phase(ring) is not none { self == old self or @is_timing(ring) }
   claim if old @next_phase(ring) is not none and old @running(ring) is some(index) {
     @is_timing(ring)
       or (@states[index].signal.light is :green and @states[index].opposed_since is none)
   }
 
-  if @next_phase(ring) is none { return }
+  if @next_phase(ring) is none {
+    // It's the other ring that keeps this green now, so the rest of its extension is saved.
+    if @green(ring) is some(index) { @states[index].signal.hold = none }
+    return
+  }
 
   @fall_due(ring)
+  @hold_for_tram(ring)
   @end_green(ring)
 }
 
@@ -277,8 +292,17 @@ fn Rings.fall_due(edit self, ring: Ring) {
   claim if old @is_at_barrier(ring) { @is_due(ring) }
 
   index = @green(ring) else return
-  reason = @reason_to_end(index) else return
-  @states[index].fall_due(@plan.phases[index], reason, @now)
+  @states[index].due = @reason_to_end(index)
+}
+
+fn Rings.hold_for_tram(edit self, ring: Ring) {
+  proved require @is_sound()
+  claim @is_decided_from(old self) and @delays_nobody(old self)
+  claim @only_changes(ring, old self) and @latest == old @latest
+  claim @is_due(ring) == old @is_due(ring)
+
+  index = @green(ring) else return
+  @states[index].hold_for_tram(@plan.phases[index], @now)
 }
 
 fn Rings.is_held(self, ring: Ring) -> Bool {

@@ -9,6 +9,8 @@ pub spec fn PhaseState.is_sound(self, phase: Phase, now: Moment) -> Bool {
     and (@signal.walk is :dont_walk or (is_green and phase.crosswalk is not none))
     and (@opposed_since is not some(since) or (is_green and @signal.light_since <= since <= now))
     and (@due is not some(due) or @may_be_due(due, phase, now))
+    and 0s <= @held_for <= now - @signal.light_since
+    and (@due is not none or @held_for == 0s)
     and (@signal.call is not some(call) or @may_have(call, phase, now))
     and (@signal.hold is not some(hold) or @may_hold(hold, phase, now))
     and (@trams.nearest is not some(tram) or tram.arrives_in >= 0s)
@@ -27,16 +29,15 @@ spec fn PhaseState.has_no_overdue_timer(self, phase: Phase, now: Moment) -> Bool
   }
 }
 
-spec fn PhaseState.may_be_due(self, due: Due, phase: Phase, now: Moment) -> Bool {
-  due.at <= now
-    and not (@was_cut and due.reason is :cut_for_tram)
+spec fn PhaseState.may_be_due(self, due: Reason, phase: Phase, now: Moment) -> Bool {
+  not (@was_cut and due is :cut_for_tram)
     and @opposed_since is not none
     and @signal.walk is :dont_walk
     and now - @signal.light_since >= phase.min_green
 }
 
 spec fn PhaseState.may_hold(self, hold: Hold, phase: Phase, now: Moment) -> Bool {
-  (@due is some(due) and hold.until == due.at + phase.tram_extension)
+  (@due is not none and hold.until == now + (phase.tram_extension - @held_for))
     and (@trams.nearest is some(tram)
       and tram.id == hold.tram
       and tram.arrives_in < hold.until - now)
@@ -88,6 +89,7 @@ pub spec fn PhaseState.is_decided_from(
     and @shares_out_priority(before)
     and (@signal.light != before.signal.light or @signal.light_reason == before.signal.light_reason)
     and (@signal.call is none or @signal.call == before.signal.call or @signal.light is :yellow)
+    and @held_for == (if @signal.light is :green { before.held_for } else { 0s })
     and @has_traffic == before.has_traffic
     and @trams == before.trams
 }
@@ -109,7 +111,7 @@ pub spec fn PhaseState.has_heard(self, reading: Reading) -> Bool {
 // for the other ring, isn't.
 pub spec fn PhaseState.is_timing(self, phase: Phase, now: Moment) -> Bool {
   if @signal.light is not :green { return @signal.light is not :red }
-  if @due is some(due) { return now - due.at <= phase.tram_extension }
+  if @due is not none { return @signal.hold is not none }
 
   @opposed_since is some(since)
     and (@signal.walk is not :dont_walk or now - since <= phase.max_green)
@@ -128,7 +130,7 @@ pub spec fn PhaseState.time_left(self, phase: Phase, tick: Duration, now: Moment
 }
 
 spec fn PhaseState.green_left(self, phase: Phase, tick: Duration, now: Moment) -> Int {
-  if @due is some(due) { return rest_of(phase.tram_extension, now - due.at, tick) }
+  if @due is not none { return rest_of(phase.tram_extension, @held_for, tick) }
 
   since = @opposed_since else return turn_time(phase, tick) - clearing_time(phase, tick)
   walking = if @signal.walk is :walk and phase.crosswalk is some(crosswalk) {

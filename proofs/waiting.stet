@@ -91,6 +91,7 @@ spec fn Rings.is_sensed_from(self, before: Rings) -> Bool {
     and (@group, @latest, @is_crossing) == (before.group, before.latest, before.is_crossing)
     and every index, state in @states {
       state.is_sensed_from(before.states[index], @plan.phases[index], @now)
+        and bookkeeping.counts_holds(before.states[index], state, @now - before.now)
         and state.uses_up_time(
           before.states[index],
           @plan.phases[index],
