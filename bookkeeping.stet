@@ -4,8 +4,10 @@
 import ./phase_state { PhaseState }
 
 // The time from a tick that showed a hold to the next is taken from the extension, and no other is.
-pub spec fn counts_holds(before: PhaseState, after: PhaseState, elapsed: Duration) -> Bool {
-  if after.signal.light is not :green { return after.held_for == 0s }
+pub spec fn extension_used(before: PhaseState, elapsed: Duration) -> Duration {
+  if before.signal.hold is none { before.held_for } else { before.held_for + elapsed }
+}
 
-  after.held_for == before.held_for + if before.signal.hold is none { 0s } else { elapsed }
+pub spec fn counts_holds(before: PhaseState, after: PhaseState, elapsed: Duration) -> Bool {
+  after.held_for == if after.signal.light is :green { extension_used(before, elapsed) } else { 0s }
 }

@@ -39,7 +39,10 @@ spec fn Controller.signals(self) -> [Signal] { @rings.states.map(state => state.
 export fn Controller.new(plan: Plan, now: Moment) -> Controller fails Refusal {
   claim succeeds == plan.is_valid()
   claim if succeeds {
-    result.plan() == plan and result.rings.now == now and result.is_punctual
+    result.plan() == plan
+      and result.rings.now == now
+      and result.is_punctual
+      and result.rings.tracker.is_empty()
   }
 
   claim if succeeds {
@@ -59,6 +62,8 @@ export fn Controller.tick(
 ) -> List<Signal> fails BadTick {
   spec plan = old @plan()
   spec before = old @signals()
+  spec was = old @rings.states
+  spec elapsed = now - old @rings.now
 
   claim fails == not (old self).rings.can_take(now, readings, trams)
   claim if fails { identical(self, old self) } else { @rings.now == now }
@@ -122,15 +127,31 @@ export fn Controller.tick(
   }
 
   claim if succeeds {
-    every index, state in @rings.states {
-      bookkeeping.counts_holds((old self).rings.states[index], state, now - old @rings.now)
+    every index, state in @rings.states { bookkeeping.counts_holds(was[index], state, elapsed) }
+  }
+
+  // **Holds are given.** A green never ends in the face of a tram that can reach it.
+  claim if succeeds {
+    every tram in trams {
+      spec used = bookkeeping.extension_used(was[tram.phase], elapsed)
+      if before[tram.phase].light is :green
+          and rules.can_reach(tram, plan.phases[tram.phase], used, now)
+          and not @rings.tracker.is_overdue(tram, plan, now) {
+        result[tram.phase].light is :green
+      }
+    }
+  }
+
+  // **Overdue trams.** Only a tram that's late by `stuck_after` loses its priority.
+  claim if succeeds {
+    @rings.tracker.follows(old @rings.tracker, trams, now) and every index, state in @rings.states {
+      state.trams.sums_up(trams, index, @rings.tracker, plan, now)
+        and state.signal.has_stuck_tram == state.trams.has_stuck_tram
     }
   }
 
   // **Fair shares.** A green falls due only once, and is never cut short twice in a row.
-  claim every index, state in @rings.states {
-    state.shares_out_priority((old self).rings.states[index])
-  }
+  claim every index, state in @rings.states { state.shares_out_priority(was[index]) }
 
   // `longest_wait` has the limit on waits, which holds for as long as this does.
   claim if succeeds {

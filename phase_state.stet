@@ -6,7 +6,8 @@ part proofs/phase_state
 import ./detector { Detector }
 import ./plan { Phase }
 import ./rules {
-  call_is_kept, is_green_or_called, is_walk_or_called, light_is_in_order, walk_is_in_order,
+  call_is_kept, can_reach, is_green_or_called, is_walk_or_called, light_is_in_order,
+  walk_is_in_order,
 }
 import ./signal { Call, Hold, Reason, Signal }
 import ./trams { Approach }

@@ -5,6 +5,7 @@ part proofs/rings, proofs/progress, proofs/waiting
 import ./bookkeeping
 import ./phase_state { PhaseState, Reading }
 import ./plan { Plan, Ring }
+import ./rules
 import ./signal { Reason }
 import ./trams { Tracker, Tram }
 import ./wait_limit
@@ -14,7 +15,7 @@ pub type Rings {
   pub readonly now: Moment,
   // There's one for each of the plan's phases.
   pub readonly states: List<PhaseState>,
-  tracker: Tracker = Tracker.new(),
+  pub readonly tracker: Tracker = Tracker.new(),
   // The group that's running. It starts above them all, so that the lowest comes next.
   group: Int = Int.max_value(),
   // The phase that each ring started last, in this visit to the group.
@@ -36,9 +37,18 @@ pub fn Rings.step(edit self, now: Moment, readings: [Reading], trams: [Tram]) {
   proved require @is_sound() and @is_making_progress() and @can_take(now, readings, trams)
   claim @is_sound() and @plan == old @plan and @now == now
   claim @has_heard(readings, trams) and @is_making_progress()
+  claim @tracker.follows(old @tracker, trams, now)
   claim every index, state in @states {
     state.follows((old self).states[index], @plan.phases[index], now)
       and bookkeeping.counts_holds((old self).states[index], state, now - old @now)
+  }
+
+  claim every index, state in @states {
+    spec was = (old self).states[index]
+    if was.signal.light is :green and state.trams.nearest is some(tram) {
+      spec used = bookkeeping.extension_used(was, now - old @now)
+      state.signal.light is :green or not rules.can_reach(tram, @plan.phases[index], used, now)
+    }
   }
 
   claim if (old self).is_on_schedule() and now - old @now <= @plan.tick { @is_on_schedule() }
@@ -56,6 +66,7 @@ pub fn Rings.step(edit self, now: Moment, readings: [Reading], trams: [Tram]) {
 fn Rings.sense(edit self, now: Moment, readings: [Reading], trams: [Tram]) {
   proved require @is_sound() and @can_take(now, readings, trams)
   claim @is_sensed_from(old self) and @now == now and @has_heard(readings, trams)
+  claim @tracker.follows(old @tracker, trams, now)
 
   elapsed = now - @now
   @now = now
@@ -207,8 +218,13 @@ fn Rings.end_greens(edit self) {
   if @is_at_barrier(:one) and @is_at_barrier(:two) {
     @leave_group()
   } else {
+    spec before = self
     @move_on(:one)
     @move_on(:two)
+
+    // A ring that isn't at the barrier is on a timer, unless nobody is waiting for it.
+    prove before.is_at_barrier(:one) or @is_timing(:one) or before.is_resting(:one)
+    prove before.is_at_barrier(:two) or @is_timing(:two) or before.is_resting(:two)
   }
 }
 
@@ -243,10 +259,9 @@ fn Rings.move_on(edit self, ring: Ring) {
   proved require @is_sound()
   claim @is_decided_from(old self) and @delays_nobody(old self)
   claim @only_changes(ring, old self) and @latest == old @latest
-  claim if old @next_phase(ring) is not none { self == old self or @is_timing(ring) }
-  claim if old @next_phase(ring) is not none and old @running(ring) is some(index) {
+  claim if old @is_resting(ring) { self == old self }
+  claim if old (@has_started(ring) and not @is_at_barrier(ring) and not @is_resting(ring)) {
     @is_timing(ring)
-      or (@states[index].signal.light is :green and @states[index].opposed_since is none)
   }
 
   if @next_phase(ring) is none {
@@ -299,7 +314,7 @@ fn Rings.hold_for_tram(edit self, ring: Ring) {
   proved require @is_sound()
   claim @is_decided_from(old self) and @delays_nobody(old self)
   claim @only_changes(ring, old self) and @latest == old @latest
-  claim @is_due(ring) == old @is_due(ring)
+  claim @is_due(ring) == old @is_due(ring) and @holds_if_it_can(ring)
 
   index = @green(ring) else return
   @states[index].hold_for_tram(@plan.phases[index], @now)
@@ -310,7 +325,7 @@ fn Rings.is_held(self, ring: Ring) -> Bool {
 }
 
 fn Rings.end_green(edit self, ring: Ring) {
-  proved require @is_sound()
+  proved require @is_sound() and @holds_if_it_can(ring)
   claim @is_decided_from(old self) and @delays_nobody(old self)
   claim @only_changes(ring, old self) and @latest == old @latest
   claim if old (@is_due(ring) and not @is_held(ring)) { @green(ring) is none }

@@ -67,3 +67,9 @@ pub spec fn hold_is_useful(signal: Signal, phase: Int, trams: [Tram], now: Momen
     tram.id == hold.tram and tram.phase == phase and tram.arrives_in < hold.until - now
   }
 }
+
+// Whether a tram would arrive within what's left of its green's extension.
+pub spec fn can_reach(tram: Tram, phase: Phase, used: Duration, now: Moment) -> Bool {
+  until = now + (phase.tram_extension - used)
+  tram.arrives_in < until - now
+}

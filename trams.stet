@@ -22,9 +22,29 @@ pub data Approach {
   has_stuck_tram: Bool = false,
 }
 
-pub spec fn Approach.sums_up(self, trams: [Tram], phase: Int, lead: Duration) -> Bool {
-  (@nearest is not some(nearest) or (nearest.phase == phase and trams.has(nearest)))
-    and (@is_calling or every tram in trams { tram.phase != phase or tram.arrives_in > lead })
+// Says what each field holds, given the trams that were reported at a tick.
+pub spec fn Approach.sums_up(
+  self,
+  trams: [Tram],
+  phase: Int,
+  tracker: Tracker,
+  plan: Plan,
+  now: Moment,
+) -> Bool {
+  (@nearest is not some(nearest)
+      or (nearest.phase == phase
+        and trams.has(nearest)
+        and not tracker.is_overdue(nearest, plan, now)))
+    and every tram in trams {
+      if tram.phase == phase and not tracker.is_overdue(tram, plan, now) {
+        @nearest is some(nearest) and nearest.arrives_in <= tram.arrives_in
+      }
+    }
+    and @is_calling
+      == any tram in trams { tram.phase == phase and tram.arrives_in <= plan.tram_lead }
+    and @has_priority == (@nearest is some(nearest) and nearest.arrives_in <= plan.tram_lead)
+    and @has_stuck_tram
+      == any tram in trams { tram.phase == phase and tracker.is_overdue(tram, plan, now) }
 }
 
 pub type Tracker {
@@ -32,18 +52,37 @@ pub type Tracker {
   first_expected: Map<Int, Moment> = Map(),
 }
 
+pub spec fn Tracker.is_empty(self) -> Bool { @first_expected.is_empty() }
+
+pub spec fn Tracker.is_overdue(self, tram: Tram, plan: Plan, now: Moment) -> Bool {
+  @first_expected.get(tram.id) is some(expected) and now - expected >= plan.stuck_after
+}
+
+// It knows exactly the trams that were just reported, each by the arrival time that it first gave.
+pub spec fn Tracker.follows(self, before: Tracker, trams: [Tram], now: Moment) -> Bool {
+  every tram in trams { @first_expected.has(tram.id) } and every id, expected in @first_expected {
+    any tram in trams {
+      tram.id == id and expected == (before.first_expected.get(id) else (now + tram.arrives_in))
+    }
+  }
+}
+
 pub fn Tracker.new() -> Tracker { Tracker {} }
 
 pub fn Tracker.record(edit self, trams: [Tram], now: Moment) {
+  claim @follows(old self, trams, now)
+
   @first_expected =
     Map.of(trams, tram => (tram.id, @first_expected.get(tram.id) else (now + tram.arrives_in)))
 }
 
 pub fn Tracker.approach(self, trams: [Tram], phase: Int, plan: Plan, now: Moment) -> Approach {
-  claim result.sums_up(trams, phase, plan.tram_lead)
+  claim result.sums_up(trams, phase, self, plan, now)
 
   var approach = Approach {}
-  for tram in trams {
+  for at, tram in trams {
+    invariant approach.sums_up(trams[..at], phase, self, plan, now)
+
     if tram.phase != phase { continue }
 
     is_close = tram.arrives_in <= plan.tram_lead

@@ -90,8 +90,16 @@ pub spec fn PhaseState.is_decided_from(
     and (@signal.light != before.signal.light or @signal.light_reason == before.signal.light_reason)
     and (@signal.call is none or @signal.call == before.signal.call or @signal.light is :yellow)
     and @held_for == (if @signal.light is :green { before.held_for } else { 0s })
+    and (before.signal.light is not :green
+      or @signal.light is :green
+      or not before.awaits_tram(phase, now))
     and @has_traffic == before.has_traffic
     and @trams == before.trams
+    and @signal.has_stuck_tram == before.signal.has_stuck_tram
+}
+
+pub spec fn PhaseState.awaits_tram(self, phase: Phase, now: Moment) -> Bool {
+  @trams.nearest is some(tram) and can_reach(tram, phase, @held_for, now)
 }
 
 // What a whole tick may do.
@@ -104,6 +112,7 @@ pub spec fn PhaseState.follows(self, before: PhaseState, phase: Phase, now: Mome
 
 pub spec fn PhaseState.has_heard(self, reading: Reading) -> Bool {
   (@has_traffic or not reading.is_occupied)
+    and @signal.has_stuck_tram == @trams.has_stuck_tram
     and (is_walk_or_called(@signal) or not reading.is_pressed)
 }
 

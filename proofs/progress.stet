@@ -54,6 +54,12 @@ spec fn Rings.has_started(self, ring: Ring) -> Bool {
   @running(ring) is not none or @next_phase(ring) is none
 }
 
+spec fn Rings.is_resting(self, ring: Ring) -> Bool {
+  require @is_sound()
+
+  @green(ring) is some(index) and @states[index].opposed_since is none
+}
+
 spec fn Rings.knows_who_waits(self, ring: Ring) -> Bool {
   require @is_sound()
 

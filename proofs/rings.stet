@@ -25,6 +25,7 @@ spec fn Rings.is_decided_from(self, before: Rings) -> Bool {
   @is_sound()
     and @plan == before.plan
     and @now == before.now
+    and identical(@tracker, before.tracker)
     and @states.size == before.states.size
     and every index, state in @states {
       state.is_decided_from(before.states[index], @plan.phases[index], @now)
@@ -44,7 +45,7 @@ pub spec fn Rings.can_take(self, now: Moment, readings: [Reading], trams: [Tram]
 
 pub spec fn Rings.has_heard(self, readings: [Reading], trams: [Tram]) -> Bool {
   readings.size == @states.size and every index, state in @states {
-    state.has_heard(readings[index]) and state.trams.sums_up(trams, index, @plan.tram_lead)
+    state.has_heard(readings[index]) and state.trams.sums_up(trams, index, @tracker, @plan, @now)
   }
 }
 
@@ -60,4 +61,14 @@ spec fn Rings.is_due(self, ring: Ring) -> Bool {
   require @is_sound()
 
   @green(ring) is not some(index) or @states[index].due is not none
+}
+
+spec fn Rings.holds_if_it_can(self, ring: Ring) -> Bool {
+  require @is_sound()
+
+  index = @green(ring) else return true
+  state = @states[index]
+  state.due is none
+    or state.signal.hold is not none
+    or not state.awaits_tram(@plan.phases[index], @now)
 }
