@@ -1,7 +1,73 @@
 // Some claims need to know about earlier ticks, and read that from a phase's state. These terms say
 // what such a field has to hold, from the inputs and the signals alone. They call none of the code.
 
-import ./phase_state { PhaseState }
+import ./detector { Detector }
+import ./phase_state { PhaseState, Reading }
+import ./plan { Phase }
+import ./rules { is_green_or_called, is_walk_or_called }
+
+pub spec fn knows_nothing(state: PhaseState, now: Moment) -> Bool {
+  idle = Detector { is_on: false, changed_at: now }
+  (state.detector, state.button) == (idle, idle)
+    and state.last_vehicle is none
+    and state.signal.call is none
+    and not state.was_cut
+}
+
+// There's traffic from a detection until the passage time is over. A detector or a button has
+// failed exactly when its reading has stayed the same for as long as the plan says.
+pub spec fn reads_detectors(
+  before: PhaseState,
+  after: PhaseState,
+  reading: Reading,
+  phase: Phase,
+  stuck_after: Duration,
+  now: Moment,
+) -> Bool {
+  unchanged_for = now - after.detector.changed_at
+  is_stuck = reading.is_occupied and unchanged_for >= stuck_after
+  is_silent =
+    not reading.is_occupied and phase.silent_after is some(limit) and unchanged_for >= limit
+
+  after.last_vehicle == (if reading.is_occupied { now } else { before.last_vehicle })
+    and after.has_traffic
+      == (reading.is_occupied or (after.last_vehicle is some(seen) and now - seen < phase.passage))
+    and dates_change(before.detector, after.detector, reading.is_occupied, now)
+    and dates_change(before.button, after.button, reading.is_pressed, now)
+    and (after.signal.detector is :stuck_on) == is_stuck
+    and (after.signal.detector is :silent) == is_silent
+    and after.signal.is_button_stuck
+      == (reading.is_pressed and now - after.button.changed_at >= stuck_after)
+}
+
+spec fn dates_change(before: Detector, after: Detector, is_on: Bool, now: Moment) -> Bool {
+  after.is_on == is_on
+    and after.changed_at == if is_on == before.is_on { before.changed_at } else { now }
+}
+
+pub spec fn needs_green(state: PhaseState, phase: Phase) -> Bool {
+  state.has_traffic
+    or state.trams.is_calling
+    or state.signal.detector is not :working
+    or phase.is_on_recall
+}
+
+// A call or a green is only for a phase that needs one or a press, and a walk is only for a press.
+pub spec fn invents_nobody(
+  before: PhaseState,
+  after: PhaseState,
+  is_pressed: Bool,
+  phase: Phase,
+) -> Bool {
+  is_pressed
+    or ((is_walk_or_called(before.signal) or not is_walk_or_called(after.signal))
+      and (needs_green(after, phase)
+        or is_green_or_called(before.signal)
+        or not is_green_or_called(after.signal))
+      and (needs_green(after, phase)
+        or before.signal.call is not none
+        or after.signal.call is none))
+}
 
 // The time from a tick that showed a hold to the next is taken from the extension, and no other is.
 pub spec fn extension_used(before: PhaseState, elapsed: Duration) -> Duration {

@@ -49,6 +49,10 @@ export fn Controller.new(plan: Plan, now: Moment) -> Controller fails Refusal {
     every signal in result.signals() { signal.light is :red and signal.walk is :dont_walk }
   }
 
+  claim if succeeds {
+    every state in result.rings.states { bookkeeping.knows_nothing(state, now) }
+  }
+
   plan.check()
   Controller { rings: Rings.new(plan, now) }
 }
@@ -110,6 +114,16 @@ export fn Controller.tick(
   claim if succeeds {
     every tram in trams {
       tram.arrives_in > plan.tram_lead or rules.is_green_or_called(result[tram.phase])
+    }
+  }
+
+  // **Detectors.** One that has failed is noticed, and its phase is called as if it were on recall.
+  claim if succeeds {
+    every index, state in @rings.states {
+      spec phase = plan.phases[index]
+      bookkeeping.reads_detectors(was[index], state, readings[index], phase, plan.stuck_after, now)
+        and bookkeeping.invents_nobody(was[index], state, readings[index].is_pressed, phase)
+        and (rules.is_green_or_called(state.signal) or not bookkeeping.needs_green(state, phase))
     }
   }
 

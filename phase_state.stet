@@ -3,6 +3,7 @@
 
 part proofs/phase_state
 
+import ./bookkeeping { invents_nobody, needs_green }
 import ./detector { Detector }
 import ./plan { Phase }
 import ./rules {

@@ -37,7 +37,7 @@ pub fn Rings.step(edit self, now: Moment, readings: [Reading], trams: [Tram]) {
   proved require @is_sound() and @is_making_progress() and @can_take(now, readings, trams)
   claim @is_sound() and @plan == old @plan and @now == now
   claim @has_heard(readings, trams) and @is_making_progress()
-  claim @tracker.follows(old @tracker, trams, now)
+  claim @tracker.follows(old @tracker, trams, now) and @has_read(old self, readings)
   claim every index, state in @states {
     state.follows((old self).states[index], @plan.phases[index], now)
       and bookkeeping.counts_holds((old self).states[index], state, now - old @now)
@@ -66,7 +66,7 @@ pub fn Rings.step(edit self, now: Moment, readings: [Reading], trams: [Tram]) {
 fn Rings.sense(edit self, now: Moment, readings: [Reading], trams: [Tram]) {
   proved require @is_sound() and @can_take(now, readings, trams)
   claim @is_sensed_from(old self) and @now == now and @has_heard(readings, trams)
-  claim @tracker.follows(old @tracker, trams, now)
+  claim @tracker.follows(old @tracker, trams, now) and @has_read(old self, readings)
 
   elapsed = now - @now
   @now = now

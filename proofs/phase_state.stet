@@ -93,8 +93,18 @@ pub spec fn PhaseState.is_decided_from(
     and (before.signal.light is not :green
       or @signal.light is :green
       or not before.awaits_tram(phase, now))
+    and @has_same_inputs(before)
+    and invents_nobody(before, self, false, phase)
+    and (is_green_or_called(@signal)
+      or not (is_green_or_called(before.signal) and needs_green(self, phase)))
+}
+
+spec fn PhaseState.has_same_inputs(self, before: PhaseState) -> Bool {
+  (@detector, @button, @last_vehicle) == (before.detector, before.button, before.last_vehicle)
     and @has_traffic == before.has_traffic
     and @trams == before.trams
+    and @signal.detector == before.signal.detector
+    and @signal.is_button_stuck == before.signal.is_button_stuck
     and @signal.has_stuck_tram == before.signal.has_stuck_tram
 }
 
@@ -110,8 +120,9 @@ pub spec fn PhaseState.follows(self, before: PhaseState, phase: Phase, now: Mome
     and @shares_out_priority(before)
 }
 
-pub spec fn PhaseState.has_heard(self, reading: Reading) -> Bool {
+pub spec fn PhaseState.has_heard(self, reading: Reading, phase: Phase) -> Bool {
   (@has_traffic or not reading.is_occupied)
+    and (is_green_or_called(@signal) or not needs_green(self, phase))
     and @signal.has_stuck_tram == @trams.has_stuck_tram
     and (is_walk_or_called(@signal) or not reading.is_pressed)
 }

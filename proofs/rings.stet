@@ -45,8 +45,20 @@ pub spec fn Rings.can_take(self, now: Moment, readings: [Reading], trams: [Tram]
 
 pub spec fn Rings.has_heard(self, readings: [Reading], trams: [Tram]) -> Bool {
   readings.size == @states.size and every index, state in @states {
-    state.has_heard(readings[index]) and state.trams.sums_up(trams, index, @tracker, @plan, @now)
+    state.has_heard(readings[index], @plan.phases[index])
+      and state.trams.sums_up(trams, index, @tracker, @plan, @now)
   }
+}
+
+pub spec fn Rings.has_read(self, before: Rings, readings: [Reading]) -> Bool {
+  readings.size == @states.size
+    and before.states.size == @states.size
+    and every index, state in @states {
+      spec was = before.states[index]
+      spec phase = @plan.phases[index]
+      bookkeeping.reads_detectors(was, state, readings[index], phase, @plan.stuck_after, @now)
+        and bookkeeping.invents_nobody(was, state, readings[index].is_pressed, phase)
+    }
 }
 
 proof fn decisions_add_up(first: Rings, second: Rings, third: Rings) {
