@@ -6,6 +6,7 @@ must not panic
 must terminate
 
 import ./bookkeeping
+import ./endings
 import ./phase_state { Reading }
 import ./plan { Plan, Refusal }
 import ./rings { Rings }
@@ -161,6 +162,14 @@ export fn Controller.tick(
     @rings.tracker.follows(old @rings.tracker, trams, now) and every index, state in @rings.states {
       state.trams.sums_up(trams, index, @rings.tracker, plan, now)
         and state.signal.has_stuck_tram == state.trams.has_stuck_tram
+    }
+  }
+
+  // **True reasons.** A green that ends before a gap, its maximum or its fallback is reported as
+  // cut, and that only happens for a tram that it's keeping waiting.
+  claim if succeeds {
+    every index in 0..plan.phases.size {
+      endings.ends_for_a_true_reason(plan, was, @rings.states, index, now)
     }
   }
 

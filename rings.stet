@@ -1,8 +1,9 @@
 // Takes the two rings through their phases, and across the barriers between groups.
 
-part proofs/rings, proofs/progress, proofs/waiting
+part proofs/rings, proofs/progress, proofs/waiting, proofs/endings
 
 import ./bookkeeping
+import ./endings
 import ./phase_state { PhaseState, Reading }
 import ./plan { Plan, Ring }
 import ./rules
@@ -38,6 +39,7 @@ pub fn Rings.step(edit self, now: Moment, readings: [Reading], trams: [Tram]) {
   claim @is_sound() and @plan == old @plan and @now == now
   claim @has_heard(readings, trams) and @is_making_progress()
   claim @tracker.follows(old @tracker, trams, now) and @has_read(old self, readings)
+  claim @gives_true_reasons(old self)
   claim every index, state in @states {
     state.follows((old self).states[index], @plan.phases[index], now)
       and bookkeeping.counts_holds((old self).states[index], state, now - old @now)
@@ -80,21 +82,25 @@ fn Rings.sense(edit self, now: Moment, readings: [Reading], trams: [Tram]) {
 fn Rings.decide(edit self) {
   proved require @is_sound()
   claim @is_decided_from(old self) and @delays_nobody(old self)
-  claim @is_making_progress()
+  claim @is_making_progress() and @gives_true_reasons(old self)
 
+  spec sensed = self
   @cross_barrier()
   @start_next(:one)
   @start_next(:two)
   @rest_or_oppose(:one)
   @rest_or_oppose(:two)
+  spec ready = self
+  prove @is_prepared_from(sensed)
   @end_greens()
+  proof reasons_stay_true(sensed, ready, self)
 }
 
 // Moves on to the next group that has a call, once this one is finished and has cleared.
 fn Rings.cross_barrier(edit self) {
   proved require @is_sound()
   claim @is_decided_from(old self) and @delays_nobody(old self)
-  claim @has_work_if_called()
+  claim @has_work_if_called() and @is_prepared_from(old self)
 
   if not @is_finished(:one) or not @is_finished(:two) { return }
 
@@ -136,7 +142,7 @@ fn Rings.comes_sooner(self, group: Int, other: Int) -> Bool {
 fn Rings.start_next(edit self, ring: Ring) {
   proved require @is_sound()
   claim @is_decided_from(old self) and @delays_nobody(old self)
-  claim @only_changes(ring, old self)
+  claim @only_changes(ring, old self) and @is_prepared_from(old self)
   claim @has_started(ring) and @is_finished(ring) == old @is_finished(ring)
   claim if old @is_finished(ring) { self == old self }
 
@@ -184,7 +190,7 @@ fn Rings.is_called_in(self, ring: Ring, index: Size) -> Bool {
 fn Rings.rest_or_oppose(edit self, ring: Ring) {
   proved require @is_sound()
   claim @is_decided_from(old self) and @delays_nobody(old self)
-  claim @only_changes(ring, old self)
+  claim @only_changes(ring, old self) and @is_prepared_from(old self)
   claim @knows_who_waits(ring) and @running(ring) == old @running(ring)
   claim if @running(ring) is none { self == old self }
 
@@ -213,14 +219,17 @@ fn Rings.end_greens(edit self) {
   proved require @is_sound()
   proved require @is_ready_to_end_greens()
   claim @is_decided_from(old self) and @delays_nobody(old self)
-  claim @is_making_progress()
+  claim @is_making_progress() and @gives_true_reasons(old self)
 
+  spec before = self
   if @is_at_barrier(:one) and @is_at_barrier(:two) {
     @leave_group()
+    proof leaving_gives_true_reasons(before, self)
   } else {
-    spec before = self
     @move_on(:one)
+    spec between = self
     @move_on(:two)
+    proof moving_on_gives_true_reasons(before, between, self)
 
     // A ring that isn't at the barrier is on a timer, unless nobody is waiting for it.
     prove before.is_at_barrier(:one) or @is_timing(:one) or before.is_resting(:one)
@@ -232,12 +241,24 @@ fn Rings.leave_group(edit self) {
   proved require @is_sound() and @is_at_barrier(:one) and @is_at_barrier(:two)
   proved require @is_ready_to_end_greens()
   claim @is_decided_from(old self) and @delays_nobody(old self)
-  claim @is_making_progress()
+  claim @is_making_progress() and @has_left(old self)
 
   @fall_due(:one)
   prove @is_at_barrier(:two) and @is_due(:one)
+  prove if @green(:two) is some(green) { @reason_to_end(green) == (old self).reason_to_end(green) }
   @fall_due(:two)
-  prove @is_due(:one) and @is_due(:two)
+  prove @has_acted_on_reason(:one, old self) and @has_acted_on_reason(:two, old self)
+  prove @is_ended_from(old self)
+  @hold_or_set_off()
+}
+
+fn Rings.hold_or_set_off(edit self) {
+  proved require @is_sound() and @is_due(:one) and @is_due(:two)
+  proved require @next_phase(:one) is none and @next_phase(:two) is none
+  proved require @is_ready_to_end_greens()
+  claim @is_decided_from(old self) and @delays_nobody(old self)
+  claim @is_making_progress() and @keeps_reasons(old self) and @latest == old @latest
+  claim @is_held(:one) or @is_held(:two) or (@green(:one) is none and @green(:two) is none)
 
   // A hold only starts once no other is keeping the rings here, so waiting uses no extension.
   if @is_held(:one) or @is_held(:two) { return }
@@ -258,7 +279,7 @@ fn Rings.leave_group(edit self) {
 fn Rings.move_on(edit self, ring: Ring) {
   proved require @is_sound()
   claim @is_decided_from(old self) and @delays_nobody(old self)
-  claim @only_changes(ring, old self) and @latest == old @latest
+  claim @has_moved_on(ring, old self)
   claim if old @is_resting(ring) { self == old self }
   claim if old (@has_started(ring) and not @is_at_barrier(ring) and not @is_resting(ring)) {
     @is_timing(ring)
@@ -305,6 +326,7 @@ fn Rings.fall_due(edit self, ring: Ring) {
   claim @is_decided_from(old self) and @delays_nobody(old self)
   claim @only_changes(ring, old self) and @latest == old @latest
   claim if old @is_at_barrier(ring) { @is_due(ring) }
+  claim @is_ended_from(old self) and @has_acted_on_reason(ring, old self)
 
   index = @green(ring) else return
   @states[index].due = @reason_to_end(index)
@@ -315,6 +337,7 @@ fn Rings.hold_for_tram(edit self, ring: Ring) {
   claim @is_decided_from(old self) and @delays_nobody(old self)
   claim @only_changes(ring, old self) and @latest == old @latest
   claim @is_due(ring) == old @is_due(ring) and @holds_if_it_can(ring)
+  claim @keeps_reasons(old self)
 
   index = @green(ring) else return
   @states[index].hold_for_tram(@plan.phases[index], @now)
@@ -329,6 +352,7 @@ fn Rings.end_green(edit self, ring: Ring) {
   claim @is_decided_from(old self) and @delays_nobody(old self)
   claim @only_changes(ring, old self) and @latest == old @latest
   claim if old (@is_due(ring) and not @is_held(ring)) { @green(ring) is none }
+  claim @keeps_reasons(old self)
 
   index = @green(ring) else return
   @states[index].end_green(@plan.phases[index], @now)

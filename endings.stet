@@ -1,0 +1,113 @@
+// The terms for the claims about when a green ends. They compare the phases before and after a
+// tick, and call none of the code that decides. bookkeeping.stet says what the fields mean.
+
+import ./phase_state { PhaseState }
+import ./plan { Phase, Plan }
+import ./signal { Reason }
+
+// Whether the green has had its minimum, and nobody is crossing beside it.
+spec fn may_end(phase: Phase, before: PhaseState, after: PhaseState, now: Moment) -> Bool {
+  before.signal.light is :green
+    and now - before.signal.light_since >= phase.min_green
+    and after.signal.walk is :dont_walk
+}
+
+// Whether this is a true reason, at this tick, to say that the street has had all that it's owed.
+spec fn is_served(
+  reason: Reason,
+  phase: Phase,
+  before: PhaseState,
+  after: PhaseState,
+  now: Moment,
+) -> Bool {
+  is_working = after.signal.detector is :working
+  match reason {
+    :gap_out => is_working and not after.has_traffic
+    :fallback_over => not is_working and now - before.signal.light_since >= phase.fallback_green
+    :max_out => before.opposed_since is some(since) and now - since >= phase.max_green
+    else => false
+  }
+}
+
+spec fn has_had_its_share(
+  phase: Phase,
+  before: PhaseState,
+  after: PhaseState,
+  now: Moment,
+) -> Bool {
+  is_served(:gap_out, phase, before, after, now)
+    or is_served(:fallback_over, phase, before, after, now)
+    or is_served(:max_out, phase, before, after, now)
+}
+
+// A green is safe from trams if its last one was cut, or if it has a tram of its own.
+spec fn is_open_to_cuts(before: PhaseState, after: PhaseState) -> Bool {
+  not before.was_cut and not after.trams.has_priority
+}
+
+pub spec fn is_other_group_called(plan: Plan, states: [PhaseState], group: Int) -> Bool {
+  require states.size == plan.phases.size
+
+  any index, phase in plan.phases {
+    phase.group != group and states[index].signal.call is not none
+  }
+}
+
+// Whether a tram within the lead is waiting on a phase that can't start until this green ends. One
+// in the other ring is in that position if its ring has gone past it, and another group is next.
+pub spec fn blocks_tram(plan: Plan, states: [PhaseState], green: Size, waiting: Size) -> Bool {
+  require states.size == plan.phases.size, green < states.size, waiting < states.size
+
+  phase = plan.phases[waiting]
+  if states[waiting].signal.light is :green or not states[waiting].trams.has_priority {
+    return false
+  }
+
+  if phase.ring == plan.phases[green].ring or phase.group != plan.phases[green].group {
+    return true
+  }
+
+  is_other_group_called(plan, states, phase.group) and every earlier in 0..waiting {
+    plan.phases[earlier].ring != phase.ring or states[earlier].signal.light is :red
+  }
+}
+
+pub spec fn is_true_reason(
+  reason: Reason,
+  plan: Plan,
+  before: [PhaseState],
+  after: [PhaseState],
+  green: Size,
+  now: Moment,
+) -> Bool {
+  require before.size == after.size == plan.phases.size, green < after.size
+
+  (phase, was, state) = (plan.phases[green], before[green], after[green])
+  if not may_end(phase, was, state, now) { return false }
+  if reason is not :cut_for_tram { return is_served(reason, phase, was, state, now) }
+
+  not has_had_its_share(phase, was, state, now)
+    and is_open_to_cuts(was, state)
+    and any waiting in 0..after.size { blocks_tram(plan, after, green, waiting) }
+}
+
+// A green ends for a reason that's true at that tick. Or the reason was true at a tick when a hold
+// kept the green on, and has been remembered as `due` since then.
+pub spec fn ends_for_a_true_reason(
+  plan: Plan,
+  before: [PhaseState],
+  after: [PhaseState],
+  green: Size,
+  now: Moment,
+) -> Bool {
+  require before.size == after.size == plan.phases.size, green < after.size
+
+  (was, state) = (before[green], after[green])
+  has_ended = was.signal.light is :green and state.signal.light is not :green
+  given = if has_ended { state.signal.light_reason } else { state.due }
+  if was.due is not none { return given == was.due }
+
+  reason = given else return true
+  is_true_reason(reason, plan, before, after, green, now)
+    and (has_ended or after.any(other => other.signal.hold is not none))
+}

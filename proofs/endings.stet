@@ -1,0 +1,118 @@
+// Shows that the rings end their greens as endings.stet says.
+
+part of rings
+
+spec fn Rings.gives_true_reasons(self, before: Rings) -> Bool {
+  @states.size == before.states.size == @plan.phases.size and every index in 0..@states.size {
+    endings.ends_for_a_true_reason(@plan, before.states, @states, index, @now)
+  }
+}
+
+// What the decisions before `end_greens` leave alone.
+spec fn Rings.is_prepared_from(self, before: Rings) -> Bool {
+  @states.size == before.states.size and every index, state in @states {
+    spec was = before.states[index]
+    state.due == was.due
+      and (state.signal.light is :green or was.signal.light is not :green)
+      and (state.opposed_since == was.opposed_since
+        or (was.opposed_since is none and state.opposed_since == @now))
+  }
+}
+
+proof fn reasons_stay_true(sensed: Rings, ready: Rings, after: Rings) {
+  require sensed.is_sound(), ready.is_decided_from(sensed), ready.is_prepared_from(sensed)
+  require after.is_decided_from(ready), after.gives_true_reasons(ready)
+  claim after.gives_true_reasons(sensed)
+}
+
+// What `end_greens` leaves alone.
+spec fn Rings.is_ended_from(self, before: Rings) -> Bool {
+  @states.size == before.states.size and every index, state in @states {
+    spec was = before.states[index]
+    if was.signal.light is :green {
+      state.signal.walk == was.signal.walk
+        and (state.signal.light is not :green
+          or (state.opposed_since, state.signal.call) == (was.opposed_since, was.signal.call))
+    } else {
+      state == was
+    }
+  }
+}
+
+// The reason that the code finds for a green stays true while the greens are ended.
+proof fn reason_is_true(before: Rings, after: Rings, green: Size) {
+  require before.is_sound(), after.is_decided_from(before), after.is_ended_from(before)
+  require green < before.states.size, before.states[green].signal.light is :green
+  claim if before.states[green].due is none and before.reason_to_end(green) is some(reason) {
+    endings.is_true_reason(reason, before.plan, before.states, after.states, green, before.now)
+  }
+}
+
+// The ring's green has ended for the reason that it had, or is due for it and kept on by a hold.
+spec fn Rings.has_acted_on_reason(self, ring: Ring, before: Rings) -> Bool {
+  require before.is_sound(), @is_decided_from(before)
+
+  index = before.green(ring) else return true
+  state = @states[index]
+  reason = before.reason_to_end(index) else return state == before.states[index]
+  if state.signal.light is :green {
+    state.due == reason
+  } else {
+    state.signal.light_reason == reason
+  }
+}
+
+spec fn Rings.keeps_reasons(self, before: Rings) -> Bool {
+  @is_ended_from(before) and every index, state in @states {
+    spec was = before.states[index]
+    if was.signal.light is :green {
+      was.due == if state.signal.light is :green { state.due } else { state.signal.light_reason }
+    }
+  }
+}
+
+spec fn Rings.has_left(self, before: Rings) -> Bool {
+  require before.is_sound(), @is_decided_from(before)
+
+  @is_ended_from(before)
+    and @latest == before.latest
+    and @has_acted_on_reason(:one, before)
+    and @has_acted_on_reason(:two, before)
+    and (@is_held(:one) or @is_held(:two) or (@green(:one) is none and @green(:two) is none))
+}
+
+spec fn Rings.has_moved_on(self, ring: Ring, before: Rings) -> Bool {
+  require before.is_sound(), @is_decided_from(before)
+
+  @is_ended_from(before)
+    and @only_changes(ring, before)
+    and @latest == before.latest
+    and if before.next_phase(ring) is none {
+      before.green(ring) is not some(index)
+        or (@green(ring) == index
+          and not @is_held(ring)
+          and @states[index].due == before.states[index].due)
+    } else {
+      @has_acted_on_reason(ring, before)
+        and (@green(ring) is not some(index) or @states[index].due is none or @is_held(ring))
+    }
+}
+
+proof fn leaving_gives_true_reasons(before: Rings, after: Rings) {
+  require before.is_sound(), after.is_decided_from(before), after.has_left(before)
+  claim after.gives_true_reasons(before)
+
+  if before.green(:one) is some(green) { reason_is_true(before, after, green) }
+  if before.green(:two) is some(green) { reason_is_true(before, after, green) }
+}
+
+proof fn moving_on_gives_true_reasons(before: Rings, between: Rings, after: Rings) {
+  require before.is_sound(), between.is_decided_from(before), after.is_decided_from(between)
+  require between.has_moved_on(:one, before), after.has_moved_on(:two, between)
+  claim after.gives_true_reasons(before)
+
+  prove after.is_ended_from(before)
+
+  if before.green(:one) is some(green) { reason_is_true(before, after, green) }
+  if before.green(:two) is some(green) { reason_is_true(between, after, green) }
+}
