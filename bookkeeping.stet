@@ -3,7 +3,7 @@
 
 import ./detector { Detector }
 import ./phase_state { PhaseState, Reading }
-import ./plan { Phase }
+import ./plan { Phase, Plan }
 import ./rules { is_green_or_called, is_walk_or_called }
 
 pub spec fn knows_nothing(state: PhaseState, now: Moment) -> Bool {
@@ -67,6 +67,34 @@ pub spec fn invents_nobody(
       and (needs_green(after, phase)
         or before.signal.call is not none
         or after.signal.call is none))
+}
+
+// Whether anybody has a call that can't be served until this green ends.
+pub spec fn is_awaited(plan: Plan, states: [PhaseState], green: Size) -> Bool {
+  require states.size == plan.phases.size, green < states.size
+
+  any index, phase in plan.phases {
+    index != green
+      and states[index].signal.call is not none
+      and (phase.ring == plan.phases[green].ring or phase.group != plan.phases[green].group)
+  }
+}
+
+// The maximum green counts from the first tick at which the green is awaited.
+pub spec fn dates_wait(
+  plan: Plan,
+  before: [PhaseState],
+  after: [PhaseState],
+  index: Size,
+  now: Moment,
+) -> Bool {
+  require before.size == after.size == plan.phases.size, index < after.size
+
+  state = after[index]
+  if state.signal.light is not :green { return state.opposed_since is none }
+  if before[index].opposed_since is some(since) { return state.opposed_since == since }
+
+  state.opposed_since == if is_awaited(plan, after, index) { now } else { none }
 }
 
 // The time from a tick that showed a hold to the next is taken from the extension, and no other is.

@@ -1,6 +1,7 @@
 // The terms for the claims about when a green ends. They compare the phases before and after a
 // tick, and call none of the code that decides. bookkeeping.stet says what the fields mean.
 
+import ./bookkeeping { is_awaited }
 import ./phase_state { PhaseState }
 import ./plan { Phase, Plan }
 import ./signal { Reason }
@@ -110,4 +111,60 @@ pub spec fn ends_for_a_true_reason(
   reason = given else return true
   is_true_reason(reason, plan, before, after, green, now)
     and (has_ended or after.any(other => other.signal.hold is not none))
+}
+
+// Whether nothing but a hold or the barrier is left to keep this green on. A tram whose own green
+// only ended at this tick is left out, since its cut may come at the next.
+pub spec fn is_ready_to_end(
+  plan: Plan,
+  before: [PhaseState],
+  after: [PhaseState],
+  green: Size,
+  now: Moment,
+) -> Bool {
+  require before.size == after.size == plan.phases.size, green < after.size
+
+  (phase, was, state) = (plan.phases[green], before[green], after[green])
+  if was.due is not none { return true }
+  if not may_end(phase, was, state, now) { return false }
+  if has_had_its_share(phase, was, state, now) { return true }
+
+  is_open_to_cuts(was, state) and any waiting in 0..after.size {
+    before[waiting].signal.light is not :green and blocks_tram(plan, after, green, waiting)
+  }
+}
+
+// Whether this phase's ring has another phase to run before the barrier.
+pub spec fn has_successor(plan: Plan, states: [PhaseState], running: Size) -> Bool {
+  require states.size == plan.phases.size, running < states.size
+
+  any index, phase in plan.phases {
+    (phase.ring, phase.group) == (plan.phases[running].ring, plan.phases[running].group)
+      and states[index].signal.call is not none
+      and (index > running or not is_other_group_called(plan, states, phase.group))
+  }
+}
+
+// A green that's awaited and ready to end only stays on if it's held, or if it's at the barrier and
+// the other ring has another phase to run, a green that isn't ready, or a hold.
+pub spec fn ends_when_ready(
+  plan: Plan,
+  before: [PhaseState],
+  after: [PhaseState],
+  green: Size,
+  now: Moment,
+) -> Bool {
+  require before.size == after.size == plan.phases.size, green < after.size
+
+  if after[green].signal.light is not :green or after[green].signal.hold is not none { return true }
+  if not is_awaited(plan, after, green) { return true }
+  if not is_ready_to_end(plan, before, after, green, now) { return true }
+
+  not has_successor(plan, after, green) and any other, state in after {
+    other != green
+      and state.signal.light is not :red
+      and (has_successor(plan, after, other)
+        or state.signal.hold is not none
+        or (state.signal.light is :green and not is_ready_to_end(plan, before, after, other, now)))
+  }
 }

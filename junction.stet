@@ -173,6 +173,14 @@ export fn Controller.tick(
     }
   }
 
+  // **No needless greens, and cuts are given.** A tram can only keep a green on by a hold.
+  claim if succeeds {
+    every index in 0..plan.phases.size {
+      endings.ends_when_ready(plan, was, @rings.states, index, now)
+        and bookkeeping.dates_wait(plan, was, @rings.states, index, now)
+    }
+  }
+
   // **Fair shares.** A green falls due only once, and is never cut short twice in a row.
   claim every index, state in @rings.states { state.shares_out_priority(was[index]) }
 

@@ -39,7 +39,7 @@ pub fn Rings.step(edit self, now: Moment, readings: [Reading], trams: [Tram]) {
   claim @is_sound() and @plan == old @plan and @now == now
   claim @has_heard(readings, trams) and @is_making_progress()
   claim @tracker.follows(old @tracker, trams, now) and @has_read(old self, readings)
-  claim @gives_true_reasons(old self)
+  claim @gives_true_reasons(old self) and @ends_ready_greens(old self) and @dates_waits(old self)
   claim every index, state in @states {
     state.follows((old self).states[index], @plan.phases[index], now)
       and bookkeeping.counts_holds((old self).states[index], state, now - old @now)
@@ -62,6 +62,7 @@ pub fn Rings.step(edit self, now: Moment, readings: [Reading], trams: [Tram]) {
 
   spec sensed = self
   @decide()
+  proof sensing_changes_no_ending(before, sensed, self)
   prove if is_punctual { @is_on_schedule() } by { deciding_keeps_schedule(sensed, self) }
 }
 
@@ -83,17 +84,24 @@ fn Rings.decide(edit self) {
   proved require @is_sound()
   claim @is_decided_from(old self) and @delays_nobody(old self)
   claim @is_making_progress() and @gives_true_reasons(old self)
+  claim @ends_ready_greens(old self) and @dates_waits(old self)
 
   spec sensed = self
   @cross_barrier()
   @start_next(:one)
   @start_next(:two)
+  spec started = self
+  prove every index, state in @states { state.opposed_since == sensed.states[index].opposed_since }
   @rest_or_oppose(:one)
+  spec half_way = self
   @rest_or_oppose(:two)
   spec ready = self
   prove @is_prepared_from(sensed)
+  prove @dates_waits(sensed) by { both_waits_are_dated(started, half_way, ready) }
   @end_greens()
   proof reasons_stay_true(sensed, ready, self)
+  proof greens_stay_ready(sensed, ready, self)
+  proof waits_stay_dated(sensed, ready, self)
 }
 
 // Moves on to the next group that has a call, once this one is finished and has cleared.
@@ -193,6 +201,7 @@ fn Rings.rest_or_oppose(edit self, ring: Ring) {
   claim @only_changes(ring, old self) and @is_prepared_from(old self)
   claim @knows_who_waits(ring) and @running(ring) == old @running(ring)
   claim if @running(ring) is none { self == old self }
+  claim @has_dated_wait(ring, old self)
 
   index = @green(ring) else return
   if @states[index].opposed_since is not none { return }
@@ -220,16 +229,19 @@ fn Rings.end_greens(edit self) {
   proved require @is_ready_to_end_greens()
   claim @is_decided_from(old self) and @delays_nobody(old self)
   claim @is_making_progress() and @gives_true_reasons(old self)
+  claim @ends_ready_greens(old self) and @is_ended_from(old self)
 
   spec before = self
   if @is_at_barrier(:one) and @is_at_barrier(:two) {
     @leave_group()
     proof leaving_gives_true_reasons(before, self)
+    proof leaving_ends_ready_greens(before, self)
   } else {
     @move_on(:one)
     spec between = self
     @move_on(:two)
     proof moving_on_gives_true_reasons(before, between, self)
+    proof moving_on_ends_ready_greens(before, between, self)
 
     // A ring that isn't at the barrier is on a timer, unless nobody is waiting for it.
     prove before.is_at_barrier(:one) or @is_timing(:one) or before.is_resting(:one)

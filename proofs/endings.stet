@@ -116,3 +116,120 @@ proof fn moving_on_gives_true_reasons(before: Rings, between: Rings, after: Ring
   if before.green(:one) is some(green) { reason_is_true(before, after, green) }
   if before.green(:two) is some(green) { reason_is_true(between, after, green) }
 }
+
+spec fn Rings.ends_ready_greens(self, before: Rings) -> Bool {
+  @states.size == before.states.size == @plan.phases.size and every index in 0..@states.size {
+    endings.ends_when_ready(@plan, before.states, @states, index, @now)
+  }
+}
+
+spec fn Rings.dates_waits(self, before: Rings) -> Bool {
+  @states.size == before.states.size == @plan.phases.size and every index in 0..@states.size {
+    bookkeeping.dates_wait(@plan, before.states, @states, index, @now)
+  }
+}
+
+proof fn greens_stay_ready(sensed: Rings, ready: Rings, after: Rings) {
+  require sensed.is_sound(), ready.is_decided_from(sensed), ready.is_prepared_from(sensed)
+  require after.is_decided_from(ready), after.ends_ready_greens(ready)
+  claim after.ends_ready_greens(sensed)
+
+  prove every index in 0..after.states.size {
+    endings.is_ready_to_end(after.plan, sensed.states, after.states, index, after.now)
+      == endings.is_ready_to_end(after.plan, ready.states, after.states, index, after.now)
+  }
+}
+
+spec fn Rings.has_dated_wait(self, ring: Ring, before: Rings) -> Bool {
+  require before.is_sound(), @is_decided_from(before)
+
+  @latest == before.latest and every index, state in @states {
+    spec was = before.states[index]
+    if before.green(ring) == index {
+      state.signal.light is :green
+        and state.opposed_since
+          == (was.opposed_since else if before.is_opposed(index) { @now } else { none })
+    } else {
+      state == was
+    }
+  }
+}
+
+proof fn both_waits_are_dated(before: Rings, between: Rings, after: Rings) {
+  require before.is_sound(), between.is_decided_from(before), after.is_decided_from(between)
+  require between.has_dated_wait(:one, before), after.has_dated_wait(:two, between)
+  claim after.dates_waits(before)
+}
+
+proof fn waits_stay_dated(sensed: Rings, ready: Rings, after: Rings) {
+  require sensed.is_sound(), ready.is_decided_from(sensed), ready.dates_waits(sensed)
+  require after.is_decided_from(ready), after.is_ended_from(ready)
+  claim after.dates_waits(sensed)
+}
+
+proof fn successor_is_next_phase(rings: Rings, ring: Ring) {
+  require rings.is_sound(), not rings.is_crossing
+  claim if rings.running(ring) is some(index) {
+    endings.has_successor(rings.plan, rings.states, index) == (rings.next_phase(ring) is not none)
+  }
+}
+
+// The code finds a reason to end each green that's ready.
+proof fn ready_green_has_reason(before: Rings, after: Rings, green: Size) {
+  require before.is_sound(), after.is_decided_from(before), after.is_ended_from(before)
+  require before.has_started(:one), before.has_started(:two)
+  require green < before.states.size, before.states[green].opposed_since is not none
+  claim if endings.is_ready_to_end(before.plan, before.states, after.states, green, before.now) {
+    before.reason_to_end(green) is not none
+  }
+}
+
+proof fn leaving_ends_ready_greens(before: Rings, after: Rings) {
+  require before.is_sound(), after.is_decided_from(before), after.has_left(before)
+  require before.next_phase(:one) is none, before.next_phase(:two) is none
+  claim after.ends_ready_greens(before)
+
+  if not before.is_crossing {
+    successor_is_next_phase(before, :one)
+    successor_is_next_phase(before, :two)
+  }
+}
+
+proof fn moving_on_ends_ready_greens(before: Rings, between: Rings, after: Rings) {
+  require before.is_sound(), between.is_decided_from(before), after.is_decided_from(between)
+  require between.has_moved_on(:one, before), after.has_moved_on(:two, between)
+  require before.is_ready_to_end_greens(),
+    not (before.is_at_barrier(:one) and before.is_at_barrier(:two))
+  claim after.ends_ready_greens(before)
+
+  prove after.is_ended_from(before)
+
+  if not before.is_crossing {
+    successor_is_next_phase(after, :one)
+    successor_is_next_phase(after, :two)
+  }
+
+  if before.green(:one) is some(green) and not before.is_resting(:one) {
+    ready_green_has_reason(before, after, green)
+  }
+
+  if before.green(:two) is some(green) and not before.is_resting(:two) {
+    ready_green_has_reason(before, after, green)
+    prove between.reason_to_end(green) is not none or before.reason_to_end(green) is none
+  }
+}
+
+proof fn sensing_changes_no_ending(before: Rings, sensed: Rings, after: Rings) {
+  require before.is_sound(), sensed.is_sensed_from(before), after.is_decided_from(sensed)
+  require after.gives_true_reasons(sensed),
+    after.ends_ready_greens(sensed),
+    after.dates_waits(sensed)
+  claim after.gives_true_reasons(before)
+    and after.ends_ready_greens(before)
+    and after.dates_waits(before)
+
+  prove every index in 0..after.states.size {
+    endings.is_ready_to_end(after.plan, before.states, after.states, index, after.now)
+      == endings.is_ready_to_end(after.plan, sensed.states, after.states, index, after.now)
+  }
+}

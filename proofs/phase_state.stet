@@ -14,6 +14,7 @@ pub spec fn PhaseState.is_sound(self, phase: Phase, now: Moment) -> Bool {
     and (@signal.call is not some(call) or @may_have(call, phase, now))
     and (@signal.hold is not some(hold) or @may_hold(hold, phase, now))
     and (@trams.nearest is not some(tram) or tram.arrives_in >= 0s)
+    and (@trams.is_calling or not @trams.has_priority)
     and (is_green_or_called(@signal) or not (@has_traffic or @trams.is_calling))
 }
 
@@ -67,6 +68,7 @@ pub spec fn PhaseState.is_sensed_from(self, before: PhaseState, phase: Phase, no
     and (@signal.call is not none or before.signal.call is none)
     and @shares_out_priority(before)
     and (@signal.light is :green) == (before.signal.light is :green)
+    and (@due, @opposed_since) == (before.due, before.opposed_since)
     and (@signal.walk is not :walk or before.signal.walk is :walk)
 }
 
