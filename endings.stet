@@ -168,3 +168,25 @@ pub spec fn ends_when_ready(
         or (state.signal.light is :green and not is_ready_to_end(plan, before, after, other, now)))
   }
 }
+
+// A green is only held if nothing else is keeping it on. At the barrier, that means that the other
+// ring has finished too, and a hold doesn't start beside one that's already running.
+pub spec fn holds_only_if_needed(
+  plan: Plan,
+  before: [PhaseState],
+  after: [PhaseState],
+  green: Size,
+) -> Bool {
+  require before.size == after.size == plan.phases.size, green < after.size
+
+  if after[green].signal.hold is none or has_successor(plan, after, green) { return true }
+
+  every other, state in after {
+    if other != green and state.signal.light is not :red {
+      spec is_still_held = state.signal.hold is not none and before[other].signal.hold is not none
+      not has_successor(plan, after, other)
+        and (state.signal.light is not :green or state.due is not none)
+        and (before[green].signal.hold is not none or not is_still_held)
+    }
+  }
+}

@@ -145,6 +145,13 @@ export fn Controller.tick(
     every index, state in @rings.states { bookkeeping.counts_holds(was[index], state, elapsed) }
   }
 
+  // **Whole extensions.** Time spent waiting at the barrier is never shown as a hold.
+  claim if succeeds {
+    every index in 0..plan.phases.size {
+      endings.holds_only_if_needed(plan, was, @rings.states, index)
+    }
+  }
+
   // **Holds are given.** A green never ends in the face of a tram that can reach it.
   claim if succeeds {
     every tram in trams {

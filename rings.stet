@@ -39,6 +39,7 @@ pub fn Rings.step(edit self, now: Moment, readings: [Reading], trams: [Tram]) {
   claim @is_sound() and @plan == old @plan and @now == now
   claim @has_heard(readings, trams) and @is_making_progress()
   claim @tracker.follows(old @tracker, trams, now) and @has_read(old self, readings)
+  claim @needs_its_holds(old self)
   claim @gives_true_reasons(old self) and @ends_ready_greens(old self) and @dates_waits(old self)
   claim every index, state in @states {
     state.follows((old self).states[index], @plan.phases[index], now)
@@ -84,7 +85,7 @@ fn Rings.decide(edit self) {
   proved require @is_sound()
   claim @is_decided_from(old self) and @delays_nobody(old self)
   claim @is_making_progress() and @gives_true_reasons(old self)
-  claim @ends_ready_greens(old self) and @dates_waits(old self)
+  claim @ends_ready_greens(old self) and @dates_waits(old self) and @needs_its_holds(old self)
 
   spec sensed = self
   @cross_barrier()
@@ -229,19 +230,21 @@ fn Rings.end_greens(edit self) {
   proved require @is_ready_to_end_greens()
   claim @is_decided_from(old self) and @delays_nobody(old self)
   claim @is_making_progress() and @gives_true_reasons(old self)
-  claim @ends_ready_greens(old self) and @is_ended_from(old self)
+  claim @ends_ready_greens(old self) and @is_ended_from(old self) and @needs_its_holds(old self)
 
   spec before = self
   if @is_at_barrier(:one) and @is_at_barrier(:two) {
     @leave_group()
     proof leaving_gives_true_reasons(before, self)
     proof leaving_ends_ready_greens(before, self)
+    proof leaving_needs_its_holds(before, self)
   } else {
     @move_on(:one)
     spec between = self
     @move_on(:two)
     proof moving_on_gives_true_reasons(before, between, self)
     proof moving_on_ends_ready_greens(before, between, self)
+    proof moving_on_needs_its_holds(before, between, self)
 
     // A ring that isn't at the barrier is on a timer, unless nobody is waiting for it.
     prove before.is_at_barrier(:one) or @is_timing(:one) or before.is_resting(:one)
@@ -270,7 +273,7 @@ fn Rings.hold_or_set_off(edit self) {
   proved require @is_ready_to_end_greens()
   claim @is_decided_from(old self) and @delays_nobody(old self)
   claim @is_making_progress() and @keeps_reasons(old self) and @latest == old @latest
-  claim @is_held(:one) or @is_held(:two) or (@green(:one) is none and @green(:two) is none)
+  claim @holds_or_ends_both(old self) and @starts_holds_together(old self)
 
   // A hold only starts once no other is keeping the rings here, so waiting uses no extension.
   if @is_held(:one) or @is_held(:two) { return }

@@ -12,7 +12,7 @@ spec fn Rings.gives_true_reasons(self, before: Rings) -> Bool {
 spec fn Rings.is_prepared_from(self, before: Rings) -> Bool {
   @states.size == before.states.size and every index, state in @states {
     spec was = before.states[index]
-    state.due == was.due
+    (state.due, state.signal.hold) == (was.due, was.signal.hold)
       and (state.signal.light is :green or was.signal.light is not :green)
       and (state.opposed_since == was.opposed_since
         or (was.opposed_since is none and state.opposed_since == @now))
@@ -71,6 +71,18 @@ spec fn Rings.keeps_reasons(self, before: Rings) -> Bool {
   }
 }
 
+spec fn Rings.starts_holds_together(self, before: Rings) -> Bool {
+  every ring: Ring {
+    before.is_held(ring) or not @is_held(ring) or not (before.is_held(:one) or before.is_held(:two))
+  }
+}
+
+spec fn Rings.holds_or_ends_both(self, before: Rings) -> Bool {
+  every ring: Ring {
+    @green(ring) == if @is_held(:one) or @is_held(:two) { before.green(ring) } else { none }
+  }
+}
+
 spec fn Rings.has_left(self, before: Rings) -> Bool {
   require before.is_sound(), @is_decided_from(before)
 
@@ -78,7 +90,8 @@ spec fn Rings.has_left(self, before: Rings) -> Bool {
     and @latest == before.latest
     and @has_acted_on_reason(:one, before)
     and @has_acted_on_reason(:two, before)
-    and (@is_held(:one) or @is_held(:two) or (@green(:one) is none and @green(:two) is none))
+    and @starts_holds_together(before)
+    and @holds_or_ends_both(before)
 }
 
 spec fn Rings.has_moved_on(self, ring: Ring, before: Rings) -> Bool {
@@ -231,5 +244,33 @@ proof fn sensing_changes_no_ending(before: Rings, sensed: Rings, after: Rings) {
   prove every index in 0..after.states.size {
     endings.is_ready_to_end(after.plan, before.states, after.states, index, after.now)
       == endings.is_ready_to_end(after.plan, sensed.states, after.states, index, after.now)
+  }
+}
+
+spec fn Rings.needs_its_holds(self, before: Rings) -> Bool {
+  @states.size == before.states.size == @plan.phases.size and every index in 0..@states.size {
+    endings.holds_only_if_needed(@plan, before.states, @states, index)
+  }
+}
+
+proof fn leaving_needs_its_holds(before: Rings, after: Rings) {
+  require before.is_sound(), after.is_decided_from(before), after.has_left(before)
+  require before.is_at_barrier(:one), before.is_at_barrier(:two)
+  claim after.needs_its_holds(before)
+
+  if not before.is_crossing {
+    successor_is_next_phase(before, :one)
+    successor_is_next_phase(before, :two)
+  }
+}
+
+proof fn moving_on_needs_its_holds(before: Rings, between: Rings, after: Rings) {
+  require before.is_sound(), between.is_decided_from(before), after.is_decided_from(between)
+  require between.has_moved_on(:one, before), after.has_moved_on(:two, between)
+  claim after.needs_its_holds(before)
+
+  if not before.is_crossing {
+    successor_is_next_phase(after, :one)
+    successor_is_next_phase(after, :two)
   }
 }

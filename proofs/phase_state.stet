@@ -69,6 +69,7 @@ pub spec fn PhaseState.is_sensed_from(self, before: PhaseState, phase: Phase, no
     and @shares_out_priority(before)
     and (@signal.light is :green) == (before.signal.light is :green)
     and (@due, @opposed_since) == (before.due, before.opposed_since)
+    and (@signal.hold is not none) == (before.signal.hold is not none and @awaits_tram(phase, now))
     and (@signal.walk is not :walk or before.signal.walk is :walk)
 }
 
