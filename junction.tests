@@ -265,6 +265,25 @@ test "a green that has waited beside a hold gets one whole extension, and no mor
   expect greens(history, east) == "0-{end} tram/gap_out"
 }
 
+test "with a tram on each ring, the greens end as soon as neither can be reached" {
+  // Both greens would end at 5. A tram that misses that extension may catch one that follows it.
+  (on_east, on_west) = (each(0..=15), each(0..=27))
+  (first, second) = (min(on_east, on_west), max(on_east, on_west))
+  free_at = if 5 <= first < 15 { first + 1 } else { 5 }
+  end = if free_at <= second < free_at + 10 { second + 1 } else { free_at }
+
+  inputs: List<Input> = [
+    :cars(east, 0, 0),
+    :cars(west, 0, 0),
+    :cars(north, 1, 1),
+    :tram(east, 0, on_east),
+    :tram(west, 0, on_west),
+  ]
+  history = run(crossroads(), inputs, end)
+  expect [east, west].all(phase => history[end - 1][phase].light is :green)
+  expect [east, west].all(phase => history[end][phase].light is :yellow)
+}
+
 test "two holds that start together run together" {
   history = beside_a_hold([:tram(west, 4, 17), :tram(west, 4, 20)])
   expect [east, west].map(phase => history[8][phase].hold?.until) == [at(18), at(18)]

@@ -113,6 +113,10 @@ data Watch {
   held_at: Moment? = none,
   held_for: Duration = 0s,
   was_cut: Bool = false,
+  // Whether a vehicle was on the detector all through this green, and whether the last green was
+  // short in spite of that.
+  is_busy: Bool = false,
+  was_short: Bool = false,
 }
 
 fn Watch.check_lamps(edit self, phase: Phase, signal: Signal, now: Moment) {
@@ -165,6 +169,27 @@ fn Watch.check_hold(edit self, phase: Phase, signal: Signal, trams: [Tram], now:
   expect @held_for + (hold.until - now) == phase.tram_extension
 }
 
+// This goes by neither the reason that's given nor this tick's hold.
+fn Watch.check_ending(
+  edit self,
+  phase: Phase,
+  signal: Signal,
+  is_occupied: Bool,
+  trams: [Tram],
+  now: Moment,
+) {
+  was_green = @signal is some(last) and last.light is :green
+  @is_busy = is_occupied and (@is_busy or not was_green)
+  if not was_green or signal.light is :green { return }
+
+  is_short = @is_busy and now - @green_began < phase.fallback_green
+  expect not (is_short and @was_short)
+  @was_short = is_short
+
+  left = phase.tram_extension - @held_for
+  expect signal.has_stuck_tram or trams.all(tram => tram.arrives_in >= left)
+}
+
 fn Watch.check_waits(
   edit self,
   signal: Signal,
@@ -199,8 +224,9 @@ fn watch_a_run(seed: u32, has_late_ticks: Bool) {
     for index, phase in plan.phases {
       (signal, reading) = (signals[index], street.readings[index])
       trams = street.trams.filter(tram => tram.phase == index)
-      watches[index].check_lamps(phase, signal, now)
       watches[index].check_hold(phase, signal, trams, now)
+      watches[index].check_ending(phase, signal, reading.is_occupied, trams, now)
+      watches[index].check_lamps(phase, signal, now)
       if has_late_ticks { continue }
 
       has_driver = reading.is_occupied or trams.any(tram => tram.arrives_in <= plan.tram_lead)
@@ -236,5 +262,35 @@ test "a tram that's beyond both the lead and the extension changes nothing" (see
     })
 
     expect with_trams.tick(now, street.readings, far) == without.tick(now, street.readings, [])
+  }
+}
+
+// Each tram keeps its word, and stays at the stop line until it has a green.
+data Timetabled { id: Int, phase: Int, arrives_at: Moment }
+
+test "a tram that was held for never has to stop" (seed: u32) {
+  var rng = random.new(seed)
+  plan = random_plan(edit rng)
+  var controller = Controller.new(plan, Moment.epoch())
+  var street = Street { moods: plan.phases.map(_ => random_mood(edit rng)) }
+  var coming = List<Timetabled>(), promised = Set<Int>()
+  for second in 0..400 {
+    now = Moment.epoch() + 1s * second
+    street.change(edit rng, plan)
+    if rng.below(3) == 0 {
+      arrives_at = now + seconds(edit rng, 0, 15)
+      coming.push(Timetabled { id: second, phase: rng.below(plan.phases.size), arrives_at })
+    }
+
+    trams = coming.map(tram => Tram {
+      id: tram.id,
+      phase: tram.phase,
+      arrives_in: max(tram.arrives_at - now, 0s),
+    })
+
+    signals = controller.tick(now, street.readings, trams)
+    promised.extend(signals.filter_map(signal => signal.hold?.tram))
+    expect coming.all(tram => signals[tram.phase].light is :green or not promised.has(tram.id))
+    coming.retain(tram => tram.arrives_at > now or signals[tram.phase].light is not :green)
   }
 }
