@@ -56,6 +56,10 @@ expect_line 'held for a tram'
 expect_line 'yellow (cut short for a tram)'
 expect_line '15:00.0 .* south: the detector is stuck on'
 expect_line 'north: green (its detector has failed)'
+sed -n '/^```text$/,/^```$/p' README.md | sed '/^```/d' > "$work/rows"
+while IFS= read -r row; do
+  sed 's/ *$//' "$work/out" | grep -qxF -- "$row" || { echo "README.md has a row that the bench never printed: $row"; exit 1; }
+done < "$work/rows"
 with_priority=$(mean_wait trams)
 dist/bench --no-priority plans/rush-hour.plan > "$work/out"
 expect_true "2 * $with_priority < $(mean_wait trams)" 'priority halves the wait of a tram'

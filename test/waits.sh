@@ -1,0 +1,118 @@
+#!/bin/sh
+# Checks the bench's timeline, counts and waits against figures that were worked out by hand.
+set -eu
+
+work=$(mktemp -d)
+trap 'rm -r "$work"' EXIT
+
+stet build --lib c junction.stet -o "$work/c"
+compile() { cc -O2 -Wall -Wextra -Werror -iquote "$work/c" -iquote hosts/c "$@"; }
+link() { compile "$@" hosts/c/report.c hosts/c/scenario.c hosts/c/street.c "$work/c/junction_rt.c" "$work/c/libjunction.a" -pthread; }
+link hosts/c/bench.c -o "$work/bench"
+
+# This one is the same bench, but for where its arrivals come from.
+compile -Dadd_arrivals=listed_arrivals -c hosts/c/bench.c -o "$work/listed.o"
+link "$work/listed.o" test/listed_arrivals.c -o "$work/listed"
+
+# Compares the last run's rows that match a pattern with standard input, which may have comments.
+expect_rows() {
+  grep -E "$1" "$work/out" | awk '{ $1 = $1; print }' > "$work/printed"
+  sed 's/#.*//' | awk 'NF { $1 = $1; print }' | diff - "$work/printed"
+}
+timeline='^ *[0-9]+:'
+waits='^(cars|people|trams) '
+
+cat > "$work/plan" <<END
+phase main 1 1  5 20 2 3 1 10
+phase side 1 2  5 20 2 3 1 10
+main tram_extension 10
+side crosswalk 4 6
+conflict main side walk:side
+tram_lead 5
+run_for 50
+END
+
+cat > "$work/arrivals" <<END
+0 car 1     0 car 1.5    0 car 27     0 car 41
+0 tram 12   0 tram 24    0 tram 48    0 tram 55
+1 car 2     1 car 3      1 car 49.5
+1 person 4  1 person 19  1 person 21  1 person 45
+END
+
+"$work/listed" "$work/plan" < "$work/arrivals" > "$work/out"
+expect_rows "$timeline" <<END
+0:01.0  G  .   main: green (a vehicle is waiting)          # Its cars leave at 3 and 5.
+0:07.0  G  .   main: held for a tram, for up to 10.0 s     # The tram passes at 12.
+0:12.1  y  .   main: yellow (no more traffic)
+0:15.1  r  .   main: red (the yellow is over)
+0:16.1  .  GW  side: green (a vehicle is waiting)          # Its cars leave at 18.1 and 20.1.
+0:16.1  .  GW  side: walk (the button was pressed)
+0:20.1  .  Gf  side: flashing (the walk time is over)
+0:26.1  .  y   side: yellow (no more traffic)
+0:26.1  .  y   side: don't walk (the crossing time is over)
+0:29.1  .  r   side: red (the yellow is over)
+0:30.1  G  .   main: green (a tram is coming)              # Its car leaves at 32.1.
+0:35.1  y  .   main: yellow (no more traffic)
+0:38.1  r  .   main: red (the yellow is over)
+0:39.1  .  GW  side: green (the button was pressed)
+0:39.1  .  GW  side: walk (the button was pressed)
+0:43.1  .  Gf  side: flashing (the walk time is over)
+0:49.1  .  y   side: yellow (no more traffic)
+0:49.1  .  y   side: don't walk (the crossing time is over)
+END
+
+# The columns are the count, the mean, the longest, and how many are still waiting.
+expect_rows "$waits" <<END
+cars    main  4   4.9   9.0  1  # 2 + 3.5 + 5.1 + 9
+cars    side  3  11.2  17.1  1  # 16.1 + 17.1 + 0.5, since the last meets a yellow
+people  side  4   8.8  18.1  1  # 12.1 + 0 + 18.1 + 5
+trams   main  3   2.7   6.1  1  # 0 + 6.1 + 2, and the last hasn't arrived
+END
+
+# With their ticks, main's turn takes 20.1 + 10.1 + 4.2 seconds, and side's 20.1 + 0.1 + 4.2.
+expect_rows '^calls ' <<END
+calls  main  11.1  58.8  # From 19, when the second tram comes within the lead.
+calls  side  18.1  64.9  # From 21. The limit has 6.1 more, for a crossing.
+END
+
+# Without priority, main is green from 1 to 7, 25 to 30 and 48, and side from 11 to 21 and 34 to 44.
+"$work/listed" --no-priority "$work/plan" < "$work/arrivals" > "$work/out"
+expect_rows "$waits" <<END
+cars    main  4   3.6   9.0  0  # 2 + 3.5 + 0 + 9, and the last leaves at the last tick
+cars    side  3   7.8  12.0  1  # 11 + 12 + 0.5
+people  side  4  10.0  15.0  1  # 7 + 15 + 13 + 5
+trams   main  3   4.7  13.0  0  # 13 + 1 + 0
+END
+
+# The rest use the bench's own arrivals, on one street that's always green.
+run_one_street() {
+  printf '%s\n' 'phase main 1 1  5 20 2 3 1 10' 'main recall crosswalk 4 6' "$@" > "$work/plan"
+  "$work/bench" "$work/plan" > "$work/out"
+}
+
+# 36,000 an hour is one at every tick, so 101 arrive in 10 seconds.
+run_one_street 'main cars 36000 people 36000' 'run_for 10'
+expect_rows "$waits" <<END
+cars    main  101  4.8  9.6  96  # 5 leave, after 2 + 3.9 + 5.8 + 7.7 + 9.6. The rest add 9.5 * 96 / 2.
+people  main  101  1.8  6.0   0  # The 61 who come from 4 on wait for the walk at 10: 6 * 61 / 2.
+END
+
+# A tram arrives 40 seconds after it's first seen.
+run_one_street 'main trams 36000' 'run_for 41'
+expect_rows "$waits" <<END
+trams  main  11  0.0  0.0  0
+END
+
+# Over 100 hours, each count is within four standard deviations of its rate.
+run_one_street 'main cars 400 people 100 trams 25' 'run_for 360000'
+awk '
+  BEGIN { expected["cars"] = 40000; expected["people"] = 10000; expected["trams"] = 2500 }
+  $1 in expected && ($3 - expected[$1]) ^ 2 <= 16 * expected[$1] { good++ }
+  END { exit good != 3 }
+' "$work/out" || { echo 'The counts are far from their rates:'; tail "$work/out"; exit 1; }
+
+# The same traffic arrives with priority and without, so their waits can be compared.
+counts() { "$work/bench" "$@" plans/rush-hour.plan | grep -E "$waits" | awk '{ print $1, $2, $3 }'; }
+counts > "$work/counts"
+[ "$(wc -l < "$work/counts")" -eq 14 ] || { echo 'The sample plan should have 14 rows of waits.'; exit 1; }
+counts --no-priority | diff "$work/counts" -
