@@ -4,14 +4,15 @@
 - **Is the plan's list of conflicts complete?** The library has no map of the junction, so it takes the list on trust. Two movements that the engineer forgot to list may be green together.
 - **Is the crossing time counted from the end of the walk signal?** We take it that it is, since someone may step off at the signal's last moment, and that the yellow and the red clearance aren't part of it.
 - **Is "never waiting forever" enough for a side street?** We take it that it isn't: its wait has a limit that's known from the plan, and trams can't keep it to its minimum green cycle after cycle.
+- **May a tram that can't reach its green still protect it from another tram's cut?** We take it that it may, if it's within the lead. That isn't an extension, since the green only runs to the gap or the maximum that it would have had with no trams at all, but the other tram waits longer for it.
 
 ## Rules that must always hold
 1. Movements that conflict never go together, and neither starts until the other has cleared. A plan that would allow it is refused, with an explanation.
 2. If I start across on a walk signal, I get the full crossing time, whatever the trams want.
 3. Every green lasts its minimum, and is followed by a full yellow and a full red clearance.
-4. A green is held for a tram only if that tram can reach it before the hold runs out.
+4. A green is kept on for a tram if and only if that tram can reach it before the hold runs out, and isn't overdue.
 5. Once I've been detected or have pressed the button, I'm not forgotten, and I get my turn within a time that's known from the plan, whatever the trams and the detectors do.
-6. Trams never cut a street's green short twice in a row.
+6. Trams never cut a street's green short twice in a row, whatever reason is given.
 
 ## Other rules
 - Every signal starts red, and the first call is served at once. There's no start-up flash.
@@ -23,6 +24,7 @@
 - Only time that a green is held uses its extension. A hold starts when the green would otherwise end, so not while the other ring is held, and what's left is kept for a later tram in the same green. So the two rings' holds can follow one another, and the next group then waits for both.
 - A ring goes back to an earlier phase of its group only if no other group is waiting. Once the rings have set off for the barrier, a new call in the old group waits for its next visit.
 - A tram has to arrive strictly before the hold runs out. The hold is dropped as soon as no tram can.
+- Once a hold has put off the end of a green, traffic that comes later doesn't renew it. It ends as soon as the trams and the barrier allow, with the reason that it first had.
 - A tram is overdue from the arrival time that it first gave. That's forgotten once a tick leaves its id out.
 - A failed detector is trusted again as soon as its reading changes.
 - A dead detector is only noticed on a phase that has a `silent_after`, and a dead button or tram detector never is. Whoever isn't detected has no limit on their wait, unless their phase is on recall, which gives a green but no walk.
