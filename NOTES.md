@@ -10,7 +10,7 @@
 1. Movements that conflict never go together, and neither starts until the other has cleared. A plan that would allow it is refused, with an explanation.
 2. If I start across on a walk signal, I get the full crossing time, whatever the trams want.
 3. Every green lasts its minimum, and is followed by a full yellow and a full red clearance.
-4. A green is kept on for a tram if and only if that tram can reach it before the hold runs out, and isn't overdue.
+4. A green is held for a tram only if that tram can reach it before the hold runs out, and is never kept on for it in any other way. A tram that can reach it, and isn't overdue, gets its hold.
 5. Once I've been detected or have pressed the button, I'm not forgotten, and I get my turn within a time that's known from the plan, whatever the trams and the detectors do.
 6. Trams never cut a street's green short twice in a row, whatever reason is given.
 
