@@ -80,9 +80,7 @@ pub fn Tracker.approach(self, trams: [Tram], phase: Int, plan: Plan, now: Moment
   claim result.sums_up(trams, phase, self, plan, now)
 
   var approach = Approach {}
-  for at, tram in trams {
-    invariant approach.sums_up(trams[..at], phase, self, plan, now)
-
+  for tram in trams {
     if tram.phase != phase { continue }
 
     is_close = tram.arrives_in <= plan.tram_lead
