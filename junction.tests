@@ -352,6 +352,15 @@ test "of two trams, the one that has the green keeps it" {
   expect greens(history, north) == "21- tram"
 }
 
+test "a tram that won't reach its green doesn't keep it from another tram" {
+  // With no cut, east would end at a gap at 12 or at its maximum at 21, and could be held 10 more.
+  (last_car, arrival) = each((10, 25), (60, 35))
+  inputs: List<Input> = [:cars(east, 0, last_car), :tram(east, 0, arrival), :tram(north, 1, 10)]
+  history = run(Plan { ..crossroads(), tram_lead: 40s }, inputs, 10)
+  expect greens(history, east) == "0-5 tram/cut_for_tram"
+  expect greens(history, north) == "10- tram"
+}
+
 test "under a string of trams, a busy side street gets its maximum every other time" {
   var inputs: List<Input> = [:cars(north, 0, 200)]
   for second in 0..200 by 2 { inputs.push(:tram(east, second, second + 2)) }
