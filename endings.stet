@@ -129,7 +129,7 @@ pub spec fn is_ready_to_end(
   if not may_end(phase, was, state, now) { return false }
   if has_had_its_share(phase, was, state, now) { return true }
 
-  is_open_to_cuts(was, state) and any waiting in 0..after.size {
+  not was.was_cut and any waiting in 0..after.size {
     before[waiting].signal.light is not :green and blocks_tram(plan, after, green, waiting)
   }
 }

@@ -265,6 +265,33 @@ test "a tram that's beyond both the lead and the extension changes nothing" (see
   }
 }
 
+test "a green that would end without its trams only stays on for one that can reach it" (
+  seed: u32,
+) {
+  var rng = random.new(seed)
+  plan = random_plan(edit rng)
+  var controller = Controller.new(plan, Moment.epoch())
+  var street = Street { moods: plan.phases.map(_ => random_mood(edit rng)) }
+  var greens = List<Int>()
+  for second in 0..300 {
+    now = Moment.epoch() + 1s * second
+    street.change(edit rng, plan)
+    others = street.trams.filter(
+      tram => not greens.has(tram.phase) or tram.arrives_in < plan.phases[tram.phase].tram_extension
+    )
+
+    var twin = copy controller
+    without = twin.tick(now, street.readings, others)
+    signals = controller.tick(now, street.readings, street.trams)
+    expect greens.all(phase => without[phase].light is :green or signals[phase].light is not :green)
+
+    greens = []
+    for phase, signal in signals {
+      if signal.light is :green { greens.push(phase) }
+    }
+  }
+}
+
 // Each tram keeps its word, and stays at the stop line until it has a green.
 data Timetabled { id: Int, phase: Int, arrives_at: Moment }
 
