@@ -4,7 +4,6 @@
 - **Is the plan's list of conflicts complete?** The library has no map of the junction, so it takes the list on trust. Two movements that the engineer forgot to list may be green together.
 - **Is the crossing time counted from the end of the walk signal?** We take it that it is, since someone may step off at the signal's last moment, and that the yellow and the red clearance aren't part of it.
 - **Is "never waiting forever" enough for a side street?** We take it that it isn't: its wait has a limit that's known from the plan, and trams can't keep it to its minimum green cycle after cycle.
-- **May a tram that can't reach its green still protect it from another tram's cut?** We take it that it may, if it's within the lead. That isn't an extension, since the green only runs to the gap or the maximum that it would have had with no trams at all, but the other tram waits longer for it.
 
 ## Rules that must always hold
 1. Movements that conflict never go together, and neither starts until the other has cleared. A plan that would allow it is refused, with an explanation.

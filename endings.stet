@@ -41,11 +41,6 @@ spec fn has_had_its_share(
     or is_served(:max_out, phase, before, after, now)
 }
 
-// A green is safe from trams if its last one was cut, or if it has a tram of its own.
-spec fn is_open_to_cuts(before: PhaseState, after: PhaseState) -> Bool {
-  not before.was_cut and not after.trams.has_priority
-}
-
 pub spec fn is_other_group_called(plan: Plan, states: [PhaseState], group: Int) -> Bool {
   require states.size == plan.phases.size
 
@@ -88,7 +83,7 @@ pub spec fn is_true_reason(
   if reason is not :cut_for_tram { return is_served(reason, phase, was, state, now) }
 
   not has_had_its_share(phase, was, state, now)
-    and is_open_to_cuts(was, state)
+    and not was.was_cut
     and any waiting in 0..after.size { blocks_tram(plan, after, green, waiting) }
 }
 

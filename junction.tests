@@ -346,10 +346,12 @@ test "a tram that has to wait for a whole cycle cuts the other ring too" {
   expect greens(run(crossroads(), inputs, 9), west) == "0-5 vehicle/cut_for_tram"
 }
 
-test "of two trams, the one that has the green keeps it" {
-  history = run(crossroads(), [:cars(east, 0, 16), :tram(east, 0, 15), :tram(north, 1, 16)], 22)
-  expect greens(history, east) == "0-16 tram/cut_for_tram"
-  expect greens(history, north) == "21- tram"
+test "of two trams, the one that has the green keeps it, if it's within the extension" {
+  (arrival, end) = each((14, 15), (15, 5))
+  inputs: List<Input> = [:cars(east, 0, 16), :tram(east, 0, arrival), :tram(north, 1, 16)]
+  history = run(crossroads(), inputs, end + 6)
+  expect greens(history, east) == "0-{end} tram/cut_for_tram"
+  expect greens(history, north) == "{end + 5}- tram"
 }
 
 test "a tram that won't reach its green doesn't keep it from another tram" {

@@ -153,13 +153,11 @@ pub fn PhaseState.reason_to_end(self, phase: Phase, is_in_trams_way: Bool, now: 
   }
 
   if now - opposed_since >= phase.max_green { return :max_out }
-  if is_in_trams_way and @may_be_cut() { return :cut_for_tram }
+
+  // A street that only ever got its minimum would fill up, so it's never cut twice in a row.
+  if is_in_trams_way and not @was_cut { return :cut_for_tram }
   none
 }
-
-// A street that only ever got its minimum would fill up, so it's never cut twice in a row. And of
-// two trams that compete, the one that has the green keeps it, since it would lose a whole cycle.
-fn PhaseState.may_be_cut(self) -> Bool { not @was_cut and not @trams.has_priority }
 
 pub fn PhaseState.wants_early_green(self) -> Bool {
   @trams.has_priority and @signal.light is not :green
