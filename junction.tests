@@ -3,12 +3,13 @@ import ./signal { Call, Hold }
 
 // Each holds a phase, and the first and last seconds that it's detected. A tram arrives at the
 // last.
-// A parked tram says that it's at the stop line all along.
+// A parked tram says that it's at the stop line all along, and a late one says so only at first.
 type Input =
   | cars(Int, Int, Int)
   | press(Int, Int, Int)
   | tram(Int, Int, Int)
   | parked_tram(Int, Int, Int)
+  | late_tram(Int, Int, Int)
 
 fn at(second: Int) -> Moment { Moment.epoch() + 1s * second }
 
@@ -33,6 +34,14 @@ fn report_trams(inputs: [Input], second: Int) -> List<Tram> {
 
     if input is :parked_tram(phase, from, to) and from <= second <= to {
       trams.push(Tram { id, phase, arrives_in: 0s })
+    }
+
+    if input is :late_tram(phase, from, to) and from <= second <= to {
+      trams.push(Tram {
+        id,
+        phase,
+        arrives_in: if second == from { 0s } else { 1s * (to - second) },
+      })
     }
   }
 
@@ -415,6 +424,13 @@ test "a stuck tram doesn't take priority from the next one" {
     48,
   )
   expect greens(history, east) == "0-46 tram/gap_out"
+}
+
+test "a green isn't held for a tram that will lose its priority before it arrives" {
+  // The green would end at 25, and a tram that's 30 seconds late has no priority.
+  (arrival, end) = each((29, 30), (30, 25), (33, 25))
+  history = run(quick_to_distrust(), [:late_tram(east, 0, arrival), :cars(north, 25, 25)], 35)
+  expect greens(history, east) == "0-{end} tram/gap_out"
 }
 
 test "a tram's lateness is forgotten once it's gone" {
