@@ -164,6 +164,18 @@ export fn Controller.tick(
     }
   }
 
+  // **Holds are kept.** A tram that was held for, and hasn't fallen behind since, gets through.
+  claim if succeeds {
+    every tram in trams {
+      if was[tram.phase].signal.hold is some(hold)
+          and was[tram.phase].trams.nearest is some(held)
+          and tram.id == hold.tram
+          and tram.arrives_in <= held.arrives_in - elapsed {
+        result[tram.phase].light is :green
+      }
+    }
+  }
+
   // **Overdue trams.** Only a tram that's late by `stuck_after` loses its priority.
   claim if succeeds {
     @rings.tracker.follows(old @rings.tracker, trams, now) and every index, state in @rings.states {

@@ -292,10 +292,12 @@ test "a green that would end without its trams only stays on for one that can re
   }
 }
 
-// Each tram keeps its word, and stays at the stop line until it has a green.
+// Each tram keeps its word once it has been held for, and stays at the stop line until it has a
+// green.
 data Timetabled { id: Int, phase: Int, arrives_at: Moment }
 
 test "a tram that was held for never has to stop" (seed: u32) {
+  has_delays = each(false, true)
   var rng = random.new(seed)
   plan = random_plan(edit rng)
   var controller = Controller.new(plan, Moment.epoch())
@@ -307,6 +309,12 @@ test "a tram that was held for never has to stop" (seed: u32) {
     if rng.below(3) == 0 {
       arrives_at = now + seconds(edit rng, 0, 15)
       coming.push(Timetabled { id: second, phase: rng.below(plan.phases.size), arrives_at })
+    }
+
+    for edit tram in coming {
+      if has_delays and not promised.has(tram.id) and rng.below(8) == 0 {
+        tram.arrives_at += seconds(edit rng, 1, 8)
+      }
     }
 
     trams = coming.map(tram => Tram {
