@@ -9,7 +9,7 @@
 1. Movements that conflict never go together, and neither starts until the other has cleared. A plan that would allow it is refused, with an explanation.
 2. If I start across on a walk signal, I get the full crossing time, whatever the trams want.
 3. Every green lasts its minimum, and is followed by a full yellow and a full red clearance.
-4. A green is held for a tram only if that tram can reach it before the hold runs out, and is never kept on for it in any other way. A tram that can reach it, and isn't overdue, gets its hold.
+4. A green is held for a tram only if that tram can reach it before the hold runs out, and is never kept on for it in any other way. A tram that can reach it, and isn't overdue, gets its hold, and keeps it unless it falls behind.
 5. Once I've been detected or have pressed the button, I'm not forgotten, and I get my turn within a time that's known from the plan, whatever the trams and the detectors do.
 6. Trams never cut a street's green short twice in a row, whatever reason is given.
 
@@ -24,7 +24,7 @@
 - A ring goes back to an earlier phase of its group only if no other group is waiting. Once the rings have set off for the barrier, a new call in the old group waits for its next visit.
 - A tram has to arrive strictly before the hold runs out. The hold is dropped as soon as no tram can.
 - Once a hold has put off the end of a green, traffic that comes later doesn't renew it. It ends as soon as the trams and the barrier allow, with the reason that it first had.
-- A tram is overdue from the arrival time that it first gave. That's forgotten once a tick leaves its id out.
+- A tram is overdue while the arrival time that it gives is `stuck_after` or more behind the one that it first gave, even if it's still far off or is only waiting at a red. That's forgotten once a tick leaves its id out.
 - A failed detector is trusted again as soon as its reading changes.
 - A dead detector is only noticed on a phase that has a `silent_after`, and a dead button or tram detector never is. Whoever isn't detected has no limit on their wait, unless their phase is on recall, which gives a green but no walk.
 - A tick may repeat the last one's time. Each interval counts from the tick that first showed it.

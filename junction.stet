@@ -30,6 +30,11 @@ pub type Controller {
 }
   claim @rings.is_sound() and @rings.is_making_progress()
   claim if @is_punctual { @rings.is_on_schedule() }
+  claim every state in @rings.states {
+    if state.trams.nearest is some(tram) {
+      @rings.tracker.knows(tram) and not @rings.tracker.is_overdue(tram, @rings.plan, @rings.now)
+    }
+  }
 
 spec fn Controller.plan(self) -> Plan { @rings.plan }
 

@@ -10,7 +10,7 @@ pub data Tram {
   arrives_in: Duration,
 }
 
-// A tram that's still reported long after it should have arrived is probably a stuck detector. In
+// A tram that's running far behind the time that it first gave is probably a stuck detector. In
 // case it's real, it still gets its turn like any vehicle, but it has no priority.
 pub data Approach {
   // The first to arrive of those that aren't stuck. If it can't catch a green, none behind it can.
@@ -54,13 +54,18 @@ pub type Tracker {
 
 pub spec fn Tracker.is_empty(self) -> Bool { @first_expected.is_empty() }
 
+pub spec fn Tracker.knows(self, tram: Tram) -> Bool { @first_expected.has(tram.id) }
+
+// This goes by when the tram will arrive, so one that keeps its word can't become overdue on the
+// way.
 pub spec fn Tracker.is_overdue(self, tram: Tram, plan: Plan, now: Moment) -> Bool {
-  @first_expected.get(tram.id) is some(expected) and now - expected >= plan.stuck_after
+  @first_expected.get(tram.id) is some(expected)
+    and (now + tram.arrives_in) - expected >= plan.stuck_after
 }
 
 // It knows exactly the trams that were just reported, each by the arrival time that it first gave.
 pub spec fn Tracker.follows(self, before: Tracker, trams: [Tram], now: Moment) -> Bool {
-  every tram in trams { @first_expected.has(tram.id) } and every id, expected in @first_expected {
+  every tram in trams { @knows(tram) } and every id, expected in @first_expected {
     any tram in trams {
       tram.id == id and expected == (before.first_expected.get(id) else (now + tram.arrives_in))
     }
@@ -85,7 +90,8 @@ pub fn Tracker.approach(self, trams: [Tram], phase: Int, plan: Plan, now: Moment
 
     is_close = tram.arrives_in <= plan.tram_lead
     if is_close { approach.is_calling = true }
-    if @first_expected.get(tram.id) is some(expected) and now - expected >= plan.stuck_after {
+    arrival = now + tram.arrives_in
+    if @first_expected.get(tram.id) is some(expected) and arrival - expected >= plan.stuck_after {
       approach.has_stuck_tram = true
       continue
     }
