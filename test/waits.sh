@@ -84,6 +84,14 @@ people  side  4  10.0  15.0  1  # 7 + 15 + 13 + 5
 trams   main  3   4.7  13.0  0  # 13 + 1 + 0
 END
 
+# Without priority a tram is seen as a car is, so a dead detector misses it and stays silent.
+printf '%s\n' 'main silent_after 5 dead 0 50' 'run_for 20' | cat "$work/plan" - > "$work/dead"
+echo '0 tram 12' | "$work/listed" --no-priority "$work/dead" > "$work/out"
+expect_rows "$timeline" <<END
+0:05.0  G  .   main: green (its detector has failed)
+0:05.0  G  .   main: the detector is silent
+END
+
 # The rest use the bench's own arrivals, on one street that's always green.
 run_one_street() {
   printf '%s\n' 'phase main 1 1  5 20 2 3 1 10' 'main recall crosswalk 4 6' "$@" > "$work/plan"
