@@ -22,7 +22,7 @@ expect_rows() {
 timeline='^ *[0-9]+:'
 waits='^(cars|people|trams) '
 
-cat > "$work/plan" <<END
+cat > "$work/two-streets" <<END
 phase main 1 1  5 20 2 3 1 10
 phase side 1 2  5 20 2 3 1 10
 main tram_extension 10
@@ -39,7 +39,7 @@ cat > "$work/arrivals" <<END
 1 person 4  1 person 19  1 person 21  1 person 45
 END
 
-"$work/listed" "$work/plan" < "$work/arrivals" > "$work/out"
+"$work/listed" "$work/two-streets" < "$work/arrivals" > "$work/out"
 expect_rows "$timeline" <<END
 0:01.0  G  .   main: green (a vehicle is waiting)          # Its cars leave at 3 and 5.
 0:07.0  G  .   main: held for a tram, for up to 10.0 s     # The tram passes at 12.
@@ -76,7 +76,7 @@ calls  side  18.1  64.9  # From 21. The limit has 6.1 more, for a crossing.
 END
 
 # Without priority, main is green from 1 to 7, 25 to 30 and 48, and side from 11 to 21 and 34 to 44.
-"$work/listed" --no-priority "$work/plan" < "$work/arrivals" > "$work/out"
+"$work/listed" --no-priority "$work/two-streets" < "$work/arrivals" > "$work/out"
 expect_rows "$waits" <<END
 cars    main  4   3.6   9.0  0  # 2 + 3.5 + 0 + 9, and the last leaves at the last tick
 cars    side  3   7.8  12.0  1  # 11 + 12 + 0.5
@@ -85,8 +85,8 @@ trams   main  3   4.7  13.0  0  # 13 + 1 + 0
 END
 
 # Without priority a tram is seen as a car is, so a dead detector misses it and stays silent.
-printf '%s\n' 'main silent_after 5 dead 0 50' 'run_for 20' | cat "$work/plan" - > "$work/dead"
-echo '0 tram 12' | "$work/listed" --no-priority "$work/dead" > "$work/out"
+printf '%s\n' 'main silent_after 5 dead 0 50' 'run_for 20' | cat "$work/two-streets" - > "$work/plan"
+echo '0 tram 12' | "$work/listed" --no-priority "$work/plan" > "$work/out"
 expect_rows "$timeline" <<END
 0:05.0  G  .   main: green (its detector has failed)
 0:05.0  G  .   main: the detector is silent
@@ -118,6 +118,19 @@ awk '
   $1 in expected && ($3 - expected[$1]) ^ 2 <= 16 * expected[$1] { good++ }
   END { exit good != 3 }
 ' "$work/out" || { echo 'The counts are far from their rates:'; tail "$work/out"; exit 1; }
+
+# Without priority, no traffic on a street whose detector has failed can change the timeline.
+timeline_with() {
+  printf '%s\n' 'run_for 900' 'side cars 200' "$1" | cat "$work/two-streets" - > "$work/plan"
+  "$work/bench" --no-priority "$work/plan" | grep -E "$timeline"
+}
+for fault in 'dead 0 901' 'dead 0 901 silent_after 30' 'stuck 0 901'; do
+  timeline_with "main $fault" > "$work/empty"
+  for traffic in 'cars 300' 'trams 60' 'cars 300 trams 60'; do
+    timeline_with "main $fault $traffic" | cmp -s "$work/empty" - ||
+      { echo "A detector with '$fault' saw '$traffic'."; exit 1; }
+  done
+done
 
 # The same traffic arrives with priority and without, so their waits can be compared.
 counts() { "$work/bench" "$@" plans/rush-hour.plan | grep -E "$waits" | awk '{ print $1, $2, $3 }'; }
