@@ -38,14 +38,8 @@ typedef struct {
 
 static void *zeroed(size_t count, size_t item_size) { return memset(resize(NULL, count, item_size), 0, count * item_size); }
 
-// Without priority, a tram is only seen at the stop line, as a car is.
 static void detect_trams(Bench *bench, size_t phase, junction_Moment now) {
   const Queue *queue = &bench->streets[phase].queues[TRAMS];
-  if (!bench->has_priority) {
-    if (is_waiting(queue, now)) bench->readings[phase].is_occupied = true;
-    return;
-  }
-
   for (size_t i = queue->first; i < queue->size; i++) {
     if (bench->tram_count == bench->tram_capacity) {
       bench->tram_capacity = 2 * bench->tram_capacity + 16;
@@ -65,8 +59,8 @@ static void tick(Bench *bench, junction_Moment now) {
   bench->tram_count = 0;
   for (size_t i = 0; i < count; i++) {
     add_arrivals(&bench->streets[i], &scenario->traffic[i], &scenario->seed, now);
-    bench->readings[i] = read_detectors(&bench->streets[i], &scenario->traffic[i], now);
-    detect_trams(bench, i, now);
+    bench->readings[i] = read_detectors(&bench->streets[i], &scenario->traffic[i], bench->has_priority, now);
+    if (bench->has_priority) detect_trams(bench, i, now);
   }
 
   junction_SignalListOrBadTick answer = junction_Controller_tick(

@@ -40,11 +40,12 @@ void add_arrivals(Street *street, const Traffic *traffic, uint64_t *seed, juncti
 
 static bool is_during(Spell spell, junction_Moment now) { return spell.from <= now && now < spell.until; }
 
-junction_Reading read_detectors(const Street *street, const Traffic *traffic, junction_Moment now) {
+junction_Reading read_detectors(const Street *street, const Traffic *traffic, bool has_priority, junction_Moment now) {
   // A working detector sees a short gap behind each car, even in a queue.
   bool has_car = is_waiting(&street->queues[CARS], now) && now > street->last_car_left + TICK;
+  bool has_tram = !has_priority && is_waiting(&street->queues[TRAMS], now);
   return (junction_Reading){
-    .is_occupied = is_during(traffic->stuck, now) || (has_car && !is_during(traffic->dead, now)),
+    .is_occupied = is_during(traffic->stuck, now) || ((has_car || has_tram) && !is_during(traffic->dead, now)),
     .is_pressed = is_waiting(&street->queues[PEOPLE], now),
   };
 }

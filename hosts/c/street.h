@@ -19,7 +19,10 @@ typedef struct {
 
 // The same seed gives the same arrivals, whatever the signals do.
 void add_arrivals(Street *street, const Traffic *traffic, uint64_t *seed, junction_Moment now);
-junction_Reading read_detectors(const Street *street, const Traffic *traffic, junction_Moment now);
+
+// Without priority, a tram is only seen at the stop line, by the cars' detector.
+junction_Reading read_detectors(const Street *street, const Traffic *traffic, bool has_priority, junction_Moment now);
+
 void move_traffic(Street *street, const junction_Signal *signal, junction_Moment now);
 
 // Counts the waits of those who are still there at the end, and returns how many they are.
