@@ -8,7 +8,7 @@ cc -O2 -Wall -Wextra -Werror -iquote dist/c hosts/c/*.c dist/c/junction_rt.c dis
 work=$(mktemp -d)
 trap 'rm -r "$work"' EXIT
 
-# Adds a line to the sample plan, and expects this exit code and message, with no other output.
+# Adds lines to the sample plan, and expects this exit code and message, with no other output.
 expect_refusal() {
   echo "$1" | cat plans/rush-hour.plan - > "$work/plan"
   code=0
@@ -22,6 +22,8 @@ expect_refusal 'conflict west-left west' 1 \
 expect_refusal 'phase extra 1 3  5 4 2 3 1 5' 1 'The plan is refused: extra: the maximum green is less than the minimum.'
 expect_refusal 'conflict east nowhere' 2 "there's no phase called nowhere"
 expect_refusal 'phase east 1 3  5 9 2 3 1 5' 2 "there's already a phase called east"
+expect_refusal 'phase walk:north 2 1  5 9 2 3 1 5
+conflict east walk:north' 2 "a phase's name can't begin with walk:"
 expect_refusal 'phase extra 3 3  5 9 2 3 1 5' 2 'the ring must be 1 or 2'
 expect_refusal 'east cars nan' 2 'expected a number from 0 to 1e9, not nan'
 expect_refusal 'east cars 36001' 2 "the bench can't simulate more than one arrival in a tick"
