@@ -31,6 +31,22 @@ expect_refusal 'east crosswalk 7' 2 'the line ends too soon'
 expect_refusal 'east-left people 5' 2 'people need a crosswalk'
 expect_refusal 'tram_lead 5 5' 2 'unexpected 5'
 
+# Whatever a phase is called, its conflict with a phase that runs beside it stops the plan. The names
+# are all the words of the sample plan, each by itself and as a crosswalk.
+sed 's/#.*//' plans/rush-hour.plan | tr -s ' ' '\n' | sed -n '/./ { p; s/^/walk:/p; }' | sort -u > "$work/names"
+while read -r name; do
+  for conflict in "east $name" "$name east"; do
+    printf '%s\n' "phase $name 2 1  5 9 2 3 1 5" "conflict $conflict" | cat plans/rush-hour.plan - > "$work/plan"
+    code=0
+    dist/bench "$work/plan" > "$work/out" 2>&1 || code=$?
+    case "$code $(cat "$work/out")" in
+      "1 The plan is refused: ${conflict% *} and ${conflict#* } conflict, "*) ;;
+      "2 $work/plan:$(($(wc -l < "$work/plan") - 1)): "*) ;;  # The name itself was refused.
+      *) echo "The conflict '$conflict' was misread: $(head -n 1 "$work/out")"; exit 1 ;;
+    esac
+  done
+done < "$work/names"
+
 # Runs the sample plan with these lines added, and checks the lamps and the waits that it prints.
 run_with() {
   printf '%s\n' "$@" | cat plans/rush-hour.plan - > "$work/plan"
