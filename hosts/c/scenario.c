@@ -71,8 +71,11 @@ static int64_t named_phase(Line line, const junction_Plan *plan, const char *nam
   return index;
 }
 
+static bool names_crosswalk(const char *word) { return !strncmp(word, CROSSWALK_PREFIX, strlen(CROSSWALK_PREFIX)); }
+
 static void read_phase(Line line, Scenario *scenario) {
   const char *name = read_word(line);
+  if (names_crosswalk(name)) reject(line, "a phase's name can't begin with ", CROSSWALK_PREFIX);
   if (find_phase(&scenario->plan, name) >= 0) reject(line, "there's already a phase called ", name);
   int64_t ring = read_whole_number(line);
   if (ring != 1 && ring != 2) reject(line, "the ring must be 1 or 2", "");
@@ -95,11 +98,11 @@ static void read_phase(Line line, Scenario *scenario) {
 }
 
 static junction_Movement named_movement(Line line, const junction_Plan *plan, const char *word) {
-  size_t prefix = strlen(CROSSWALK_PREFIX);
-  if (strncmp(word, CROSSWALK_PREFIX, prefix)) {
+  if (!names_crosswalk(word)) {
     return (junction_Movement){.phase = named_phase(line, plan, word), .kind = junction_MovementKind_traffic};
   }
-  return (junction_Movement){.phase = named_phase(line, plan, word + prefix), .kind = junction_MovementKind_crosswalk};
+  const char *beside = word + strlen(CROSSWALK_PREFIX);
+  return (junction_Movement){.phase = named_phase(line, plan, beside), .kind = junction_MovementKind_crosswalk};
 }
 
 // The first movement on the line conflicts with each of the others.
