@@ -84,6 +84,12 @@ people  side  4  10.0  15.0  1  # 7 + 15 + 13 + 5
 trams   main  3   4.7  13.0  0  # 13 + 1 + 0
 END
 
+# A car that's there at the first tick is seen at once.
+echo '0 car 0' | "$work/listed" "$work/two-streets" > "$work/out"
+expect_rows "$timeline" <<END
+0:00.0  G  .   main: green (a vehicle is waiting)
+END
+
 # Without priority a tram is seen as a car is, so a dead detector misses it and stays silent.
 printf '%s\n' 'main silent_after 5 dead 0 50' 'run_for 20' | cat "$work/two-streets" - > "$work/plan"
 echo '0 tram 12' | "$work/listed" --no-priority "$work/plan" > "$work/out"
