@@ -90,6 +90,15 @@ expect_rows "$timeline" <<END
 0:00.0  G  .   main: green (a vehicle is waiting)
 END
 
+# The waits are the same whenever the first car comes.
+waits_from() {
+  awk -v shift="$1" '{ for (i = 3; i <= NF; i += 3) $i += shift - 1; print }' "$work/arrivals" > "$work/shifted"
+  awk -v shift="$1" '$1 == "run_for" { $2 += shift - 1 } { print }' "$work/two-streets" > "$work/plan"
+  "$work/listed" "$work/plan" < "$work/shifted" | grep -E "$waits|^calls "
+}
+waits_from 1 > "$work/expected"
+for start in 0 0.1 0.2 2 3600; do waits_from "$start" | diff "$work/expected" -; done
+
 # Without priority a tram is seen as a car is, so a dead detector misses it and stays silent.
 printf '%s\n' 'main silent_after 5 dead 0 50' 'run_for 20' | cat "$work/two-streets" - > "$work/plan"
 echo '0 tram 12' | "$work/listed" --no-priority "$work/plan" > "$work/out"
