@@ -28,5 +28,5 @@
 - A failed detector is trusted again as soon as its reading changes.
 - A dead detector is only noticed on a phase that has a `silent_after`, and a dead button or tram detector never is. Whoever isn't detected has no limit on their wait, unless their phase is on recall, which gives a green but no walk.
 - A tick may repeat the last one's time. Each interval counts from the tick that first showed it.
-- On the bench, a tick is 0.1 s, arrivals are random, a queue moves one car every 2 s, nobody enters on a yellow, and trams have their own track and are seen 40 s ahead. Those still waiting at the end count in the waits.
+- On the bench, a tick is 0.1 s, arrivals are random, a queue moves one car every 2 s and leaves the detector off for a tick behind each, nobody enters on a yellow, and trams have their own track and are seen 40 s ahead. Those still waiting at the end count in the waits.
 - In a plan file, a phase's name can't begin with `walk:`. A setting that's given twice keeps its last value, so a detector has one `stuck` spell and one `dead` spell. Each is a start and an end, and is empty if they're the wrong way round.

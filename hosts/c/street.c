@@ -42,7 +42,8 @@ static bool is_during(Spell spell, junction_Moment now) { return spell.from <= n
 
 junction_Reading read_detectors(const Street *street, const Traffic *traffic, bool has_priority, junction_Moment now) {
   // A working detector sees a short gap behind each car, even in a queue.
-  bool has_car = is_waiting(&street->queues[CARS], now) && now > street->last_car_left + TICK;
+  bool is_in_gap = street->queues[CARS].first > 0 && now <= street->last_car_left + TICK;
+  bool has_car = is_waiting(&street->queues[CARS], now) && !is_in_gap;
   bool has_tram = !has_priority && is_waiting(&street->queues[TRAMS], now);
   return (junction_Reading){
     .is_occupied = is_during(traffic->stuck, now) || ((has_car || has_tram) && !is_during(traffic->dead, now)),
