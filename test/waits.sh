@@ -120,6 +120,13 @@ cars    main  101  4.8  9.6  96  # 5 leave, after 2 + 3.9 + 5.8 + 7.7 + 9.6. The
 people  main  101  1.8  6.0   0  # The 61 who come from 4 on wait for the walk at 10: 6 * 61 / 2.
 END
 
+# These waits add up to more microseconds than 64 bits hold. Car n of the 750,000 that leave waits
+# 2 + 1.9 * n seconds, and the rest wait half as long as the first of them, on average.
+run_one_street 'main cars 36000' 'run_for 1500000'
+expect_rows "$waits" <<END
+cars  main  15000001  712500.1  1425000.1  14250001
+END
+
 # A tram arrives 40 seconds after it's first seen.
 run_one_street 'main trams 36000' 'run_for 41'
 expect_rows "$waits" <<END
