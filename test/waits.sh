@@ -6,7 +6,9 @@ work=$(mktemp -d)
 trap 'rm -r "$work"' EXIT
 
 stet build --lib c junction.stet -o "$work/c"
-compile() { cc -O2 -Wall -Wextra -Werror -iquote "$work/c" -iquote hosts/c "$@"; }
+
+# With -ftrapv, any signed overflow stops the bench.
+compile() { cc -O2 -ftrapv -Wall -Wextra -Werror -iquote "$work/c" -iquote hosts/c "$@"; }
 link() { compile "$@" hosts/c/report.c hosts/c/scenario.c hosts/c/street.c "$work/c/junction_rt.c" "$work/c/libjunction.a" -pthread; }
 link hosts/c/bench.c -o "$work/bench"
 
@@ -125,6 +127,22 @@ END
 run_one_street 'main cars 36000' 'run_for 1500000'
 expect_rows "$waits" <<END
 cars  main  15000001  712500.1  1425000.1  14250001
+END
+
+# Nor does anything overflow when every time is the largest that a plan file can give. The side street
+# has one green of 1e9 seconds to wait for.
+cat > "$work/plan" <<END
+phase main 1 1  1e9 1e9 1e9 1e9 1e9 1e9
+phase side 1 2  1e9 1e9 1e9 1e9 1e9 1e9
+main recall tram_extension 1e9 crosswalk 1e9 1e9 silent_after 1e9 stuck 1e9 1e9 dead 1e9 1e9
+side crosswalk 1e9 1e9 people 36000
+tram_lead 1e9
+stuck_after 1e9
+run_for 1500000
+END
+"$work/bench" "$work/plan" > "$work/out"
+expect_rows "$waits" <<END
+people  side  15000001  750000.0  1500000.0  15000001
 END
 
 # A tram arrives 40 seconds after it's first seen.
