@@ -80,7 +80,7 @@ void print_waits(const junction_Plan *plan, Street *streets, junction_Moment now
       size_t left = close_queue(queue, now), count = queue->first;
       if (count == 0) continue;
       printf("%-7s %-13s %8zu %8.1f %8.1f %14zu\n", kind_names[kind], plan->phases.data[i].name.data, count,
-             seconds(queue->total_wait) / (double)count, seconds(queue->longest_wait), left);
+             queue->total_wait / SECOND / (double)count, seconds(queue->longest_wait), left);
     }
   }
 }

@@ -9,7 +9,8 @@
 typedef struct {
   junction_Moment *arrivals;
   size_t first, size, capacity;
-  junction_Duration total_wait, longest_wait;
+  junction_Duration longest_wait;
+  double total_wait;  // In microseconds. A long jam has more of them than an integer holds.
 } Queue;
 
 typedef struct {
