@@ -52,7 +52,12 @@ pub spec fn needs_green(state: PhaseState, phase: Phase) -> Bool {
     or phase.is_on_recall
 }
 
-// A call or a green is only for a phase that needs one or a press, and a walk is only for a press.
+spec fn asks_for_walk(state: PhaseState) -> Bool {
+  state.signal.call is some(call) and call.wants_walk
+}
+
+// A call or a green is only for a phase that needs one or a press. A walk is only for a press, and
+// doesn't call for another.
 pub spec fn invents_nobody(
   before: PhaseState,
   after: PhaseState,
@@ -61,6 +66,7 @@ pub spec fn invents_nobody(
 ) -> Bool {
   is_pressed
     or ((is_walk_or_called(before.signal) or not is_walk_or_called(after.signal))
+      and (asks_for_walk(before) or not asks_for_walk(after))
       and (needs_green(after, phase)
         or is_green_or_called(before.signal)
         or not is_green_or_called(after.signal))
