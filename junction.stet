@@ -213,6 +213,14 @@ export fn Controller.tick(
     @is_punctual == old (@is_punctual and now - @rings.now <= plan.tick)
   }
 
+  // That includes the last stretch of a wait, up to the tick that serves it.
+  claim if succeeds and @is_punctual {
+    every index, signal in before {
+      signal.call is not some(call)
+        or (now - call.since).micros() <= wait_limit.wait_bound(plan, index)
+    }
+  }
+
   if @mistake_in(now, readings, trams) is some(mistake) { fail mistake }
 
   @is_punctual = proof_only(@is_punctual and now - @rings.now <= @rings.plan.tick)
@@ -241,6 +249,9 @@ fn Controller.mistake_in(self, now: Moment, readings: [Reading], trams: [Tram]) 
 // as long as no tick is late. It's none if there's no such phase.
 export fn Controller.longest_wait(self, phase: Int) -> Duration? {
   claim (result is not none) == (0 <= phase < @plan().phases.size)
+  claim if result is some(limit) {
+    limit.micros() == min(wait_limit.wait_bound(@plan(), phase), wait_limit.most_micros)
+  }
 
   // **Limited waits.** No call is ever older than this.
   claim if @is_punctual and result is some(limit) and @signals()[phase].call is some(call) {

@@ -54,12 +54,18 @@ pub fn Rings.step(edit self, now: Moment, readings: [Reading], trams: [Tram]) {
     }
   }
 
-  claim if (old self).is_on_schedule() and now - old @now <= @plan.tick { @is_on_schedule() }
+  claim if (old self).is_on_schedule() and now - old @now <= @plan.tick {
+    @is_on_schedule() and (old self).has_no_late_call(now)
+  }
 
   spec before = self
   spec is_punctual = @is_on_schedule() and now - @now <= @plan.tick
   @sense(now, readings, trams)
   prove if is_punctual { @is_on_schedule() } by { sensing_keeps_schedule(before, self) }
+
+  prove if is_punctual { before.has_no_late_call(now) } by {
+    sensing_finds_no_late_call(before, self)
+  }
 
   spec sensed = self
   @decide()

@@ -47,7 +47,7 @@ fn longest_green(phase: Phase, tick: Duration) -> Duration {
 
 // The rest says the same for proofs, in exact microseconds. A Duration stops at this many, which no
 // two Moments are further apart than.
-const most_micros = 1 << 60
+pub const most_micros = 1 << 60
 
 pub spec fn wait_bound(plan: Plan, caller: Size) -> Int {
   range_list(0, plan.phases.size).sum(other => delay_bound(plan, other, caller))

@@ -13,6 +13,13 @@ pub spec fn Rings.is_on_schedule(self) -> Bool {
   }
 }
 
+pub spec fn Rings.has_no_late_call(self, now: Moment) -> Bool {
+  every caller, state in @states {
+    state.signal.call is not some(call)
+      or (now - call.since).micros() <= wait_limit.wait_bound(@plan, caller)
+  }
+}
+
 spec fn Rings.total_delay(self, caller: Size) -> Int {
   require @is_sound(), caller < @states.size
 
@@ -152,6 +159,16 @@ proof fn sensing_keeps_schedule(before: Rings, after: Rings) {
     }
   } by {
     a_tick_gains(before, after, caller)
+  }
+}
+
+// No call is served until the decisions, so each is still there to be measured.
+proof fn sensing_finds_no_late_call(before: Rings, after: Rings) {
+  require before.is_sound(), after.is_sensed_from(before), after.is_on_schedule()
+  claim before.has_no_late_call(after.now)
+
+  prove every caller in 0..after.states.size { after.total_delay(caller) >= 0 } by {
+    delays_are_bounded(after, caller)
   }
 }
 
