@@ -86,6 +86,7 @@ These hold for every plan and every series of ticks. The claims are in junction.
 - A plan is accepted exactly when its times make sense and the rings keep each of its listed conflicts apart.
 - Of two movements that are listed as conflicting, one stays stopped until the other has finished its yellow and red clearance, or its crossing time.
 - A walk signal is always followed by the full crossing time. No minimum green, yellow, red clearance or walk is skipped or shortened, even by a late tick.
+- A green only ends for somebody who can't go until it does, so it rests while nobody is waiting.
 - **A green isn't kept on for a tram that can't reach it.** Once somebody is waiting and a green has had its minimum and its crossing time, it ends at a gap, its maximum or its fallback. It only stays on if it's held, or at the barrier while the other ring has a phase to run, a green that isn't ready, or a hold. A hold is only for a tram that's reported on that phase, and that says it will arrive before the hold runs out.
 - **A tram that can reach its green gets it.** A green never ends while a tram that isn't overdue says it will arrive within what's left of the extension, and a tram that was held for keeps its green unless it falls behind. A green's holds share one extension, and waiting at the barrier uses none of it.
 - **A tram within the lead gets its cut,** unless it's overdue. A green in its way ends once it has had its minimum and its crossing time, unless its last green was cut. A hold or the barrier can still keep it on, as above. If the tram has only just lost its own green, this holds from the next tick.
@@ -96,6 +97,6 @@ These hold for every plan and every series of ticks. The claims are in junction.
 
 The proofs stop at the library's inputs. They take the plan's list of conflicts, the readings and each tram's arrival time on trust.
 
-**Only tested:** the order in which called phases run, that a green rests while nobody is waiting, when a press during a green gets its walk, that a distant tram changes nothing at all, the reasons given for changes other than a yellow, the explanation of a refusal, and all of the C. test/waits.sh checks the bench's timeline, counts and waits against runs that were worked out by hand. A monitor also checks conflicts, full times, waits, holds and repeated cuts from the signals alone, on random plans and traffic.
+**Only tested:** the order in which called phases run, when a press during a green gets its walk, that a distant tram changes nothing at all, the reasons given for changes other than a yellow, the explanation of a refusal, and all of the C. test/waits.sh checks the bench's timeline, counts and waits against runs that were worked out by hand. A monitor also checks conflicts, full times, waits, holds and repeated cuts from the signals alone, on random plans and traffic.
 
 **Checked at run time:** C's values are tested as they come in. A bad enum, a name that isn't UTF-8 or a time beyond 18,000 years aborts the program, unless the call is inside `junction_TRY`.

@@ -197,6 +197,15 @@ export fn Controller.tick(
     }
   }
 
+  // **Greens rest.** One only ends for somebody who can't go until it does.
+  claim if succeeds {
+    every index, signal in result {
+      if before[index].light is :green and signal.light is not :green {
+        bookkeeping.is_awaited(plan, @rings.states, index)
+      }
+    }
+  }
+
   // **No needless greens, and cuts are given.** A tram can only keep a green on by a hold.
   claim if succeeds {
     every index in 0..plan.phases.size {

@@ -39,7 +39,7 @@ pub fn Rings.step(edit self, now: Moment, readings: [Reading], trams: [Tram]) {
   claim @is_sound() and @plan == old @plan and @now == now
   claim @has_heard(readings, trams) and @is_making_progress()
   claim @tracker.follows(old @tracker, trams, now) and @has_read(old self, readings)
-  claim @needs_its_holds(old self)
+  claim @needs_its_holds(old self) and @only_ends_awaited_greens(old self)
   claim @gives_true_reasons(old self) and @ends_ready_greens(old self) and @dates_waits(old self)
   claim every index, state in @states {
     state.follows((old self).states[index], @plan.phases[index], now)
@@ -91,6 +91,7 @@ fn Rings.decide(edit self) {
   proved require @is_sound()
   claim @is_decided_from(old self) and @delays_nobody(old self)
   claim @is_making_progress() and @gives_true_reasons(old self)
+  claim @only_ends_awaited_greens(old self)
   claim @ends_ready_greens(old self) and @dates_waits(old self) and @needs_its_holds(old self)
 
   spec sensed = self
@@ -237,6 +238,7 @@ fn Rings.end_greens(edit self) {
   claim @is_decided_from(old self) and @delays_nobody(old self)
   claim @is_making_progress() and @gives_true_reasons(old self)
   claim @ends_ready_greens(old self) and @is_ended_from(old self) and @needs_its_holds(old self)
+  claim @only_ends_awaited_greens(old self)
 
   spec before = self
   if @is_at_barrier(:one) and @is_at_barrier(:two) {

@@ -247,6 +247,14 @@ proof fn sensing_changes_no_ending(before: Rings, sensed: Rings, after: Rings) {
   }
 }
 
+spec fn Rings.only_ends_awaited_greens(self, before: Rings) -> Bool {
+  @states.size == before.states.size == @plan.phases.size and every index, state in @states {
+    if before.states[index].signal.light is :green and state.signal.light is not :green {
+      bookkeeping.is_awaited(@plan, @states, index)
+    }
+  }
+}
+
 spec fn Rings.needs_its_holds(self, before: Rings) -> Bool {
   @states.size == before.states.size == @plan.phases.size and every index in 0..@states.size {
     endings.holds_only_if_needed(@plan, before.states, @states, index)
