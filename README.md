@@ -97,6 +97,6 @@ These hold for every plan and every series of ticks. The claims are in junction.
 
 The proofs stop at the library's inputs. They take the plan's list of conflicts, the readings and each tram's arrival time on trust.
 
-**Only tested:** the order in which called phases run, when a press during a green gets its walk, that a distant tram changes nothing at all, the reasons given for changes other than a yellow, the explanation of a refusal, and all of the C. test/waits.sh checks the bench's timeline, counts and waits against runs that were worked out by hand. A monitor also checks conflicts, full times, waits, holds and repeated cuts from the signals alone, on random plans and traffic.
+**Only tested:** the order in which called phases run, when a press during a green gets its walk, that a distant tram changes nothing at all, the reasons given for changes other than a yellow, the explanation of a refusal, and all of the C. test/waits.sh checks the bench's timeline, counts and waits against runs that were worked out by hand. A monitor also checks conflicts, full times, waits, holds, repeated cuts, the order of phases, late walks and reasons from the signals alone, on random plans and traffic.
 
 **Checked at run time:** C's values are tested as they come in. A bad enum, a name that isn't UTF-8 or a time beyond 18,000 years aborts the program, unless the call is inside `junction_TRY`.

@@ -6,7 +6,7 @@ import ./junction { Controller }
 import ./phase_state { Reading }
 import ./plan { Conflict, Crosswalk, Movement, Phase, Plan, Ring }
 import ./samples { crosswalk, traffic }
-import ./signal { Signal }
+import ./signal { Reason, Signal }
 import ./trams { Tram }
 
 fn seconds(edit rng: random.Rng, low: Int, high: Int) -> Duration {
@@ -109,6 +109,7 @@ data Watch {
   crosswalk_clear_at: Moment = Moment.epoch(),
   driver_since: Moment? = none,
   walker_since: Moment? = none,
+  vehicle_until: Moment = Moment.epoch(),
   // When the last tick was, if it showed a hold, and how long this green has been held in all.
   held_at: Moment? = none,
   held_for: Duration = 0s,
@@ -206,12 +207,109 @@ fn Watch.check_waits(
   if signal.walk is :walk { @walker_since = none }
 }
 
+// A call's reason was true when it was placed, and a green's is its call's, or a tram.
+fn Watch.check_reasons(
+  edit self,
+  phase: Phase,
+  signal: Signal,
+  reading: Reading,
+  has_tram: Bool,
+  now: Moment,
+) {
+  if reading.is_occupied { @vehicle_until = now + max(phase.passage, 1us) }
+  var causes = List<Reason>()
+  if has_tram { causes.push(:tram) }
+  if reading.is_pressed { causes.push(:button) }
+  if now < @vehicle_until { causes.push(:vehicle) }
+  if phase.is_on_recall { causes.push(:recall) }
+  if signal.detector is not :working { causes.push(:failed_detector) }
+
+  last = @signal else Signal { light_since: now, walk_since: now }
+  if last.call is some(call) { causes = [call.reason] }
+  expect signal.call is not some(call) or causes.has(call.reason)
+  expect match signal.light {
+    _ if signal.light == last.light => signal.light_reason == last.light_reason
+    :green if has_tram => signal.light_reason is :tram
+    :green => causes.has(signal.light_reason)
+    :yellow => signal.light_reason is :gap_out | :max_out | :fallback_over | :cut_for_tram
+    :red_clearance => signal.light_reason is :yellow_over
+    :red => signal.light_reason is :clearance_over
+  }
+
+  expect match signal.walk {
+    _ if signal.walk == last.walk => signal.walk_reason == last.walk_reason
+    :walk => signal.walk_reason is :button
+    :flashing => signal.walk_reason is :walk_over
+    :dont_walk => signal.walk_reason is :crossing_over
+  }
+}
+
+// A press during a green gets its walk in that green exactly if nobody is waiting for it to end.
+fn Watch.check_late_walk(self, signal: Signal, is_awaited: Bool) {
+  last = @signal else return
+  if last.light is not :green or signal.light is not :green { return }
+
+  if is_awaited {
+    expect signal.walk is not :walk or last.walk is :walk
+  } else {
+    expect signal.call is none or signal.walk is :flashing
+  }
+}
+
+// What the monitor remembers of this visit to a group.
+data Visit {
+  group: Int = -1,
+  // The phase that each ring started last.
+  latest: [Int; 2] = [-1, -1],
+  // The phases that were called, and still ahead of their ring, when a green ended.
+  owed: List<Int> = [],
+}
+
+// Whether you'd pass `middle` in counting up from `from`, and round if need be, to `to`.
+fn is_between(from: Int, middle: Int, to: Int) -> Bool {
+  if from < to { from < middle < to } else { middle > from or middle < to }
+}
+
+fn Visit.check_order(edit self, plan: Plan, was_green: [Bool], signals: [Signal]) {
+  for index, phase in plan.phases {
+    if was_green[index] or signals[index].light is not :green { continue }
+
+    if phase.group != @group {
+      expect @owed.is_empty()
+      for other, called in plan.phases {
+        expect signals[other].call is none or not is_between(@group, called.group, phase.group)
+      }
+
+      self = Visit { group: phase.group }
+    }
+
+    latest = @latest[Int(phase.ring)]
+    for other, called in plan.phases {
+      if signals[other].call is none { continue }
+      if called.group != phase.group {
+        expect index > latest
+      } else if called.ring == phase.ring {
+        expect not is_between(latest, other, index)
+      }
+    }
+
+    @latest[Int(phase.ring)] = index
+    @owed.retain(other => other != index)
+  }
+
+  has_ended = any index, signal in signals { was_green[index] and signal.light is not :green }
+  for index, phase in plan.phases {
+    is_ahead = phase.group == @group and index > @latest[Int(phase.ring)]
+    if has_ended and is_ahead and signals[index].call is not none { @owed.push_unique(index) }
+  }
+}
+
 fn watch_a_run(seed: u32, has_late_ticks: Bool) {
   var rng = random.new(seed)
   plan = random_plan(edit rng)
   var now = Moment.epoch(), controller = Controller.new(plan, now)
   var street = Street { moods: plan.phases.map(_ => random_mood(edit rng)) }
-  var watches = List.filled(plan.phases.size, Watch {})
+  var watches = List.filled(plan.phases.size, Watch {}), visit = Visit {}
   for _ in 0..600 {
     now += if has_late_ticks and rng.below(10) == 0 {
       20s
@@ -221,15 +319,25 @@ fn watch_a_run(seed: u32, has_late_ticks: Bool) {
 
     street.change(edit rng, plan)
     signals = controller.tick(now, street.readings, street.trams)
+    visit.check_order(plan, watches.map(watch => watch.signal?.light == :green), signals)
     for index, phase in plan.phases {
       (signal, reading) = (signals[index], street.readings[index])
       trams = street.trams.filter(tram => tram.phase == index)
+      has_tram = trams.any(tram => tram.arrives_in <= plan.tram_lead)
+      is_awaited = any other, called in plan.phases {
+        other != index
+          and signals[other].call is not none
+          and (called.ring == phase.ring or called.group != phase.group)
+      }
+
+      watches[index].check_reasons(phase, signal, reading, has_tram, now)
+      watches[index].check_late_walk(signal, is_awaited)
       watches[index].check_hold(phase, signal, trams, now)
       watches[index].check_ending(phase, signal, reading.is_occupied, trams, now)
       watches[index].check_lamps(phase, signal, now)
       if has_late_ticks { continue }
 
-      has_driver = reading.is_occupied or trams.any(tram => tram.arrives_in <= plan.tram_lead)
+      has_driver = reading.is_occupied or has_tram
       limit = controller.longest_wait(index) else panic("the phase is in the plan")
       watches[index].check_waits(signal, has_driver, reading.is_pressed, limit, now)
     }
