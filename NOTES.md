@@ -4,6 +4,9 @@
 - **Is the plan's list of conflicts complete?** The library has no map of the junction, so it takes the list on trust. Two movements that the engineer forgot to list may be green together.
 - **Is the crossing time counted from the end of the walk signal?** We take it that it is, since someone may step off at the signal's last moment, and that the yellow and the red clearance aren't part of it.
 - **Is "never waiting forever" enough for a side street?** We take it that it isn't: its wait has a limit that's known from the plan, and trams can't keep it to its minimum green cycle after cycle.
+- **May a tram get an early green that won't last until it arrives?** It does today. If the lead is longer than the other street's clearance plus the tram's own minimum green and extension, it cuts that street, loses the green again, and may wait longer than with no priority. The library could put off the cut, or refuse such a plan, but we leave it to the engineer to see on the bench.
+- **Should every phase have to have recall or a `silent_after`?** We don't insist, since a street may really be unused for hours. But on a phase with neither, such as the sample plan's left turns, a dead detector leaves its cars waiting for good.
+- **Should one bad input stop the whole tick?** It does today, so that the caller's mistake is noticed. But the lamps then stay as they were for as long as the caller goes on passing it, such as a late tram with a negative arrival time. The library could instead leave that input out and report it.
 
 ## Rules that must always hold
 1. Movements that conflict never go together, and neither starts until the other has cleared. A plan that would allow it is refused, with an explanation.
@@ -25,6 +28,8 @@
 - A tram has to arrive strictly before the hold runs out. The hold is dropped as soon as no tram can.
 - Once a hold has put off the end of a green, traffic that comes later doesn't renew it. It ends as soon as the trams and the barrier allow, with the reason that it first had.
 - A tram is overdue while the arrival time that it gives is `stuck_after` or more behind the one that it first gave, even if it's still far off or is only waiting at a red. That's forgotten once a tick leaves its id out.
+- Trams are told apart by their ids alone, across all phases. Two with the same id aren't refused, and share one lateness.
+- A car or a person that keeps a detector or a button on for `stuck_after`, by waiting at a red, makes it count as stuck.
 - A failed detector is trusted again as soon as its reading changes.
 - A dead detector is only noticed on a phase that has a `silent_after`, and a dead button or tram detector never is. Whoever isn't detected has no limit on their wait, unless their phase is on recall, which gives a green but no walk.
 - A tick may repeat the last one's time. Each interval counts from the tick that first showed it.

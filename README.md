@@ -82,7 +82,7 @@ Build it as above, with your file in place of `hosts/c/*.c`. It prints `side is 
 NOTES.md has the finer points.
 
 ## What's proved
-These hold for every plan and every series of ticks. The claims are in junction.stet, and use the terms in rules.stet, endings.stet and bookkeeping.stet.
+These hold for every plan and every series of ticks. The claims are in junction.stet, and use the terms in rules.stet, endings.stet, bookkeeping.stet, trams.stet and wait_limit.stet.
 - A plan is accepted exactly when its times make sense and the rings keep each of its listed conflicts apart.
 - Of two movements that are listed as conflicting, one stays stopped until the other has finished its yellow and red clearance, or its crossing time.
 - A walk signal is always followed by the full crossing time. No minimum green, yellow, red clearance or walk is skipped or shortened, even by a late tick.
@@ -92,11 +92,11 @@ These hold for every plan and every series of ticks. The claims are in junction.
 - **A tram within the lead gets its cut,** unless it's overdue. A green in its way ends once it has had its minimum and its crossing time, unless its last green was cut. A hold or the barrier can still keep it on, as above. If the tram has only just lost its own green, this holds from the next tick.
 - **No street is cut twice in a row.** A green that ends before a gap, its maximum or its fallback is reported as cut, which only happens for a tram that it was keeping waiting, and never to two greens in a row. The reason given for any yellow was true at that tick, or at the tick when a hold put the yellow off.
 - A detector or a button is reported as failed exactly when the plan's time is up, and a tram as overdue exactly when it's running that late. A phase that's on recall or has a failed detector is always green or called. No other phase is called unless somebody is detected, and there's no walk without a press.
-- A detected vehicle, a button press or a tram within the lead gets its signal or places a call, and a call stays until it's served. No call waits longer than `junction_Controller_longest_wait`, as long as no two ticks are further apart than the plan's `tick`. That limit is about one full turn of every phase, and usual waits are far shorter.
+- A detected vehicle, a button press or a tram within the lead gets its signal or places a call, and a call stays until it's served. No call waits longer than `junction_Controller_longest_wait`, as long as no two accepted ticks are further apart than the plan's `tick`. That limit is about one full turn of every phase.
 - A tick is refused only for a reason in `BadTick`, and then changes nothing. The library never panics, and every call ends.
 
 The proofs stop at the library's inputs. They take the plan's list of conflicts, the readings and each tram's arrival time on trust.
 
-**Only tested:** the order in which called phases run, when a press during a green gets its walk, that a distant tram changes nothing at all, the reasons given for changes other than a yellow, the explanation of a refusal, and all of the C. test/waits.sh checks the bench's timeline, counts and waits against runs that were worked out by hand. A monitor also checks conflicts, full times, waits, holds, repeated cuts, the order of phases, late walks and reasons from the signals alone, on random plans and traffic.
+**Only tested:** the order in which called phases run, when a press during a green gets its walk, that a distant tram changes nothing at all, the reasons given for changes other than a yellow, the explanation of a refused plan, which `BadTick` a refused tick gives, and all of the C. test/waits.sh checks the bench's timeline, counts and waits against runs that were worked out by hand. A monitor also checks conflicts, full times, waits, holds, repeated cuts, the order of phases, late walks and reasons from the signals alone, on random plans and traffic.
 
 **Checked at run time:** C's values are tested as they come in. A bad enum, a name that isn't UTF-8 or a time beyond 18,000 years aborts the program, unless the call is inside `junction_TRY`.
