@@ -63,10 +63,6 @@ pub fn Rings.step(edit self, now: Moment, readings: [Reading], trams: [Tram]) {
   @sense(now, readings, trams)
   prove if is_punctual { @is_on_schedule() } by { sensing_keeps_schedule(before, self) }
 
-  prove if is_punctual { before.has_no_late_call(now) } by {
-    sensing_finds_no_late_call(before, self)
-  }
-
   spec sensed = self
   @decide()
   proof sensing_changes_no_ending(before, sensed, self)

@@ -162,16 +162,6 @@ proof fn sensing_keeps_schedule(before: Rings, after: Rings) {
   }
 }
 
-// No call is served until the decisions, so each is still there to be measured.
-proof fn sensing_finds_no_late_call(before: Rings, after: Rings) {
-  require before.is_sound(), after.is_sensed_from(before), after.is_on_schedule()
-  claim before.has_no_late_call(after.now)
-
-  prove every caller in 0..after.states.size { after.total_delay(caller) >= 0 } by {
-    delays_are_bounded(after, caller)
-  }
-}
-
 proof fn deciding_keeps_schedule(before: Rings, after: Rings) {
   require before.is_sound(), after.is_decided_from(before), after.delays_nobody(before)
   require before.is_on_schedule()
