@@ -1,11 +1,7 @@
 # Notes
 
 ## Open questions
-- **Is the plan's list of conflicts complete?** The library has no map of the junction, so it takes the list on trust. Two movements that the engineer forgot to list may be green together.
-- **Is the crossing time counted from the end of the walk signal?** We take it that it is, since someone may step off at the signal's last moment, and that the yellow and the red clearance aren't part of it.
-- **Is "never waiting forever" enough for a side street?** We take it that it isn't: its wait has a limit that's known from the plan, and trams can't keep it to its minimum green cycle after cycle.
 - **May a tram get an early green that won't last until it arrives?** It does today. If the lead is longer than the other street's clearance plus the tram's own minimum green and extension, it cuts that street, loses the green again, and may wait longer than with no priority. The library could put off the cut, or refuse such a plan, but we leave it to the engineer to see on the bench.
-- **Should every phase have to have recall or a `silent_after`?** We don't insist, since a street may really be unused for hours. But on a phase with neither, such as the sample plan's left turns, a dead detector leaves its cars waiting for good.
 - **Should one bad input stop the whole tick?** It does today, so that the caller's mistake is noticed. But the lamps then stay as they were for as long as the caller goes on passing it, such as a late tram with a negative arrival time. The library could instead leave that input out and report it.
 
 ## Rules that must always hold
@@ -17,6 +13,9 @@
 6. Trams never cut a street's green short twice in a row, whatever reason is given.
 
 ## Other rules
+- The plan's list of conflicts is taken on trust, since the library has no map of the junction. Two movements that the engineer forgot to list may be green together.
+- The crossing time counts from the end of the walk signal, since someone may step off at its last moment. The yellow and the red clearance aren't part of it.
+- Only a hold keeps a green from another tram's cut.
 - Every signal starts red, and the first call is served at once. There's no start-up flash.
 - With nobody else waiting, a green rests where it is. The maximum green counts from when somebody starts to wait for it to end.
 - A walk and its crossing time may outlast the maximum green.
@@ -32,6 +31,7 @@
 - A car or a person that keeps a detector or a button on for `stuck_after`, by waiting at a red, makes it count as stuck.
 - A failed detector is trusted again as soon as its reading changes.
 - A dead detector is only noticed on a phase that has a `silent_after`, and a dead button or tram detector never is. Whoever isn't detected has no limit on their wait, unless their phase is on recall, which gives a green but no walk.
+- A phase may have neither recall nor a `silent_after`, since a street may really be unused for hours. Once the plan is accepted, the bench warns of each such phase on standard error, in the plan's order, and then runs as usual.
 - A tick may repeat the last one's time. Each interval counts from the tick that first showed it.
 - On the bench, a tick is 0.1 s, arrivals are random, a queue moves one car every 2 s and leaves the detector off for a tick behind each, nobody enters on a yellow, and trams have their own track and are seen 40 s ahead. Those still waiting at the end count in the waits.
 - In a plan file, a phase's name can't begin with `walk:`. A setting that's given twice keeps its last value, so a detector has one `stuck` spell and one `dead` spell. Each is a start and an end, and is empty if they're the wrong way round.
