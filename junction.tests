@@ -1,4 +1,6 @@
-import ./samples { crossroads, turn, east, west, north, south }
+import ./samples {
+  crossroads, turn, east, west, north, south, two_streets, main_street, side_street,
+}
 import ./signal { Call, Hold }
 
 // Each holds a phase, and the first and last seconds that it's detected. A tram arrives at the
@@ -328,6 +330,42 @@ test "a tram cuts other greens short, but not below their minimum, and skips nob
   expect greens(history, north) == "0-5 vehicle/cut_for_tram, 30- vehicle"
   expect greens(history, turn) == "10-15 vehicle/cut_for_tram"
   expect greens(history, east) == "20-25 tram/gap_out"
+}
+
+// In the next tests, the side street is busy, and a tram is announced at 6 for 36.
+fn announce_early(plan: Plan, last_car: Int) -> List<List<Signal>> {
+  run(plan, [:cars(side_street, 0, last_car), :tram(main_street, 6, 36)], 40)
+}
+
+test "a cut is put off until the tram's green can last until it arrives" {
+  history = announce_early(two_streets(), 40)
+  expect history[5][main_street].call is none
+  expect history[6][main_street].call == Call { since: at(6), reason: :tram }
+  expect greens(history, side_street) == "0-17 vehicle/cut_for_tram"
+  expect greens(history, main_street) == "22-37 tram/gap_out"
+  expect history[26][main_street].hold is none
+  expect history[27][main_street].hold == Hold { tram: 1, until: at(37) }
+}
+
+test "with no extension, a cut waits until the tram can arrive in its minimum green" {
+  var plan = two_streets()
+  plan.phases[main_street].tram_extension = 0s
+  history = announce_early(plan, 40)
+  expect greens(history, side_street) == "0-27 vehicle/cut_for_tram"
+  expect greens(history, main_street) == "32-37 tram/gap_out"
+  expect history.all(signals => signals[main_street].hold is none)
+}
+
+test "with a short lead, the cut comes as soon as the tram is within it" {
+  history = announce_early(Plan { ..two_streets(), tram_lead: 12s }, 40)
+  expect greens(history, side_street) == "0-24 vehicle/cut_for_tram"
+  expect greens(history, main_street) == "29-37 tram/gap_out"
+}
+
+test "a green can still end at a gap while its cut is put off" {
+  history = announce_early(two_streets(), 9)
+  expect greens(history, side_street) == "0-11 vehicle/gap_out"
+  expect greens(history, main_street) == "16- tram"
 }
 
 test "a tram doesn't cut a walk or a crossing" {

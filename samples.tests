@@ -1,4 +1,4 @@
-// A small junction that the tests share.
+// The small junctions that the tests share.
 
 import ./plan { Conflict, Crosswalk, Movement, Phase, Plan, Ring }
 
@@ -51,4 +51,25 @@ pub fn crossroads() -> Plan {
   ]
 
   Plan { phases, conflicts, tick: 1s, tram_lead: 15s, stuck_after: 5m }
+}
+
+// One ring, with a tram line on the main street and a long lead.
+pub const main_street = 0
+pub const side_street = 1
+
+pub fn two_streets() -> Plan {
+  street = Phase {
+    ..sample_phase("main", :one, 1),
+    max_green: 30s,
+    fallback_green: 15s,
+    crosswalk: none,
+  }
+
+  Plan {
+    phases: [street, Phase { ..street, name: "side", group: 2 }],
+    conflicts: [Conflict { first: traffic(main_street), second: traffic(side_street) }],
+    tick: 1s,
+    tram_lead: 30s,
+    stuck_after: 300s,
+  }
 }
