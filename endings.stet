@@ -68,6 +68,17 @@ pub spec fn blocks_tram(plan: Plan, states: [PhaseState], green: Size, waiting: 
   }
 }
 
+// Whether a blocked tram would get through if this green ended now. Its own green can't start until
+// this one has cleared, and is then sure of its minimum and its extension.
+spec fn cut_would_help(plan: Plan, states: [PhaseState], green: Size, waiting: Size) -> Bool {
+  require states.size == plan.phases.size, green < states.size, waiting < states.size
+
+  (cut, own) = (plan.phases[green], plan.phases[waiting])
+  blocks_tram(plan, states, green, waiting)
+    and states[waiting].trams.nearest is some(tram)
+    and tram.arrives_in < cut.yellow + cut.red_clearance + own.min_green + own.tram_extension
+}
+
 pub spec fn is_true_reason(
   reason: Reason,
   plan: Plan,
@@ -84,7 +95,7 @@ pub spec fn is_true_reason(
 
   not has_had_its_share(phase, was, state, now)
     and not was.was_cut
-    and any waiting in 0..after.size { blocks_tram(plan, after, green, waiting) }
+    and any waiting in 0..after.size { cut_would_help(plan, after, green, waiting) }
 }
 
 // A green ends for a reason that's true at that tick. Or the reason was true at a tick when a hold
@@ -125,7 +136,7 @@ pub spec fn is_ready_to_end(
   if has_had_its_share(phase, was, state, now) { return true }
 
   not was.was_cut and any waiting in 0..after.size {
-    before[waiting].signal.light is not :green and blocks_tram(plan, after, green, waiting)
+    before[waiting].signal.light is not :green and cut_would_help(plan, after, green, waiting)
   }
 }
 

@@ -190,7 +190,7 @@ export fn Controller.tick(
   }
 
   // **True reasons.** A green that ends before a gap, its maximum or its fallback is reported as
-  // cut, and that only happens for a tram that it's keeping waiting.
+  // cut, and that only happens for a tram that it's keeping waiting, and that the cut would help.
   claim if succeeds {
     every index in 0..plan.phases.size {
       endings.ends_for_a_true_reason(plan, was, @rings.states, index, now)

@@ -404,6 +404,10 @@ test "a green that would end without its trams only stays on for one that can re
 // green.
 data Timetabled { id: Int, phase: Int, arrives_at: Moment }
 
+fn Timetabled.report(self, now: Moment) -> Tram {
+  Tram { id: @id, phase: @phase, arrives_in: max(@arrives_at - now, 0s) }
+}
+
 test "a tram that was held for never has to stop" (seed: u32) {
   has_delays = each(false, true)
   var rng = random.new(seed)
@@ -425,15 +429,51 @@ test "a tram that was held for never has to stop" (seed: u32) {
       }
     }
 
-    trams = coming.map(tram => Tram {
-      id: tram.id,
-      phase: tram.phase,
-      arrives_in: max(tram.arrives_at - now, 0s),
-    })
-
-    signals = controller.tick(now, street.readings, trams)
+    signals = controller.tick(now, street.readings, coming.map(tram => tram.report(now)))
     promised.extend(signals.filter_map(signal => signal.hold?.tram))
     expect coming.all(tram => signals[tram.phase].light is :green or not promised.has(tram.id))
     coming.retain(tram => tram.arrives_at > now or signals[tram.phase].light is not :green)
+  }
+}
+
+// This doesn't know which tram a cut was for. It follows all those that were waiting within the
+// lead, and one of them has to cross before it sees a green end. They're few, so that another
+// seldom covers for the one that caused the cut.
+test "a street is only cut for a tram that gets through on its next green" (seed: u32) {
+  var rng = random.new(seed)
+  plan = Plan { ..random_plan(edit rng), tram_lead: seconds(edit rng, 0, 30) }
+  var now = Moment.epoch(), controller = Controller.new(plan, now)
+  var street = Street { moods: plan.phases.map(_ => random_mood(edit rng)) }
+  var coming = List<Timetabled>(), was_green = plan.phases.map(_ => false)
+  var cuts = List<List<Int>>()
+  for id in 0..600 {
+    now += [0s, 300ms, 1s, 1s, 1s, 4s][rng.below(6)]
+    coming.retain(tram => tram.arrives_at >= now or not was_green[tram.phase])
+    street.change(edit rng, plan)
+    if rng.below(20) == 0 {
+      arrives_at = now + seconds(edit rng, 0, 30)
+      coming.push(Timetabled { id, phase: rng.below(plan.phases.size), arrives_at })
+    }
+
+    trams = coming.map(tram => tram.report(now))
+    signals = controller.tick(now, street.readings, trams)
+    is_green = signals.map(signal => signal.light is :green)
+    for tram in trams {
+      if was_green[tram.phase] and not is_green[tram.phase] {
+        for edit waiting in cuts { waiting.retain(other => other != tram.id) }
+      }
+    }
+
+    for index, signal in signals {
+      if was_green[index] and signal.light_reason is :cut_for_tram {
+        waiting =
+          trams.filter(tram => not is_green[tram.phase] and tram.arrives_in <= plan.tram_lead)
+        cuts.push(waiting.map(tram => tram.id))
+      }
+    }
+
+    expect cuts.all(waiting => not waiting.is_empty())
+    coming.retain(tram => tram.arrives_at > now or not is_green[tram.phase])
+    was_green = is_green
   }
 }
