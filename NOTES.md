@@ -1,7 +1,6 @@
 # Notes
 
 ## Open questions
-- **May a tram get an early green that won't last until it arrives?** It does today. If the lead is longer than the other street's clearance plus the tram's own minimum green and extension, it cuts that street, loses the green again, and may wait longer than with no priority. The library could put off the cut, or refuse such a plan, but we leave it to the engineer to see on the bench.
 - **Should one bad input stop the whole tick?** It does today, so that the caller's mistake is noticed. But the lamps then stay as they were for as long as the caller goes on passing it, such as a late tram with a negative arrival time. The library could instead leave that input out and report it.
 
 ## Rules that must always hold
@@ -11,11 +10,13 @@
 4. A green is held for a tram only if that tram can reach it before the hold runs out, and is never kept on for it in any other way. A tram that can reach it, and isn't overdue, gets its hold, and keeps it unless it falls behind.
 5. Once I've been detected or have pressed the button, I'm not forgotten, and I get my turn within a time that's known from the plan, whatever the trams and the detectors do.
 6. Trams never cut a street's green short twice in a row, whatever reason is given.
+7. A street is cut only for a tram that, if it keeps to its time, gets through on its phase's next green.
 
 ## Other rules
 - The plan's list of conflicts is taken on trust, since the library has no map of the junction. Two movements that the engineer forgot to list may be green together.
 - The crossing time counts from the end of the walk signal, since someone may step off at its last moment. The yellow and the red clearance aren't part of it.
 - Only a hold keeps a green from another tram's cut.
+- A tram's call is like any other, so a green may end for it at a gap or at its maximum while its cut is put off. The tram's own green can then come and go before it arrives.
 - Every signal starts red, and the first call is served at once. There's no start-up flash.
 - With nobody else waiting, a green rests where it is. The maximum green counts from when somebody starts to wait for it to end.
 - A walk and its crossing time may outlast the maximum green.

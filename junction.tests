@@ -368,6 +368,34 @@ test "a green can still end at a gap while its cut is put off" {
   expect greens(history, main_street) == "16- tram"
 }
 
+test "one tram that's near enough is enough for a cut" {
+  (first, second) = each((30, 36), (36, 30))
+  inputs: List<Input> = [
+    :cars(side_street, 0, 40),
+    :tram(main_street, 6, first),
+    :tram(main_street, 6, second),
+  ]
+  expect greens(run(two_streets(), inputs, 15), side_street) == "0-11 vehicle/cut_for_tram"
+}
+
+test "each green in a tram's way is judged by its own clearance" {
+  // The slow one may be cut from 8 and the quick one from 11, and they cross the barrier together.
+  var plan = Plan { ..crossroads(), tram_lead: 40s }
+  (slow, quick) = each((south, north), (north, south))
+  plan.phases[slow].yellow = 6s
+  inputs: List<Input> = [:cars(slow, 0, 40), :tram(east, 1, 30)]
+  expect greens(run(plan, inputs + [:cars(quick, 0, 0)], 15), slow) == "0-8 vehicle/cut_for_tram"
+  expect greens(run(plan, inputs + [:cars(quick, 0, 40)], 15), slow) == "0-11 vehicle/cut_for_tram"
+}
+
+test "a phase that runs in between doesn't bring a cut forward" {
+  plan = Plan { ..crossroads(), tram_lead: 40s }
+  history = run(plan, [:cars(north, 0, 40), :cars(turn, 1, 40), :tram(east, 1, 30)], 26)
+  expect greens(history, north) == "0-11 vehicle/cut_for_tram"
+  expect greens(history, turn) == "16-21 vehicle/cut_for_tram"
+  expect greens(history, east) == "26- tram"
+}
+
 test "a tram doesn't cut a walk or a crossing" {
   history = run(crossroads(), [:press(north, 0, 0), :cars(north, 0, 40), :tram(east, 1, 10)], 40)
   expect walks(history, north) == "0 walk, 7 flashing, 25 dont_walk"

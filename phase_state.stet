@@ -159,8 +159,12 @@ pub fn PhaseState.reason_to_end(self, phase: Phase, is_in_trams_way: Bool, now: 
   none
 }
 
-pub fn PhaseState.wants_early_green(self) -> Bool {
-  @trams.has_priority and @signal.light is not :green
+// Whether a tram is waiting for a green, and would get through one that started after this delay.
+pub fn PhaseState.wants_early_green(self, phase: Phase, delay: Duration) -> Bool {
+  @trams.has_priority
+    and @signal.light is not :green
+    and @trams.nearest is some(tram)
+    and tram.arrives_in < delay + phase.min_green + phase.tram_extension
 }
 
 // Holds a green that's due, if and only if a tram can arrive within what's left of its extension.

@@ -330,11 +330,13 @@ fn Rings.reason_to_end(self, green: Size) -> Reason? {
 
 // Whether a tram can't get its green until this one ends. That includes a tram in the other ring
 // that has missed its turn in this group, and has to wait for the rings to go all the way round.
+// Phases that run in between count for nothing, since they can only make the tram's green later.
 fn Rings.is_in_trams_way(self, green: Size) -> Bool {
   require green < @states.size
 
+  clearing = @plan.phases[green].yellow + @plan.phases[green].red_clearance
   any index, phase in @plan.phases {
-    @states[index].wants_early_green()
+    @states[index].wants_early_green(phase, clearing)
       and (not phase.can_run_with(@plan.phases[green])
         or (index < @first_ahead(phase.ring) and @is_other_group_waiting()))
   }
