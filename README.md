@@ -88,7 +88,7 @@ These hold for every plan and every series of ticks. The claims are in junction.
 - A walk signal is always followed by the full crossing time. No minimum green, yellow, red clearance or walk is skipped or shortened, even by a late tick.
 - A green only ends for somebody who can't go until it does, so it rests while nobody is waiting.
 - **A green isn't kept on for a tram that can't reach it.** Once somebody is waiting and a green has had its minimum and its crossing time, it ends at a gap, its maximum or its fallback. It only stays on if it's held, or at the barrier while the other ring has a phase to run, a green that isn't ready, or a hold. A hold is only for a tram that's reported on that phase, and that says it will arrive before the hold runs out.
-- **A tram that can reach its green gets it.** A green never ends while a tram that isn't overdue says it will arrive within what's left of the extension, and a tram that was held for keeps its green unless it falls behind. A green's holds share one extension, and waiting at the barrier uses none of it.
+- **A tram that can reach its green gets it.** A green never ends while a tram that isn't overdue says it will arrive within what's left of the extension, or within the green's minimum and extension, counted from its start. A tram that was held for keeps its green unless it falls behind. A green's holds share one extension, and waiting at the barrier uses none of it.
 - **A tram that's near enough gets its cut,** unless it's overdue. That means within the lead, and within the four times under "An early green". A green in its way ends once it has had its minimum and its crossing time, unless its last green was cut. A hold or the barrier can still keep it on, as above. If the tram has only just lost its own green, this holds from the next tick.
 - **No street is cut twice in a row.** A green that ends before a gap, its maximum or its fallback is reported as cut, which only happens for a tram that it was keeping waiting and that was near enough, and never to two greens in a row. The reason given for any yellow was true at that tick, or at the tick when a hold put the yellow off.
 - A detector or a button is reported as failed exactly when the plan's time is up, and a tram as overdue exactly when it's running that late. A phase that's on recall or has a failed detector is always green or called. No other phase is called unless somebody is detected, and there's no walk without a press.

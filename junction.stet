@@ -169,6 +169,19 @@ export fn Controller.tick(
     }
   }
 
+  // That includes any tram that arrives within the minimum and the extension, counted from the
+  // start of the green. A cut relies on this.
+  claim if succeeds {
+    every tram in trams {
+      spec (phase, signal) = (plan.phases[tram.phase], before[tram.phase])
+      if signal.light is :green
+          and rules.can_reach(tram, phase, (now - signal.light_since) - phase.min_green, now)
+          and not @rings.tracker.is_overdue(tram, plan, now) {
+        result[tram.phase].light is :green
+      }
+    }
+  }
+
   // **Holds are kept.** A tram that was held for, and hasn't fallen behind since, gets through.
   claim if succeeds {
     every tram in trams {

@@ -9,7 +9,7 @@ pub spec fn PhaseState.is_sound(self, phase: Phase, now: Moment) -> Bool {
     and (@signal.walk is :dont_walk or (is_green and phase.crosswalk is not none))
     and (@opposed_since is not some(since) or (is_green and @signal.light_since <= since <= now))
     and (@due is not some(due) or @may_be_due(due, phase, now))
-    and 0s <= @held_for <= now - @signal.light_since
+    and 0s <= @held_for
     and (@due is not none or @held_for == 0s)
     and (@signal.call is not some(call) or @may_have(call, phase, now))
     and (@signal.hold is not some(hold) or @may_hold(hold, phase, now))
@@ -35,6 +35,7 @@ spec fn PhaseState.may_be_due(self, due: Reason, phase: Phase, now: Moment) -> B
     and @opposed_since is not none
     and @signal.walk is :dont_walk
     and now - @signal.light_since >= phase.min_green
+    and @held_for <= (now - @signal.light_since) - phase.min_green
 }
 
 spec fn PhaseState.may_hold(self, hold: Hold, phase: Phase, now: Moment) -> Bool {
