@@ -6,12 +6,14 @@ import ./signal { Call, Hold }
 // Each holds a phase, and the first and last seconds that it's detected. A tram arrives at the
 // last.
 // A parked tram says that it's at the stop line all along, and a late one says so only at first.
+// A waiting tram has the second that it arrives as well, and counts on down past 0.
 type Input =
   | cars(Int, Int, Int)
   | press(Int, Int, Int)
   | tram(Int, Int, Int)
   | parked_tram(Int, Int, Int)
   | late_tram(Int, Int, Int)
+  | waiting_tram(Int, Int, Int, Int)
 
 fn at(second: Int) -> Moment { Moment.epoch() + 1s * second }
 
@@ -44,6 +46,10 @@ fn report_trams(inputs: [Input], second: Int) -> List<Tram> {
         phase,
         arrives_in: if second == from { 0s } else { 1s * (to - second) },
       })
+    }
+
+    if input is :waiting_tram(phase, from, to, arrival) and from <= second <= to {
+      trams.push(Tram { id, phase, arrives_in: 1s * (arrival - second) })
     }
   }
 
@@ -182,6 +188,34 @@ test "a bad tick is refused" {
   expect controller.tick(at(5), readings, [
     Tram { ..tram, arrives_in: -1s },
   ]) fails :negative_arrival
+}
+
+test "a tram on an unknown phase is refused even if it's late, and that changes nothing" {
+  var controller = Controller.new(two_streets(), at(0))
+  var twin = copy controller
+  busy = List.filled(2, Reading { is_occupied: true, is_pressed: false })
+  expect controller.tick(at(9), busy, [
+    Tram { id: 1, phase: 2, arrives_in: -1s },
+  ]) fails :unknown_tram_phase
+
+  quiet = List.filled(2, Reading { is_occupied: false, is_pressed: false })
+  expect controller.tick(at(1), quiet, []) == twin.tick(at(1), quiet, [])
+}
+
+test "a tram whose arrival time has gone negative still gets its green" {
+  history =
+    run(two_streets(), [:cars(side_street, 0, 25), :waiting_tram(main_street, 2, 10, 8)], 25)
+  expect greens(history, side_street) == "0-5 vehicle/cut_for_tram, 20- vehicle"
+  expect greens(history, main_street) == "10-15 tram/gap_out"
+
+  var controller = Controller.new(two_streets(), at(0))
+  for second, signals in history {
+    readings =
+      List.filled_by(2, phase => read_detectors([:cars(side_street, 0, 25)], phase, second))
+    tram = Tram { id: 1, phase: main_street, arrives_in: 1s * max(8 - second, 0) }
+    trams: List<Tram> = if 2 <= second <= 10 { [tram] } else { [] }
+    expect controller.tick(at(second), readings, trams) == signals
+  }
 }
 
 test "a walk and its crossing time outlast the maximum green" {
