@@ -477,3 +477,36 @@ test "a street is only cut for a tram that gets through on its next green" (seed
     was_green = is_green
   }
 }
+
+const longest = 1us * (1 << 60)
+
+test "a negative arrival time gives exactly the signals that 0 would" (seed: u32) {
+  var rng = random.new(seed)
+  plan = random_plan(edit rng)
+  var now = Moment.epoch(), with_zeros = Controller.new(plan, now)
+  var with_negatives = Controller.new(plan, now)
+  var street = Street { moods: plan.phases.map(_ => random_mood(edit rng)) }
+  var coming = List<Timetabled>()
+  for id in 0..400 {
+    now += [0s, 300ms, 1s, 1s, 1s, 4s][rng.below(6)]
+    street.change(edit rng, plan)
+    if rng.below(3) == 0 {
+      arrives_at = now + seconds(edit rng, -5, 10)
+      coming.push(Timetabled { id, phase: rng.below(plan.phases.size), arrives_at })
+    }
+
+    trams = street.trams + coming.map(tram => tram.report(now))
+    var negatives = copy trams
+    for edit tram in negatives {
+      if tram.arrives_in == 0s { tram.arrives_in = -[1us, 1s, 7s, 1h, longest][rng.below(5)] }
+    }
+
+    signals = with_zeros.tick(now, street.readings, trams)
+    expect with_negatives.tick(now, street.readings, negatives) == signals
+
+    // A tram may stand at a green for a while, so that some become overdue.
+    coming.retain(
+      tram => tram.arrives_at > now or signals[tram.phase].light is not :green or rng.below(4) > 0
+    )
+  }
+}

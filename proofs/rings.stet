@@ -35,9 +35,7 @@ spec fn Rings.is_decided_from(self, before: Rings) -> Bool {
 
 pub spec fn Rings.can_take(self, now: Moment, readings: [Reading], trams: [Tram]) -> Bool {
   now >= @now
-    and every tram in trams {
-      0 <= tram.phase < @plan.phases.size and tram.arrives_in >= 0s
-    }
+    and every tram in trams { 0 <= tram.phase < @plan.phases.size }
     and readings.size == @plan.phases.size
     and every index, reading in readings {
       not reading.is_pressed or @plan.phases[index].crosswalk is not none
