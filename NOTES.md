@@ -1,8 +1,5 @@
 # Notes
 
-## Open questions
-- **Should one bad input stop the whole tick?** It does today, so that the caller's mistake is noticed. But the lamps then stay as they were for as long as the caller goes on passing it, such as a late tram with a negative arrival time. The library could instead leave that input out and report it.
-
 ## Rules that must always hold
 1. Movements that conflict never go together, and neither starts until the other has cleared. A plan that would allow it is refused, with an explanation.
 2. If I start across on a walk signal, I get the full crossing time, whatever the trams want.
@@ -11,6 +8,7 @@
 5. Once I've been detected or have pressed the button, I'm not forgotten, and I get my turn within a time that's known from the plan, whatever the trams and the detectors do.
 6. Trams never cut a street's green short twice in a row, whatever reason is given.
 7. A street is cut only for a tram that, if it keeps to its time, gets through on its phase's next green.
+8. A negative arrival time gives exactly the signals that 0 would.
 
 ## Other rules
 - The plan's list of conflicts is taken on trust, since the library has no map of the junction. Two movements that the engineer forgot to list may be green together.
@@ -33,6 +31,7 @@
 - A failed detector is trusted again as soon as its reading changes.
 - A dead detector is only noticed on a phase that has a `silent_after`, and a dead button or tram detector never is. Whoever isn't detected has no limit on their wait, unless their phase is on recall, which gives a green but no walk.
 - A phase may have neither recall nor a `silent_after`, since a street may really be unused for hours. Once the plan is accepted, the bench warns of each such phase on standard error, in the plan's order, and then runs as usual.
+- A mistake in the wiring or the clock refuses the whole tick, so that the caller notices it. The lamps stay as they were for as long as the caller goes on making it.
 - A tick may repeat the last one's time. Each interval counts from the tick that first showed it.
 - On the bench, a tick is 0.1 s, arrivals are random, a queue moves one car every 2 s and leaves the detector off for a tick behind each, nobody enters on a yellow, and trams have their own track and are seen 40 s ahead. Those still waiting at the end count in the waits.
 - In a plan file, a phase's name can't begin with `walk:`. A setting that's given twice keeps its last value, so a detector has one `stuck` spell and one `dead` spell. Each is a start and an end, and is empty if they're the wrong way round.

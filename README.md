@@ -23,7 +23,7 @@ trams   west                16      0.6      9.4              0
 To try your own plan, edit a copy of [plans/rush-hour.plan](plans/rush-hour.plan), which uses every setting. The bench exits with 1 if the library refuses the plan, and with 2 if the file can't be read.
 
 ## Call the library
-Make a controller from a plan. Then on every tick, pass it the time, a reading for each phase, and the trams that are approaching. It returns a signal for each phase, with when and why each lamp last changed. Times are in microseconds, and a phase is named by its index in the plan. dist/c/junction.h has all the types.
+Make a controller from a plan. Then on every tick, pass it the time, a reading for each phase, and the trams that are approaching. It returns a signal for each phase, with when and why each lamp last changed. Times are in microseconds, and a phase is named by its index in the plan. A tram with a negative arrival time is at the stop line, so you can pass its expected time minus the time now. dist/c/junction.h has all the types.
 ```c
 #include <stdio.h>
 #include "junction.h"
@@ -82,7 +82,7 @@ Build it as above, with your file in place of `hosts/c/*.c`. It prints `side is 
 NOTES.md has the finer points.
 
 ## What's proved
-These hold for every plan and every series of ticks. The claims are in junction.stet, and use the terms in rules.stet, endings.stet, bookkeeping.stet, trams.stet and wait_limit.stet.
+These hold for every plan and every series of ticks. The claims are in junction.stet and proved.stet, and use the terms in rules.stet, endings.stet, bookkeeping.stet, trams.stet and wait_limit.stet.
 - A plan is accepted exactly when its times make sense and the rings keep each of its listed conflicts apart.
 - Of two movements that are listed as conflicting, one stays stopped until the other has finished its yellow and red clearance, or its crossing time.
 - A walk signal is always followed by the full crossing time. No minimum green, yellow, red clearance or walk is skipped or shortened, even by a late tick.
@@ -93,6 +93,7 @@ These hold for every plan and every series of ticks. The claims are in junction.
 - **No street is cut twice in a row.** A green that ends before a gap, its maximum or its fallback is reported as cut, which only happens for a tram that it was keeping waiting and that was near enough, and never to two greens in a row. The reason given for any yellow was true at that tick, or at the tick when a hold put the yellow off.
 - A detector or a button is reported as failed exactly when the plan's time is up, and a tram as overdue exactly when it's running that late. A phase that's on recall or has a failed detector is always green or called. No other phase is called unless somebody is detected, and there's no walk without a press.
 - A detected vehicle, a button press or a tram within the lead gets its signal or places a call, and a call stays until it's served. No call waits longer than `junction_Controller_longest_wait`, as long as no two accepted ticks are further apart than the plan's `tick`. That limit is about one full turn of every phase.
+- **A negative arrival time gives exactly the signals that 0 would,** at that tick and at every later one.
 - A tick is refused only for a reason in `BadTick`, and then changes nothing. The library never panics, and every call ends.
 
 The proofs stop at the library's inputs. They take the plan's list of conflicts, the readings and each tram's arrival time on trust.

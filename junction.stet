@@ -21,7 +21,6 @@ pub type BadTick =
   | wrong_reading_count
   | button_without_crosswalk
   | unknown_tram_phase
-  | negative_arrival
 
 pub type Controller {
   rings: Rings,
@@ -74,6 +73,7 @@ export fn Controller.tick(
   spec before = old @signals()
   spec was = old @rings.states
   spec elapsed = now - old @rings.now
+  spec counted = rules.with_negatives_as_zero(trams)
 
   claim fails == not (old self).rings.can_take(now, readings, trams)
   claim if fails { identical(self, old self) } else { @rings.now == now }
@@ -118,7 +118,7 @@ export fn Controller.tick(
   }
 
   claim if succeeds {
-    every tram in trams {
+    every tram in counted {
       tram.arrives_in > plan.tram_lead or rules.is_green_or_called(result[tram.phase])
     }
   }
@@ -135,7 +135,7 @@ export fn Controller.tick(
 
   // **Useful holds.** All of a green's holds share one extension, and nothing else uses it up.
   claim if succeeds {
-    every index, signal in result { rules.hold_is_useful(signal, index, trams, now) }
+    every index, signal in result { rules.hold_is_useful(signal, index, counted, now) }
   }
 
   claim every index, state in @rings.states {
@@ -159,7 +159,7 @@ export fn Controller.tick(
 
   // **Holds are given.** A green never ends in the face of a tram that can reach it.
   claim if succeeds {
-    every tram in trams {
+    every tram in counted {
       spec used = bookkeeping.extension_used(was[tram.phase], elapsed)
       if before[tram.phase].light is :green
           and rules.can_reach(tram, plan.phases[tram.phase], used, now)
@@ -172,7 +172,7 @@ export fn Controller.tick(
   // That includes any tram that arrives within the minimum and the extension, counted from the
   // start of the green. A cut relies on this.
   claim if succeeds {
-    every tram in trams {
+    every tram in counted {
       spec (phase, signal) = (plan.phases[tram.phase], before[tram.phase])
       if signal.light is :green
           and rules.can_reach(tram, phase, (now - signal.light_since) - phase.min_green, now)
@@ -184,7 +184,7 @@ export fn Controller.tick(
 
   // **Holds are kept.** A tram that was held for, and hasn't fallen behind since, gets through.
   claim if succeeds {
-    every tram in trams {
+    every tram in counted {
       if was[tram.phase].signal.hold is some(hold)
           and was[tram.phase].trams.nearest is some(held)
           and tram.id == hold.tram
@@ -196,10 +196,11 @@ export fn Controller.tick(
 
   // **Overdue trams.** Only a tram that's late by `stuck_after` loses its priority.
   claim if succeeds {
-    @rings.tracker.follows(old @rings.tracker, trams, now) and every index, state in @rings.states {
-      state.trams.sums_up(trams, index, @rings.tracker, plan, now)
-        and state.signal.has_stuck_tram == state.trams.has_stuck_tram
-    }
+    @rings.tracker.follows(old @rings.tracker, counted, now)
+      and every index, state in @rings.states {
+        state.trams.sums_up(counted, index, @rings.tracker, plan, now)
+          and state.signal.has_stuck_tram == state.trams.has_stuck_tram
+      }
   }
 
   // **True reasons.** A green that ends before a gap, its maximum or its fallback is reported as
@@ -246,7 +247,10 @@ export fn Controller.tick(
   if @mistake_in(now, readings, trams) is some(mistake) { fail mistake }
 
   @is_punctual = proof_only(@is_punctual and now - @rings.now <= @rings.plan.tick)
-  @rings.step(now, readings, trams)
+
+  // A tram whose time has gone negative is waiting at the stop line.
+  approaching = trams.map(tram => Tram { ..tram, arrives_in: max(tram.arrives_in, 0s) })
+  @rings.step(now, readings, approaching)
   @rings.states.map(state => state.signal)
 }
 
@@ -261,7 +265,6 @@ fn Controller.mistake_in(self, now: Moment, readings: [Reading], trams: [Tram]) 
 
   for tram in trams {
     if not 0 <= tram.phase < phases.size { return :unknown_tram_phase }
-    if tram.arrives_in < 0s { return :negative_arrival }
   }
 
   none

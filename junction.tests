@@ -185,9 +185,6 @@ test "a bad tick is refused" {
   expect controller.tick(at(5), readings, [
     Tram { ..tram, phase: each(-1, 5) },
   ]) fails :unknown_tram_phase
-  expect controller.tick(at(5), readings, [
-    Tram { ..tram, arrives_in: -1s },
-  ]) fails :negative_arrival
 }
 
 test "a tram on an unknown phase is refused even if it's late, and that changes nothing" {

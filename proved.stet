@@ -17,6 +17,9 @@ pub fn negative_arrival_counts_as_zero(
 
   zeros =
     trams.map(tram => if tram.arrives_in < 0s { Tram { ..tram, arrives_in: 0s } } else { tram })
+
+  prove trams.map(tram => Tram { ..tram, arrives_in: max(tram.arrives_in, 0s) }) == zeros
+  prove zeros.map(tram => Tram { ..tram, arrives_in: max(tram.arrives_in, 0s) }) == zeros
   var first = copy controller, second = copy controller
   with_negatives: List<Signal>? = first.tick(now, readings, trams) catch _ { none }
   with_zeros: List<Signal>? = second.tick(now, readings, zeros) catch _ { none }

@@ -36,6 +36,7 @@ pub fn Rings.new(plan: Plan, now: Moment) -> Rings {
 
 pub fn Rings.step(edit self, now: Moment, readings: [Reading], trams: [Tram]) {
   proved require @is_sound() and @is_making_progress() and @can_take(now, readings, trams)
+  proved require every tram in trams { tram.arrives_in >= 0s }
   claim @is_sound() and @plan == old @plan and @now == now
   claim @has_heard(readings, trams) and @is_making_progress()
   claim @tracker.follows(old @tracker, trams, now) and @has_read(old self, readings)
@@ -71,6 +72,7 @@ pub fn Rings.step(edit self, now: Moment, readings: [Reading], trams: [Tram]) {
 
 fn Rings.sense(edit self, now: Moment, readings: [Reading], trams: [Tram]) {
   proved require @is_sound() and @can_take(now, readings, trams)
+  proved require every tram in trams { tram.arrives_in >= 0s }
   claim @is_sensed_from(old self) and @now == now and @has_heard(readings, trams)
   claim @tracker.follows(old @tracker, trams, now) and @has_read(old self, readings)
 

@@ -60,6 +60,11 @@ pub spec fn is_walk_or_called(signal: Signal) -> Bool {
   signal.walk is :walk or (signal.call is some(call) and call.wants_walk)
 }
 
+// The trams as the rules count them.
+pub spec fn with_negatives_as_zero(trams: [Tram]) -> [Tram] {
+  trams.map(tram => if tram.arrives_in < 0s { Tram { ..tram, arrives_in: 0s } } else { tram })
+}
+
 // If the green is held, it's for a tram on this phase that will arrive before the hold runs out.
 pub spec fn hold_is_useful(signal: Signal, phase: Int, trams: [Tram], now: Moment) -> Bool {
   hold = signal.hold else return true

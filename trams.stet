@@ -6,7 +6,8 @@ import ./plan { Plan }
 pub data Tram {
   id: Int,
   phase: Int,
-  // How long it would take to reach the stop line. It's 0 for a tram that's there.
+  // How long it would take to reach the stop line. It's 0 for a tram that's there, and any negative
+  // time counts as 0.
   arrives_in: Duration,
 }
 
