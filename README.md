@@ -100,4 +100,4 @@ The proofs stop at the library's inputs. They take the plan's list of conflicts,
 
 **Only tested:** that the tram which a street was cut for then gets through, the order in which called phases run, when a press during a green gets its walk, that a distant tram changes nothing at all, the reasons given for changes other than a yellow, the explanation of a refused plan, which `BadTick` a refused tick gives, and all of the C. test/waits.sh checks the bench's timeline, counts and waits against runs that were worked out by hand. A monitor also checks conflicts, full times, waits, holds, repeated cuts, the order of phases, late walks and reasons from the signals alone, on random plans and traffic.
 
-**Checked at run time:** C's values are tested as they come in. A bad enum, a name that isn't UTF-8 or a time beyond 18,000 years aborts the program, unless the call is inside `junction_TRY`.
+**Checked at run time:** C's values are tested as they come in. A bad enum, a name that isn't UTF-8 or a time beyond 18,000 years aborts the program, unless the call is inside `junction_TRY`. A length of time may be twice that, so one valid time minus another always passes, but an arrival time of `INT64_MIN` doesn't.

@@ -95,3 +95,6 @@ sed -n '/^```c$/,/^```$/p' README.md | sed '/^```/d' > "$work/example.c"
 cc -Wall -Wextra -Werror -iquote dist/c "$work/example.c" dist/c/junction_rt.c dist/c/libjunction.a -pthread -o "$work/example"
 "$work/example" > "$work/out"
 expect_line '^side is green at 18 s: a vehicle is waiting$'
+
+cc -Wall -Wextra -Werror -iquote dist/c test/late_tram.c dist/c/junction_rt.c dist/c/libjunction.a -pthread -o "$work/late_tram"
+"$work/late_tram"
