@@ -30,6 +30,8 @@ expect_refusal 'east cars 36001' 2 "the bench can't simulate more than one arriv
 expect_refusal 'east crosswalk 7' 2 'the line ends too soon'
 expect_refusal 'east-left people 5' 2 'people need a crosswalk'
 expect_refusal 'tram_lead 5 5' 2 'unexpected 5'
+expect_refusal 'south stuck 600 300' 2 "a spell can't end before it starts"
+expect_refusal 'north dead 50 49.9' 2 "a spell can't end before it starts"
 
 # Whatever a phase is called, its conflict with a phase that runs beside it stops the plan. The names
 # are all the words of the sample plan, each by itself and as a crosswalk.
@@ -81,6 +83,10 @@ done < "$work/rows"
 with_priority=$(mean_wait trams)
 dist/bench --no-priority plans/rush-hour.plan > "$work/out"
 expect_true "2 * $with_priority < $(mean_wait trams)" 'priority halves the wait of a tram'
+
+# A spell that ends as it starts is empty.
+run_with 'south stuck 600 600'
+if grep 'south: the detector is stuck on' "$work/out"; then exit 1; fi
 
 # With a tram every five seconds each way, the side street's queue doesn't build up.
 run_with 'east trams 720' 'west trams 720' 'north dead 0 0' 'run_for 14400'
