@@ -172,6 +172,34 @@ for fault in 'dead 0 901' 'dead 0 901 silent_after 30' 'stuck 0 901'; do
   done
 done
 
+# Whatever times a spell has within the run, its failure is either tried or rejected at its line.
+# Only one that ends as it starts may change nothing.
+for fault in 'stuck' 'cars 36000 dead'; do
+  for from in 0 9.5 10 30; do
+    for until in 0 9.5 10 30; do
+      printf '%s\n' 'phase main 1 1  5 20 2 3 1 10' 'main recall silent_after 0.3' 'stuck_after 0.3' \
+        "main $fault $from $until" 'run_for 40' > "$work/plan"
+      sed "s/$from $until\$/0 0/" "$work/plan" > "$work/healthy"
+      code=0
+      "$work/bench" "$work/plan" > "$work/out" 2> "$work/said" || code=$?
+      if [ -s "$work/out" ] && "$work/bench" "$work/healthy" | cmp -s - "$work/out"; then
+        outcome=empty
+      elif [ -s "$work/out" ]; then
+        outcome=tried
+      else
+        outcome=$(cat "$work/said")
+      fi
+
+      case $(awk "BEGIN { print ($from < $until) - ($from > $until) }") in
+        1) expected='0 tried' ;;
+        0) expected='0 empty' ;;
+        *) expected="2 $work/plan:4: a spell can't end before it starts" ;;
+      esac
+      [ "$code $outcome" = "$expected" ] || { echo "For '$fault $from $until', the bench gave: $code $outcome"; exit 1; }
+    done
+  done
+done
+
 # The same traffic arrives with priority and without, so their waits can be compared.
 counts() { "$work/bench" "$@" plans/rush-hour.plan | grep -E "$waits" | awk '{ print $1, $2, $3 }'; }
 counts > "$work/counts"
