@@ -34,4 +34,4 @@
 - A mistake in the wiring or the clock refuses the whole tick, so that the caller notices it. The lamps stay as they were for as long as the caller goes on making it.
 - A tick may repeat the last one's time. Each interval counts from the tick that first showed it.
 - On the bench, a tick is 0.1 s, arrivals are random, a queue moves one car every 2 s and leaves the detector off for a tick behind each, nobody enters on a yellow, and trams have their own track and are seen 40 s ahead. Those still waiting at the end count in the waits.
-- In a plan file, a phase's name can't begin with `walk:`. A setting that's given twice keeps its last value, so a detector has one `stuck` spell and one `dead` spell. Each is a start and an end, and is empty if they're the wrong way round.
+- In a plan file, a phase's name can't begin with `walk:`. A setting that's given twice keeps its last value, so a detector has one `stuck` spell and one `dead` spell. Each is a start and an end. One that ends before it starts is rejected, and one that ends as it starts is empty.

@@ -55,6 +55,7 @@ static Spell read_spell(Line line) {
   Spell spell;
   spell.from = read_seconds(line);
   spell.until = read_seconds(line);
+  if (spell.until < spell.from) reject(line, "a spell can't end before it starts", "");
   return spell;
 }
 
