@@ -20,7 +20,7 @@ Waits, in seconds        count     mean  longest  still waiting
 cars    north              235     31.3    168.7              4
 trams   west                16      0.6      9.4              0
 ```
-To try your own plan, edit a copy of [plans/rush-hour.plan](plans/rush-hour.plan), which uses every setting. The bench exits with 1 if the library refuses the plan, and with 2 if the file can't be read.
+To try your own plan, edit a copy of [plans/rush-hour.plan](plans/rush-hour.plan), which uses every setting. The bench exits with 1 if the library refuses the plan, and with 2 if the file can't be read. It warns on standard error of each phase that has neither `recall` nor `silent_after`, since a dead detector there would never be noticed.
 
 ## Call the library
 Make a controller from a plan. Then on every tick, pass it the time, a reading for each phase, and the trams that are approaching. It returns a signal for each phase, with when and why each lamp last changed. Times are in microseconds, and a phase is named by its index in the plan. A tram with a negative arrival time is at the stop line, so you can pass its expected time minus the time now. dist/c/junction.h has all the types.

@@ -16,6 +16,12 @@ west   crosswalk 7 12  recall  tram_extension 12
 north  crosswalk 5 16  silent_after 300
 south  crosswalk 5 16  silent_after 300
 
+# Without recall or silent_after, a dead detector would leave its cars waiting for good.
+west-left   silent_after 900
+east-left   silent_after 900
+south-left  silent_after 900
+north-left  silent_after 900
+
 tram_lead    25
 stuck_after  300
 

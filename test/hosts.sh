@@ -72,6 +72,8 @@ expect_true() { awk "BEGIN { exit !($1) }" || { echo "Not so: $2 ($1)"; exit 1; 
 mean_wait() { awk -v who="$1" '$1 == who { total += $3 * $4; count += $3 } END { print total / count }' "$work/out"; }
 
 run_with '# nothing'
+# If the sample plan's timeline or waits are meant to change, compare the two runs and then update this.
+[ "$(cksum < "$work/out")" = '1422275705 96945' ] || { echo "The sample plan's output has changed."; exit 1; }
 expect_line 'held for a tram'
 expect_line 'yellow (cut short for a tram)'
 expect_line '15:00.0 .* south: the detector is stuck on'
@@ -83,6 +85,22 @@ done < "$work/rows"
 with_priority=$(mean_wait trams)
 dist/bench --no-priority plans/rush-hour.plan > "$work/out"
 expect_true "2 * $with_priority < $(mean_wait trams)" 'priority halves the wait of a tram'
+
+# The sample plan gets no warning. A phase with neither recall nor silent_after gets one, in the plan's
+# order, and the run is the same.
+for option in '' --no-priority; do
+  dist/bench $option plans/rush-hour.plan > "$work/expected" 2> "$work/said"
+  diff /dev/null "$work/said"
+  grep -Ev '^(west|north)-left +silent_after' plans/rush-hour.plan > "$work/plan"
+  dist/bench $option "$work/plan" > "$work/out" 2> "$work/said"
+  cmp "$work/expected" "$work/out"
+  printf 'Warning: a dead detector on %s would never be noticed. Give it recall or silent_after.\n' west-left north-left |
+    diff - "$work/said"
+done
+
+# A dead detector on one of the sample plan's left turns is noticed.
+run_with 'west-left dead 60 3600'
+expect_line 'west-left: the detector is silent'
 
 # A spell that ends as it starts is empty.
 run_with 'south stuck 600 600'

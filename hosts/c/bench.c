@@ -21,6 +21,14 @@ static junction_Controller start_controller(const junction_Plan *plan) {
   exit(1);
 }
 
+static void warn_of_unwatched_detectors(const junction_Plan *plan) {
+  for (size_t i = 0; i < plan->phases.size; i++) {
+    const junction_Phase *phase = &plan->phases.data[i];
+    if (phase->is_on_recall || phase->silent_after.is_some) continue;
+    fprintf(stderr, "Warning: a dead detector on %s would never be noticed. Give it recall or silent_after.\n", phase->name.data);
+  }
+}
+
 typedef struct {
   Scenario scenario;
   bool has_priority;
@@ -103,6 +111,7 @@ int main(int argc, char **argv) {
   Bench bench = {.scenario = read_scenario(argv[argc - 1]), .has_priority = has_priority};
   const junction_Plan *plan = &bench.scenario.plan;
   bench.controller = start_controller(plan);
+  warn_of_unwatched_detectors(plan);
   bench.streets = zeroed(plan->phases.size, sizeof(Street));
   bench.readings = zeroed(plan->phases.size, sizeof(junction_Reading));
   bench.lamps = zeroed(plan->phases.size, sizeof(junction_Signal));
