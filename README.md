@@ -75,7 +75,7 @@ Build it as above, with your file in place of `hosts/c/*.c`. It prints `side is 
 ## How it decides
 - **Rings.** Each ring runs its phases in the plan's order, skipping those that nobody has called. The rings only run phases of the same *group* together, and cross the barrier to the next group together. A green ends at a gap in its traffic or at its maximum, and only if somebody else is waiting.
 - **Holding a green.** When a green would end, it's held if a tram will arrive within the phase's `tram_extension`. A string of trams shares that one extension, and only time that the green is held uses it up.
-- **An early green.** A tram within `tram_lead` calls its phase. It cuts a green in its way, down to its minimum, once it will arrive in strictly less than that green's yellow and red clearance plus its own phase's minimum green and `tram_extension`, so that its green can last until it arrives. Each green is judged by its own yellow and red clearance, and nothing is counted for phases that run in between. A tram never skips a phase that's called, and never cuts a walk, a crossing or a clearance. A street that was cut can't be cut on its next turn.
+- **An early green.** A tram within `tram_lead` calls its phase. It cuts a green in its way down to its minimum, but only once its own green could last until it arrives. So it has to arrive in strictly less than the sum of that green's yellow and red clearance, and its own phase's minimum green and `tram_extension`. Each green is judged by its own yellow and red clearance, and nothing is counted for phases that run in between. A tram never skips a phase that's called, and never cuts a walk, a crossing or a clearance. A street that was cut can't be cut on its next turn.
 - **Competing trams.** The one that has the green keeps it by a hold, if it can arrive within the extension, since it would otherwise lose a whole cycle. The rest are served in ring order.
 - **Failed detectors.** A phase whose detector has been on for `stuck_after`, or off for `silent_after`, runs in every cycle with its `fallback_green`. A stuck button gets a walk in every cycle. A tram that's running `stuck_after` late is *overdue*, and keeps its turn and loses its priority. Each is reported in the phase's signal.
 
@@ -89,7 +89,7 @@ These hold for every plan and every series of ticks. The claims are in junction.
 - A green only ends for somebody who can't go until it does, so it rests while nobody is waiting.
 - **A green isn't kept on for a tram that can't reach it.** Once somebody is waiting and a green has had its minimum and its crossing time, it ends at a gap, its maximum or its fallback. It only stays on if it's held, or at the barrier while the other ring has a phase to run, a green that isn't ready, or a hold. A hold is only for a tram that's reported on that phase, and that says it will arrive before the hold runs out.
 - **A tram that can reach its green gets it.** A green never ends while a tram that isn't overdue says it will arrive within what's left of the extension, or within the green's minimum and extension, counted from its start. A tram that was held for keeps its green unless it falls behind. A green's holds share one extension, and waiting at the barrier uses none of it.
-- **A tram that's near enough gets its cut,** unless it's overdue. That means within the lead, and within the four times under "An early green". A green in its way ends once it has had its minimum and its crossing time, unless its last green was cut. A hold or the barrier can still keep it on, as above. If the tram has only just lost its own green, this holds from the next tick.
+- **A tram that's near enough gets its cut,** unless it's overdue. That means within the lead, and arriving in less than the sum under "An early green". A green in its way ends once it has had its minimum and its crossing time, unless its last green was cut. A hold or the barrier can still keep it on, as above. If the tram has only just lost its own green, this holds from the next tick.
 - **No street is cut twice in a row.** A green that ends before a gap, its maximum or its fallback is reported as cut, which only happens for a tram that it was keeping waiting and that was near enough, and never to two greens in a row. The reason given for any yellow was true at that tick, or at the tick when a hold put the yellow off.
 - A detector or a button is reported as failed exactly when the plan's time is up, and a tram as overdue exactly when it's running that late. A phase that's on recall or has a failed detector is always green or called. No other phase is called unless somebody is detected, and there's no walk without a press.
 - A detected vehicle, a button press or a tram within the lead gets its signal or places a call, and a call stays until it's served. No call waits longer than `junction_Controller_longest_wait`, as long as no two accepted ticks are further apart than the plan's `tick`. That limit is about one full turn of every phase.

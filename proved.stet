@@ -18,6 +18,7 @@ pub fn negative_arrival_counts_as_zero(
   zeros =
     trams.map(tram => if tram.arrives_in < 0s { Tram { ..tram, arrives_in: 0s } } else { tram })
 
+  // Both ticks hand the rings the same trams.
   prove trams.map(tram => Tram { ..tram, arrives_in: max(tram.arrives_in, 0s) }) == zeros
   prove zeros.map(tram => Tram { ..tram, arrives_in: max(tram.arrives_in, 0s) }) == zeros
   var first = copy controller, second = copy controller
