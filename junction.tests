@@ -1,5 +1,6 @@
 import ./samples {
-  crossroads, turn, east, west, north, south, two_streets, main_street, side_street,
+  crossroads, turn, east, west, north, south, two_streets, main_street, side_street, four_phases,
+  left_turn, main_line, side_road, cross_road,
 }
 import ./signal { Call, Hold }
 
@@ -547,4 +548,21 @@ test "the limit on a wait is about one turn of every phase" {
   expect controller.longest_wait(north) == 219s + 19s
   expect controller.longest_wait(east) == 219s + 19s + 7s
   expect controller.longest_wait(each(-1, 5)) is none
+}
+
+fn limits(plan: Plan) -> List<Duration> {
+  controller = Controller.new(plan, at(0))
+  [left_turn, main_line, side_road, cross_road].filter_map(phase => controller.longest_wait(phase))
+}
+
+test "the limit is doubled for a phase that may be skipped, and for no other" {
+  expect limits(four_phases()) == [196s, 203s, 196s, 203s]
+  expect limits(four_phases(left: each(1us, 10s))) == [392s, 203s, 196s, 203s]
+}
+
+test "a negative skip_within is refused, by its phase's name" {
+  expect limits(four_phases(left: -1s)) fails Refusal {
+    problem: :bad_time,
+    explanation: "left: the time within which it's skipped for a tram is negative",
+  }
 }

@@ -33,6 +33,8 @@ pub data Phase {
   silent_after: Duration?,
   // While its detector has failed, the phase runs in every cycle with this much green.
   fallback_green: Duration,
+  // The phase may be skipped for a tram that will arrive in less than this. With 0 it never is.
+  skip_within: Duration = 0s,
 }
 
 pub fn Phase.can_run_with(self, other: Phase) -> Bool {
@@ -77,6 +79,7 @@ pub spec fn Phase.has_valid_times(self) -> Bool {
     and @red_clearance >= 0s
     and @passage >= 0s
     and @tram_extension >= 0s
+    and @skip_within >= 0s
     and (@silent_after is not some(limit) or limit > 0s)
     and (@crosswalk is not some(crosswalk) or (crosswalk.walk > 0s and crosswalk.crossing > 0s))
 }
@@ -133,6 +136,10 @@ fn Phase.timing_mistake(self) -> Str? {
   if @yellow <= 0s { return "the yellow must be more than 0" }
   if @red_clearance < 0s { return "the red clearance is negative" }
   if @tram_extension < 0s { return "the tram extension is negative" }
+  if @skip_within < 0s {
+    return "the time within which it's skipped for a tram is negative"
+  }
+
   if not @min_green <= @fallback_green <= @max_green {
     return "the fallback green must be between the minimum and the maximum"
   }

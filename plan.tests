@@ -67,6 +67,8 @@ test "the times for trams can't be negative" {
   expect verdict(Plan { ..crossroads(), tram_lead: -1s }) == "bad_time: the tram lead is negative"
   expect with_east((edit phase) => phase.tram_extension = -1s)
     == "bad_time: east: the tram extension is negative"
+  expect with_east((edit phase) => phase.skip_within = -1us)
+    == "bad_time: east: the time within which it's skipped for a tram is negative"
 }
 
 test "the times for failed detectors have to make sense" {

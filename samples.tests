@@ -73,3 +73,31 @@ pub fn two_streets() -> Plan {
     stuck_after: 300s,
   }
 }
+
+//           group 1                  group 2
+// ring one  left_turn, main_line     side_road
+// ring two                           cross_road
+pub const left_turn = 0
+pub const main_line = 1
+pub const side_road = 2
+pub const cross_road = 3
+
+// It takes each phase's `skip_within`.
+pub fn four_phases(left: Duration = 0s, side: Duration = 0s, cross: Duration = 0s) -> Plan {
+  street = two_streets().phases[main_street]
+  phases: List<Phase> = [
+    Phase { ..street, name: "left", skip_within: left },
+    street,
+    Phase { ..street, name: "side", group: 2, skip_within: side },
+    Phase {
+      ..street,
+      name: "cross",
+      ring: :two,
+      group: 2,
+      crosswalk: Crosswalk { walk: 4s, crossing: 6s },
+      skip_within: cross,
+    },
+  ]
+
+  Plan { ..two_streets(), phases }
+}

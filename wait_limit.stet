@@ -2,7 +2,8 @@
 
 import ./plan { Phase, Plan }
 
-// At worst every phase takes one whole turn first, with the two rings never overlapping.
+// At worst every phase takes one whole turn first, with the two rings never overlapping. A phase
+// that's skipped then waits for one more such round.
 pub fn longest_wait(plan: Plan, caller: Size) -> Duration {
   proved require plan.is_valid() and caller < plan.phases.size
   claim result.micros() == min(wait_bound(plan, caller), most_micros)
@@ -14,7 +15,7 @@ pub fn longest_wait(plan: Plan, caller: Size) -> Duration {
     total += longest_delay(plan, other, caller)
   }
 
-  total
+  if plan.phases[caller].skip_within > 0s { total + total } else { total }
 }
 
 // Returns how long one phase can delay a call. Any timer may run out just after a tick, so each
@@ -50,6 +51,12 @@ fn longest_green(phase: Phase, tick: Duration) -> Duration {
 pub const most_micros = 1 << 60
 
 pub spec fn wait_bound(plan: Plan, caller: Size) -> Int {
+  round = round_bound(plan, caller)
+  if plan.phases.get(caller) is some(phase) and phase.skip_within > 0s { 2 * round } else { round }
+}
+
+// How long it can take a ring to come round to a call.
+pub spec fn round_bound(plan: Plan, caller: Size) -> Int {
   range_list(0, plan.phases.size).sum(other => delay_bound(plan, other, caller))
 }
 
