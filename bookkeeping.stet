@@ -11,7 +11,7 @@ pub spec fn knows_nothing(state: PhaseState, now: Moment) -> Bool {
   (state.detector, state.button) == (idle, idle)
     and state.last_vehicle is none
     and state.signal.call is none
-    and not state.was_cut
+    and not state.lost_last_turn
 }
 
 // There's traffic from a detection until the passage time is over. A detector or a button has

@@ -94,7 +94,7 @@ pub spec fn is_true_reason(
   if reason is not :cut_for_tram { return is_served(reason, phase, was, state, now) }
 
   not has_had_its_share(phase, was, state, now)
-    and not was.was_cut
+    and not was.lost_last_turn
     and any waiting in 0..after.size { cut_would_help(plan, after, green, waiting) }
 }
 
@@ -135,7 +135,7 @@ pub spec fn is_ready_to_end(
   if not may_end(phase, was, state, now) { return false }
   if has_had_its_share(phase, was, state, now) { return true }
 
-  not was.was_cut and any waiting in 0..after.size {
+  not was.lost_last_turn and any waiting in 0..after.size {
     before[waiting].signal.light is not :green and cut_would_help(plan, after, green, waiting)
   }
 }

@@ -550,6 +550,90 @@ test "the limit on a wait is about one turn of every phase" {
   expect controller.longest_wait(each(-1, 5)) is none
 }
 
+// Lists the spells in which a phase's signal says that it was skipped, by first and last second.
+fn skips(history: [List<Signal>], phase: Int) -> Text {
+  var found = List<Text>(), start: Int? = none
+  for second, signals in history {
+    if signals[phase].is_skipped {
+      start = start else second
+    } else if start.take() is some(first) {
+      found.push("{first}-{second - 1}")
+    }
+  }
+
+  if start is some(first) { found.push("{first}-") }
+  found.join(", ")
+}
+
+// In the next tests, side is busy from 0 and the left turn from 1, and main only has trams.
+fn behind_a_turn(plan: Plan, trams: [Input], seconds: Int) -> List<List<Signal>> {
+  run(plan, [:cars(side_road, 0, seconds), :cars(left_turn, 1, seconds)] + trams, seconds)
+}
+
+test "a phase is skipped for a tram, and keeps its call for its next turn" {
+  history = behind_a_turn(four_phases(left: 10s), [:tram(main_line, 1, 12)], 55)
+  expect greens(history, side_road) == "0-5 vehicle/cut_for_tram, 20-50 vehicle/max_out"
+  expect greens(history, main_line) == "10-15 tram/gap_out"
+  expect greens(history, left_turn) == "55- vehicle"
+  expect skips(history, left_turn) == "10-54"
+  expect history[54][left_turn].call == Call { since: at(1), reason: :vehicle }
+}
+
+test "a phase with no skip_within is never skipped" {
+  history = behind_a_turn(four_phases(), [:waiting_tram(main_line, 1, 20, 12)], 20)
+  expect greens(history, left_turn) == "10-15 vehicle/cut_for_tram"
+  expect greens(history, main_line) == "20- tram"
+  expect skips(history, left_turn) == ""
+}
+
+test "a phase is only skipped for a tram that's strictly within its skip_within" {
+  near = behind_a_turn(four_phases(left: 10s), [:tram(main_line, 1, 19)], 20)
+  expect skips(near, left_turn) == "10-"
+  expect near[14][main_line].hold is none and near[15][main_line].hold is not none
+  expect greens(near, main_line) == "10-20 tram/gap_out"
+
+  far = behind_a_turn(four_phases(left: 10s), [:tram(main_line, 1, 20)], 20)
+  expect skips(far, left_turn) == ""
+  expect greens(far, left_turn) == "10-15 vehicle/cut_for_tram"
+  expect greens(far, main_line) == "20- tram"
+}
+
+test "the turn after a skip is neither skipped nor cut" {
+  trams: List<Input> = [:tram(main_line, 1, 12), :waiting_tram(main_line, 40, 90, 57)]
+  history = behind_a_turn(four_phases(left: 10s), trams, 90)
+  expect skips(history, left_turn) == "10-54"
+  expect greens(history, left_turn) == "55-85 vehicle/max_out"
+  expect greens(history, main_line) == "10-15 tram/gap_out, 90- tram"
+}
+
+test "a phase that has had its whole turn can be skipped again" {
+  trams: List<Input> = [:tram(main_line, 1, 12), :tram(main_line, 121, 127)]
+  history = behind_a_turn(four_phases(left: 10s), trams, 125)
+  expect skips(history, left_turn) == "10-54, 125-"
+}
+
+test "a ring skips for a tram that it has to go back for, unless another group is waiting" {
+  var plan = four_phases()
+  plan.phases[main_line].skip_within = 10s
+  inputs: List<Input> = [:cars(left_turn, 0, 0), :cars(main_line, 1, 1), :tram(left_turn, 6, 12)]
+  history = run(plan, inputs, 20)
+  expect greens(history, left_turn) == "0-5 vehicle/gap_out, 10-15 tram/gap_out"
+  expect skips(history, main_line) == "10-19"
+
+  awaited = run(plan, inputs + [:cars(side_road, 9, 9)], 10)
+  expect greens(awaited, main_line) == "10- vehicle"
+}
+
+test "a phase isn't skipped for an overdue tram, or if it has one of its own" {
+  plan = Plan { ..four_phases(left: 10s), stuck_after: 8s }
+  trams: List<Input> = each(
+    [:parked_tram(main_line, 1, 10)],
+    [:tram(main_line, 1, 12), :parked_tram(left_turn, 1, 10)],
+  )
+  history = behind_a_turn(plan, trams, 10)
+  expect history[10][left_turn].light is :green
+}
+
 fn limits(plan: Plan) -> List<Duration> {
   controller = Controller.new(plan, at(0))
   [left_turn, main_line, side_road, cross_road].filter_map(phase => controller.longest_wait(phase))

@@ -34,6 +34,7 @@ fn random_phase(edit rng: random.Rng) -> Phase {
     tram_extension: seconds(edit rng, 0, 6),
     silent_after: if rng.below(3) == 0 { seconds(edit rng, 1, 60) } else { none },
     fallback_green: min_green + (max_green - min_green) / 2,
+    skip_within: if rng.below(3) == 0 { 0s } else { seconds(edit rng, 1, 12) },
   }
 }
 
@@ -113,12 +114,15 @@ data Watch {
   // When the last tick was, if it showed a hold, and how long this green has been held in all.
   held_at: Moment? = none,
   held_for: Duration = 0s,
-  was_cut: Bool = false,
+  // Whether the last turn was cut or skipped.
+  lost_turn: Bool = false,
   // Whether a vehicle was on the detector all through this green, and whether the last green was
-  // short in spite of that.
+  // short in spite of that, or was skipped.
   is_busy: Bool = false,
   was_short: Bool = false,
 }
+
+fn Watch.is_skipped(self) -> Bool { @signal?.is_skipped == true }
 
 fn Watch.check_lamps(edit self, phase: Phase, signal: Signal, now: Moment) {
   (light, walk) = if @signal is some(last) { (last.light, last.walk) } else { (:red, :dont_walk) }
@@ -129,8 +133,13 @@ fn Watch.check_lamps(edit self, phase: Phase, signal: Signal, now: Moment) {
 
   if light is :green and signal.light is not :green {
     expect signal.light is :yellow and now - @green_began >= phase.min_green
-    expect not (@was_cut and signal.light_reason is :cut_for_tram)
-    (@yellow_began, @was_cut) = (now, signal.light_reason is :cut_for_tram)
+    expect not (@lost_turn and signal.light_reason is :cut_for_tram)
+    (@yellow_began, @lost_turn) = (now, signal.light_reason is :cut_for_tram)
+  }
+
+  if signal.is_skipped and not @is_skipped() {
+    expect not @lost_turn and not @was_short
+    (@lost_turn, @was_short) = (true, true)
   }
 
   if light is :yellow and signal.light is not :yellow { expect now - @yellow_began >= phase.yellow }
@@ -270,7 +279,47 @@ fn is_between(from: Int, middle: Int, to: Int) -> Bool {
   if from < to { from < middle < to } else { middle > from or middle < to }
 }
 
-fn Visit.check_order(edit self, plan: Plan, was_green: [Bool], signals: [Signal]) {
+// What the rules for skipping go by at one tick, before any green has started.
+data Scene {
+  plan: Plan,
+  watches: List<Watch>,
+  called: List<Int>,
+  trams: List<Tram>,
+  overdue: Set<Int>,
+}
+
+// Returns the phases that have a tram to which this one gives way.
+fn Scene.gives_way_to(self, index: Int) -> List<Int> {
+  near = @trams.filter(tram => tram.arrives_in <= @plan.tram_lead)
+  if near.any(tram => tram.phase == index) or @watches[index].lost_turn { return [] }
+
+  near.filter_map(tram => {
+    own = @plan.phases[tram.phase]
+    is_in_time =
+      tram.arrives_in < min(@plan.phases[index].skip_within, own.min_green + own.tram_extension)
+    if is_in_time and not @overdue.has(tram.id) { tram.phase } else { none }
+  })
+}
+
+// Goes through a ring's called phases, one at a time, and returns the one that turns green.
+fn Visit.next_in_ring(self, scene: Scene, ring: Ring, edit skipped: List<Int>) -> Int? {
+  phases = scene.plan.phases
+  line = scene.called.filter(index => phases[index].ring == ring and phases[index].group == @group)
+  var route = line.filter(index => index > @latest[Int(ring)])
+  if scene.called.all(index => phases[index].group == @group) { route += line }
+
+  for step, index in route {
+    if not scene.gives_way_to(index).any(other => route[step..].has(other)) { return index }
+    skipped.push(index)
+  }
+
+  none
+}
+
+fn Visit.check_order(edit self, scene: Scene, signals: [Signal]) {
+  plan = scene.plan
+  was_green = scene.watches.map(watch => watch.signal?.light == :green)
+  var skipped = List<Int>()
   for index, phase in plan.phases {
     if was_green[index] or signals[index].light is not :green { continue }
 
@@ -283,18 +332,14 @@ fn Visit.check_order(edit self, plan: Plan, was_green: [Bool], signals: [Signal]
       self = Visit { group: phase.group }
     }
 
-    latest = @latest[Int(phase.ring)]
-    for other, called in plan.phases {
-      if signals[other].call is none { continue }
-      if called.group != phase.group {
-        expect index > latest
-      } else if called.ring == phase.ring {
-        expect not is_between(latest, other, index)
-      }
-    }
-
+    expect @next_in_ring(scene, phase.ring, edit skipped) == index
     @latest[Int(phase.ring)] = index
-    @owed.retain(other => other != index)
+    @owed.retain(other => other != index and not skipped.has(other))
+  }
+
+  for index, signal in signals {
+    is_still_skipped = scene.watches[index].is_skipped() and signal.light is not :green
+    expect signal.is_skipped == (is_still_skipped or skipped.has(index))
   }
 
   has_ended = any index, signal in signals { was_green[index] and signal.light is not :green }
@@ -310,6 +355,7 @@ fn watch_a_run(seed: u32, has_late_ticks: Bool) {
   var now = Moment.epoch(), controller = Controller.new(plan, now)
   var street = Street { moods: plan.phases.map(_ => random_mood(edit rng)) }
   var watches = List.filled(plan.phases.size, Watch {}), visit = Visit {}
+  var first_expected = Map<Int, Moment>()
   for _ in 0..600 {
     now += if has_late_ticks and rng.below(10) == 0 {
       20s
@@ -319,7 +365,24 @@ fn watch_a_run(seed: u32, has_late_ticks: Bool) {
 
     street.change(edit rng, plan)
     signals = controller.tick(now, street.readings, street.trams)
-    visit.check_order(plan, watches.map(watch => watch.signal?.light == :green), signals)
+    first_expected = Map.of(
+      street.trams,
+      tram => (tram.id, first_expected.get(tram.id) else (now + tram.arrives_in)),
+    )
+
+    var scene = Scene { plan, watches, called: [], trams: street.trams, overdue: Set() }
+    for tram in street.trams {
+      if (now + tram.arrives_in) - first_expected[tram.id] >= plan.stuck_after {
+        scene.overdue.add(tram.id)
+      }
+    }
+
+    for index, signal in signals {
+      has_started = signal.light is :green and watches[index].signal?.light != :green
+      if has_started or signal.call is not none { scene.called.push(index) }
+    }
+
+    visit.check_order(scene, signals)
     for index, phase in plan.phases {
       (signal, reading) = (signals[index], street.readings[index])
       trams = street.trams.filter(tram => tram.phase == index)
@@ -436,16 +499,16 @@ test "a tram that was held for never has to stop" (seed: u32) {
   }
 }
 
-// This doesn't know which tram a cut was for. It follows all those that were waiting within the
-// lead, and one of them has to cross before it sees a green end. They're few, so that another
-// seldom covers for the one that caused the cut.
-test "a street is only cut for a tram that gets through on its next green" (seed: u32) {
+// This doesn't know which tram a cut or a skip was for. It follows all those that were waiting
+// within the lead, and one of them has to cross before it sees a green end. They're few, so that
+// another seldom covers for the one that caused the cut.
+test "a street is only cut or skipped for a tram that gets through on its next green" (seed: u32) {
   var rng = random.new(seed)
   plan = Plan { ..random_plan(edit rng), tram_lead: seconds(edit rng, 0, 30) }
   var now = Moment.epoch(), controller = Controller.new(plan, now)
   var street = Street { moods: plan.phases.map(_ => random_mood(edit rng)) }
   var coming = List<Timetabled>(), was_green = plan.phases.map(_ => false)
-  var cuts = List<List<Int>>()
+  var losses = List<List<Int>>(), was_skipped = plan.phases.map(_ => false)
   for id in 0..600 {
     now += [0s, 300ms, 1s, 1s, 1s, 4s][rng.below(6)]
     coming.retain(tram => tram.arrives_at >= now or not was_green[tram.phase])
@@ -460,19 +523,24 @@ test "a street is only cut for a tram that gets through on its next green" (seed
     is_green = signals.map(signal => signal.light is :green)
     for tram in trams {
       if was_green[tram.phase] and not is_green[tram.phase] {
-        for edit waiting in cuts { waiting.retain(other => other != tram.id) }
+        for edit waiting in losses { waiting.retain(other => other != tram.id) }
       }
     }
 
     for index, signal in signals {
+      near = trams.filter(tram => tram.arrives_in <= plan.tram_lead)
       if was_green[index] and signal.light_reason is :cut_for_tram {
-        waiting =
-          trams.filter(tram => not is_green[tram.phase] and tram.arrives_in <= plan.tram_lead)
-        cuts.push(waiting.map(tram => tram.id))
+        losses.push(near.filter(tram => not is_green[tram.phase]).map(tram => tram.id))
       }
+
+      if signal.is_skipped and not was_skipped[index] {
+        losses.push(near.filter(tram => not was_green[tram.phase]).map(tram => tram.id))
+      }
+
+      was_skipped[index] = signal.is_skipped
     }
 
-    expect cuts.all(waiting => not waiting.is_empty())
+    expect losses.all(waiting => not waiting.is_empty())
     coming.retain(tram => tram.arrives_at > now or not is_green[tram.phase])
     was_green = is_green
   }

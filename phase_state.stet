@@ -31,8 +31,8 @@ pub data PhaseState {
   due: Reason? = none,
   // How much of its extension this green has used. A string of trams shares that one extension.
   held_for: Duration = 0s,
-  // Whether the last green was cut short for a tram.
-  was_cut: Bool = false,
+  // Whether the last green was cut short for a tram, or the phase has been skipped since.
+  lost_last_turn: Bool = false,
 }
 
 pub fn PhaseState.new(now: Moment) -> PhaseState {
@@ -129,6 +129,23 @@ pub fn PhaseState.start_green(edit self, now: Moment) {
   @signal.show(:green, if @trams.is_calling { :tram } else { call.reason }, now)
   if call.wants_walk { @signal.show_walk(:walk, :button, now) }
   @signal.call = none
+  @signal.is_skipped = false
+}
+
+// Whether this phase may be skipped for a tram on another. That tram's green can't start before
+// now, so it's sure to last until the tram arrives.
+pub fn PhaseState.gives_way(self, phase: Phase, other: PhaseState, other_phase: Phase) -> Bool {
+  not @lost_last_turn
+    and not @trams.is_calling
+    and other.wants_early_green(other_phase, 0s)
+    and other.trams.nearest is some(tram)
+    and tram.arrives_in < phase.skip_within
+}
+
+// The call stays as it is, for the next turn.
+pub fn PhaseState.skip(edit self) {
+  @signal.is_skipped = true
+  @lost_last_turn = true
 }
 
 // Gives a walk during a green that has already begun.
@@ -154,8 +171,8 @@ pub fn PhaseState.reason_to_end(self, phase: Phase, is_in_trams_way: Bool, now: 
 
   if now - opposed_since >= phase.max_green { return :max_out }
 
-  // A street that only ever got its minimum would fill up, so it's never cut twice in a row.
-  if is_in_trams_way and not @was_cut { return :cut_for_tram }
+  // A street that only ever got its minimum would fill up, so it never loses two turns in a row.
+  if is_in_trams_way and not @lost_last_turn { return :cut_for_tram }
   none
 }
 
@@ -188,7 +205,7 @@ pub fn PhaseState.end_green(edit self, phase: Phase, now: Moment) {
   @opposed_since = none
   @due = none
   @held_for = 0s
-  @was_cut = due is :cut_for_tram
+  @lost_last_turn = due is :cut_for_tram
 
   // A vehicle that has passed the detector may be stopped by this yellow, and not be seen again.
   @place_call(phase, now)

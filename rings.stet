@@ -162,13 +162,54 @@ fn Rings.start_next(edit self, ring: Ring) {
 
   if @running(ring) is not none { return }
 
-  index = @next_phase(ring) else return
+  index = @phase_to_start(ring) else return
+  @skip_phases_before(ring, index)
   @states[index].start_green(@now)
   @latest[Int(ring)] = index
 }
 
-// Returns the phase that a ring can run next without crossing the barrier. Phases with no call are
-// skipped. The ring may go back to an earlier one only if no other group is waiting.
+// Returns the first called phase that the ring comes to which doesn't give way to a tram. A tram's
+// own phase never does, so skipping can't take the ring over the barrier.
+fn Rings.phase_to_start(self, ring: Ring) -> Size? {
+  if @next_phase(ring) is none { return none }
+
+  var best: Size? = none
+  for index in 0..@states.size {
+    is_sooner = best is not some(other) or @is_reached_sooner(ring, index, other)
+    if @is_called_in(ring, index) and is_sooner and not @gives_way_in_ring(index) { best = index }
+  }
+
+  best
+}
+
+// A ring takes the phases that are ahead of it in order, and then those that it has to go back for.
+fn Rings.is_reached_sooner(self, ring: Ring, index: Size, other: Size) -> Bool {
+  ahead = @first_ahead(ring)
+  if (index >= ahead) == (other >= ahead) { index < other } else { index >= ahead }
+}
+
+// Whether a phase gives way to a tram that its ring would reach without crossing the barrier.
+fn Rings.gives_way_in_ring(self, index: Size) -> Bool {
+  require index < @states.size
+
+  own = @plan.phases[index]
+  any other, phase in @plan.phases {
+    (phase.ring, phase.group) == (own.ring, own.group)
+      and @states[index].gives_way(own, @states[other], phase)
+      and (other > index or not @is_other_group_waiting())
+  }
+}
+
+fn Rings.skip_phases_before(edit self, ring: Ring, next: Size) {
+  for index in 0..@states.size {
+    if @is_called_in(ring, index) and @is_reached_sooner(ring, index, next) {
+      @states[index].skip()
+    }
+  }
+}
+
+// Returns the phase that a ring comes to next without crossing the barrier. Phases with no call are
+// left out. The ring may go back to an earlier one only if no other group is waiting.
 fn Rings.next_phase(self, ring: Ring) -> Size? {
   if @is_crossing { return none }
 

@@ -54,6 +54,8 @@ pub data Signal {
   // A stuck button still gets its walk in every cycle, since somebody may be standing there.
   is_button_stuck: Bool = false,
   has_stuck_tram: Bool = false,
+  // Whether the phase has given way to a tram, and is waiting for its next turn.
+  is_skipped: Bool = false,
 }
 
 pub fn Signal.show(edit self, light: Light, reason: Reason, now: Moment) {

@@ -31,7 +31,7 @@ spec fn PhaseState.has_no_overdue_timer(self, phase: Phase, now: Moment) -> Bool
 }
 
 spec fn PhaseState.may_be_due(self, due: Reason, phase: Phase, now: Moment) -> Bool {
-  not (@was_cut and due is :cut_for_tram)
+  not (@lost_last_turn and due is :cut_for_tram)
     and @opposed_since is not none
     and @signal.walk is :dont_walk
     and now - @signal.light_since >= phase.min_green
@@ -48,9 +48,10 @@ spec fn PhaseState.may_hold(self, hold: Hold, phase: Phase, now: Moment) -> Bool
 // A green falls due once, and its end is noted if it's a cut. A cut never follows a cut.
 pub spec fn PhaseState.shares_out_priority(self, before: PhaseState) -> Bool {
   if before.signal.light is :green and @signal.light is not :green {
-    @was_cut == (@signal.light_reason is :cut_for_tram) and not (@was_cut and before.was_cut)
+    @lost_last_turn == (@signal.light_reason is :cut_for_tram)
+      and not (@lost_last_turn and before.lost_last_turn)
   } else {
-    @was_cut == before.was_cut and (before.due is none or @due == before.due)
+    @lost_last_turn == before.lost_last_turn and (before.due is none or @due == before.due)
   }
 }
 
