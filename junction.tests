@@ -634,6 +634,77 @@ test "a phase isn't skipped for an overdue tram, or if it has one of its own" {
   expect history[10][left_turn].light is :green
 }
 
+// In the next tests, main is green from 0 to 5, and the rings are ready for group 2 at 10.
+fn before_a_barrier(plan: Plan, inputs: [Input]) -> List<List<Signal>> {
+  run(plan, inputs + [:cars(main_line, 0, 0), :cars(side_road, 1, 25)], 25)
+}
+
+fn skipped_at(history: [List<Signal>], second: Int) -> List<Int> {
+  [left_turn, main_line, side_road, cross_road].filter(phase => history[second][phase].is_skipped)
+}
+
+test "a group is skipped whole, and the one that the rings have left starts afresh" {
+  plan = four_phases(side: 10s, cross: 10s)
+  history = before_a_barrier(plan, [:press(cross_road, 1, 1), :tram(main_line, 6, 18)])
+  expect greens(history, main_line) == "0-5 vehicle/gap_out, 10-19 tram/gap_out"
+  expect history[14][main_line].hold is none and history[15][main_line].hold is not none
+  expect skips(history, side_road) == "10-23" and skips(history, cross_road) == "10-23"
+  expect greens(history, side_road) == "24- vehicle" and greens(history, cross_road) == "24- button"
+  expect walks(history, cross_road) == "24 walk"
+}
+
+test "a group is only skipped for a tram that its green would last for" {
+  plan = four_phases(side: 30s, cross: 30s)
+  near = before_a_barrier(plan, [:press(cross_road, 1, 1), :tram(main_line, 6, 24)])
+  expect skipped_at(near, 10) == [side_road, cross_road]
+
+  far = before_a_barrier(plan, [:press(cross_road, 1, 1), :tram(main_line, 6, 25)])
+  expect far.all(signals => signals.all(signal => not signal.is_skipped))
+}
+
+test "a group isn't skipped if one of its called phases doesn't give way" {
+  plan = four_phases(side: 10s)
+  tram = Input.waiting_tram(main_line, 6, 25, 18)
+  history = before_a_barrier(plan, [:press(cross_road, 1, 1), tram])
+  expect history.all(signals => signals.all(signal => not signal.is_skipped))
+  expect [side_road, cross_road].all(phase => history[10][phase].light is :green)
+  expect greens(history, main_line) == "0-5 vehicle/gap_out, 25- tram"
+
+  expect skipped_at(before_a_barrier(plan, [:tram(main_line, 6, 18)]), 10) == [side_road]
+}
+
+test "a tram of its own within the lead keeps a group from being skipped" {
+  plan = four_phases(side: 10s, cross: 10s)
+  press = Input.press(cross_road, 1, 1)
+  near =
+    before_a_barrier(plan, [press, :waiting_tram(main_line, 6, 25, 18), :tram(side_road, 6, 40)])
+  expect near.all(signals => signals.all(signal => not signal.is_skipped))
+
+  far = before_a_barrier(plan, [press, :tram(main_line, 6, 18), :tram(side_road, 6, 41)])
+  expect skipped_at(far, 10) == [side_road, cross_road]
+}
+
+test "a street that was cut isn't skipped on its next turn" {
+  inputs: List<Input> = [
+    :cars(side_road, 0, 50),
+    :tram(main_line, 1, 12),
+    :waiting_tram(main_line, 16, 50, 24),
+  ]
+  history = run(four_phases(side: 10s), inputs, 50)
+  expect greens(history, main_line) == "10-15 tram/gap_out"
+  expect greens(history, side_road) == "0-5 vehicle/cut_for_tram, 20-50 vehicle/max_out"
+  expect skips(history, side_road) == ""
+}
+
+test "two groups and a phase can all be skipped at one tick" {
+  var plan = four_phases(left: 10s, side: 10s, cross: 10s)
+  plan.phases[cross_road].group = 3
+  inputs: List<Input> = [:press(cross_road, 1, 1), :cars(left_turn, 1, 1), :tram(main_line, 6, 18)]
+  history = before_a_barrier(plan, inputs)
+  expect skipped_at(history, 10) == [left_turn, side_road, cross_road]
+  expect history[10][main_line].light is :green
+}
+
 fn limits(plan: Plan) -> List<Duration> {
   controller = Controller.new(plan, at(0))
   [left_turn, main_line, side_road, cross_road].filter_map(phase => controller.longest_wait(phase))

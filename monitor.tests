@@ -274,11 +274,6 @@ data Visit {
   owed: List<Int> = [],
 }
 
-// Whether you'd pass `middle` in counting up from `from`, and round if need be, to `to`.
-fn is_between(from: Int, middle: Int, to: Int) -> Bool {
-  if from < to { from < middle < to } else { middle > from or middle < to }
-}
-
 // What the rules for skipping go by at one tick, before any green has started.
 data Scene {
   plan: Plan,
@@ -301,6 +296,21 @@ fn Scene.gives_way_to(self, index: Int) -> List<Int> {
   })
 }
 
+// Goes through the called groups, one at a time, and returns the one that the rings enter.
+fn Visit.next_group(self, scene: Scene, edit skipped: List<Int>) -> Int? {
+  phases = scene.plan.phases
+  groups = Set.of(scene.called.map(index => phases[index].group)).keys().sorted()
+  for group in groups.filter(group => group > @group) + groups {
+    members = scene.called.filter(index => phases[index].group == group)
+    gives_way =
+      members.all(index => scene.gives_way_to(index).any(other => phases[other].group != group))
+    if not gives_way { return group }
+    skipped.extend(members)
+  }
+
+  none
+}
+
 // Goes through a ring's called phases, one at a time, and returns the one that turns green.
 fn Visit.next_in_ring(self, scene: Scene, ring: Ring, edit skipped: List<Int>) -> Int? {
   phases = scene.plan.phases
@@ -320,16 +330,21 @@ fn Visit.check_order(edit self, scene: Scene, signals: [Signal]) {
   plan = scene.plan
   was_green = scene.watches.map(watch => watch.signal?.light == :green)
   var skipped = List<Int>()
+
+  // If the rings come back to the same group, only the skips show that they left it.
+  var has_left = any index, signal in signals {
+    plan.phases[index].group != @group
+      and (signal.light is :green or (signal.is_skipped and not scene.watches[index].is_skipped()))
+  }
+
   for index, phase in plan.phases {
     if was_green[index] or signals[index].light is not :green { continue }
 
-    if phase.group != @group {
+    if has_left {
       expect @owed.is_empty()
-      for other, called in plan.phases {
-        expect signals[other].call is none or not is_between(@group, called.group, phase.group)
-      }
-
+      expect @next_group(scene, edit skipped) == phase.group
       self = Visit { group: phase.group }
+      has_left = false
     }
 
     expect @next_in_ring(scene, phase.ring, edit skipped) == index

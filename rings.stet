@@ -110,7 +110,7 @@ fn Rings.decide(edit self) {
   proof waits_stay_dated(sensed, ready, self)
 }
 
-// Moves on to the next group that has a call, once this one is finished and has cleared.
+// Moves on to the next group, once this one is finished and has cleared.
 fn Rings.cross_barrier(edit self) {
   proved require @is_sound()
   claim @is_decided_from(old self) and @delays_nobody(old self)
@@ -118,7 +118,9 @@ fn Rings.cross_barrier(edit self) {
 
   if not @is_finished(:one) or not @is_finished(:two) { return }
 
-  @group = @next_group() else return
+  group = @next_group() else return
+  @skip_groups_before(group)
+  @group = group
   @latest = [none, none]
   @is_crossing = false
 }
@@ -127,22 +129,25 @@ fn Rings.is_finished(self, ring: Ring) -> Bool {
   @running(ring) is none and @next_phase(ring) is none
 }
 
+// Returns the first group with a called phase that doesn't give way to a tram. A tram's own phase
+// never does, so there's one if anybody is waiting.
 fn Rings.next_group(self) -> Int? {
   claim if result is some(group) {
-    any index, phase in @plan.phases { phase.group == group and @is_called(index) }
+    any index, phase in @plan.phases {
+      phase.group == group and @is_called(index) and not @gives_way_at_barrier(index)
+    }
   }
 
   claim every index, phase in @plan.phases {
-    if @is_called(index) {
+    if @is_called(index) and not @gives_way_at_barrier(index) {
       result is some(group) and not @comes_sooner(phase.group, group)
     }
   }
 
   var best: Int? = none
   for index, phase in @plan.phases {
-    if @is_called(index) and (best is not some(group) or @comes_sooner(phase.group, group)) {
-      best = phase.group
-    }
+    is_sooner = best is not some(group) or @comes_sooner(phase.group, group)
+    if @is_called(index) and is_sooner and not @gives_way_at_barrier(index) { best = phase.group }
   }
 
   best
@@ -151,6 +156,22 @@ fn Rings.next_group(self) -> Int? {
 // Groups come in rising order, from the one after this one and round to this one again.
 fn Rings.comes_sooner(self, group: Int, other: Int) -> Bool {
   if (group > @group) == (other > @group) { group < other } else { group > @group }
+}
+
+// Whether a phase gives way to a tram in another group.
+fn Rings.gives_way_at_barrier(self, index: Size) -> Bool {
+  require index < @states.size
+
+  own = @plan.phases[index]
+  any other, phase in @plan.phases {
+    phase.group != own.group and @states[index].gives_way(own, @states[other], phase)
+  }
+}
+
+fn Rings.skip_groups_before(edit self, next: Int) {
+  for index, phase in @plan.phases {
+    if @is_called(index) and @comes_sooner(phase.group, next) { @states[index].skip() }
+  }
 }
 
 fn Rings.start_next(edit self, ring: Ring) {
