@@ -26,6 +26,7 @@ expect_refusal 'phase walk:north 2 1  5 9 2 3 1 5
 conflict east walk:north' 2 "a phase's name can't begin with walk:"
 expect_refusal 'phase extra 3 3  5 9 2 3 1 5' 2 'the ring must be 1 or 2'
 expect_refusal 'east cars nan' 2 'expected a number from 0 to 1e9, not nan'
+expect_refusal 'north skip_within -1' 2 'expected a number from 0 to 1e9, not -1'
 expect_refusal 'east cars 36001' 2 "the bench can't simulate more than one arrival in a tick"
 expect_refusal 'east crosswalk 7' 2 'the line ends too soon'
 expect_refusal 'east-left people 5' 2 'people need a crosswalk'

@@ -86,6 +86,37 @@ people  side  4  10.0  15.0  1  # 7 + 15 + 13 + 5
 trams   main  3   4.7  13.0  0  # 13 + 1 + 0
 END
 
+# The side street is skipped, then has a turn that can't be cut, and is cut on the one after.
+printf '%s\n' 'side skip_within 8' 'tram_lead 10' 'run_for 60' | cat "$work/two-streets" - > "$work/skipping"
+cat > "$work/more-arrivals" <<END
+0 tram 1  0 tram 16  0 tram 20  0 tram 30  0 tram 58
+1 car 2   1 car 2    1 car 2    1 car 2
+1 car 40  1 car 40   1 car 40   1 car 40
+END
+
+"$work/listed" "$work/skipping" < "$work/more-arrivals" > "$work/out"
+expect_rows ': (green|yellow|held|skipped)' <<END
+0:00.0  G  .   main: green (a tram is coming)
+0:05.0  y  .   main: yellow (no more traffic)              # The next tram is too far off for a hold.
+0:09.0  G  .   main: green (a tram is coming)
+0:09.0  G  .   side: skipped for a tram                    # It's 7 seconds away now.
+0:14.0  G  .   main: held for a tram, for up to 10.0 s
+0:16.1  G  .   main: held for a tram, for up to 7.9 s
+0:20.1  y  .   main: yellow (no more traffic)
+0:24.1  .  G   side: green (a vehicle is waiting)          # Its last car leaves at 32.1.
+0:34.1  .  y   side: yellow (no more traffic)
+0:38.1  G  .   main: green (a tram is coming)              # That tram has stood since 30.
+0:43.1  y  .   main: yellow (no more traffic)
+0:47.1  .  G   side: green (a vehicle is waiting)
+0:52.1  .  y   side: yellow (cut short for a tram)
+0:56.1  G  .   main: green (a tram is coming)
+END
+
+expect_rows '^calls ' <<END
+calls  main  18.0   58.8  # From the yellow at 20.1.
+calls  side  22.1  129.8  # From 2, in spite of the skip. The limit is twice what it was.
+END
+
 # A car that's there at the first tick is seen at once.
 echo '0 car 0' | "$work/listed" "$work/two-streets" > "$work/out"
 expect_rows "$timeline" <<END

@@ -57,6 +57,10 @@ void print_changes(const junction_Plan *plan, const junction_Signal *before, con
       begin_row(plan, after, i, now);
       printf("held for a tram, for up to %.1f s\n", seconds(is->hold.value.until - now));
     }
+    if (is->is_skipped && !was->is_skipped) {
+      begin_row(plan, after, i, now);
+      puts("skipped for a tram");
+    }
     if (is->detector != was->detector) {
       begin_row(plan, after, i, now);
       printf("the detector is %s\n", health_names[is->detector]);

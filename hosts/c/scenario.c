@@ -121,6 +121,7 @@ static void read_settings(Line line, junction_Phase *phase, Traffic *traffic) {
   for (const char *word = read_word(line); word; word = strtok(NULL, BLANKS)) {
     if (!strcmp(word, "recall")) phase->is_on_recall = true;
     else if (!strcmp(word, "tram_extension")) phase->tram_extension = read_seconds(line);
+    else if (!strcmp(word, "skip_within")) phase->skip_within = read_seconds(line);
     else if (!strcmp(word, "silent_after")) phase->silent_after = (junction_DurationOrNone){true, read_seconds(line)};
     else if (!strcmp(word, "cars")) traffic->per_hour[CARS] = read_rate(line);
     else if (!strcmp(word, "people")) traffic->per_hour[PEOPLE] = read_rate(line);
