@@ -71,10 +71,15 @@ run_with() {
 expect_line() { grep -q "$1" "$work/out" || { echo "The bench never printed: $1"; exit 1; }; }
 expect_true() { awk "BEGIN { exit !($1) }" || { echo "Not so: $2 ($1)"; exit 1; }; }
 mean_wait() { awk -v who="$1" '$1 == who { total += $3 * $4; count += $3 } END { print total / count }' "$work/out"; }
+expect_priority() { for row; do expect_line "^priority $(echo "$row" | sed 's/ /  */g')\$"; done; }
+
+# Prints all but the last table, and the blank line above it.
+before_priority() { sed '/^Priority /,$d' "$work/out" | sed '$d'; }
 
 run_with '# nothing'
 # If the sample plan's timeline or waits are meant to change, compare the two runs and then update this.
-[ "$(cksum < "$work/out")" = '1422275705 96945' ] || { echo "The sample plan's output has changed."; exit 1; }
+[ "$(before_priority | cksum)" = '1422275705 96945' ] || { echo "The sample plan's output has changed."; exit 1; }
+expect_priority 'east 14 9 0 0 0' 'west 16 2 5 0 0' 'north 0 0 0 7 0'
 expect_line 'held for a tram'
 expect_line 'yellow (cut short for a tram)'
 expect_line '15:00.0 .* south: the detector is stuck on'

@@ -77,6 +77,13 @@ calls  main  11.1  58.8  # From 19, when the second tram comes within the lead.
 calls  side  18.1  64.9  # From 21. The limit has 6.1 more, for a crossing.
 END
 
+# The columns are the trams, those that stopped, and the greens that were held, cut and skipped.
+expect_rows '^[Pp]riority ' <<END
+Priority        trams stopped held cut skipped
+priority  main  3     2       1    0   0        # The one that's still waiting has stopped.
+priority  side  0     0       0    0   0
+END
+
 # Without priority, main is green from 1 to 7, 25 to 30 and 48, and side from 11 to 21 and 34 to 44.
 "$work/listed" --no-priority "$work/two-streets" < "$work/arrivals" > "$work/out"
 expect_rows "$waits" <<END
@@ -84,6 +91,11 @@ cars    main  4   3.6   9.0  0  # 2 + 3.5 + 0 + 9, and the last leaves at the la
 cars    side  3   7.8  12.0  1  # 11 + 12 + 0.5
 people  side  4  10.0  15.0  1  # 7 + 15 + 13 + 5
 trams   main  3   4.7  13.0  0  # 13 + 1 + 0
+END
+
+expect_rows '^priority ' <<END
+priority  main  3  2  0  0  0
+priority  side  0  0  0  0  0
 END
 
 # The side street is skipped, then has a turn that can't be cut, and is cut on the one after.
@@ -115,6 +127,11 @@ END
 expect_rows '^calls ' <<END
 calls  main  18.0   58.8  # From the yellow at 20.1.
 calls  side  22.1  129.8  # From 2, in spite of the skip. The limit is twice what it was.
+END
+
+expect_rows '^priority ' <<END
+priority  main  5  1  1  0  0  # One green was held for two trams.
+priority  side  0  0  0  1  1
 END
 
 # A car that's there at the first tick is seen at once.

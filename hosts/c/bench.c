@@ -39,6 +39,7 @@ typedef struct {
   junction_Reading *readings;
   junction_Signal *lamps;
   junction_Duration *longest_calls;
+  Priority *priorities;
 
   junction_Tram *trams;
   size_t tram_count, tram_capacity;
@@ -82,6 +83,7 @@ static void tick(Bench *bench, junction_Moment now) {
   for (size_t i = 0; i < count; i++) {
     junction_CallOrNone call = bench->lamps[i].call;
     if (call.is_some && now - call.value.since > bench->longest_calls[i]) bench->longest_calls[i] = now - call.value.since;
+    count_priority(&bench->priorities[i], &bench->lamps[i], &answer.ok.data[i]);
     bench->lamps[i] = answer.ok.data[i];
     move_traffic(&bench->streets[i], &bench->lamps[i], now);
   }
@@ -96,6 +98,7 @@ static void free_bench(Bench *bench) {
   free(bench->readings);
   free(bench->lamps);
   free(bench->longest_calls);
+  free(bench->priorities);
   free(bench->trams);
   junction_drop_Controller(&bench->controller);
   free_scenario(&bench->scenario);
@@ -116,11 +119,13 @@ int main(int argc, char **argv) {
   bench.readings = zeroed(plan->phases.size, sizeof(junction_Reading));
   bench.lamps = zeroed(plan->phases.size, sizeof(junction_Signal));
   bench.longest_calls = zeroed(plan->phases.size, sizeof(junction_Duration));
+  bench.priorities = zeroed(plan->phases.size, sizeof(Priority));
 
   print_legend(plan);
   for (junction_Moment now = 0; now <= bench.scenario.length; now += TICK) tick(&bench, now);
   print_waits(plan, bench.streets, bench.scenario.length);
   print_calls(plan, &bench.controller, bench.longest_calls);
+  print_priority(plan, bench.streets, bench.priorities);
   free_bench(&bench);
   if (fflush(stdout) == 0 && !ferror(stdout)) return 0;
 

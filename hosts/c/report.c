@@ -96,3 +96,24 @@ void print_calls(const junction_Plan *plan, const junction_Controller *controlle
     printf("%-7s %-13s %8.1f %8.1f\n", "calls", plan->phases.data[i].name.data, seconds(longest_calls[i]), seconds(limit));
   }
 }
+
+void count_priority(Priority *priority, const junction_Signal *was, const junction_Signal *is) {
+  if (is->hold.is_some && !priority->is_hold_counted) {
+    priority->held++;
+    priority->is_hold_counted = true;
+  }
+  if (was->light == junction_Light_green && is->light != junction_Light_green) {
+    if (is->light_reason == junction_Reason_cut_for_tram) priority->cut++;
+    priority->is_hold_counted = false;
+  }
+  if (is->is_skipped && !was->is_skipped) priority->skipped++;
+}
+
+void print_priority(const junction_Plan *plan, const Street *streets, const Priority *priorities) {
+  printf("\n%-21s %8s %8s %8s %8s %8s\n", "Priority", "trams", "stopped", "held", "cut", "skipped");
+  for (size_t i = 0; i < plan->phases.size; i++) {
+    const Queue *trams = &streets[i].queues[TRAMS];
+    printf("priority %-12s %8zu %8zu %8zu %8zu %8zu\n", plan->phases.data[i].name.data, trams->first, trams->stopped,
+           priorities[i].held, priorities[i].cut, priorities[i].skipped);
+  }
+}

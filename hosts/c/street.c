@@ -24,6 +24,7 @@ static void join(Queue *queue, junction_Moment arrival) {
 static void leave(Queue *queue, junction_Moment now) {
   junction_Duration wait = now - queue->arrivals[queue->first++];
   queue->total_wait += (double)wait;
+  if (wait > 0) queue->stopped++;
   if (wait > queue->longest_wait) queue->longest_wait = wait;
 }
 

@@ -9,6 +9,7 @@
 typedef struct {
   junction_Moment *arrivals;
   size_t first, size, capacity;
+  size_t stopped;  // How many had to wait at all.
   junction_Duration longest_wait;
   double total_wait;  // In microseconds. A long jam has more of them than an integer holds.
 } Queue;
