@@ -8,18 +8,25 @@ cc -O2 -iquote dist/c hosts/c/*.c dist/c/junction_rt.c dist/c/libjunction.a -pth
 dist/bench plans/rush-hour.plan
 dist/bench --no-priority plans/rush-hour.plan
 ```
-It prints a timeline with a column for each phase, and then everyone's waits. With `--no-priority` the same traffic arrives, but trams are treated as cars. Here are a few rows:
+It prints a timeline with a column for each phase, then everyone's waits, and last what priority did for each phase. With `--no-priority` the same traffic arrives, but trams are treated as cars. Here are a few rows:
 ```text
      time  1  2  3  4  5  6  7  8
    3:12.5  .  .  .  .  .  y  .  y   north: yellow (cut short for a tram)
    3:16.0  .  .  .  .  .  r  .  r   north: red (the yellow is over)
    3:18.0  .  GW .  G  .  .  .  .   east: walk (the button was pressed)
    3:18.0  .  GW .  G  .  .  .  .   west: green (a tram is coming)
+   7:54.0  .  GW G  .  .  .  .  .   north: skipped for a tram
 
 Waits, in seconds        count     mean  longest  still waiting
-cars    north              235     31.3    168.7              4
-trams   west                16      0.6      9.4              0
+cars    north              235     34.6    168.7              0
+trams   east                14      1.1     12.6              0
+
+Priority                 trams  stopped     held      cut  skipped
+priority west               16        0        3        0        0
+priority north               0        0        0        3        7
 ```
+The last table counts a phase's trams, those of them that had to wait at all, its greens that were held or cut, and its skips.
+
 To try your own plan, edit a copy of [plans/rush-hour.plan](plans/rush-hour.plan), which uses every setting. The bench exits with 1 if the library refuses the plan, and with 2 if the file can't be read. It warns on standard error of each phase that has neither `recall` nor `silent_after`, since a dead detector there would never be noticed.
 
 ## Call the library
@@ -73,13 +80,43 @@ int main(void) {
 Build it as above, with your file in place of `hosts/c/*.c`. It prints `side is green at 18 s: a vehicle is waiting`.
 
 ## How it decides
-- **Rings.** Each ring runs its phases in the plan's order, skipping those that nobody has called. The rings only run phases of the same *group* together, and cross the barrier to the next group together. A green ends at a gap in its traffic or at its maximum, and only if somebody else is waiting.
+- **Rings.** Each ring runs its phases in the plan's order, leaving out those that nobody has called. The rings only run phases of the same *group* together, and cross the barrier to the next group together. A green ends at a gap in its traffic or at its maximum, and only if somebody else is waiting.
 - **Holding a green.** When a green would end, it's held if a tram will arrive within the phase's `tram_extension`. A string of trams shares that one extension, and only time that the green is held uses it up.
-- **An early green.** A tram within `tram_lead` calls its phase. It cuts a green in its way down to its minimum, but only once its own green could last until it arrives. So it has to arrive in strictly less than the sum of that green's yellow and red clearance, and its own phase's minimum green and `tram_extension`. Each green is judged by its own yellow and red clearance, and nothing is counted for phases that run in between. A tram never skips a phase that's called, and never cuts a walk, a crossing or a clearance. A street that was cut can't be cut on its next turn.
+- **An early green.** A tram within `tram_lead` calls its phase. It cuts a green in its way down to its minimum, but only once its own green could last until it arrives. So it has to arrive in strictly less than the sum of that green's yellow and red clearance, and its own phase's minimum green and `tram_extension`. Each green is judged by its own yellow and red clearance, and nothing is counted for phases that run in between. A tram never cuts a walk, a crossing or a clearance.
+- **Skipping.** A called phase with a `skip_within` may give way to a tram, as the next section says.
+- **Never twice in a row.** A street that was cut or skipped can be neither cut nor skipped on its next turn.
 - **Competing trams.** The one that has the green keeps it by a hold, if it can arrive within the extension, since it would otherwise lose a whole cycle. The rest are served in ring order.
 - **Failed detectors.** A phase whose detector has been on for `stuck_after`, or off for `silent_after`, runs in every cycle with its `fallback_green`. A stuck button gets a walk in every cycle. A tram that's running `stuck_after` late is *overdue*, and keeps its turn and loses its priority. Each is reported in the phase's signal.
 
 NOTES.md has the finer points.
+
+## Skipping a phase
+Each phase has a time, `skip_within`, which is 0 if it's left out, and then the phase is never skipped. A called phase *gives way* to a tram on another phase when all of these hold:
+- The tram is within `tram_lead`, and isn't overdue.
+- It will arrive in strictly less than the called phase's `skip_within`, and in strictly less than its own phase's minimum green plus `tram_extension`.
+- The called phase has no tram of its own within the lead, overdue or not.
+- The called phase's last green wasn't cut, and it hasn't been skipped since.
+
+Recall, a failed detector and a waiting walk make no difference.
+- **Inside a group,** a phase that would turn green is skipped if it gives way to a tram that its own ring would reach without crossing the barrier. That includes going back, if no other group is waiting.
+- **At the barrier,** a group is skipped whole if every called phase in it gives way to a tram in another group. Otherwise none of them is skipped for such a tram. The rings may come straight back to the group that they left, which starts afresh.
+
+The next called phase or group is then judged in the same way, at the same tick. A skipped phase keeps its call, with its first time and any walk, and waits until its ring next comes to it. Its signal has `is_skipped` until it turns green.
+
+**What it gains, and who pays.** The sample plan sets `skip_within` to 10 s for the main street's left turns, and to 22 s for all of the side street. Far fewer trams stop, and the main street's through traffic gains a little. The side street and the west-left turn pay, and those who walk beside north pay most. Here's the sample's hour, with times in seconds:
+
+| | No skipping | With skipping |
+|-|-:|-:|
+| Trams that stop, of 30 | 11 | 2 |
+| Mean wait of a tram on east, and on west | 8.3, 0.6 | 1.1, 0.0 |
+| Mean wait of a car on east, and on west | 21.2, 21.0 | 20.6, 18.7 |
+| Mean wait of a car on north, and on south | 31.3, 26.2 | 34.6, 28.0 |
+| Mean wait of a car on west-left | 38.2 | 45.9 |
+| Mean wait to walk beside north | 38.2 | 54.9 |
+| Longest wait for a turn, which is east-left's with skipping | 98.4 | 145.4 |
+| North's limit on waits | 276.5 | 553.0 |
+
+The limit doubles for every phase whose `skip_within` is above 0, and stays the same for the rest.
 
 ## What's proved
 These hold for every plan and every series of ticks. The claims are in junction.stet and proved.stet, and use the terms in rules.stet, endings.stet, bookkeeping.stet, trams.stet and wait_limit.stet.

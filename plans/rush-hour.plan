@@ -22,6 +22,14 @@ east-left   silent_after 900
 south-left  silent_after 900
 north-left  silent_after 900
 
+# These give way to a tram that will arrive in less than this, but never twice in a row.
+west-left   skip_within 10
+east-left   skip_within 10
+south-left  skip_within 22
+north       skip_within 22
+north-left  skip_within 22
+south       skip_within 22
+
 tram_lead    25
 stuck_after  300
 

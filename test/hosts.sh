@@ -76,13 +76,22 @@ expect_priority() { for row; do expect_line "^priority $(echo "$row" | sed 's/ /
 # Prints all but the last table, and the blank line above it.
 before_priority() { sed '/^Priority /,$d' "$work/out" | sed '$d'; }
 
-run_with '# nothing'
-# If the sample plan's timeline or waits are meant to change, compare the two runs and then update this.
-[ "$(before_priority | cksum)" = '1422275705 96945' ] || { echo "The sample plan's output has changed."; exit 1; }
+# If the sample plan's timeline or waits are meant to change, compare the runs and then update these sums.
+grep -v skip_within plans/rush-hour.plan > "$work/plan"
+dist/bench "$work/plan" > "$work/out"
+[ "$(before_priority | cksum)" = '1422275705 96945' ] || { echo 'The output with no skip_within has changed.'; exit 1; }
 expect_priority 'east 14 9 0 0 0' 'west 16 2 5 0 0' 'north 0 0 0 7 0'
+expect_line '15:00.0 .* south: the detector is stuck on'
+
+run_with '# nothing'
+[ "$(cksum < "$work/out")" = '458372908 98136' ] || { echo "The sample plan's output has changed."; exit 1; }
+expect_priority 'east 14 2 0 0 0' 'west 16 0 3 0 0' 'north 0 0 0 3 7'
+expect_line '^trams  *east  *14  *1\.1 '
+expect_line '^trams  *west  *16  *0\.0 '
+expect_true "$(grep -c ' north: skipped for a tram$' "$work/out") == 7" 'each skip has a row'
 expect_line 'held for a tram'
 expect_line 'yellow (cut short for a tram)'
-expect_line '15:00.0 .* south: the detector is stuck on'
+expect_line '14:59.8 .* south: the detector is stuck on'  # A car is on it just before it sticks.
 expect_line 'north: green (its detector has failed)'
 sed -n '/^```text$/,/^```$/p' README.md | sed '/^```/d' > "$work/rows"
 while IFS= read -r row; do
