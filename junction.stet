@@ -51,7 +51,9 @@ export fn Controller.new(plan: Plan, now: Moment) -> Controller fails Refusal {
   }
 
   claim if succeeds {
-    every signal in result.signals() { signal.light is :red and signal.walk is :dont_walk }
+    every signal in result.signals() {
+      signal.light is :red and signal.walk is :dont_walk and not signal.is_skipped
+    }
   }
 
   claim if succeeds {
@@ -112,6 +114,7 @@ export fn Controller.tick(
   claim if succeeds {
     every index, signal in result {
       rules.call_is_kept(before[index], signal, now)
+        and rules.skip_is_kept(before[index], signal)
         and (rules.is_green_or_called(signal) or not readings[index].is_occupied)
         and (rules.is_walk_or_called(signal) or not readings[index].is_pressed)
     }
@@ -228,7 +231,7 @@ export fn Controller.tick(
     }
   }
 
-  // **Fair shares.** A green falls due only once, and is never cut short twice in a row.
+  // **Fair shares.** A green falls due only once, and no phase is cut or skipped twice in a row.
   claim every index, state in @rings.states { state.shares_out_priority(was[index]) }
 
   // `longest_wait` has the limit on waits, which holds for as long as this does.

@@ -7,8 +7,8 @@ import ./bookkeeping { invents_nobody, needs_green }
 import ./detector { Detector }
 import ./plan { Phase }
 import ./rules {
-  call_is_kept, can_reach, is_green_or_called, is_walk_or_called, light_is_in_order,
-  walk_is_in_order,
+  call_is_kept, can_reach, is_green_or_called, is_newly_skipped, is_walk_or_called,
+  light_is_in_order, skip_is_kept, walk_is_in_order,
 }
 import ./signal { Call, Hold, Reason, Signal }
 import ./trams { Approach }

@@ -1,6 +1,6 @@
 // Takes the two rings through their phases, and across the barriers between groups.
 
-part proofs/rings, proofs/progress, proofs/waiting, proofs/endings
+part proofs/rings, proofs/progress, proofs/waiting, proofs/endings, proofs/skips
 
 import ./bookkeeping
 import ./endings
@@ -89,14 +89,17 @@ fn Rings.decide(edit self) {
   proved require @is_sound()
   claim @is_decided_from(old self) and @delays_nobody(old self)
   claim @is_making_progress() and @gives_true_reasons(old self)
-  claim @only_ends_awaited_greens(old self)
+  claim @only_ends_awaited_greens(old self) and @shares_out_priority(old self)
   claim @ends_ready_greens(old self) and @dates_waits(old self) and @needs_its_holds(old self)
 
   spec sensed = self
   @cross_barrier()
+  spec crossed = self
   @start_next(:one)
+  spec one_started = self
   @start_next(:two)
   spec started = self
+  proof starting_shares_out_priority(sensed, crossed, one_started, started)
   prove every index, state in @states { state.opposed_since == sensed.states[index].opposed_since }
   @rest_or_oppose(:one)
   spec half_way = self
@@ -108,13 +111,15 @@ fn Rings.decide(edit self) {
   proof reasons_stay_true(sensed, ready, self)
   proof greens_stay_ready(sensed, ready, self)
   proof waits_stay_dated(sensed, ready, self)
+  prove @only_changes_greens(started)
+  proof priority_stays_shared(sensed, started, self)
 }
 
 // Moves on to the next group, once this one is finished and has cleared.
 fn Rings.cross_barrier(edit self) {
   proved require @is_sound()
   claim @is_decided_from(old self) and @delays_nobody(old self)
-  claim @has_work_if_called() and @is_prepared_from(old self)
+  claim @has_work_if_called() and @is_prepared_from(old self) and @has_skipped_groups(old self)
 
   if not @is_finished(:one) or not @is_finished(:two) { return }
 
@@ -169,6 +174,12 @@ fn Rings.gives_way_at_barrier(self, index: Size) -> Bool {
 }
 
 fn Rings.skip_groups_before(edit self, next: Int) {
+  claim identical(self, Rings { ..old self, states: @states })
+  claim every index, was in old @states {
+    spec is_passed = (old self).is_called(index) and @comes_sooner(@plan.phases[index].group, next)
+    @states[index] == if is_passed { was.as_skipped() } else { was }
+  }
+
   for index, phase in @plan.phases {
     if @is_called(index) and @comes_sooner(phase.group, next) { @states[index].skip() }
   }
@@ -180,6 +191,7 @@ fn Rings.start_next(edit self, ring: Ring) {
   claim @only_changes(ring, old self) and @is_prepared_from(old self)
   claim @has_started(ring) and @is_finished(ring) == old @is_finished(ring)
   claim if old @is_finished(ring) { self == old self }
+  claim @has_skipped_phases(ring, old self)
 
   if @running(ring) is not none { return }
 
@@ -192,6 +204,20 @@ fn Rings.start_next(edit self, ring: Ring) {
 // Returns the first called phase that the ring comes to which doesn't give way to a tram. A tram's
 // own phase never does, so skipping can't take the ring over the barrier.
 fn Rings.phase_to_start(self, ring: Ring) -> Size? {
+  claim if result is some(first) {
+    first < @states.size and @is_called_in(ring, first) and not @gives_way_in_ring(first)
+  }
+
+  claim if @next_phase(ring) is none {
+    result is none
+  } else {
+    every index in 0..@states.size {
+      if @is_called_in(ring, index) and not @gives_way_in_ring(index) {
+        result is some(first) and not @is_reached_sooner(ring, index, first)
+      }
+    }
+  }
+
   if @next_phase(ring) is none { return none }
 
   var best: Size? = none
@@ -222,6 +248,12 @@ fn Rings.gives_way_in_ring(self, index: Size) -> Bool {
 }
 
 fn Rings.skip_phases_before(edit self, ring: Ring, next: Size) {
+  claim identical(self, Rings { ..old self, states: @states })
+  claim every index, was in old @states {
+    spec is_passed = (old self).is_called_in(ring, index) and @is_reached_sooner(ring, index, next)
+    @states[index] == if is_passed { was.as_skipped() } else { was }
+  }
+
   for index in 0..@states.size {
     if @is_called_in(ring, index) and @is_reached_sooner(ring, index, next) {
       @states[index].skip()

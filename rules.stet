@@ -52,6 +52,16 @@ pub spec fn serves(signal: Signal, call: Call) -> Bool {
   signal.light is :green and (signal.walk is :walk or not call.wants_walk)
 }
 
+pub spec fn is_newly_skipped(before: Signal, after: Signal) -> Bool {
+  after.is_skipped and not before.is_skipped
+}
+
+// A signal only says that it was skipped while it's red and called, and says so until it's green.
+pub spec fn skip_is_kept(before: Signal, after: Signal) -> Bool {
+  if after.is_skipped { return after.light is :red and after.call is not none }
+  not before.is_skipped or after.light is :green
+}
+
 pub spec fn is_green_or_called(signal: Signal) -> Bool {
   signal.light is :green or signal.call is not none
 }

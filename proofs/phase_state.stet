@@ -15,6 +15,7 @@ pub spec fn PhaseState.is_sound(self, phase: Phase, now: Moment) -> Bool {
     and (@signal.hold is not some(hold) or @may_hold(hold, phase, now))
     and (@trams.nearest is not some(tram) or tram.arrives_in >= 0s)
     and (@trams.is_calling or not @trams.has_priority)
+    and (not @signal.is_skipped or @may_be_skipped(phase))
     and (is_green_or_called(@signal) or not (@has_traffic or @trams.is_calling))
 }
 
@@ -45,14 +46,26 @@ spec fn PhaseState.may_hold(self, hold: Hold, phase: Phase, now: Moment) -> Bool
       and tram.arrives_in < hold.until - now)
 }
 
-// A green falls due once, and its end is noted if it's a cut. A cut never follows a cut.
+spec fn PhaseState.may_be_skipped(self, phase: Phase) -> Bool {
+  @signal.light is :red and @signal.call is not none and @lost_last_turn and phase.skip_within > 0s
+}
+
+// A green falls due once. Each cut and each skip is noted, and neither follows one of the two until
+// a green has ended uncut.
 pub spec fn PhaseState.shares_out_priority(self, before: PhaseState) -> Bool {
   if before.signal.light is :green and @signal.light is not :green {
     @lost_last_turn == (@signal.light_reason is :cut_for_tram)
       and not (@lost_last_turn and before.lost_last_turn)
+  } else if is_newly_skipped(before.signal, @signal) {
+    @lost_last_turn and not before.lost_last_turn
   } else {
     @lost_last_turn == before.lost_last_turn and (before.due is none or @due == before.due)
   }
+}
+
+// The state that `skip` leaves.
+pub spec fn PhaseState.as_skipped(self) -> PhaseState {
+  PhaseState { ..self, signal: Signal { ..@signal, is_skipped: true }, lost_last_turn: true }
 }
 
 // Nobody waits for a signal that's already showing.
@@ -69,6 +82,7 @@ pub spec fn PhaseState.is_sensed_from(self, before: PhaseState, phase: Phase, no
     and call_is_kept(before.signal, @signal, now)
     and (@signal.call is not none or before.signal.call is none)
     and @shares_out_priority(before)
+    and @signal.is_skipped == before.signal.is_skipped
     and (@signal.light is :green) == (before.signal.light is :green)
     and (@due, @opposed_since) == (before.due, before.opposed_since)
     and (@signal.hold is not none) == (before.signal.hold is not none and @awaits_tram(phase, now))
@@ -91,7 +105,13 @@ pub spec fn PhaseState.is_decided_from(
       or @signal.call is not none
       or @signal.walk is :walk
       or before.signal.light is :red)
-    and @shares_out_priority(before)
+    and skip_is_kept(before.signal, @signal)
+    and if before.signal.light is :red and @signal.light is :green {
+      // For all that this says, it may have been skipped first. proofs/skips.stet rules that out.
+      @signal.call is none
+    } else {
+      @shares_out_priority(before)
+    }
     and (@signal.light != before.signal.light or @signal.light_reason == before.signal.light_reason)
     and (@signal.call is none or @signal.call == before.signal.call or @signal.light is :yellow)
     and @held_for == (if @signal.light is :green { before.held_for } else { 0s })
@@ -122,6 +142,7 @@ pub spec fn PhaseState.follows(self, before: PhaseState, phase: Phase, now: Mome
   light_is_in_order(phase, before.signal, @signal, now)
     and walk_is_in_order(phase, before.signal, @signal, now)
     and call_is_kept(before.signal, @signal, now)
+    and skip_is_kept(before.signal, @signal)
     and @shares_out_priority(before)
 }
 

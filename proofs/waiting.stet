@@ -1,6 +1,7 @@
 // Shows that no call outlasts its limit. Each phase can still delay a call by some time. No
 // decision adds to any of those delays, and each tick takes its own length off one of them, since a
-// timer is always running (progress.stet). So a call's age plus its delays never grows.
+// timer is always running (progress.stet). So a call's age plus its delays never grows. A skip
+// starts that again from one whole round, and only happens once to a call.
 
 part of rings
 
@@ -9,8 +10,15 @@ pub spec fn Rings.is_on_schedule(self) -> Bool {
 
   every caller, state in @states {
     state.signal.call is not some(call)
-      or (@now - call.since).micros() + @total_delay(caller) <= wait_limit.wait_bound(@plan, caller)
+      or (@now - call.since).micros() + @total_delay(caller) <= @time_allowed(caller)
   }
+}
+
+spec fn Rings.time_allowed(self, caller: Size) -> Int {
+  require caller < @states.size
+
+  round = wait_limit.round_bound(@plan, caller)
+  if @states[caller].signal.is_skipped { 2 * round } else { round }
 }
 
 pub spec fn Rings.has_no_late_call(self, now: Moment) -> Bool {
@@ -51,22 +59,28 @@ spec fn Rings.delay(self, other: Int, caller: Size) -> Int {
   running + if goes_first { turn } else { 0 }
 }
 
-// No call that was already waiting has been put off.
+// No call that was already waiting has been put off, unless it has just been skipped.
 spec fn Rings.delays_nobody(self, before: Rings) -> Bool {
   require @is_sound(), before.is_sound(), @states.size == before.states.size
 
   every caller in 0..@states.size {
     every other in 0..@states.size {
-      if @is_called(caller) and before.is_called(caller) {
+      if @is_called(caller) and before.is_called(caller) and not @has_skipped(caller, before) {
         @delay(other, caller) <= before.delay(other, caller)
       }
     }
   }
 }
 
+spec fn Rings.has_skipped(self, index: Size, before: Rings) -> Bool {
+  require index < @states.size, index < before.states.size
+
+  rules.is_newly_skipped(before.states[index].signal, @states[index].signal)
+}
+
 proof fn delays_are_bounded(rings: Rings, caller: Size) {
   require rings.is_sound(), caller < rings.states.size
-  claim 0 <= rings.total_delay(caller) <= wait_limit.wait_bound(rings.plan, caller)
+  claim 0 <= rings.total_delay(caller) <= wait_limit.round_bound(rings.plan, caller)
 
   prove every other in 0..rings.states.size {
     0 <= rings.delay(other, caller) <= wait_limit.delay_bound(rings.plan, other, caller)
@@ -77,6 +91,7 @@ proof fn total_falls(before: Rings, after: Rings, caller: Size, timer: Size, gai
   require before.is_sound(), after.is_sound(), after.states.size == before.states.size
   require caller < before.states.size, timer < before.states.size
   require before.is_called(caller), after.is_called(caller), after.delays_nobody(before)
+  require not after.has_skipped(caller, before)
   require after.delay(timer, caller) + gain <= before.delay(timer, caller)
   claim after.total_delay(caller) + gain <= before.total_delay(caller)
 
@@ -148,7 +163,7 @@ proof fn sensing_keeps_schedule(before: Rings, after: Rings) {
   claim after.is_on_schedule()
 
   prove every caller in 0..after.states.size {
-    after.total_delay(caller) <= wait_limit.wait_bound(after.plan, caller)
+    0 <= after.total_delay(caller) <= wait_limit.round_bound(after.plan, caller)
   } by {
     delays_are_bounded(after, caller)
   }
@@ -168,8 +183,10 @@ proof fn deciding_keeps_schedule(before: Rings, after: Rings) {
   claim after.is_on_schedule()
 
   prove every caller in 0..after.states.size {
-    after.total_delay(caller) <= wait_limit.wait_bound(after.plan, caller)
+    0 <= before.total_delay(caller)
+      and 0 <= after.total_delay(caller) <= wait_limit.round_bound(after.plan, caller)
   } by {
+    delays_are_bounded(before, caller)
     delays_are_bounded(after, caller)
   }
 }
