@@ -12,6 +12,7 @@ import ./plan { Plan, Refusal }
 import ./rings { Rings }
 import ./rules
 import ./signal { Reason, Signal }
+import ./skips
 import ./trams { Tram }
 import ./wait_limit
 
@@ -229,6 +230,18 @@ export fn Controller.tick(
       endings.ends_when_ready(plan, was, @rings.states, index, now)
         and bookkeeping.dates_wait(plan, was, @rings.states, index, now)
     }
+  }
+
+  // **Skips.** A phase is only skipped for a tram that it gives way to. One that gives way inside
+  // its ring doesn't turn green, and a group that gives way isn't entered.
+  claim if succeeds {
+    every index in 0..plan.phases.size {
+      skips.is_skipped_rightly(plan, was, @rings.states, @rings.group, index)
+    }
+  }
+
+  claim if @rings.group != old @rings.group {
+    skips.must_be_entered(plan, was, @rings.states, @rings.group)
   }
 
   // **Fair shares.** A green falls due only once, and no phase is cut or skipped twice in a row.

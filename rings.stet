@@ -8,6 +8,7 @@ import ./phase_state { PhaseState, Reading }
 import ./plan { Plan, Ring }
 import ./rules
 import ./signal { Reason }
+import ./skips
 import ./trams { Tracker, Tram }
 import ./wait_limit
 
@@ -18,7 +19,7 @@ pub type Rings {
   pub readonly states: List<PhaseState>,
   pub readonly tracker: Tracker = Tracker.new(),
   // The group that's running. It starts above them all, so that the lowest comes next.
-  group: Int = Int.max_value(),
+  pub readonly group: Int = Int.max_value(),
   // The phase that each ring started last, in this visit to the group.
   latest: [Size?; 2] = [none, none],
   // Once the rings have set off for the next group, a new call in this one has to wait.
@@ -41,6 +42,7 @@ pub fn Rings.step(edit self, now: Moment, readings: [Reading], trams: [Tram]) {
   claim @has_heard(readings, trams) and @is_making_progress()
   claim @tracker.follows(old @tracker, trams, now) and @has_read(old self, readings)
   claim @needs_its_holds(old self) and @only_ends_awaited_greens(old self)
+  claim @skips_rightly(old self)
   claim @gives_true_reasons(old self) and @ends_ready_greens(old self) and @dates_waits(old self)
   claim every index, state in @states {
     state.follows((old self).states[index], @plan.phases[index], now)
@@ -67,6 +69,7 @@ pub fn Rings.step(edit self, now: Moment, readings: [Reading], trams: [Tram]) {
   spec sensed = self
   @decide()
   proof sensing_changes_no_ending(before, sensed, self)
+  proof sensing_changes_no_skip(before, sensed, self)
   prove if is_punctual { @is_on_schedule() } by { deciding_keeps_schedule(sensed, self) }
 }
 
@@ -90,6 +93,7 @@ fn Rings.decide(edit self) {
   claim @is_decided_from(old self) and @delays_nobody(old self)
   claim @is_making_progress() and @gives_true_reasons(old self)
   claim @only_ends_awaited_greens(old self) and @shares_out_priority(old self)
+  claim @skips_rightly(old self)
   claim @ends_ready_greens(old self) and @dates_waits(old self) and @needs_its_holds(old self)
 
   spec sensed = self
@@ -100,6 +104,7 @@ fn Rings.decide(edit self) {
   @start_next(:two)
   spec started = self
   proof starting_shares_out_priority(sensed, crossed, one_started, started)
+  proof starting_skips_rightly(sensed, crossed, one_started, started)
   prove every index, state in @states { state.opposed_since == sensed.states[index].opposed_since }
   @rest_or_oppose(:one)
   spec half_way = self
@@ -113,6 +118,7 @@ fn Rings.decide(edit self) {
   proof waits_stay_dated(sensed, ready, self)
   prove @only_changes_greens(started)
   proof priority_stays_shared(sensed, started, self)
+  proof skips_stay_right(sensed, started, self)
 }
 
 // Moves on to the next group, once this one is finished and has cleared.
@@ -330,7 +336,7 @@ fn Rings.end_greens(edit self) {
   claim @is_decided_from(old self) and @delays_nobody(old self)
   claim @is_making_progress() and @gives_true_reasons(old self)
   claim @ends_ready_greens(old self) and @is_ended_from(old self) and @needs_its_holds(old self)
-  claim @only_ends_awaited_greens(old self)
+  claim @only_ends_awaited_greens(old self) and @group == old @group
 
   spec before = self
   if @is_at_barrier(:one) and @is_at_barrier(:two) {
