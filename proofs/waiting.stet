@@ -182,6 +182,7 @@ proof fn deciding_keeps_schedule(before: Rings, after: Rings) {
   require before.is_on_schedule()
   claim after.is_on_schedule()
 
+  // A call that has just been skipped is at most one round old, and has at most one more to wait.
   prove every caller in 0..after.states.size {
     0 <= before.total_delay(caller)
       and 0 <= after.total_delay(caller) <= wait_limit.round_bound(after.plan, caller)
