@@ -174,7 +174,7 @@ fn Rings.gives_way_at_barrier(self, index: Size) -> Bool {
   require index < @states.size
 
   own = @plan.phases[index]
-  any other, phase in @plan.phases {
+  own.skip_within > 0s and any other, phase in @plan.phases {
     phase.group != own.group and @states[index].gives_way(own, @states[other], phase)
   }
 }
