@@ -5,20 +5,25 @@
 2. If I start across on a walk signal, I get the full crossing time, whatever the trams want.
 3. Every green lasts its minimum, and is followed by a full yellow and a full red clearance.
 4. A green is held for a tram only if that tram can reach it before the hold runs out, and is never kept on for it in any other way. A tram that can reach it, and isn't overdue, gets its hold, and keeps it unless it falls behind.
-5. Once I've been detected or have pressed the button, I'm not forgotten, and I get my turn within a time that's known from the plan, whatever the trams and the detectors do. That holds even if I'm skipped.
+5. Once I've been detected or have pressed the button, I'm not forgotten, and I get my turn within a time that's known from the plan, whatever the trams and the detectors do. That holds even if I'm skipped, or a ring waits for a `min_red`.
 6. Trams never take two turns in a row from a street, whether by cutting or by skipping, and whatever reason is given.
 7. A street is cut or skipped only for a tram that, if it keeps to its time, gets through on its phase's next green.
 8. A negative arrival time gives exactly the signals that 0 would.
+9. After a yellow, drivers see red for at least their phase's `min_red`, whatever the trams want.
+10. A `min_red` that has already passed never delays a green.
 
 ## Other rules
 - The plan's list of conflicts is taken on trust, since the library has no map of the junction. Two movements that the engineer forgot to list may be green together.
 - The crossing time counts from the end of the walk signal, since someone may step off at its last moment. The yellow and the red clearance aren't part of it.
 - Only a hold keeps a green from another tram's cut.
 - A tram's call is like any other, so a green may end for it at a gap or at its maximum while its cut is put off. The tram's own green can then come and go before it arrives.
-- A skip is only decided at the tick when a phase would turn green, or the rings would enter a group. It stands even if the tram then falls behind or vanishes.
+- A skip is only decided at the tick when a phase of its ring turns green, or the rings would enter a group. It stands even if the tram then falls behind or vanishes.
 - A skip counts nothing for what runs in between. So a phase or a group may be skipped although the next one doesn't give way, and the tram still has to stop.
 - The phases of a skipped group may each give way to a different tram. Only those that are called count as skipped.
 - A skipped phase is still waiting, so greens end for it, and a skipped group keeps the rings from going back in theirs.
+- Cuts and skips count nothing for a `min_red`. So a street may be cut, or a group skipped, for a tram whose own phase then has to stay red.
+- A phase that gives way to a tram waits for the `min_red` of the phase that's picked in its place. That isn't a lost turn, unless it's skipped in the end.
+- A ring that's waiting for a `min_red` to go back to a phase gives that up if another group is called. The phase then waits for the next visit.
 - Every signal starts red, and the first call is served at once. There's no start-up flash. If several come at that tick, they can be skipped like any others.
 - With nobody else waiting, a green rests where it is. The maximum green counts from when somebody starts to wait for it to end.
 - A walk and its crossing time may outlast the maximum green.
@@ -39,5 +44,5 @@
 - A tick may repeat the last one's time. Each interval counts from the tick that first showed it.
 - On the bench, a tick is 0.1 s, arrivals are random, a queue moves one car every 2 s and leaves the detector off for a tick behind each, nobody enters on a yellow, and trams have their own track and are seen 40 s ahead. Those still waiting at the end count in the waits.
 - In the bench's `Priority` table, a tram that's still waiting at the end has stopped, a cut counts when its yellow starts, and a green that only stays on beside a held one isn't held.
-- In a plan file, a negative `skip_within` is rejected at its line, like any other negative time.
+- In a plan file, a negative `skip_within` or `min_red` is rejected at its line, like any other negative time.
 - In a plan file, a phase's name can't begin with `walk:`. A setting that's given twice keeps its last value, so a detector has one `stuck` spell and one `dead` spell. Each is a start and an end. One that ends before it starts is rejected, and one that ends as it starts is empty.
