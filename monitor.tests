@@ -270,8 +270,8 @@ data Visit {
   group: Int = -1,
   // The phase that each ring started last.
   latest: [Int; 2] = [-1, -1],
-  // The phases that were called, and still ahead of their ring, when a green ended.
-  owed: List<Int> = [],
+  // Whether the rings have set off for the barrier.
+  is_over: Bool = true,
 }
 
 // What the rules for skipping go by at one tick, before any green has started.
@@ -311,13 +311,23 @@ fn Visit.next_group(self, scene: Scene, edit skipped: List<Int>) -> Int? {
   none
 }
 
-// Goes through a ring's called phases, one at a time, and returns the one that turns green.
-fn Visit.next_in_ring(self, scene: Scene, ring: Ring, edit skipped: List<Int>) -> Int? {
+// Returns the called phases that a ring would come to, in order, without crossing the barrier.
+fn Visit.route(self, scene: Scene, ring: Ring) -> List<Int> {
+  if @is_over { return [] }
+
   phases = scene.plan.phases
   line = scene.called.filter(index => phases[index].ring == ring and phases[index].group == @group)
-  var route = line.filter(index => index > @latest[Int(ring)])
-  if scene.called.all(index => phases[index].group == @group) { route += line }
+  ahead = line.filter(index => index > @latest[Int(ring)])
+  if scene.called.all(index => phases[index].group == @group) { ahead + line } else { ahead }
+}
 
+fn Visit.has_nothing_to_run(self, scene: Scene) -> Bool {
+  Ring.all.all(ring => @route(scene, ring).is_empty())
+}
+
+// Goes through a ring's called phases, one at a time, and returns the one that turns green.
+fn Visit.next_in_ring(self, scene: Scene, ring: Ring, edit skipped: List<Int>) -> Int? {
+  route = @route(scene, ring)
   for step, index in route {
     if not scene.gives_way_to(index).any(other => route[step..].has(other)) { return index }
     skipped.push(index)
@@ -326,41 +336,36 @@ fn Visit.next_in_ring(self, scene: Scene, ring: Ring, edit skipped: List<Int>) -
   none
 }
 
+// Works out which phases have to start at this tick and which are skipped, and expects just those.
 fn Visit.check_order(edit self, scene: Scene, signals: [Signal]) {
-  plan = scene.plan
-  was_green = scene.watches.map(watch => watch.signal?.light == :green)
-  var skipped = List<Int>()
+  has_started = List.filled_by(
+    signals.size,
+    index => signals[index].light is :green and scene.watches[index].signal?.light != :green,
+  )
 
-  // If the rings come back to the same group, only the skips show that they left it.
-  var has_left = any index, signal in signals {
-    plan.phases[index].group != @group
-      and (signal.light is :green or (signal.is_skipped and not scene.watches[index].is_skipped()))
+  free_rings = Ring.all.filter(ring => every index, phase in scene.plan.phases {
+    phase.ring != ring or signals[index].light is :red or has_started[index]
+  })
+
+  var skipped = List<Int>(), started = List<Int>()
+  if free_rings.size == 2 and @has_nothing_to_run(scene) {
+    if @next_group(scene, edit skipped) is some(group) { self = Visit { group, is_over: false } }
   }
 
-  for index, phase in plan.phases {
-    if was_green[index] or signals[index].light is not :green { continue }
-
-    if has_left {
-      expect @owed.is_empty()
-      expect @next_group(scene, edit skipped) == phase.group
-      self = Visit { group: phase.group }
-      has_left = false
-    }
-
-    expect @next_in_ring(scene, phase.ring, edit skipped) == index
-    @latest[Int(phase.ring)] = index
-    @owed.retain(other => other != index and not skipped.has(other))
+  for ring in free_rings {
+    index = @next_in_ring(scene, ring, edit skipped) else continue
+    started.push(index)
+    @latest[Int(ring)] = index
   }
 
   for index, signal in signals {
+    expect has_started[index] == started.has(index)
     is_still_skipped = scene.watches[index].is_skipped() and signal.light is not :green
     expect signal.is_skipped == (is_still_skipped or skipped.has(index))
   }
 
-  has_ended = any index, signal in signals { was_green[index] and signal.light is not :green }
-  for index, phase in plan.phases {
-    is_ahead = phase.group == @group and index > @latest[Int(phase.ring)]
-    if has_ended and is_ahead and signals[index].call is not none { @owed.push_unique(index) }
+  if signals.all(signal => signal.light is not :green) and @has_nothing_to_run(scene) {
+    @is_over = true
   }
 }
 
