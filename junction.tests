@@ -721,3 +721,21 @@ test "a negative skip_within is refused, by its phase's name" {
     explanation: "left: the time within which it's skipped for a tram is negative",
   }
 }
+
+fn with_min_red(take plan: Plan, phase: Int, min_red: Duration) -> Plan {
+  plan.phases[phase].min_red = min_red
+  plan
+}
+
+test "a negative min_red is refused, by its phase's name" {
+  expect limits(with_min_red(four_phases(), main_line, each(-1s, -1us))) fails Refusal {
+    problem: :bad_time,
+    explanation: "main: the minimum red is negative",
+  }
+}
+
+test "each round of a limit grows by what a min_red adds to its red clearance, and a tick" {
+  plan = four_phases(left: 10s)
+  expect limits(with_min_red(plan, main_line, each(1s, 2s))) == [392s, 203s, 196s, 203s]
+  expect limits(with_min_red(plan, main_line, 6s)) == [402s, 208s, 201s, 208s]
+}

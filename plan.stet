@@ -35,6 +35,8 @@ pub data Phase {
   fallback_green: Duration,
   // The phase may be skipped for a tram that will arrive in less than this. With 0 it never is.
   skip_within: Duration = 0s,
+  // The least time from the end of a yellow to the next green. The red clearance is part of it.
+  min_red: Duration = 0s,
 }
 
 pub fn Phase.can_run_with(self, other: Phase) -> Bool {
@@ -80,6 +82,7 @@ pub spec fn Phase.has_valid_times(self) -> Bool {
     and @passage >= 0s
     and @tram_extension >= 0s
     and @skip_within >= 0s
+    and @min_red >= 0s
     and (@silent_after is not some(limit) or limit > 0s)
     and (@crosswalk is not some(crosswalk) or (crosswalk.walk > 0s and crosswalk.crossing > 0s))
 }
@@ -135,6 +138,7 @@ fn Phase.timing_mistake(self) -> Str? {
   if @passage < 0s { return "the passage time is negative" }
   if @yellow <= 0s { return "the yellow must be more than 0" }
   if @red_clearance < 0s { return "the red clearance is negative" }
+  if @min_red < 0s { return "the minimum red is negative" }
   if @tram_extension < 0s { return "the tram extension is negative" }
   if @skip_within < 0s {
     return "the time within which it's skipped for a tram is negative"

@@ -2,8 +2,8 @@
 
 import ./plan { Phase, Plan }
 
-// At worst every phase takes one whole turn first, with the two rings never overlapping. A phase
-// that's skipped then waits for one more such round.
+// At worst every phase waits for its minimum red and takes one whole turn first, with the two rings
+// never overlapping. A phase that's skipped then waits for one more such round.
 pub fn longest_wait(plan: Plan, caller: Size) -> Duration {
   proved require plan.is_valid() and caller < plan.phases.size
   claim result.micros() == min(wait_bound(plan, caller), most_micros)
@@ -26,7 +26,11 @@ fn longest_delay(plan: Plan, other: Size, caller: Size) -> Duration {
 
   (phase, called, tick) = (plan.phases[other], plan.phases[caller], plan.tick)
   clearing = phase.yellow + tick + phase.red_clearance + tick
-  turn = longest_green(phase, tick) + phase.tram_extension + tick + clearing
+  turn = longest_red_wait(phase, tick)
+    + longest_green(phase, tick)
+    + phase.tram_extension
+    + tick
+    + clearing
 
   // A button may be pressed just as the crosswalk's own signal starts to flash.
   if other == caller and phase.crosswalk is some(crosswalk) {
@@ -39,6 +43,15 @@ fn longest_delay(plan: Plan, other: Size, caller: Size) -> Duration {
   }
 
   turn
+}
+
+// A ring only waits for the part of a minimum red that's left after the red clearance.
+fn longest_red_wait(phase: Phase, tick: Duration) -> Duration {
+  if phase.min_red > phase.red_clearance {
+    (phase.min_red - phase.red_clearance) + tick
+  } else {
+    0s
+  }
 }
 
 fn longest_green(phase: Phase, tick: Duration) -> Duration {
@@ -64,13 +77,19 @@ pub spec fn delay_bound(plan: Plan, other: Int, caller: Size) -> Int {
   phase = plan.phases.get(other) else return 0
   called = plan.phases.get(caller) else return 0
   is_earlier = other < caller and phase.ring == called.ring and phase.group == called.group
-  turn_time(phase, plan.tick)
+  red_wait_time(phase, plan.tick)
+    + turn_time(phase, plan.tick)
     + (if other == caller and phase.crosswalk is some(crosswalk) {
       timer(crosswalk.crossing, plan.tick)
     } else {
       0
     })
     + (if is_earlier { clearing_time(phase, plan.tick) } else { 0 })
+}
+
+pub spec fn red_wait_time(phase: Phase, tick: Duration) -> Int {
+  if phase.min_red <= phase.red_clearance { return 0 }
+  timer(phase.min_red, tick) - phase.red_clearance.micros()
 }
 
 pub spec fn turn_time(phase: Phase, tick: Duration) -> Int {
