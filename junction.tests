@@ -57,10 +57,15 @@ fn report_trams(inputs: [Input], second: Int) -> List<Tram> {
   trams
 }
 
-// Ticks once a second, and returns the signals after each tick.
-fn run(plan: Plan, inputs: [Input], seconds: Int) -> List<List<Signal>> {
+// Ticks once a second, unless that tick is missed, and returns the signals at each second.
+fn run(plan: Plan, inputs: [Input], seconds: Int, missed: Int? = none) -> List<List<Signal>> {
   var controller = Controller.new(plan, at(0)), history = List<List<Signal>>()
   for second in 0..=seconds {
+    if second == missed {
+      history.push(history[second - 1])
+      continue
+    }
+
     readings = List.filled_by(plan.phases.size, phase => read_detectors(inputs, phase, second))
     history.push(controller.tick(at(second), readings, report_trams(inputs, second)))
   }
@@ -738,4 +743,146 @@ test "each round of a limit grows by what a min_red adds to its red clearance, a
   plan = four_phases(left: 10s)
   expect limits(with_min_red(plan, main_line, each(1s, 2s))) == [392s, 203s, 196s, 203s]
   expect limits(with_min_red(plan, main_line, 6s)) == [402s, 208s, 201s, 208s]
+}
+
+// In the next tests, main is green from 0 to 5, and side is skipped for a tram on main.
+fn back_to_main(min_red: Duration, left: Duration = 0s) -> Plan {
+  with_min_red(four_phases(left, side: 10s), main_line, min_red)
+}
+
+const main_then_side: List<Input> = [:cars(main_line, 0, 0), :cars(side_road, 1, 30)]
+
+test "a green doesn't come back until its min_red has passed, even for a tram that's waiting" {
+  tram = each(Input.tram(main_line, 6, 18), Input.waiting_tram(main_line, 6, 14, 11))
+  history = run(back_to_main(6s), main_then_side + [tram], 24)
+  expect greens(history, main_line) == "0-5 vehicle/gap_out, 14-19 tram/gap_out"
+  expect history[8][main_line].light is :red_clearance
+  expect skips(history, side_road) == "10-23"
+  expect greens(history, side_road) == "24- vehicle"
+}
+
+test "the red clearance counts towards a min_red" {
+  (min_red, start) = each((0s, 10), (2s, 10), (3s, 11), (6.5s, 15))
+  history = run(back_to_main(min_red), main_then_side + [:tram(main_line, 6, 18)], 15)
+  expect greens(history, main_line) == "0-5 vehicle/gap_out, {start}- tram"
+}
+
+test "a min_red counts from the tick that ended the yellow" {
+  history = run(back_to_main(6s), main_then_side + [:tram(main_line, 6, 18)], 15, missed: 8)
+  expect [8, 9].map(second => history[second][main_line].light) == [:yellow, :red_clearance]
+  expect skips(history, side_road) == "11-"
+  expect greens(history, main_line) == "0-5 vehicle/gap_out, 15- tram"
+}
+
+test "a ring that's waiting for a min_red picks afresh at each tick" {
+  inputs: List<Input> = [:waiting_tram(main_line, 6, 22, 18), :cars(left_turn, 12, 12)]
+  history = run(back_to_main(6s), main_then_side + inputs, 22)
+  expect greens(history, left_turn) == "12-17 vehicle/gap_out"
+  expect greens(history, main_line) == "0-5 vehicle/gap_out, 22- tram"
+}
+
+fn is_all_red(signals: [Signal]) -> Bool { signals.all(signal => signal.light is :red) }
+
+test "a ring skips nothing while it's waiting for a min_red" {
+  inputs: List<Input> = [:tram(main_line, 6, 18), :cars(left_turn, 12, 12)]
+  history = run(back_to_main(6s, left: 10s), main_then_side + inputs, 14)
+  expect is_all_red(history[12]) and is_all_red(history[13])
+  expect skips(history, left_turn) == "14-"
+  expect greens(history, main_line) == "0-5 vehicle/gap_out, 14- tram"
+}
+
+test "a phase that gave way during a min_red starts at once if the tram vanishes" {
+  inputs: List<Input> = [:waiting_tram(main_line, 6, 12, 18), :cars(left_turn, 12, 12)]
+  history = run(back_to_main(6s, left: 10s), main_then_side + inputs, 14)
+  expect greens(history, left_turn) == "13- vehicle"
+  expect skips(history, left_turn) == ""
+}
+
+test "a ring doesn't pass over a phase that's waiting for its min_red" {
+  inputs: List<Input> = [
+    :cars(left_turn, 0, 0),
+    :cars(left_turn, 12, 12),
+    :cars(side_road, 1, 1),
+    :cars(main_line, 12, 12),
+  ]
+  history = run(with_min_red(four_phases(), left_turn, 20s), inputs, 38)
+  expect greens(history, left_turn) == "0-5 vehicle/gap_out, 28-33 vehicle/gap_out"
+  expect greens(history, side_road) == "10-15 vehicle/gap_out"
+  expect history[18..20].all(
+    signals => signals.all(signal => signal.light is :red | :red_clearance)
+  )
+  expect history[20..28].all(signals => is_all_red(signals))
+  expect greens(history, main_line) == "38- vehicle"
+}
+
+// In the next tests, the rings are back in group 2 at 20, and cross's min_red lasts until 28.
+fn beside_a_min_red(inputs: [Input]) -> List<List<Signal>> {
+  cars: List<Input> = [
+    :cars(side_road, 0, 0),
+    :cars(side_road, 11, 11),
+    :cars(cross_road, 0, 0),
+    :cars(main_line, 1, 1),
+    :cars(main_line, 21, 21),
+  ]
+  run(with_min_red(four_phases(), cross_road, 20s), cars + inputs, 43)
+}
+
+test "a walk waits for its min_red, and the other ring goes on but can't cross the barrier" {
+  history = beside_a_min_red([:press(cross_road, 11, 11)])
+  expect greens(history, side_road) == "0-5 vehicle/gap_out, 20-38 vehicle/gap_out"
+  expect greens(history, cross_road) == "0-5 vehicle/gap_out, 28-38 button/gap_out"
+  expect walks(history, cross_road) == "28 walk, 32 flashing, 38 dont_walk"
+  expect greens(history, main_line) == "10-15 vehicle/gap_out, 43- vehicle"
+}
+
+test "a green isn't held while the other ring is waiting for a min_red" {
+  history = beside_a_min_red([:cars(cross_road, 11, 11), :tram(side_road, 21, 40)])
+  expect history[..33].all(signals => signals[side_road].hold is none)
+  expect history[33][side_road].hold == Hold { tram: 6, until: at(43) }
+}
+
+test "a tram that's only waiting for its min_red doesn't cut the other ring" {
+  inputs: List<Input> = [
+    :cars(turn, 0, 0),
+    :cars(west, 0, 0),
+    :cars(north, 1, 1),
+    :cars(turn, 11, 40),
+    :cars(east, 11, 11),
+    :waiting_tram(west, 18, 38, 25),
+    :cars(north, 21, 21),
+  ]
+  history = run(with_min_red(crossroads(), west, 30s), inputs, 40)
+  expect greens(history, west) == "0-5 vehicle/gap_out, 38- tram"
+  expect greens(history, turn) == "0-5 vehicle/gap_out, 20-40 vehicle/max_out"
+}
+
+test "a ring that's waiting to go back gives that up when another group is called" {
+  inputs: List<Input> = [
+    :cars(left_turn, 0, 0),
+    :cars(main_line, 0, 0),
+    :cars(left_turn, 11, 11),
+    :cars(side_road, 22, 22),
+  ]
+  history = run(with_min_red(four_phases(), left_turn, 20s), inputs, 32)
+  expect is_all_red(history[21])
+  expect greens(history, side_road) == "22-27 vehicle/gap_out"
+  expect greens(history, left_turn) == "0-5 vehicle/gap_out, 32- vehicle"
+}
+
+test "neither recall nor a failed detector shortens a min_red" {
+  var plan = with_min_red(two_streets(), main_street, 1m)
+  is_on_recall = each(false, true)
+  plan.phases[main_street].is_on_recall = is_on_recall
+  plan.phases[main_street].silent_after = if is_on_recall { none } else { 10s }
+  history = run(plan, [:cars(main_street, 0, 0), :cars(side_street, 1, 1)], 68)
+  why = if is_on_recall { Reason.recall } else { Reason.failed_detector }
+  expect greens(history, main_street) == "0-5 vehicle/gap_out, 68- {why}"
+}
+
+test "the longest min_red doesn't delay a first green, and its limit doesn't overflow" {
+  longest = 1us * (1 << 60)
+  plan = back_to_main(longest)
+  history = run(plan, main_then_side + [:tram(main_line, 6, 18)], 30)
+  expect greens(history, main_line) == "0-5 vehicle/gap_out"
+  expect limits(plan) == List.filled(4, longest)
 }

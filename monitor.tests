@@ -13,7 +13,7 @@ fn seconds(edit rng: random.Rng, low: Int, high: Int) -> Duration {
   1s * (low + rng.below(high - low + 1))
 }
 
-fn random_phase(edit rng: random.Rng) -> Phase {
+fn random_phase(edit rng: random.Rng, most_red: Int) -> Phase {
   min_green = seconds(edit rng, 1, 4)
   max_green = min_green + seconds(edit rng, 0, 8)
   Phase {
@@ -35,6 +35,7 @@ fn random_phase(edit rng: random.Rng) -> Phase {
     silent_after: if rng.below(3) == 0 { seconds(edit rng, 1, 60) } else { none },
     fallback_green: min_green + (max_green - min_green) / 2,
     skip_within: if rng.below(3) == 0 { 0s } else { seconds(edit rng, 1, 12) },
+    min_red: if rng.below(3) == 0 { 0s } else { seconds(edit rng, 0, most_red) },
   }
 }
 
@@ -48,9 +49,11 @@ fn random_plan(edit rng: random.Rng) -> Plan {
     stuck_after: seconds(edit rng, 5, 90),
   }
 
+  // A long minimum red makes for a quiet run, so few plans have one.
+  most_red = [0, 0, 8, 90][rng.below(4)]
   var movements = List<Movement>()
   for index in 0..=rng.below(8) {
-    plan.phases.push(random_phase(edit rng))
+    plan.phases.push(random_phase(edit rng, most_red))
     movements.extend([traffic(index), crosswalk(index)])
   }
 
@@ -106,6 +109,7 @@ data Watch {
   signal: Signal? = none,
   green_began: Moment = Moment.epoch(),
   yellow_began: Moment = Moment.epoch(),
+  red_began: Moment? = none,
   traffic_clear_at: Moment = Moment.epoch(),
   crosswalk_clear_at: Moment = Moment.epoch(),
   driver_since: Moment? = none,
@@ -124,10 +128,14 @@ data Watch {
 
 fn Watch.is_skipped(self) -> Bool { @signal?.is_skipped == true }
 
+fn Watch.may_turn_green(self, phase: Phase, now: Moment) -> Bool {
+  @red_began is not some(began) or now >= began + phase.min_red
+}
+
 fn Watch.check_lamps(edit self, phase: Phase, signal: Signal, now: Moment) {
   (light, walk) = if @signal is some(last) { (last.light, last.walk) } else { (:red, :dont_walk) }
   if light is not :green and signal.light is :green {
-    expect light is not :yellow
+    expect light is not :yellow and @may_turn_green(phase, now)
     (@green_began, @held_for) = (now, 0s)
   }
 
@@ -142,7 +150,10 @@ fn Watch.check_lamps(edit self, phase: Phase, signal: Signal, now: Moment) {
     (@lost_turn, @was_short) = (true, true)
   }
 
-  if light is :yellow and signal.light is not :yellow { expect now - @yellow_began >= phase.yellow }
+  if light is :yellow and signal.light is not :yellow {
+    expect now - @yellow_began >= phase.yellow
+    @red_began = now
+  }
 
   // A lamp stays as it was until this tick, so its clearance counts from now.
   if light is :green | :yellow or signal.light is :green | :yellow {
@@ -325,7 +336,7 @@ fn Visit.has_nothing_to_run(self, scene: Scene) -> Bool {
   Ring.all.all(ring => @route(scene, ring).is_empty())
 }
 
-// Goes through a ring's called phases, one at a time, and returns the one that turns green.
+// Goes through a ring's called phases, one at a time, and returns the one that it picks.
 fn Visit.next_in_ring(self, scene: Scene, ring: Ring, edit skipped: List<Int>) -> Int? {
   route = @route(scene, ring)
   for step, index in route {
@@ -337,7 +348,7 @@ fn Visit.next_in_ring(self, scene: Scene, ring: Ring, edit skipped: List<Int>) -
 }
 
 // Works out which phases have to start at this tick and which are skipped, and expects just those.
-fn Visit.check_order(edit self, scene: Scene, signals: [Signal]) {
+fn Visit.check_order(edit self, scene: Scene, signals: [Signal], now: Moment) {
   has_started = List.filled_by(
     signals.size,
     index => signals[index].light is :green and scene.watches[index].signal?.light != :green,
@@ -353,7 +364,11 @@ fn Visit.check_order(edit self, scene: Scene, signals: [Signal]) {
   }
 
   for ring in free_rings {
-    index = @next_in_ring(scene, ring, edit skipped) else continue
+    var passed = List<Int>()
+    index = @next_in_ring(scene, ring, edit passed) else continue
+    if not scene.watches[index].may_turn_green(scene.plan.phases[index], now) { continue }
+
+    skipped.extend(passed)
     started.push(index)
     @latest[Int(ring)] = index
   }
@@ -402,7 +417,7 @@ fn watch_a_run(seed: u32, has_late_ticks: Bool) {
       if has_started or signal.call is not none { scene.called.push(index) }
     }
 
-    visit.check_order(scene, signals)
+    visit.check_order(scene, signals, now)
     for index, phase in plan.phases {
       (signal, reading) = (signals[index], street.readings[index])
       trams = street.trams.filter(tram => tram.phase == index)

@@ -33,6 +33,8 @@ pub data PhaseState {
   held_for: Duration = 0s,
   // Whether the last green was cut short for a tram, or the phase has been skipped since.
   lost_last_turn: Bool = false,
+  // When the last yellow ended. The minimum red counts from then.
+  yellow_ended: Moment? = none,
 }
 
 pub fn PhaseState.new(now: Moment) -> PhaseState {
@@ -64,7 +66,10 @@ pub fn PhaseState.sense(
 fn PhaseState.run_timers(edit self, phase: Phase, now: Moment) {
   shown_for = now - @signal.light_since
   match @signal.light {
-    :yellow => if shown_for >= phase.yellow { @signal.show(:red_clearance, :yellow_over, now) }
+    :yellow => if shown_for >= phase.yellow {
+      @signal.show(:red_clearance, :yellow_over, now)
+      @yellow_ended = now
+    }
     :red_clearance => if shown_for >= phase.red_clearance {
       @signal.show(:red, :clearance_over, now)
     }
@@ -120,6 +125,10 @@ fn PhaseState.demand(self, phase: Phase) -> Reason? {
   if @has_traffic { return :vehicle }
   if phase.is_on_recall { return :recall }
   none
+}
+
+pub fn PhaseState.has_had_min_red(self, phase: Phase, now: Moment) -> Bool {
+  @yellow_ended is not some(ended) or now - ended >= phase.min_red
 }
 
 pub fn PhaseState.start_green(edit self, now: Moment) {

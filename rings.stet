@@ -202,6 +202,10 @@ fn Rings.start_next(edit self, ring: Ring) {
   if @running(ring) is not none { return }
 
   index = @phase_to_start(ring) else return
+
+  // The ring picks afresh at the next tick, so it skips nothing yet.
+  if not @states[index].has_had_min_red(@plan.phases[index], @now) { return }
+
   @skip_phases_before(ring, index)
   @states[index].start_green(@now)
   @latest[Int(ring)] = index
