@@ -15,15 +15,15 @@ It prints a timeline with a column for each phase, then everyone's waits, and la
    3:16.0  .  .  .  .  .  r  .  r   north: red (the yellow is over)
    3:18.0  .  GW .  G  .  .  .  .   east: walk (the button was pressed)
    3:18.0  .  GW .  G  .  .  .  .   west: green (a tram is coming)
-   7:54.0  .  GW G  .  .  .  .  .   north: skipped for a tram
+   7:54.0  .  .  G  .  .  .  .  .   north: skipped for a tram
 
 Waits, in seconds        count     mean  longest  still waiting
-cars    north              235     34.6    168.7              0
-trams   east                14      1.1     12.6              0
+cars    north              235     35.3    168.7              0
+trams   east                14      1.0     14.6              0
 
 Priority                 trams  stopped     held      cut  skipped
-priority west               16        0        3        0        0
-priority north               0        0        0        3        7
+priority west               16        0        5        0        0
+priority north               0        0        0        4        8
 ```
 The last table counts a phase's trams, those of them that had to wait at all, its greens that were held or cut, and its skips.
 
@@ -85,6 +85,7 @@ Build it as above, with your file in place of `hosts/c/*.c`. It prints `side is 
 - **An early green.** A tram within `tram_lead` calls its phase. It cuts a green in its way down to its minimum, but only once its own green could last until it arrives. So it has to arrive in strictly less than the sum of that green's yellow and red clearance, and its own phase's minimum green and `tram_extension`. Each green is judged by its own yellow and red clearance, and nothing is counted for phases that run in between. A tram never cuts a walk, a crossing or a clearance.
 - **Skipping.** A called phase with a `skip_within` may give way to a tram, as the next section says.
 - **Never twice in a row.** A street that was cut or skipped can be neither cut nor skipped on its next turn.
+- **A proper red.** A phase doesn't turn green again until its `min_red` has passed, as "A minimum red" says.
 - **Competing trams.** The one that has the green keeps it by a hold, if it can arrive within the extension, since it would otherwise lose a whole cycle. The rest are served in ring order.
 - **Failed detectors.** A phase whose detector has been on for `stuck_after`, or off for `silent_after`, runs in every cycle with its `fallback_green`. A stuck button gets a walk in every cycle. A tram that's running `stuck_after` late is *overdue*, and keeps its turn and loses its priority. Each is reported in the phase's signal.
 
@@ -103,20 +104,30 @@ Recall, a failed detector and a waiting walk make no difference.
 
 The next called phase or group is then judged in the same way, at the same tick. A skipped phase keeps its call, with its first time and any walk, and waits until its ring next comes to it. Its signal has `is_skipped` until it turns green.
 
-**What it gains, and who pays.** The sample plan sets `skip_within` to 10 s for the main street's left turns, and to 22 s for all of the side street. Far fewer trams stop, and the main street's through traffic gains a little. The side street and the west-left turn pay, and those who walk beside north pay most. Here's the sample's hour, with times in seconds:
+**What it gains, and who pays.** The sample plan sets `skip_within` to 10 s for the main street's left turns, and to 22 s for all of the side street. Far fewer trams stop, and the cars on west gain a little. The side street and the west-left turn pay, and those who drive from south-left or walk beside north pay most. Here's the sample's hour, with times in seconds. Both runs have its `min_red` settings.
 
 | | No skipping | With skipping |
 |-|-:|-:|
-| Trams that stop, of 30 | 11 | 2 |
-| Mean wait of a tram on east, and on west | 8.3, 0.6 | 1.1, 0.0 |
-| Mean wait of a car on east, and on west | 21.2, 21.0 | 20.6, 18.7 |
-| Mean wait of a car on north, and on south | 31.3, 26.2 | 34.6, 28.0 |
-| Mean wait of a car on west-left | 38.2 | 45.9 |
-| Mean wait to walk beside north | 38.2 | 54.9 |
-| Longest wait for a turn, which is east-left's with skipping | 98.4 | 145.4 |
-| North's limit on waits | 276.5 | 553.0 |
+| Trams that stop, of 30 | 11 | 1 |
+| Mean wait of a tram on east, and on west | 8.3, 0.6 | 1.0, 0.0 |
+| Mean wait of a car on east, and on west | 21.2, 21.0 | 21.4, 18.5 |
+| Mean wait of a car on north, and on south | 31.3, 26.2 | 35.3, 34.0 |
+| Mean wait of a car on west-left | 38.2 | 41.6 |
+| Mean wait of a car on south-left | 33.9 | 44.1 |
+| Mean wait to walk beside north | 38.2 | 48.4 |
+| Longest wait for a turn, which is west-left's with skipping | 98.4 | 128.0 |
+| North's limit on waits | 284.7 | 569.4 |
 
 The limit doubles for every phase whose `skip_within` is above 0, and stays the same for the rest.
+
+## A minimum red
+When a group is skipped, a street could get its green back as soon as its red clearance is over, before the drivers who braked have stopped. So each phase has a time, `min_red`, which is 0 if it's left out. The phase doesn't turn green until that long after the tick when its last yellow ended. Its red clearance counts towards that, and its first green isn't delayed. A tram, recall or a failed detector makes no exception, and its walk waits with it.
+
+A free ring picks its phase as usual, skips included. If that phase hasn't had its `min_red`, the ring starts nothing and skips nothing, and picks afresh at the next tick. It doesn't pass on to a later phase. The other ring goes on with its own phases, but can't cross the barrier. Groups are entered and skipped, and cuts and holds are judged, with no regard to `min_red`.
+
+The sample plan sets it to 6 s for east and west, which would otherwise get nine shorter reds in the hour.
+
+**A long `min_red` holds up the whole junction,** so it counts in every phase's limit on waits. Each one that's longer than its phase's red clearance adds the difference and a tick, before any doubling. In the sample that comes to 8.2 s.
 
 ## What's proved
 These hold for every plan and every series of ticks. The claims are in junction.stet and proved.stet, and use the terms in rules.stet, endings.stet, skips.stet, bookkeeping.stet, trams.stet and wait_limit.stet.

@@ -30,6 +30,10 @@ north       skip_within 22
 north-left  skip_within 22
 south       skip_within 22
 
+# After a yellow, these stay red for at least this long, even if the side street is skipped.
+east  min_red 6
+west  min_red 6
+
 tram_lead    25
 stuck_after  300
 

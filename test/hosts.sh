@@ -27,6 +27,7 @@ conflict east walk:north' 2 "a phase's name can't begin with walk:"
 expect_refusal 'phase extra 3 3  5 9 2 3 1 5' 2 'the ring must be 1 or 2'
 expect_refusal 'east cars nan' 2 'expected a number from 0 to 1e9, not nan'
 expect_refusal 'north skip_within -1' 2 'expected a number from 0 to 1e9, not -1'
+expect_refusal 'east min_red -1' 2 'expected a number from 0 to 1e9, not -1'
 expect_refusal 'east cars 36001' 2 "the bench can't simulate more than one arrival in a tick"
 expect_refusal 'east crosswalk 7' 2 'the line ends too soon'
 expect_refusal 'east-left people 5' 2 'people need a crosswalk'
@@ -76,19 +77,38 @@ expect_priority() { for row; do expect_line "^priority $(echo "$row" | sed 's/ /
 # Prints all but the last table, and the blank line above it.
 before_priority() { sed '/^Priority /,$d' "$work/out" | sed '$d'; }
 
+# Counts the reds on east and west that were shorter than 6 seconds.
+short_reds() {
+  awk '
+    { split($1, time, /[:.]/); tenths = time[1] * 600 + time[2] * 10 + time[3] }
+    match($0, / (east|west): red /) { began[substr($0, RSTART, 5)] = tenths }
+    match($0, / (east|west): green /) && (name = substr($0, RSTART, 5)) in began && tenths - began[name] < 60 { count++ }
+    END { print count + 0 }
+  ' "$work/out"
+}
+
 # If the sample plan's timeline or waits are meant to change, compare the runs and then update these sums.
-grep -v skip_within plans/rush-hour.plan > "$work/plan"
+grep -Ev 'skip_within|min_red' plans/rush-hour.plan > "$work/plan"
 dist/bench "$work/plan" > "$work/out"
 [ "$(before_priority | cksum)" = '1422275705 96945' ] || { echo 'The output with no skip_within has changed.'; exit 1; }
 expect_priority 'east 14 9 0 0 0' 'west 16 2 5 0 0' 'north 0 0 0 7 0'
 expect_line '15:00.0 .* south: the detector is stuck on'
 
-run_with '# nothing'
-[ "$(cksum < "$work/out")" = '458372908 98136' ] || { echo "The sample plan's output has changed."; exit 1; }
+grep -v min_red plans/rush-hour.plan > "$work/plan"
+dist/bench "$work/plan" > "$work/out"
+[ "$(cksum < "$work/out")" = '458372908 98136' ] || { echo 'The output with no min_red has changed.'; exit 1; }
 expect_priority 'east 14 2 0 0 0' 'west 16 0 3 0 0' 'north 0 0 0 3 7'
 expect_line '^trams  *east  *14  *1\.1 '
 expect_line '^trams  *west  *16  *0\.0 '
 expect_true "$(grep -c ' north: skipped for a tram$' "$work/out") == 7" 'each skip has a row'
+expect_true "$(short_reds) == 9" 'skipping alone gives nine short reds'
+
+run_with '# nothing'
+[ "$(cksum < "$work/out")" = '2605383418 97993' ] || { echo "The sample plan's output has changed."; exit 1; }
+expect_true "$(short_reds) == 0" 'east and west get their min_red'
+expect_priority 'east 14 1 1 0 0' 'west 16 0 5 0 0' 'north 0 0 0 4 8'
+expect_line '^trams  *east  *14  *1\.0 '
+expect_line '^trams  *west  *16  *0\.0 '
 expect_line 'held for a tram'
 expect_line 'yellow (cut short for a tram)'
 expect_line '14:59.8 .* south: the detector is stuck on'  # A car is on it just before it sticks.
@@ -125,6 +145,11 @@ if grep 'south: the detector is stuck on' "$work/out"; then exit 1; fi
 run_with 'east trams 720' 'west trams 720' 'north dead 0 0' 'run_for 14400'
 longest=$(awk '$1 == "cars" && $2 == "north" { print $5 }' "$work/out")
 expect_true "$longest < 240" 'the side street keeps moving'
+expect_true "$(short_reds) == 0" 'no tram shortens a min_red'
+
+# A min_red of several cycles holds everybody up, and no wait passes its limit.
+run_with 'north min_red 900' 'run_for 86400'
+expect_true "$(awk '$1 == "calls" && $2 == "east" { print $3 }' "$work/out") > 800" 'the main street waits for it too'
 
 # A whole day, with every street jammed.
 run_with 'run_for 86400' 'east cars 3000' 'west cars 3000' 'north cars 3000 people 900' 'south cars 3000 people 900'

@@ -182,7 +182,7 @@ END
 cat > "$work/plan" <<END
 phase main 1 1  1e9 1e9 1e9 1e9 1e9 1e9
 phase side 1 2  1e9 1e9 1e9 1e9 1e9 1e9
-main recall tram_extension 1e9 crosswalk 1e9 1e9 silent_after 1e9 stuck 1e9 1e9 dead 1e9 1e9
+main recall min_red 1e9 tram_extension 1e9 crosswalk 1e9 1e9 silent_after 1e9 stuck 1e9 1e9 dead 1e9 1e9
 side crosswalk 1e9 1e9 people 36000
 tram_lead 1e9
 stuck_after 1e9

@@ -122,6 +122,7 @@ static void read_settings(Line line, junction_Phase *phase, Traffic *traffic) {
     if (!strcmp(word, "recall")) phase->is_on_recall = true;
     else if (!strcmp(word, "tram_extension")) phase->tram_extension = read_seconds(line);
     else if (!strcmp(word, "skip_within")) phase->skip_within = read_seconds(line);
+    else if (!strcmp(word, "min_red")) phase->min_red = read_seconds(line);
     else if (!strcmp(word, "silent_after")) phase->silent_after = (junction_DurationOrNone){true, read_seconds(line)};
     else if (!strcmp(word, "cars")) traffic->per_hour[CARS] = read_rate(line);
     else if (!strcmp(word, "people")) traffic->per_hour[PEOPLE] = read_rate(line);
