@@ -3,7 +3,7 @@
 
 import ./detector { Detector }
 import ./phase_state { PhaseState, Reading }
-import ./plan { Phase, Plan }
+import ./plan { Phase, Plan, Ring }
 import ./rules { is_green_or_called, is_walk_or_called }
 
 pub spec fn knows_nothing(state: PhaseState, now: Moment) -> Bool {
@@ -12,6 +12,7 @@ pub spec fn knows_nothing(state: PhaseState, now: Moment) -> Bool {
     and state.last_vehicle is none
     and state.signal.call is none
     and not state.lost_last_turn
+    and state.yellow_ended is none
 }
 
 // There's traffic from a detection until the passage time is over. A detector or a button has
@@ -110,4 +111,17 @@ pub spec fn extension_used(before: PhaseState, elapsed: Duration) -> Duration {
 
 pub spec fn counts_holds(before: PhaseState, after: PhaseState, elapsed: Duration) -> Bool {
   after.held_for == if after.signal.light is :green { extension_used(before, elapsed) } else { 0s }
+}
+
+pub spec fn dates_yellow(before: PhaseState, after: PhaseState, now: Moment) -> Bool {
+  has_ended = before.signal.light is :yellow and after.signal.light is not :yellow
+  after.yellow_ended == if has_ended { now } else { before.yellow_ended }
+}
+
+// The phase that each ring started last, in this visit to the group. The lamps don't show that
+// while a ring is waiting for a minimum red.
+pub type Latest = [Size?; 2]
+
+pub spec fn is_passed(latest: Latest, ring: Ring, index: Int) -> Bool {
+  latest[Int(ring)] is some(last) and index <= last
 }

@@ -1,9 +1,9 @@
 // The terms for the claims about when a green ends. They compare the phases before and after a
 // tick, and call none of the code that decides. bookkeeping.stet says what the fields mean.
 
-import ./bookkeeping { is_awaited }
+import ./bookkeeping { Latest, is_awaited, is_passed }
 import ./phase_state { PhaseState }
-import ./plan { Phase, Plan }
+import ./plan { Phase, Plan, Ring }
 import ./signal { Reason }
 
 // Whether the green has had its minimum, and nobody is crossing beside it.
@@ -51,7 +51,13 @@ pub spec fn is_other_group_called(plan: Plan, states: [PhaseState], group: Int) 
 
 // Whether a tram within the lead is waiting on a phase that can't start until this green ends. One
 // in the other ring is in that position if its ring has gone past it, and another group is next.
-pub spec fn blocks_tram(plan: Plan, states: [PhaseState], green: Size, waiting: Size) -> Bool {
+pub spec fn blocks_tram(
+  plan: Plan,
+  states: [PhaseState],
+  latest: Latest,
+  green: Size,
+  waiting: Size,
+) -> Bool {
   require states.size == plan.phases.size, green < states.size, waiting < states.size
 
   phase = plan.phases[waiting]
@@ -63,18 +69,22 @@ pub spec fn blocks_tram(plan: Plan, states: [PhaseState], green: Size, waiting: 
     return true
   }
 
-  is_other_group_called(plan, states, phase.group) and every earlier in 0..waiting {
-    plan.phases[earlier].ring != phase.ring or states[earlier].signal.light is :red
-  }
+  is_other_group_called(plan, states, phase.group) and is_passed(latest, phase.ring, waiting)
 }
 
 // Whether a blocked tram would get through if this green ended now. Its own green can't start until
 // this one has cleared, and is then sure of its minimum and its extension.
-spec fn cut_would_help(plan: Plan, states: [PhaseState], green: Size, waiting: Size) -> Bool {
+spec fn cut_would_help(
+  plan: Plan,
+  states: [PhaseState],
+  latest: Latest,
+  green: Size,
+  waiting: Size,
+) -> Bool {
   require states.size == plan.phases.size, green < states.size, waiting < states.size
 
   (cut, own) = (plan.phases[green], plan.phases[waiting])
-  blocks_tram(plan, states, green, waiting)
+  blocks_tram(plan, states, latest, green, waiting)
     and states[waiting].trams.nearest is some(tram)
     and tram.arrives_in < cut.yellow + cut.red_clearance + own.min_green + own.tram_extension
 }
@@ -84,6 +94,7 @@ pub spec fn is_true_reason(
   plan: Plan,
   before: [PhaseState],
   after: [PhaseState],
+  latest: Latest,
   green: Size,
   now: Moment,
 ) -> Bool {
@@ -95,7 +106,7 @@ pub spec fn is_true_reason(
 
   not has_had_its_share(phase, was, state, now)
     and not was.lost_last_turn
-    and any waiting in 0..after.size { cut_would_help(plan, after, green, waiting) }
+    and any waiting in 0..after.size { cut_would_help(plan, after, latest, green, waiting) }
 }
 
 // A green ends for a reason that's true at that tick. Or the reason was true at a tick when a hold
@@ -104,6 +115,7 @@ pub spec fn ends_for_a_true_reason(
   plan: Plan,
   before: [PhaseState],
   after: [PhaseState],
+  latest: Latest,
   green: Size,
   now: Moment,
 ) -> Bool {
@@ -115,7 +127,7 @@ pub spec fn ends_for_a_true_reason(
   if was.due is not none { return given == was.due }
 
   reason = given else return true
-  is_true_reason(reason, plan, before, after, green, now)
+  is_true_reason(reason, plan, before, after, latest, green, now)
     and (has_ended or after.any(other => other.signal.hold is not none))
 }
 
@@ -125,6 +137,7 @@ pub spec fn is_ready_to_end(
   plan: Plan,
   before: [PhaseState],
   after: [PhaseState],
+  latest: Latest,
   green: Size,
   now: Moment,
 ) -> Bool {
@@ -136,7 +149,8 @@ pub spec fn is_ready_to_end(
   if has_had_its_share(phase, was, state, now) { return true }
 
   not was.lost_last_turn and any waiting in 0..after.size {
-    before[waiting].signal.light is not :green and cut_would_help(plan, after, green, waiting)
+    before[waiting].signal.light is not :green
+      and cut_would_help(plan, after, latest, green, waiting)
   }
 }
 
@@ -151,12 +165,37 @@ pub spec fn has_successor(plan: Plan, states: [PhaseState], running: Size) -> Bo
   }
 }
 
+// The same for any ring of the running group, including one that's waiting for a minimum red.
+pub spec fn has_phase_to_run(
+  plan: Plan,
+  states: [PhaseState],
+  latest: Latest,
+  ring: Ring,
+  group: Int,
+) -> Bool {
+  require states.size == plan.phases.size
+
+  any index, phase in plan.phases {
+    (phase.ring, phase.group) == (ring, group)
+      and states[index].signal.call is not none
+      and (not is_passed(latest, ring, index) or not is_other_group_called(plan, states, group))
+  }
+}
+
+spec fn is_other_ring_busy(plan: Plan, states: [PhaseState], latest: Latest, green: Size) -> Bool {
+  require states.size == plan.phases.size, green < states.size
+
+  own = plan.phases[green]
+  has_phase_to_run(plan, states, latest, if own.ring is :one { :two } else { :one }, own.group)
+}
+
 // A green that's awaited and ready to end only stays on if it's held, or if it's at the barrier and
 // the other ring has another phase to run, a green that isn't ready, or a hold.
 pub spec fn ends_when_ready(
   plan: Plan,
   before: [PhaseState],
   after: [PhaseState],
+  latest: Latest,
   green: Size,
   now: Moment,
 ) -> Bool {
@@ -164,14 +203,16 @@ pub spec fn ends_when_ready(
 
   if after[green].signal.light is not :green or after[green].signal.hold is not none { return true }
   if not is_awaited(plan, after, green) { return true }
-  if not is_ready_to_end(plan, before, after, green, now) { return true }
+  if not is_ready_to_end(plan, before, after, latest, green, now) { return true }
 
-  not has_successor(plan, after, green) and any other, state in after {
+  if has_successor(plan, after, green) { return false }
+
+  is_other_ring_busy(plan, after, latest, green) or any other, state in after {
     other != green
       and state.signal.light is not :red
-      and (has_successor(plan, after, other)
-        or state.signal.hold is not none
-        or (state.signal.light is :green and not is_ready_to_end(plan, before, after, other, now)))
+      and (state.signal.hold is not none
+        or (state.signal.light is :green
+          and not is_ready_to_end(plan, before, after, latest, other, now)))
   }
 }
 
@@ -181,17 +222,17 @@ pub spec fn holds_only_if_needed(
   plan: Plan,
   before: [PhaseState],
   after: [PhaseState],
+  latest: Latest,
   green: Size,
 ) -> Bool {
   require before.size == after.size == plan.phases.size, green < after.size
 
   if after[green].signal.hold is none or has_successor(plan, after, green) { return true }
 
-  every other, state in after {
+  not is_other_ring_busy(plan, after, latest, green) and every other, state in after {
     if other != green and state.signal.light is not :red {
       spec is_still_held = state.signal.hold is not none and before[other].signal.hold is not none
-      not has_successor(plan, after, other)
-        and (state.signal.light is not :green or state.due is not none)
+      (state.signal.light is not :green or state.due is not none)
         and (before[green].signal.hold is not none or not is_still_held)
     }
   }

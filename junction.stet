@@ -28,7 +28,7 @@ pub type Controller {
   // Whether every tick so far has come within the plan's `tick` of the one before.
   is_punctual: ProofOnly<Bool> = proof_only(true),
 }
-  claim @rings.is_sound() and @rings.is_making_progress()
+  claim @rings.is_sound() and @rings.is_making_progress() and @rings.starts_on_time()
   claim if @is_punctual { @rings.is_on_schedule() }
   claim every state in @rings.states {
     if state.trams.nearest is some(tram) {
@@ -157,7 +157,7 @@ export fn Controller.tick(
   // **Whole extensions.** Time spent waiting at the barrier is never shown as a hold.
   claim if succeeds {
     every index in 0..plan.phases.size {
-      endings.holds_only_if_needed(plan, was, @rings.states, index)
+      endings.holds_only_if_needed(plan, was, @rings.states, @rings.latest, index)
     }
   }
 
@@ -211,7 +211,7 @@ export fn Controller.tick(
   // cut, and that only happens for a tram that it's keeping waiting, and that the cut would help.
   claim if succeeds {
     every index in 0..plan.phases.size {
-      endings.ends_for_a_true_reason(plan, was, @rings.states, index, now)
+      endings.ends_for_a_true_reason(plan, was, @rings.states, @rings.latest, index, now)
     }
   }
 
@@ -227,7 +227,7 @@ export fn Controller.tick(
   // **No needless greens, and cuts are given.** A tram can only keep a green on by a hold.
   claim if succeeds {
     every index in 0..plan.phases.size {
-      endings.ends_when_ready(plan, was, @rings.states, index, now)
+      endings.ends_when_ready(plan, was, @rings.states, @rings.latest, index, now)
         and bookkeeping.dates_wait(plan, was, @rings.states, index, now)
     }
   }

@@ -3,7 +3,7 @@
 
 part proofs/phase_state
 
-import ./bookkeeping { invents_nobody, needs_green }
+import ./bookkeeping { dates_yellow, invents_nobody, needs_green }
 import ./detector { Detector }
 import ./plan { Phase }
 import ./rules {
@@ -12,7 +12,7 @@ import ./rules {
 }
 import ./signal { Call, Hold, Reason, Signal }
 import ./trams { Approach }
-import ./wait_limit { clearing_time, timer, turn_time }
+import ./wait_limit { clearing_time, red_wait_time, timer, turn_time }
 
 // What one phase's detectors say at a tick.
 pub data Reading { is_occupied: Bool, is_pressed: Bool }

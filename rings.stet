@@ -2,7 +2,7 @@
 
 part proofs/rings, proofs/progress, proofs/waiting, proofs/endings, proofs/skips
 
-import ./bookkeeping
+import ./bookkeeping { Latest }
 import ./endings
 import ./phase_state { PhaseState, Reading }
 import ./plan { Plan, Ring }
@@ -21,9 +21,9 @@ pub type Rings {
   // The group that's running. It starts above them all, so that the lowest comes next.
   pub readonly group: Int = Int.max_value(),
   // The phase that each ring started last, in this visit to the group.
-  latest: [Size?; 2] = [none, none],
+  pub readonly latest: Latest = [none, none],
   // Once the rings have set off for the next group, a new call in this one has to wait.
-  is_crossing: Bool = true,
+  pub readonly is_crossing: Bool = true,
 }
   where states.size == plan.phases.size
     and every phase in latest { phase is not some(index) or index < states.size }
@@ -31,18 +31,20 @@ pub type Rings {
 pub fn Rings.new(plan: Plan, now: Moment) -> Rings {
   proved require plan.is_valid()
   claim result.is_sound() and result.is_making_progress() and result.is_on_schedule()
+  claim result.starts_on_time()
 
   Rings { plan, now, states: List.filled(plan.phases.size, PhaseState.new(now)) }
 }
 
 pub fn Rings.step(edit self, now: Moment, readings: [Reading], trams: [Tram]) {
   proved require @is_sound() and @is_making_progress() and @can_take(now, readings, trams)
+  proved require @starts_on_time()
   proved require every tram in trams { tram.arrives_in >= 0s }
   claim @is_sound() and @plan == old @plan and @now == now
   claim @has_heard(readings, trams) and @is_making_progress()
   claim @tracker.follows(old @tracker, trams, now) and @has_read(old self, readings)
   claim @needs_its_holds(old self) and @only_ends_awaited_greens(old self)
-  claim @skips_rightly(old self)
+  claim @skips_rightly(old self) and @starts_on_time()
   claim @gives_true_reasons(old self) and @ends_ready_greens(old self) and @dates_waits(old self)
   claim every index, state in @states {
     state.follows((old self).states[index], @plan.phases[index], now)
@@ -93,7 +95,7 @@ fn Rings.decide(edit self) {
   claim @is_decided_from(old self) and @delays_nobody(old self)
   claim @is_making_progress() and @gives_true_reasons(old self)
   claim @only_ends_awaited_greens(old self) and @shares_out_priority(old self)
-  claim @skips_rightly(old self)
+  claim @skips_rightly(old self) and @starts_on_time()
   claim @ends_ready_greens(old self) and @dates_waits(old self) and @needs_its_holds(old self)
 
   spec sensed = self
@@ -105,6 +107,7 @@ fn Rings.decide(edit self) {
   spec started = self
   proof starting_shares_out_priority(sensed, crossed, one_started, started)
   proof starting_skips_rightly(sensed, crossed, one_started, started)
+  proof pick_is_kept(one_started, started, :one)
   prove every index, state in @states { state.opposed_since == sensed.states[index].opposed_since }
   @rest_or_oppose(:one)
   spec half_way = self
@@ -119,6 +122,8 @@ fn Rings.decide(edit self) {
   prove @only_changes_greens(started)
   proof priority_stays_shared(sensed, started, self)
   proof skips_stay_right(sensed, started, self)
+  proof pick_is_kept(started, self, :one)
+  proof pick_is_kept(started, self, :two)
 }
 
 // Moves on to the next group, once this one is finished and has cleared.
@@ -341,6 +346,7 @@ fn Rings.end_greens(edit self) {
   claim @is_making_progress() and @gives_true_reasons(old self)
   claim @ends_ready_greens(old self) and @is_ended_from(old self) and @needs_its_holds(old self)
   claim @only_ends_awaited_greens(old self) and @group == old @group
+  claim @latest == old @latest and (@is_crossing or not old @is_crossing)
 
   spec before = self
   if @is_at_barrier(:one) and @is_at_barrier(:two) {
@@ -366,7 +372,7 @@ fn Rings.leave_group(edit self) {
   proved require @is_sound() and @is_at_barrier(:one) and @is_at_barrier(:two)
   proved require @is_ready_to_end_greens()
   claim @is_decided_from(old self) and @delays_nobody(old self)
-  claim @is_making_progress() and @has_left(old self)
+  claim @is_making_progress() and @has_left(old self) and (@is_crossing or not old @is_crossing)
 
   @fall_due(:one)
   prove @is_at_barrier(:two) and @is_due(:one)
@@ -384,6 +390,7 @@ fn Rings.hold_or_set_off(edit self) {
   claim @is_decided_from(old self) and @delays_nobody(old self)
   claim @is_making_progress() and @keeps_reasons(old self) and @latest == old @latest
   claim @holds_or_ends_both(old self) and @starts_holds_together(old self)
+  claim @is_crossing or not old @is_crossing
 
   // A hold only starts once no other is keeping the rings here, so waiting uses no extension.
   if @is_held(:one) or @is_held(:two) { return }
@@ -406,9 +413,7 @@ fn Rings.move_on(edit self, ring: Ring) {
   claim @is_decided_from(old self) and @delays_nobody(old self)
   claim @has_moved_on(ring, old self)
   claim if old @is_resting(ring) { self == old self }
-  claim if old (@has_started(ring) and not @is_at_barrier(ring) and not @is_resting(ring)) {
-    @is_timing(ring)
-  }
+  claim if old (not @is_at_barrier(ring) and not @is_resting(ring)) { @is_timing(ring) }
 
   if @next_phase(ring) is none {
     // It's the other ring that keeps this green now, so the rest of its extension is saved.

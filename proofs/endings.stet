@@ -4,7 +4,7 @@ part of rings
 
 spec fn Rings.gives_true_reasons(self, before: Rings) -> Bool {
   @states.size == before.states.size == @plan.phases.size and every index in 0..@states.size {
-    endings.ends_for_a_true_reason(@plan, before.states, @states, index, @now)
+    endings.ends_for_a_true_reason(@plan, before.states, @states, @latest, index, @now)
   }
 }
 
@@ -27,16 +27,18 @@ proof fn reasons_stay_true(sensed: Rings, ready: Rings, after: Rings) {
 
 // What `end_greens` leaves alone.
 spec fn Rings.is_ended_from(self, before: Rings) -> Bool {
-  @states.size == before.states.size and every index, state in @states {
-    spec was = before.states[index]
-    if was.signal.light is :green {
-      state.signal.walk == was.signal.walk
-        and (state.signal.light is not :green
-          or (state.opposed_since, state.signal.call) == (was.opposed_since, was.signal.call))
-    } else {
-      state == was
+  @states.size == before.states.size
+    and @latest == before.latest
+    and every index, state in @states {
+      spec was = before.states[index]
+      if was.signal.light is :green {
+        state.signal.walk == was.signal.walk
+          and (state.signal.light is not :green
+            or (state.opposed_since, state.signal.call) == (was.opposed_since, was.signal.call))
+      } else {
+        state == was
+      }
     }
-  }
 }
 
 // The reason that the code finds for a green stays true while the greens are ended.
@@ -44,7 +46,9 @@ proof fn reason_is_true(before: Rings, after: Rings, green: Size) {
   require before.is_sound(), after.is_decided_from(before), after.is_ended_from(before)
   require green < before.states.size, before.states[green].signal.light is :green
   claim if before.states[green].due is none and before.reason_to_end(green) is some(reason) {
-    endings.is_true_reason(reason, before.plan, before.states, after.states, green, before.now)
+    endings.is_true_reason(
+      reason, before.plan, before.states, after.states, after.latest, green, before.now,
+    )
   }
 }
 
@@ -87,7 +91,6 @@ spec fn Rings.has_left(self, before: Rings) -> Bool {
   require before.is_sound(), @is_decided_from(before)
 
   @is_ended_from(before)
-    and @latest == before.latest
     and @has_acted_on_reason(:one, before)
     and @has_acted_on_reason(:two, before)
     and @starts_holds_together(before)
@@ -99,7 +102,6 @@ spec fn Rings.has_moved_on(self, ring: Ring, before: Rings) -> Bool {
 
   @is_ended_from(before)
     and @only_changes(ring, before)
-    and @latest == before.latest
     and if before.next_phase(ring) is none {
       before.green(ring) is not some(index)
         or (@green(ring) == index
@@ -132,7 +134,7 @@ proof fn moving_on_gives_true_reasons(before: Rings, between: Rings, after: Ring
 
 spec fn Rings.ends_ready_greens(self, before: Rings) -> Bool {
   @states.size == before.states.size == @plan.phases.size and every index in 0..@states.size {
-    endings.ends_when_ready(@plan, before.states, @states, index, @now)
+    endings.ends_when_ready(@plan, before.states, @states, @latest, index, @now)
   }
 }
 
@@ -148,8 +150,10 @@ proof fn greens_stay_ready(sensed: Rings, ready: Rings, after: Rings) {
   claim after.ends_ready_greens(sensed)
 
   prove every index in 0..after.states.size {
-    endings.is_ready_to_end(after.plan, sensed.states, after.states, index, after.now)
-      == endings.is_ready_to_end(after.plan, ready.states, after.states, index, after.now)
+    endings.is_ready_to_end(after.plan, sensed.states, after.states, after.latest, index, after.now)
+      == endings.is_ready_to_end(
+        after.plan, ready.states, after.states, after.latest, index, after.now,
+      )
   }
 }
 
@@ -182,6 +186,8 @@ proof fn waits_stay_dated(sensed: Rings, ready: Rings, after: Rings) {
 
 proof fn successor_is_next_phase(rings: Rings, ring: Ring) {
   require rings.is_sound(), not rings.is_crossing
+  claim endings.has_phase_to_run(rings.plan, rings.states, rings.latest, ring, rings.group)
+    == (rings.next_phase(ring) is not none)
   claim if rings.running(ring) is some(index) {
     endings.has_successor(rings.plan, rings.states, index) == (rings.next_phase(ring) is not none)
   }
@@ -190,9 +196,10 @@ proof fn successor_is_next_phase(rings: Rings, ring: Ring) {
 // The code finds a reason to end each green that's ready.
 proof fn ready_green_has_reason(before: Rings, after: Rings, green: Size) {
   require before.is_sound(), after.is_decided_from(before), after.is_ended_from(before)
-  require before.has_started(:one), before.has_started(:two)
   require green < before.states.size, before.states[green].opposed_since is not none
-  claim if endings.is_ready_to_end(before.plan, before.states, after.states, green, before.now) {
+  claim if endings.is_ready_to_end(
+    before.plan, before.states, after.states, after.latest, green, before.now,
+  ) {
     before.reason_to_end(green) is not none
   }
 }
@@ -242,8 +249,10 @@ proof fn sensing_changes_no_ending(before: Rings, sensed: Rings, after: Rings) {
     and after.dates_waits(before)
 
   prove every index in 0..after.states.size {
-    endings.is_ready_to_end(after.plan, before.states, after.states, index, after.now)
-      == endings.is_ready_to_end(after.plan, sensed.states, after.states, index, after.now)
+    endings.is_ready_to_end(after.plan, before.states, after.states, after.latest, index, after.now)
+      == endings.is_ready_to_end(
+        after.plan, sensed.states, after.states, after.latest, index, after.now,
+      )
   }
 }
 
@@ -257,7 +266,7 @@ spec fn Rings.only_ends_awaited_greens(self, before: Rings) -> Bool {
 
 spec fn Rings.needs_its_holds(self, before: Rings) -> Bool {
   @states.size == before.states.size == @plan.phases.size and every index in 0..@states.size {
-    endings.holds_only_if_needed(@plan, before.states, @states, index)
+    endings.holds_only_if_needed(@plan, before.states, @states, @latest, index)
   }
 }
 

@@ -6,6 +6,7 @@ pub spec fn PhaseState.is_sound(self, phase: Phase, now: Moment) -> Bool {
   @signal.light_since <= now
     and @signal.walk_since <= now
     and @has_no_overdue_timer(phase, now)
+    and (@yellow_ended is not some(ended) or @may_have_ended(ended, phase, now))
     and (@signal.walk is :dont_walk or (is_green and phase.crosswalk is not none))
     and (@opposed_since is not some(since) or (is_green and @signal.light_since <= since <= now))
     and (@due is not some(due) or @may_be_due(due, phase, now))
@@ -29,6 +30,11 @@ spec fn PhaseState.has_no_overdue_timer(self, phase: Phase, now: Moment) -> Bool
     :flashing => now - @signal.walk_since <= crosswalk.crossing
     :dont_walk => true
   }
+}
+
+spec fn PhaseState.may_have_ended(self, ended: Moment, phase: Phase, now: Moment) -> Bool {
+  if @signal.light is :red_clearance { return ended == @signal.light_since }
+  @signal.light is not :red or now - ended >= phase.red_clearance
 }
 
 spec fn PhaseState.may_be_due(self, due: Reason, phase: Phase, now: Moment) -> Bool {
@@ -87,6 +93,7 @@ pub spec fn PhaseState.is_sensed_from(self, before: PhaseState, phase: Phase, no
     and (@due, @opposed_since) == (before.due, before.opposed_since)
     and (@signal.hold is not none) == (before.signal.hold is not none and @awaits_tram(phase, now))
     and (@signal.walk is not :walk or before.signal.walk is :walk)
+    and dates_yellow(before, self, now)
 }
 
 // What any number of the rings' decisions may do, in the second half.
@@ -119,6 +126,7 @@ pub spec fn PhaseState.is_decided_from(
       or @signal.light is :green
       or not before.awaits_tram(phase, now))
     and @has_same_inputs(before)
+    and @yellow_ended == before.yellow_ended
     and invents_nobody(before, self, false, phase)
     and (is_green_or_called(@signal)
       or not (is_green_or_called(before.signal) and needs_green(self, phase)))
@@ -197,6 +205,14 @@ pub spec fn PhaseState.crossing_left(self, phase: Phase, tick: Duration, now: Mo
   }
 }
 
+// The most microseconds that a ring can have to wait before the phase's next green.
+pub spec fn PhaseState.red_left(self, phase: Phase, tick: Duration, now: Moment) -> Int {
+  if @signal.light is not :red { return red_wait_time(phase, tick) }
+
+  ended = @yellow_ended else return 0
+  if now - ended >= phase.min_red { 0 } else { rest_of(phase.min_red, now - ended, tick) }
+}
+
 spec fn rest_of(length: Duration, used: Duration, tick: Duration) -> Int {
   max(timer(length, tick) - used.micros(), 0)
 }
@@ -213,7 +229,10 @@ pub spec fn PhaseState.uses_up_time(
   passed = if now - then <= tick { (now - then).micros() } else { 0 }
   used = before.time_left(phase, tick, then) - @time_left(phase, tick, now)
   crossed = before.crossing_left(phase, tick, then) - @crossing_left(phase, tick, now)
+  waited = before.red_left(phase, tick, then) - @red_left(phase, tick, now)
+  is_kept_red = before.signal.light is :red and not before.has_had_min_red(phase, then)
   used >= (if before.is_timing(phase, then) { passed } else { 0 })
+    and waited >= (if is_kept_red { passed } else { 0 })
     and (before.signal.walk is :walk
       or crossed >= (if before.signal.walk is :flashing { passed } else { 0 }))
 }

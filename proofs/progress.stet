@@ -21,7 +21,21 @@ spec fn Rings.has_timer_for(self, caller: Size) -> Bool {
 spec fn Rings.is_timing(self, ring: Ring) -> Bool {
   require @is_sound()
 
-  @latest[Int(ring)] is some(index) and @states[index].is_timing(@plan.phases[index], @now)
+  @is_waiting(ring)
+    or (@latest[Int(ring)] is some(index) and @states[index].is_timing(@plan.phases[index], @now))
+}
+
+// Whether a ring is free, and has a phase to run. After a tick, it's then timing a minimum red.
+spec fn Rings.is_waiting(self, ring: Ring) -> Bool {
+  require @is_sound()
+
+  @running(ring) is none and @next_phase(ring) is not none
+}
+
+pub spec fn Rings.starts_on_time(self) -> Bool {
+  require @is_sound()
+
+  @has_started(:one) and @has_started(:two)
 }
 
 // Whether a phase is still to have its turn in this visit to the group.
@@ -51,7 +65,33 @@ spec fn Rings.has_work_if_called(self) -> Bool {
 spec fn Rings.has_started(self, ring: Ring) -> Bool {
   require @is_sound()
 
-  @running(ring) is not none or @next_phase(ring) is none
+  not @is_waiting(ring)
+    or (@phase_to_start(ring) is some(index)
+      and not @states[index].has_had_min_red(@plan.phases[index], @now))
+}
+
+// The decisions about other phases don't change what a waiting ring picks.
+proof fn pick_is_kept(before: Rings, after: Rings, ring: Ring) {
+  require before.is_sound(), after.is_decided_from(before), before.has_started(ring)
+  require after.group == before.group, after.latest[Int(ring)] == before.latest[Int(ring)]
+  require after.is_crossing or not before.is_crossing
+  require every index, phase in before.plan.phases {
+    spec may_change = phase.group == before.group
+      and (phase.ring != ring or before.states[index].signal.light is :green)
+    may_change or after.states[index] == before.states[index]
+  }
+
+  claim after.has_started(ring)
+
+  if after.is_waiting(ring) {
+    prove after.is_other_group_waiting() == before.is_other_group_waiting()
+    prove before.is_waiting(ring)
+    prove every index in 0..before.states.size {
+      if before.is_called_in(ring, index) {
+        after.gives_way_in_ring(index) == before.gives_way_in_ring(index)
+      }
+    }
+  }
 }
 
 spec fn Rings.is_resting(self, ring: Ring) -> Bool {
@@ -72,11 +112,7 @@ spec fn Rings.knows_who_waits(self, ring: Ring) -> Bool {
 spec fn Rings.is_ready_to_end_greens(self) -> Bool {
   require @is_sound()
 
-  @has_work_if_called()
-    and @has_started(:one)
-    and @has_started(:two)
-    and @knows_who_waits(:one)
-    and @knows_who_waits(:two)
+  @has_work_if_called() and @knows_who_waits(:one) and @knows_who_waits(:two)
 }
 
 // A decision about one ring leaves the other as it was, and where it was going.

@@ -3,6 +3,12 @@
 
 part of rings
 
+spec fn Rings.has_skipped(self, index: Size, before: Rings) -> Bool {
+  require index < @states.size, index < before.states.size
+
+  rules.is_newly_skipped(before.states[index].signal, @states[index].signal)
+}
+
 // What `cross_barrier` does to the phases.
 spec fn Rings.has_skipped_groups(self, before: Rings) -> Bool {
   require before.is_sound(), @is_decided_from(before)

@@ -1,7 +1,7 @@
 // Shows that no call outlasts its limit. Each phase can still delay a call by some time. No
 // decision adds to any of those delays, and each tick takes its own length off one of them, since a
 // timer is always running (progress.stet). So a call's age plus its delays never grows. A skip
-// starts that again from one whole round, and only happens once to a call.
+// only happens once to a call, so the delays allow for it until it has.
 
 part of rings
 
@@ -10,15 +10,8 @@ pub spec fn Rings.is_on_schedule(self) -> Bool {
 
   every caller, state in @states {
     state.signal.call is not some(call)
-      or (@now - call.since).micros() + @total_delay(caller) <= @time_allowed(caller)
+      or (@now - call.since).micros() + @total_delay(caller) <= wait_limit.wait_bound(@plan, caller)
   }
-}
-
-spec fn Rings.time_allowed(self, caller: Size) -> Int {
-  require caller < @states.size
-
-  round = wait_limit.round_bound(@plan, caller)
-  if @states[caller].signal.is_skipped { 2 * round } else { round }
 }
 
 pub spec fn Rings.has_no_late_call(self, now: Moment) -> Bool {
@@ -38,52 +31,93 @@ spec fn Rings.total_delay(self, caller: Size) -> Int {
 spec fn Rings.delay(self, other: Int, caller: Size) -> Int {
   require @is_sound(), caller < @states.size
 
-  phase = @plan.phases.get(other) else return 0
-  called = @plan.phases[caller]
-  is_in_line = phase.ring == called.ring and phase.group == called.group
-  turn = wait_limit.turn_time(phase, @plan.tick)
-  running = @states[other].time_left(phase, @plan.tick, @now)
-    + if other == caller { @states[other].crossing_left(phase, @plan.tick, @now) } else { 0 }
-
-  // A call that's ahead of its ring only waits for the phases between.
-  if @is_ahead(caller) {
-    if not is_in_line { return 0 }
-    return running + if other < caller and @is_ahead(other) { turn } else { 0 }
-  }
-
-  // Until another group is waiting, the other ring can go back and start any of its phases again.
-  if not @is_leaving() and phase.group == @group and not is_in_line { return turn }
-
-  goes_first =
-    @is_ahead(other) or @comes_sooner(phase.group, called.group) or (is_in_line and other < caller)
-  running + if goes_first { turn } else { 0 }
+  if not 0 <= other < @states.size { return 0 }
+  @delay_in_round(other, caller) + @delay_by_skip(other, caller)
 }
 
-// No call that was already waiting has been put off, unless it has just been skipped.
+spec fn Rings.delay_in_round(self, other: Size, caller: Size) -> Int {
+  require @is_sound(), other < @states.size, caller < @states.size
+
+  (phase, state) = (@plan.phases[other], @states[other])
+  turn = wait_limit.turn_time(phase, @plan.tick)
+  if not @is_in_line(other, caller) {
+    // A call that's ahead of its ring only waits for its own line.
+    if @is_ahead(caller) { return 0 }
+
+    // Until another group is waiting, the other ring can go back and start any of its phases again.
+    if not @is_leaving() and phase.group == @group {
+      return wait_limit.red_wait_time(phase, @plan.tick) + turn
+    }
+  }
+
+  running = state.time_left(phase, @plan.tick, @now)
+  red = state.red_left(phase, @plan.tick, @now)
+  if other == caller {
+    return running + red + state.crossing_left(phase, @plan.tick, @now)
+  }
+
+  running + if @goes_first(other, caller) { red + turn } else { 0 }
+}
+
+// A call that can still be skipped may have one more round to wait. While it's giving way, it waits
+// for the minimum red of a phase that comes after it, which uses up that part of the round.
+spec fn Rings.delay_by_skip(self, other: Size, caller: Size) -> Int {
+  require @is_sound(), other < @states.size, caller < @states.size
+
+  if @plan.phases[caller].skip_within <= 0s or @states[caller].signal.is_skipped { return 0 }
+
+  phase = @plan.phases[other]
+  round = wait_limit.delay_bound(@plan, other, caller)
+  if other == caller or not @is_in_line(other, caller) or @goes_first(other, caller) {
+    return round
+  }
+
+  round
+    - wait_limit.red_wait_time(phase, @plan.tick)
+    + @states[other].red_left(phase, @plan.tick, @now)
+}
+
+spec fn Rings.is_in_line(self, other: Size, caller: Size) -> Bool {
+  require @is_sound(), other < @states.size, caller < @states.size
+
+  (phase, called) = (@plan.phases[other], @plan.phases[caller])
+  phase.ring == called.ring and phase.group == called.group
+}
+
+// Whether a phase can still start before the caller does, unless the caller is skipped.
+spec fn Rings.goes_first(self, other: Size, caller: Size) -> Bool {
+  require @is_sound(), other < @states.size, caller < @states.size
+
+  is_earlier = @is_in_line(other, caller) and other < caller
+  if @is_ahead(caller) { return is_earlier and @is_ahead(other) }
+
+  is_earlier
+    or @is_ahead(other)
+    or @comes_sooner(@plan.phases[other].group, @plan.phases[caller].group)
+}
+
+// No call that was already waiting has been put off.
 spec fn Rings.delays_nobody(self, before: Rings) -> Bool {
   require @is_sound(), before.is_sound(), @states.size == before.states.size
 
   every caller in 0..@states.size {
     every other in 0..@states.size {
-      if @is_called(caller) and before.is_called(caller) and not @has_skipped(caller, before) {
+      if @is_called(caller) and before.is_called(caller) {
         @delay(other, caller) <= before.delay(other, caller)
       }
     }
   }
 }
 
-spec fn Rings.has_skipped(self, index: Size, before: Rings) -> Bool {
-  require index < @states.size, index < before.states.size
-
-  rules.is_newly_skipped(before.states[index].signal, @states[index].signal)
-}
-
 proof fn delays_are_bounded(rings: Rings, caller: Size) {
   require rings.is_sound(), caller < rings.states.size
-  claim 0 <= rings.total_delay(caller) <= wait_limit.round_bound(rings.plan, caller)
+  claim 0 <= rings.total_delay(caller) <= wait_limit.wait_bound(rings.plan, caller)
 
   prove every other in 0..rings.states.size {
-    0 <= rings.delay(other, caller) <= wait_limit.delay_bound(rings.plan, other, caller)
+    spec most = wait_limit.delay_bound(rings.plan, other, caller)
+    0
+      <= rings.delay(other, caller)
+      <= if rings.plan.phases[caller].skip_within > 0s { 2 * most } else { most }
   }
 }
 
@@ -91,7 +125,6 @@ proof fn total_falls(before: Rings, after: Rings, caller: Size, timer: Size, gai
   require before.is_sound(), after.is_sound(), after.states.size == before.states.size
   require caller < before.states.size, timer < before.states.size
   require before.is_called(caller), after.is_called(caller), after.delays_nobody(before)
-  require not after.has_skipped(caller, before)
   require after.delay(timer, caller) + gain <= before.delay(timer, caller)
   claim after.total_delay(caller) + gain <= before.total_delay(caller)
 
@@ -133,7 +166,7 @@ proof fn sensing_delays_nobody(before: Rings, after: Rings) {
 
 proof fn a_tick_gains(before: Rings, after: Rings, caller: Size) {
   require before.is_sound(), before.is_making_progress(), after.is_sensed_from(before)
-  require after.now - before.now <= before.plan.tick
+  require before.starts_on_time(), after.now - before.now <= before.plan.tick
   require caller < before.states.size, before.is_called(caller)
   claim after.total_delay(caller) + (after.now - before.now).micros() <= before.total_delay(caller)
 
@@ -150,6 +183,8 @@ proof fn a_tick_gains(before: Rings, after: Rings, caller: Size) {
 
   spec timer = if before.states[caller].signal.walk is :flashing {
     caller
+  } else if before.is_waiting(ring) {
+    before.phase_to_start(ring) else caller
   } else {
     before.latest[Int(ring)] else caller
   }
@@ -159,11 +194,13 @@ proof fn a_tick_gains(before: Rings, after: Rings, caller: Size) {
 
 proof fn sensing_keeps_schedule(before: Rings, after: Rings) {
   require before.is_sound(), before.is_making_progress(), after.is_sensed_from(before)
-  require before.is_on_schedule(), after.now - before.now <= before.plan.tick
+  require before.starts_on_time(),
+    before.is_on_schedule(),
+    after.now - before.now <= before.plan.tick
   claim after.is_on_schedule()
 
   prove every caller in 0..after.states.size {
-    0 <= after.total_delay(caller) <= wait_limit.round_bound(after.plan, caller)
+    0 <= after.total_delay(caller) <= wait_limit.wait_bound(after.plan, caller)
   } by {
     delays_are_bounded(after, caller)
   }
@@ -182,12 +219,9 @@ proof fn deciding_keeps_schedule(before: Rings, after: Rings) {
   require before.is_on_schedule()
   claim after.is_on_schedule()
 
-  // A call that has just been skipped is at most one round old, and has at most one more to wait.
   prove every caller in 0..after.states.size {
-    0 <= before.total_delay(caller)
-      and 0 <= after.total_delay(caller) <= wait_limit.round_bound(after.plan, caller)
+    0 <= after.total_delay(caller) <= wait_limit.wait_bound(after.plan, caller)
   } by {
-    delays_are_bounded(before, caller)
     delays_are_bounded(after, caller)
   }
 }
