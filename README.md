@@ -130,10 +130,12 @@ The sample plan sets it to 6 s for east and west, which would otherwise get nine
 **A long `min_red` holds up the whole junction,** so it counts in every phase's limit on waits. Each one that's longer than its phase's red clearance adds the difference and a tick, before any doubling. In the sample that comes to 8.2 s.
 
 ## What's proved
-These hold for every plan and every series of ticks. The claims are in junction.stet and proved.stet, and use the terms in rules.stet, endings.stet, skips.stet, bookkeeping.stet, trams.stet and wait_limit.stet.
+These hold for every plan and every series of ticks. The claims are in junction.stet and proved.stet, and use the terms in rules.stet, endings.stet, skips.stet, reds.stet, bookkeeping.stet, trams.stet and wait_limit.stet.
 - A plan is accepted exactly when its times make sense and the rings keep each of its listed conflicts apart.
 - Of two movements that are listed as conflicting, one stays stopped until the other has finished its yellow and red clearance, or its crossing time.
 - A walk signal is always followed by the full crossing time. No minimum green, yellow, red clearance or walk is skipped or shortened, even by a late tick.
+- **After a yellow, drivers see red for at least their phase's `min_red`,** whatever the trams want. No walk starts in that time either.
+- **A `min_red` that has passed never delays a green.** Unless the rings have set off for the barrier, a free ring with a phase to run only stays red if the phase that it picks hasn't had its `min_red`, and then it skips nothing. If every light is red and has cleared while somebody waits, a called phase hasn't had its `min_red`.
 - A green only ends for somebody who can't go until it does, so it rests while nobody is waiting.
 - **A green isn't kept on for a tram that can't reach it.** Once somebody is waiting and a green has had its minimum and its crossing time, it ends at a gap, its maximum or its fallback. It only stays on if it's held, or at the barrier while the other ring has a phase to run, a green that isn't ready, or a hold. A hold is only for a tram that's reported on that phase, and that says it will arrive before the hold runs out.
 - **A tram that can reach its green gets it.** A green never ends while a tram that isn't overdue says it will arrive within what's left of the extension, or within the green's minimum and extension, counted from its start. A tram that was held for keeps its green unless it falls behind. A green's holds share one extension, and waiting at the barrier uses none of it.
@@ -141,12 +143,12 @@ These hold for every plan and every series of ticks. The claims are in junction.
 - **No street loses two turns in a row.** After a cut or a skip, a phase is neither cut nor skipped until it has had a green that wasn't cut. A green that ends before a gap, its maximum or its fallback is reported as cut, which only happens for a tram that it was keeping waiting and that was near enough. The reason given for any yellow was true at that tick, or at the tick when a hold put the yellow off.
 - **A phase is only skipped if it gives way,** as "Skipping a phase" says: to a tram that its ring would reach, or along with every called phase of its group, to trams in other groups. A phase that gives way inside its ring doesn't turn green, and the rings don't move to a group that gives way whole. A skipped phase stays red and called, and its signal says that it was skipped, until it turns green.
 - A detector or a button is reported as failed exactly when the plan's time is up, and a tram as overdue exactly when it's running that late. A phase that's on recall or has a failed detector is always green or called. No other phase is called unless somebody is detected, and there's no walk without a press.
-- A detected vehicle, a button press or a tram within the lead gets its signal or places a call, and a call stays until it's served, with its first time and any walk. No call waits longer than `junction_Controller_longest_wait`, as long as no two accepted ticks are further apart than the plan's `tick`. That limit is about one full turn of every phase, and twice that for a phase with a `skip_within` above 0.
+- A detected vehicle, a button press or a tram within the lead gets its signal or places a call, and a call stays until it's served, with its first time and any walk. No call waits longer than `junction_Controller_longest_wait`, as long as no two accepted ticks are further apart than the plan's `tick`. That limit is about one full turn of every phase, with its `min_red`, and twice that for a phase with a `skip_within` above 0.
 - **A negative arrival time gives exactly the signals that 0 would,** at that tick and at every later one.
 - A tick is refused only for a reason in `BadTick`, and then changes nothing. The library never panics, and every call ends.
 
 The proofs stop at the library's inputs. They take the plan's list of conflicts, the readings and each tram's arrival time on trust.
 
-**Only tested:** that the tram which a street was cut or skipped for then gets through, the order in which called phases run, when a press during a green gets its walk, that a distant tram changes nothing at all, the reasons given for changes other than a yellow, the explanation of a refused plan, which `BadTick` a refused tick gives, and all of the C. test/waits.sh checks the bench's timeline, counts and waits against runs that were worked out by hand. A monitor also checks conflicts, full times, waits, holds, lost turns, the order of phases, skips, late walks and reasons from the signals alone, on random plans and traffic.
+**Only tested:** that the tram which a street was cut or skipped for then gets through, the order in which called phases run, when a press during a green gets its walk, that a distant tram changes nothing at all, the reasons given for changes other than a yellow, the explanation of a refused plan, which `BadTick` a refused tick gives, and all of the C. test/waits.sh checks the bench's timeline, counts and waits against runs that were worked out by hand. A monitor also checks conflicts, full times, waits, holds, lost turns, the order of phases, the tick when each green starts, skips, late walks and reasons from the signals alone, on random plans and traffic.
 
 **Checked at run time:** C's values are tested as they come in. A bad enum, a name that isn't UTF-8 or a time beyond 18,000 years aborts the program, unless the call is inside `junction_TRY`. A length of time may be twice that, so one valid time minus another always passes, but an arrival time of `INT64_MIN` doesn't.

@@ -125,3 +125,35 @@ pub type Latest = [Size?; 2]
 pub spec fn is_passed(latest: Latest, ring: Ring, index: Int) -> Bool {
   latest[Int(ring)] is some(last) and index <= last
 }
+
+pub spec fn turns_green(before: PhaseState, after: PhaseState) -> Bool {
+  before.signal.light is not :green and after.signal.light is :green
+}
+
+// A ring's place moves to each phase that turns green. It's only forgotten once all have cleared.
+pub spec fn follows_rings(
+  plan: Plan,
+  before: [PhaseState],
+  after: [PhaseState],
+  was_latest: Latest,
+  latest: Latest,
+) -> Bool {
+  require before.size == after.size == plan.phases.size
+
+  has_cleared = every index, state in after {
+    state.signal.light is :red or turns_green(before[index], state)
+  }
+
+  every ring: Ring {
+    spec place = latest[Int(ring)]
+    every index, phase in plan.phases {
+      if phase.ring == ring and after[index].signal.light is not :red { place == index }
+    }
+      and (place == was_latest[Int(ring)]
+        or if place is some(index) {
+          index < after.size and turns_green(before[index], after[index])
+        } else {
+          has_cleared
+        })
+  }
+}

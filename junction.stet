@@ -8,7 +8,8 @@ must terminate
 import ./bookkeeping
 import ./endings
 import ./phase_state { Reading }
-import ./plan { Plan, Refusal }
+import ./plan { Plan, Refusal, Ring }
+import ./reds
 import ./rings { Rings }
 import ./rules
 import ./signal { Reason, Signal }
@@ -49,6 +50,7 @@ export fn Controller.new(plan: Plan, now: Moment) -> Controller fails Refusal {
       and result.rings.now == now
       and result.is_punctual
       and result.rings.tracker.is_empty()
+      and result.rings.latest == [none, none]
   }
 
   claim if succeeds {
@@ -242,6 +244,30 @@ export fn Controller.tick(
 
   claim if @rings.group != old @rings.group {
     skips.must_be_entered(plan, was, @rings.states, @rings.group)
+  }
+
+  // **A proper red.** No phase turns green until its `min_red` has passed since its last yellow.
+  claim if succeeds {
+    every index, state in @rings.states {
+      bookkeeping.dates_yellow(was[index], state, now)
+        and not (bookkeeping.turns_green(was[index], state)
+          and reds.is_owed_red(state, plan.phases[index], now))
+    }
+  }
+
+  // **No needless reds.** A free ring only waits for the `min_red` of the phase that it picks.
+  claim if succeeds and not @rings.is_crossing {
+    every ring: Ring {
+      reds.only_waits_for_min_red(plan, was, @rings.states, @rings.latest, ring, @rings.group, now)
+    }
+  }
+
+  claim if succeeds { reds.wastes_no_time(plan, @rings.states, now) }
+
+  // A ring that waits skips nothing, and keeps its place.
+  claim if succeeds {
+    reds.only_skips_to_start(plan, was, @rings.states, @rings.group)
+      and bookkeeping.follows_rings(plan, was, @rings.states, old @rings.latest, @rings.latest)
   }
 
   // **Fair shares.** A green falls due only once, and no phase is cut or skipped twice in a row.

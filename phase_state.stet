@@ -3,9 +3,10 @@
 
 part proofs/phase_state
 
-import ./bookkeeping { dates_yellow, invents_nobody, needs_green }
+import ./bookkeeping { dates_yellow, invents_nobody, needs_green, turns_green }
 import ./detector { Detector }
 import ./plan { Phase }
+import ./reds { is_owed_red }
 import ./rules {
   call_is_kept, can_reach, is_green_or_called, is_newly_skipped, is_walk_or_called,
   light_is_in_order, skip_is_kept, walk_is_in_order,

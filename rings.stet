@@ -1,11 +1,12 @@
 // Takes the two rings through their phases, and across the barriers between groups.
 
-part proofs/rings, proofs/progress, proofs/waiting, proofs/endings, proofs/skips
+part proofs/rings, proofs/progress, proofs/waiting, proofs/endings, proofs/skips, proofs/reds
 
 import ./bookkeeping { Latest }
 import ./endings
 import ./phase_state { PhaseState, Reading }
 import ./plan { Plan, Ring }
+import ./reds
 import ./rules
 import ./signal { Reason }
 import ./skips
@@ -45,6 +46,8 @@ pub fn Rings.step(edit self, now: Moment, readings: [Reading], trams: [Tram]) {
   claim @tracker.follows(old @tracker, trams, now) and @has_read(old self, readings)
   claim @needs_its_holds(old self) and @only_ends_awaited_greens(old self)
   claim @skips_rightly(old self) and @starts_on_time()
+  claim reds.wastes_no_time(@plan, @states, now)
+  claim @waits_rightly(old self) and @only_skips_to_start(old self) and @keeps_its_place(old self)
   claim @gives_true_reasons(old self) and @ends_ready_greens(old self) and @dates_waits(old self)
   claim every index, state in @states {
     state.follows((old self).states[index], @plan.phases[index], now)
@@ -72,6 +75,14 @@ pub fn Rings.step(edit self, now: Moment, readings: [Reading], trams: [Tram]) {
   @decide()
   proof sensing_changes_no_ending(before, sensed, self)
   proof sensing_changes_no_skip(before, sensed, self)
+  prove every ring: Ring {
+    if not @is_crossing {
+      reds.only_waits_for_min_red(@plan, before.states, @states, @latest, ring, @group, now)
+    }
+  } by {
+    waiting_is_for_the_pick(before, sensed, self, ring)
+  }
+
   prove if is_punctual { @is_on_schedule() } by { deciding_keeps_schedule(sensed, self) }
 }
 
@@ -96,6 +107,7 @@ fn Rings.decide(edit self) {
   claim @is_making_progress() and @gives_true_reasons(old self)
   claim @only_ends_awaited_greens(old self) and @shares_out_priority(old self)
   claim @skips_rightly(old self) and @starts_on_time()
+  claim @only_skips_to_start(old self) and @keeps_its_place(old self)
   claim @ends_ready_greens(old self) and @dates_waits(old self) and @needs_its_holds(old self)
 
   spec sensed = self
@@ -108,6 +120,7 @@ fn Rings.decide(edit self) {
   proof starting_shares_out_priority(sensed, crossed, one_started, started)
   proof starting_skips_rightly(sensed, crossed, one_started, started)
   proof pick_is_kept(one_started, started, :one)
+  prove @only_skips_to_start(sensed) and @keeps_its_place(sensed)
   prove every index, state in @states { state.opposed_since == sensed.states[index].opposed_since }
   @rest_or_oppose(:one)
   spec half_way = self
@@ -122,6 +135,7 @@ fn Rings.decide(edit self) {
   prove @only_changes_greens(started)
   proof priority_stays_shared(sensed, started, self)
   proof skips_stay_right(sensed, started, self)
+  proof place_stays_kept(sensed, started, self)
   proof pick_is_kept(started, self, :one)
   proof pick_is_kept(started, self, :two)
 }
@@ -131,6 +145,8 @@ fn Rings.cross_barrier(edit self) {
   proved require @is_sound()
   claim @is_decided_from(old self) and @delays_nobody(old self)
   claim @has_work_if_called() and @is_prepared_from(old self) and @has_skipped_groups(old self)
+  claim @latest == old @latest
+    or (@latest == [none, none] and every state in @states { state.signal.light is :red })
 
   if not @is_finished(:one) or not @is_finished(:two) { return }
 
@@ -203,6 +219,7 @@ fn Rings.start_next(edit self, ring: Ring) {
   claim @has_started(ring) and @is_finished(ring) == old @is_finished(ring)
   claim if old @is_finished(ring) { self == old self }
   claim @has_skipped_phases(ring, old self)
+  claim self == old self or @has_started_from(ring, old self)
 
   if @running(ring) is not none { return }
 

@@ -127,6 +127,7 @@ pub spec fn PhaseState.is_decided_from(
       or not before.awaits_tram(phase, now))
     and @has_same_inputs(before)
     and @yellow_ended == before.yellow_ended
+    and not (turns_green(before, self) and is_owed_red(self, phase, now))
     and invents_nobody(before, self, false, phase)
     and (is_green_or_called(@signal)
       or not (is_green_or_called(before.signal) and needs_green(self, phase)))
@@ -152,6 +153,8 @@ pub spec fn PhaseState.follows(self, before: PhaseState, phase: Phase, now: Mome
     and call_is_kept(before.signal, @signal, now)
     and skip_is_kept(before.signal, @signal)
     and @shares_out_priority(before)
+    and dates_yellow(before, self, now)
+    and not (turns_green(before, self) and is_owed_red(self, phase, now))
 }
 
 pub spec fn PhaseState.has_heard(self, reading: Reading, phase: Phase) -> Bool {

@@ -1,0 +1,60 @@
+// Shows that a ring only waits as reds.stet says.
+
+part of rings
+
+pub spec fn Rings.waits_rightly(self, before: Rings) -> Bool {
+  @states.size == before.states.size == @plan.phases.size and every ring: Ring {
+    @is_crossing
+      or reds.only_waits_for_min_red(@plan, before.states, @states, @latest, ring, @group, @now)
+  }
+}
+
+proof fn waiting_is_for_the_pick(before: Rings, sensed: Rings, after: Rings, ring: Ring) {
+  require before.is_sound(), sensed.is_sensed_from(before), after.is_decided_from(sensed)
+  require after.shares_out_priority(sensed), after.has_started(ring), not after.is_crossing
+  require after.only_skips_to_start(sensed)
+  claim reds.only_waits_for_min_red(
+    after.plan, before.states, after.states, after.latest, ring, after.group, after.now,
+  )
+
+  successor_is_next_phase(after, ring)
+  if after.is_waiting(ring) and after.phase_to_start(ring) is some(pick) {
+    prove every index in 0..after.states.size {
+      if after.is_called_in(ring, index) {
+        after.gives_way_in_ring(index)
+          == skips.gives_way_in_ring(after.plan, before.states, after.states, index)
+      }
+    }
+
+    prove reds.is_picked(after.plan, before.states, after.states, after.latest, pick)
+  }
+}
+
+spec fn Rings.has_started_from(self, ring: Ring, before: Rings) -> Bool {
+  require before.is_sound(), @is_decided_from(before)
+
+  @latest[Int(ring)] is some(index)
+    and bookkeeping.turns_green(before.states[index], @states[index])
+}
+
+pub spec fn Rings.only_skips_to_start(self, before: Rings) -> Bool {
+  @states.size == before.states.size == @plan.phases.size
+    and reds.only_skips_to_start(@plan, before.states, @states, @group)
+}
+
+pub spec fn Rings.keeps_its_place(self, before: Rings) -> Bool {
+  @states.size == before.states.size == @plan.phases.size
+    and bookkeeping.follows_rings(@plan, before.states, @states, before.latest, @latest)
+}
+
+proof fn place_stays_kept(sensed: Rings, started: Rings, after: Rings) {
+  require sensed.is_sound(), started.is_decided_from(sensed), started.keeps_its_place(sensed)
+  require after.is_decided_from(started), after.only_changes_greens(started)
+  require after.latest == started.latest, started.only_skips_to_start(sensed)
+  claim after.keeps_its_place(sensed) and after.only_skips_to_start(sensed)
+
+  prove every index, state in after.states {
+    state.signal.light == started.states[index].signal.light
+      or sensed.states[index].signal.light is :green
+  }
+}

@@ -1,0 +1,97 @@
+// The terms for the claims about a minimum red. They compare the phases before and after a tick,
+// and call none of the code that decides.
+
+import ./bookkeeping { Latest, is_passed, turns_green }
+import ./endings { has_phase_to_run }
+import ./phase_state { PhaseState }
+import ./plan { Phase, Plan, Ring }
+import ./rules { is_newly_skipped }
+import ./skips { gives_way_in_ring }
+
+pub spec fn is_owed_red(state: PhaseState, phase: Phase, now: Moment) -> Bool {
+  state.yellow_ended is some(ended) and now - ended < phase.min_red
+}
+
+// Whether a phase is the first called one that its ring comes to which doesn't give way to a tram.
+pub spec fn is_picked(
+  plan: Plan,
+  before: [PhaseState],
+  after: [PhaseState],
+  latest: Latest,
+  index: Size,
+) -> Bool {
+  require before.size == after.size == plan.phases.size, index < after.size
+
+  own = plan.phases[index]
+  after[index].signal.call is not none
+    and not gives_way_in_ring(plan, before, after, index)
+    and every other, phase in plan.phases {
+      if (phase.ring, phase.group) == (own.ring, own.group)
+          and after[other].signal.call is not none
+          and comes_first(latest, own.ring, other, index) {
+        gives_way_in_ring(plan, before, after, other)
+      }
+    }
+}
+
+spec fn comes_first(latest: Latest, ring: Ring, index: Int, other: Int) -> Bool {
+  if is_passed(latest, ring, index) {
+    is_passed(latest, ring, other) and index < other
+  } else {
+    is_passed(latest, ring, other) or index < other
+  }
+}
+
+// A ring that has a phase to run is only left all red if the one that it picks is still owed red.
+pub spec fn only_waits_for_min_red(
+  plan: Plan,
+  before: [PhaseState],
+  after: [PhaseState],
+  latest: Latest,
+  ring: Ring,
+  group: Int,
+  now: Moment,
+) -> Bool {
+  require before.size == after.size == plan.phases.size
+
+  is_free = every index, phase in plan.phases {
+    phase.ring != ring or after[index].signal.light is :red
+  }
+
+  if not is_free or not has_phase_to_run(plan, after, latest, ring, group) { return true }
+
+  any index, phase in plan.phases {
+    (phase.ring, phase.group) == (ring, group)
+      and is_picked(plan, before, after, latest, index)
+      and is_owed_red(after[index], phase, now)
+  }
+}
+
+// If every light is red and somebody is waiting, a phase that's called is still owed some red.
+pub spec fn wastes_no_time(plan: Plan, states: [PhaseState], now: Moment) -> Bool {
+  require states.size == plan.phases.size
+
+  any state in states { state.signal.light is not :red }
+    or every state in states { state.signal.call is none }
+    or any index, state in states {
+      state.signal.call is not none and is_owed_red(state, plan.phases[index], now)
+    }
+}
+
+// A ring skips nothing while it waits.
+pub spec fn only_skips_to_start(
+  plan: Plan,
+  before: [PhaseState],
+  after: [PhaseState],
+  group: Int,
+) -> Bool {
+  require before.size == after.size == plan.phases.size
+
+  every index, phase in plan.phases {
+    if phase.group == group and is_newly_skipped(before[index].signal, after[index].signal) {
+      any other, started in plan.phases {
+        started.ring == phase.ring and turns_green(before[other], after[other])
+      }
+    }
+  }
+}
