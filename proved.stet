@@ -24,5 +24,8 @@ pub fn negative_arrival_counts_as_zero(
   var first = copy controller, second = copy controller
   with_negatives: List<Signal>? = first.tick(now, readings, trams) catch _ { none }
   with_zeros: List<Signal>? = second.tick(now, readings, zeros) catch _ { none }
+
+  // The signals are read from the controllers, so those are compared first.
+  prove identical(first, second)
   proof_only(with_negatives == with_zeros and identical(first, second))
 }
