@@ -62,6 +62,7 @@ spec fn Rings.has_work_if_called(self) -> Bool {
     or every state in @states { state.signal.call is none }
 }
 
+// A ring has started the phase that it picks, unless that one is still in its minimum red.
 spec fn Rings.has_started(self, ring: Ring) -> Bool {
   require @is_sound()
 
