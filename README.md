@@ -130,25 +130,37 @@ The sample plan sets it to 6 s for east and west, which would otherwise get nine
 **A long `min_red` holds up the whole junction,** so it counts in every phase's limit on waits. Each one that's longer than its phase's red clearance adds the difference and a tick, before any doubling. In the sample that comes to 8.2 s.
 
 ## What's proved
-These hold for every plan and every series of ticks. The claims are in junction.stet and proved.stet, and use the terms in rules.stet, endings.stet, skips.stet, reds.stet, bookkeeping.stet, trams.stet and wait_limit.stet.
-- A plan is accepted exactly when its times make sense and the rings keep each of its listed conflicts apart.
+These hold for every plan and every series of ticks. A phase is *called* while it's waiting for a turn. The claims are in junction.stet and proved.stet, and use the terms in rules.stet, endings.stet, skips.stet, reds.stet, bookkeeping.stet, trams.stet and wait_limit.stet.
+
+**Safety**
+- A plan is accepted exactly when it has a phase, its times make sense, and the rings keep each of its listed conflicts apart.
 - Of two movements that are listed as conflicting, one stays stopped until the other has finished its yellow and red clearance, or its crossing time.
 - A walk signal is always followed by the full crossing time. No minimum green, yellow, red clearance or walk is skipped or shortened, even by a late tick.
-- **After a yellow, drivers see red for at least their phase's `min_red`,** whatever the trams want. No walk starts in that time either.
-- **A `min_red` that has passed never delays a green.** Unless the rings have set off for the barrier, a free ring with a phase to run only stays red if the phase that it picks hasn't had its `min_red`, and then it skips nothing. If every light is red and has cleared while somebody waits, a called phase hasn't had its `min_red`.
-- A green only ends for somebody who can't go until it does, so it rests while nobody is waiting.
-- **A green isn't kept on for a tram that can't reach it.** Once somebody is waiting and a green has had its minimum and its crossing time, it ends at a gap, its maximum or its fallback. It only stays on if it's held, or at the barrier while the other ring has a phase to run, a green that isn't ready, or a hold. A hold is only for a tram that's reported on that phase, and that says it will arrive before the hold runs out.
-- **A tram that can reach its green gets it.** A green never ends while a tram that isn't overdue says it will arrive within what's left of the extension, or within the green's minimum and extension, counted from its start. A tram that was held for keeps its green unless it falls behind. A green's holds share one extension, and waiting at the barrier uses none of it.
-- **A tram that's near enough gets its cut,** unless it's overdue. That means within the lead, and arriving in less than the sum under "An early green". A green in its way ends once it has had its minimum and its crossing time, unless its last green was cut or it has been skipped since. A hold or the barrier can still keep it on, as above. If the tram has only just lost its own green, this holds from the next tick.
-- **No street loses two turns in a row.** After a cut or a skip, a phase is neither cut nor skipped until it has had a green that wasn't cut. A green that ends before a gap, its maximum or its fallback is reported as cut, which only happens for a tram that it was keeping waiting and that was near enough. The reason given for any yellow was true at that tick, or at the tick when a hold put the yellow off.
-- **A phase is only skipped if it gives way,** as "Skipping a phase" says: to a tram that its ring would reach, or along with every called phase of its group, to trams in other groups. A phase that gives way inside its ring doesn't turn green, and the rings don't move to a group that gives way whole. A skipped phase stays red and called, and its signal says that it was skipped, until it turns green.
-- A detector or a button is reported as failed exactly when the plan's time is up, and a tram as overdue exactly when it's running that late. A phase that's on recall or has a failed detector is always green or called. No other phase is called unless somebody is detected, and there's no walk without a press.
-- A detected vehicle, a button press or a tram within the lead gets its signal or places a call, and a call stays until it's served, with its first time and any walk. No call waits longer than `junction_Controller_longest_wait`, as long as no two accepted ticks are further apart than the plan's `tick`. That limit is about one full turn of every phase, with its `min_red`, and twice that for a phase with a `skip_within` above 0.
-- **A negative arrival time gives exactly the signals that 0 would,** at that tick and at every later one.
-- A tick is refused only for a reason in `BadTick`, and then changes nothing. The library never panics, and every call ends.
+- After a yellow, drivers see red for at least their phase's `min_red`, whatever the trams want. No walk starts beside them in that time either.
+
+**Waiting**
+- **Nobody who's detected is forgotten.** A vehicle, a button press or a tram within the lead gets its signal or calls its phase. A call stays until it's served, with its first time and any walk.
+- **No call waits longer than `junction_Controller_longest_wait`.** That's about one full turn of every phase, with its `min_red`, and twice that for a phase with a `skip_within` above 0. It's the wait for the green or the walk, so a car at the back of a queue can wait longer.
+- That limit is only proved until the first late tick. Each accepted tick has to come within the plan's `tick` of the one before, and the first within that of the time given to `junction_Controller_new`.
+- **No street is cut or skipped twice in a row.** After a cut or a skip, it's neither cut nor skipped until it has had a green that wasn't cut. Only the cuts and skips that its signal reports count. A street can also miss a turn by giving way to a tram whose phase is waiting for its `min_red`, if another group is called meanwhile. That isn't reported, so a cut or a skip may follow it.
+- **A `min_red` that has passed never delays a green.** Inside a group, a free ring with a phase to run only stays red if the phase that it picks hasn't had its `min_red`, and then it skips nothing. Between groups, less is proved: if every light is red and has cleared while somebody waits, then some called phase hasn't had its `min_red`.
+
+**When a green ends**
+- A green only ends for a called phase that can't go until it does.
+- **A green isn't kept on for a tram that can't reach it.** Once somebody is waiting and it has had its minimum and its crossing time, it ends at a gap, its maximum or its fallback. Only two things keep it on. One is a hold, for a tram on that phase that says it will arrive before the hold runs out. The other is waiting at the barrier, while the other ring has a phase to run, a green that isn't ready to end, or a hold.
+- **A green stays on for a tram that can reach it,** unless the tram is overdue. That's one that says it will arrive before the rest of the extension runs out, or before the green has lasted for its minimum plus its extension. A tram that was held for keeps its green unless it falls behind. A green's holds share one extension, and waiting at the barrier uses none of it.
+- **A tram that's near enough gets its cut,** unless it's overdue. "An early green" says how near. A green in its way ends once it has had its minimum and its crossing time, unless that street was cut or skipped last time. A hold or the barrier can still keep it on, as above. If the tram has only just lost its own green, this holds from the next tick.
+- **The reason given for a yellow is true,** at that tick or at the tick when a hold put the yellow off. A green that ends before a gap, its maximum or its fallback is reported as cut. That only happens for a tram that it was keeping waiting, and that was near enough.
+
+**Skips, detectors and inputs**
+- **A phase is only skipped if it gives way,** as "Skipping a phase" says. A phase that gives way inside its ring doesn't turn green, and the rings don't move to a group that gives way whole. A skipped phase stays red and called, and its signal says that it was skipped, until it turns green.
+- A detector or a button is reported as failed exactly when the plan's time is up, and a tram as overdue exactly when it's running that late.
+- A phase that's on recall or has a failed detector is always green or called. No other phase is called unless somebody is detected, and there's no walk without a press.
+- A negative arrival time gives exactly the signals that 0 would, at that tick and at every later one.
+- A tick is refused only for a reason in `BadTick`, and then changes nothing. Once C's values have passed the checks below, the library never panics, and every call ends.
 
 The proofs stop at the library's inputs. They take the plan's list of conflicts, the readings and each tram's arrival time on trust.
 
-**Only tested:** that the tram which a street was cut or skipped for then gets through, the order in which called phases run, when a press during a green gets its walk, that a distant tram changes nothing at all, the reasons given for changes other than a yellow, the explanation of a refused plan, which `BadTick` a refused tick gives, and all of the C. test/waits.sh checks the bench's timeline, counts and waits against runs that were worked out by hand. A monitor also checks conflicts, full times, waits, holds, lost turns, the order of phases, the tick when each green starts, skips, late walks and reasons from the signals alone, on random plans and traffic.
+**Only tested:** that the tram which a street was cut or skipped for then gets through on its next green, the order in which called phases run, that a phase which is passed over for a tram is reported as skipped, when a press during a green gets its walk, that a distant tram changes nothing at all, the reasons given for changes other than a yellow, the explanation of a refused plan, which `BadTick` a refused tick gives, and all of the C. test/waits.sh checks the bench's timeline, counts and waits against runs that were worked out by hand. A monitor also checks conflicts, full times, waits, holds, lost turns, the order of phases, the tick when each green starts, skips, late walks and reasons from the signals alone, on random plans and traffic.
 
-**Checked at run time:** C's values are tested as they come in. A bad enum, a name that isn't UTF-8 or a time beyond 18,000 years aborts the program, unless the call is inside `junction_TRY`. A length of time may be twice that, so one valid time minus another always passes, but an arrival time of `INT64_MIN` doesn't.
+**Checked at run time:** C's values are tested as they come in. A bad enum, a name that isn't UTF-8 or a time beyond 18,000 years aborts the program, unless the call is inside `junction_TRY`. A length of time may be twice that, so one valid time minus another always passes, but an arrival time of `INT64_MIN` or `INT64_MAX` doesn't.
