@@ -869,6 +869,33 @@ test "a ring that's waiting to go back gives that up when another group is calle
   expect greens(history, left_turn) == "0-5 vehicle/gap_out, 32- vehicle"
 }
 
+// In the next tests, main is green from 0 to 5, and the ring has to go back for left and a tram.
+fn back_to_left(min_red: Duration, inputs: [Input]) -> List<List<Signal>> {
+  plan = with_min_red(four_phases(left: 10s), main_line, min_red)
+  run(plan, inputs + [:cars(main_line, 0, 0), :cars(left_turn, 1, 1)], 34)
+}
+
+test "nothing gives way while the phase that the ring would go back to is in its min_red" {
+  tram = Input.waiting_tram(main_line, 6, 20, 18)
+  history = back_to_left(6s, [tram, :cars(side_road, 12, 12)])
+  expect greens(history, left_turn) == "10-15 vehicle/gap_out"
+  expect greens(history, main_line) == "0-5 vehicle/gap_out, 20-25 tram/gap_out"
+  expect greens(history, side_road) == "30- vehicle"
+  expect history.all(signals => signals.all(signal => not signal.is_skipped))
+
+  quiet = back_to_left(6s, [tram])
+  expect greens(quiet, left_turn) == "10-15 vehicle/gap_out"
+  expect greens(quiet, main_line) == "0-5 vehicle/gap_out, 20- tram"
+}
+
+test "a phase is still skipped for one that the ring goes back to, if that has had its min_red" {
+  history = back_to_left(2s, [:tram(main_line, 6, 18), :cars(side_road, 12, 12)])
+  expect skips(history, left_turn) == "10-33"
+  expect greens(history, main_line) == "0-5 vehicle/gap_out, 10-19 tram/gap_out"
+  expect greens(history, side_road) == "24-29 vehicle/gap_out"
+  expect greens(history, left_turn) == "34- vehicle"
+}
+
 test "neither recall nor a failed detector shortens a min_red" {
   var plan = with_min_red(two_streets(), main_street, 1m)
   is_on_recall = each(false, true)
