@@ -264,6 +264,13 @@ export fn Controller.tick(
 
   claim if succeeds { reds.wastes_no_time(plan, @rings.states, now) }
 
+  // **No hidden lost turns.** A ring that has gone back for a phase never leaves it red for a tram.
+  claim if succeeds and not @rings.is_crossing {
+    every ring: Ring {
+      reds.risks_no_turn(plan, @rings.states, @rings.latest, ring, @rings.group, now)
+    }
+  }
+
   // A ring that waits skips nothing, and keeps its place.
   claim if succeeds {
     reds.only_skips_to_start(plan, was, @rings.states, @rings.group)

@@ -81,12 +81,17 @@ fn random_mood(edit rng: random.Rng) -> Mood {
   Mood { vehicle: chances[rng.below(5)], press: chances[rng.below(5)], tram: chances[rng.below(5)] }
 }
 
-data Street { readings: List<Reading> = [], trams: List<Tram> = [], moods: List<Mood> }
+data Street {
+  readings: List<Reading> = [],
+  trams: List<Tram> = [],
+  moods: List<Mood>,
+  is_steady: Bool = false,
+}
 
 fn Street.change(edit self, edit rng: random.Rng, plan: Plan) {
   (@readings, @trams) = ([], [])
   for index, phase in plan.phases {
-    if rng.below(60) == 0 { @moods[index] = random_mood(edit rng) }
+    if not @is_steady and rng.below(60) == 0 { @moods[index] = random_mood(edit rng) }
 
     mood = @moods[index]
     @readings.push(Reading {
@@ -283,6 +288,8 @@ data Visit {
   latest: [Int; 2] = [-1, -1],
   // Whether the rings have set off for the barrier.
   is_over: Bool = true,
+  // The phases whose turn has come, and that have neither turned green nor been skipped since.
+  owed_a_turn: Set<Int> = Set(),
 }
 
 // What the rules for skipping go by at one tick, before any green has started.
@@ -347,6 +354,23 @@ fn Visit.next_in_ring(self, scene: Scene, ring: Ring, edit skipped: List<Int>) -
   none
 }
 
+// A phase's turn has come once it would start if nothing gave way. The rings may keep it waiting,
+// but don't go on without it unless its signal says that it was skipped.
+fn Visit.check_turns(edit self, scene: Scene, free_rings: [Ring], signals: [Signal], now: Moment) {
+  phases = scene.plan.phases
+  expect every index in @owed_a_turn { @route(scene, phases[index].ring).has(index) }
+
+  for ring in free_rings {
+    first = @route(scene, ring).first() else continue
+    if scene.watches[first].may_turn_green(phases[first], now) { @owed_a_turn.add(first) }
+  }
+
+  @owed_a_turn.retain(index => {
+    is_newly_skipped = signals[index].is_skipped and not scene.watches[index].is_skipped()
+    signals[index].light is not :green and not is_newly_skipped
+  })
+}
+
 // Works out which phases have to start at this tick and which are skipped, and expects just those.
 fn Visit.check_order(edit self, scene: Scene, signals: [Signal], now: Moment) {
   has_started = List.filled_by(
@@ -360,9 +384,13 @@ fn Visit.check_order(edit self, scene: Scene, signals: [Signal], now: Moment) {
 
   var skipped = List<Int>(), started = List<Int>()
   if free_rings.size == 2 and @has_nothing_to_run(scene) {
-    if @next_group(scene, edit skipped) is some(group) { self = Visit { group, is_over: false } }
+    if @next_group(scene, edit skipped) is some(group) {
+      expect @owed_a_turn.is_empty()
+      self = Visit { group, is_over: false }
+    }
   }
 
+  @check_turns(scene, free_rings, signals, now)
   for ring in free_rings {
     var passed = List<Int>()
     index = @next_in_ring(scene, ring, edit passed) else continue
@@ -384,11 +412,8 @@ fn Visit.check_order(edit self, scene: Scene, signals: [Signal], now: Moment) {
   }
 }
 
-fn watch_a_run(seed: u32, has_late_ticks: Bool) {
-  var rng = random.new(seed)
-  plan = random_plan(edit rng)
+fn watch_a_run(edit rng: random.Rng, plan: Plan, edit street: Street, has_late_ticks: Bool) {
   var now = Moment.epoch(), controller = Controller.new(plan, now)
-  var street = Street { moods: plan.phases.map(_ => random_mood(edit rng)) }
   var watches = List.filled(plan.phases.size, Watch {}), visit = Visit {}
   var first_expected = Map<Int, Moment>()
   for _ in 0..600 {
@@ -448,9 +473,37 @@ fn watch_a_run(seed: u32, has_late_ticks: Bool) {
   }
 }
 
-test "the rules hold under random plans and traffic" (seed: u32) { watch_a_run(seed, false) }
+fn watch_a_random_run(seed: u32, has_late_ticks: Bool) {
+  var rng = random.new(seed)
+  plan = random_plan(edit rng)
+  var street = Street { moods: plan.phases.map(_ => random_mood(edit rng)) }
+  watch_a_run(edit rng, plan, edit street, has_late_ticks)
+}
 
-test "late ticks are still safe" (seed: u32) { watch_a_run(seed, true) }
+test "the rules hold under random plans and traffic" (seed: u32) { watch_a_random_run(seed, false) }
+
+test "late ticks are still safe" (seed: u32) { watch_a_random_run(seed, true) }
+
+// In the runs above, another group is nearly always waiting, so a ring seldom goes back.
+test "the rules hold where the rings keep going back, and another group is seldom called" (
+  seed: u32,
+) {
+  var rng = random.new(seed)
+  var plan = Plan { phases: [], conflicts: [], tick: 1s, tram_lead: 12s, stuck_after: 1h }
+  var street = Street { moods: [], is_steady: true }
+  for index in 0..3 + rng.below(4) {
+    phase = Phase { ..random_phase(edit rng, 20), is_on_recall: false, silent_after: none }
+    if index == 0 {
+      plan.phases.push(Phase { ..phase, group: 1 })
+      street.moods.push(Mood { vehicle: 3 })
+    } else {
+      plan.phases.push(Phase { ..phase, group: 0 })
+      street.moods.push(Mood { vehicle: 30, tram: [0, 100][rng.below(2)] })
+    }
+  }
+
+  watch_a_run(edit rng, plan, edit street, false)
+}
 
 test "a tram that's beyond both the lead and the extension changes nothing" (seed: u32) {
   var rng = random.new(seed)

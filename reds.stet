@@ -42,6 +42,50 @@ spec fn comes_first(latest: Latest, ring: Ring, index: Int, other: Int) -> Bool 
   }
 }
 
+spec fn is_free(plan: Plan, states: [PhaseState], ring: Ring) -> Bool {
+  require states.size == plan.phases.size
+
+  every index, phase in plan.phases { phase.ring != ring or states[index].signal.light is :red }
+}
+
+// Whether a phase is the first called one that its ring comes to.
+spec fn is_first_called(plan: Plan, states: [PhaseState], latest: Latest, index: Size) -> Bool {
+  require states.size == plan.phases.size, index < states.size
+
+  own = plan.phases[index]
+  states[index].signal.call is not none and every other, phase in plan.phases {
+    if (phase.ring, phase.group) == (own.ring, own.group)
+        and states[other].signal.call is not none {
+      not comes_first(latest, own.ring, other, index)
+    }
+  }
+}
+
+// A ring gives up going back as soon as another group is called. So a phase that it has gone back
+// for would lose its turn, with nothing reported, if it were left red when it could be green.
+pub spec fn risks_no_turn(
+  plan: Plan,
+  states: [PhaseState],
+  latest: Latest,
+  ring: Ring,
+  group: Int,
+  now: Moment,
+) -> Bool {
+  require states.size == plan.phases.size
+
+  if not is_free(plan, states, ring) or not has_phase_to_run(plan, states, latest, ring, group) {
+    return true
+  }
+
+  every index, phase in plan.phases {
+    if (phase.ring, phase.group) == (ring, group)
+        and is_first_called(plan, states, latest, index)
+        and is_passed(latest, ring, index) {
+      is_owed_red(states[index], phase, now)
+    }
+  }
+}
+
 // A ring that has a phase to run is only left all red if the one that it picks is still owed red.
 pub spec fn only_waits_for_min_red(
   plan: Plan,
@@ -54,11 +98,9 @@ pub spec fn only_waits_for_min_red(
 ) -> Bool {
   require before.size == after.size == plan.phases.size
 
-  is_free = every index, phase in plan.phases {
-    phase.ring != ring or after[index].signal.light is :red
+  if not is_free(plan, after, ring) or not has_phase_to_run(plan, after, latest, ring, group) {
+    return true
   }
-
-  if not is_free or not has_phase_to_run(plan, after, latest, ring, group) { return true }
 
   any index, phase in plan.phases {
     (phase.ring, phase.group) == (ring, group)
