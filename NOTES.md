@@ -6,7 +6,7 @@
 3. Every green lasts its minimum, and is followed by a full yellow and a full red clearance.
 4. A green is held for a tram only if that tram can reach it before the hold runs out, and is never kept on for it in any other way. A tram that can reach it, and isn't overdue, gets its hold, and keeps it unless it falls behind.
 5. Once I've been detected or have pressed the button, I'm not forgotten, and I get my turn within a time that's known from the plan, whatever the trams and the detectors do. That holds even if I'm skipped, or a ring waits for a `min_red`.
-6. Trams never take two turns in a row from a street, whether by cutting or by skipping, and whatever reason is given.
+6. Trams never take two turns in a row from a street by cutting it or passing it over, reported or not.
 7. A street is cut or skipped only for a tram that, if it keeps to its time, gets through on its phase's next green.
 8. A negative arrival time gives exactly the signals that 0 would.
 9. After a yellow, drivers see red for at least their phase's `min_red`, whatever the trams want.
@@ -22,7 +22,7 @@
 - The phases of a skipped group may each give way to a different tram. Only those that are called count as skipped.
 - A skipped phase is still waiting, so greens end for it, and a skipped group keeps the rings from going back in theirs.
 - Cuts and skips count nothing for a `min_red`. So a street may be cut, or a group skipped, for a tram whose own phase then has to stay red.
-- A phase that gives way to a tram waits for the `min_red` of the phase that's picked in its place. That isn't a lost turn, unless it's skipped in the end.
+- A phase that gives way to a tram waits for the `min_red` of the phase that's picked in its place, if that one lies ahead. That isn't a lost turn, unless it's skipped in the end.
 - A ring that's waiting for a `min_red` to go back to a phase gives that up if another group is called. The phase then waits for the next visit.
 - Every signal starts red, and the first call is served at once. There's no start-up flash. If several come at that tick, they can be skipped like any others.
 - With nobody else waiting, a green rests where it is. The maximum green counts from when somebody starts to wait for it to end.

@@ -99,7 +99,7 @@ Each phase has a time, `skip_within`, which is 0 if it's left out, and then the 
 - The called phase's last green wasn't cut, and it hasn't been skipped since.
 
 Recall, a failed detector and a waiting walk make no difference.
-- **Inside a group,** a phase that would turn green is skipped if it gives way to a tram that its own ring would reach without crossing the barrier. That includes going back, if no other group is waiting.
+- **Inside a group,** a phase that would turn green is skipped if it gives way to a tram that its own ring would reach without crossing the barrier. That includes going back, if no other group is waiting, with the exception in "A minimum red".
 - **At the barrier,** a group is skipped whole if every called phase in it gives way to a tram in another group. Otherwise none of them is skipped for such a tram. The rings may come straight back to the group that they left, which starts afresh.
 
 The next called phase or group is then judged in the same way, at the same tick. A skipped phase keeps its call, with its first time and any walk, and waits until its ring next comes to it. Its signal has `is_skipped` until it turns green.
@@ -125,6 +125,8 @@ When a group is skipped, a street could get its green back as soon as its red cl
 
 A free ring picks its phase as usual, skips included. If that phase hasn't had its `min_red`, the ring starts nothing and skips nothing, and picks afresh at the next tick. It doesn't pass on to a later phase. The other ring goes on with its own phases, but can't cross the barrier. Groups are entered and skipped, and cuts and holds are judged, with no regard to `min_red`.
 
+There's one exception. If the pick is a phase that the ring is going back to, and it hasn't had its `min_red`, nothing in that ring gives way at that tick. The ring picks its first called phase, and waits if that one hasn't had its own. In a group that has just been entered, every phase lies ahead.
+
 The sample plan sets it to 6 s for east and west, which would otherwise get nine shorter reds in the hour.
 
 **A long `min_red` holds up the whole junction,** so it counts in every phase's limit on waits. Each one that's longer than its phase's red clearance adds the difference and a tick, before any doubling. In the sample that comes to 8.2 s.
@@ -142,7 +144,7 @@ These hold for every plan and every series of ticks. A phase is *called* while i
 - **Nobody who's detected is forgotten.** A vehicle, a button press or a tram within the lead gets its signal or calls its phase. A call stays until it's served, with its first time and any walk.
 - **No call waits longer than `junction_Controller_longest_wait`.** That's about one full turn of every phase, with its `min_red`, and twice that for a phase with a `skip_within` above 0. It's the wait for the green or the walk, so a car at the back of a queue can wait longer.
 - That limit is only proved until the first late tick. Each accepted tick has to come within the plan's `tick` of the one before, and the first within that of the time given to `junction_Controller_new`.
-- **No street is cut or skipped twice in a row.** After a cut or a skip, it's neither cut nor skipped until it has had a green that wasn't cut. Only the cuts and skips that its signal reports count. A street can also miss a turn by giving way to a tram whose phase is waiting for its `min_red`, if another group is called meanwhile. That isn't reported, so a cut or a skip may follow it.
+- **No street is cut or skipped twice in a row.** After a cut or a skip, it's neither cut nor skipped until it has had a green that wasn't cut. Only the cuts and skips that its signal reports count.
 - **A `min_red` that has passed never delays a green.** Inside a group, a free ring with a phase to run only stays red if the phase that it picks hasn't had its `min_red`, and then it skips nothing. Between groups, less is proved: if every light is red and has cleared while somebody waits, then some called phase hasn't had its `min_red`.
 
 **When a green ends**

@@ -235,10 +235,13 @@ export fn Controller.tick(
   }
 
   // **Skips.** A phase is only skipped for a tram that it gives way to. One that gives way inside
-  // its ring doesn't turn green, and a group that gives way isn't entered.
+  // its ring doesn't turn green, and a group that gives way isn't entered. Nothing gives way in a
+  // ring that would have to wait to go back.
   claim if succeeds {
     every index in 0..plan.phases.size {
-      skips.is_skipped_rightly(plan, was, @rings.states, @rings.group, index)
+      spec is_same_visit = not old @rings.is_crossing and @rings.group == old @rings.group
+      spec place = if is_same_visit { old @rings.latest } else { [none, none] }
+      skips.is_skipped_rightly(plan, was, @rings.states, place, @rings.group, index, now)
     }
   }
 

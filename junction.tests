@@ -896,6 +896,22 @@ test "a phase is still skipped for one that the ring goes back to, if that has h
   expect greens(history, left_turn) == "34- vehicle"
 }
 
+test "a ring that can't go back for a tram yet waits for its first phase's own min_red" {
+  // Left is green from 0 to 5 and main from 10 to 15, so their reds last until 23 and 30.
+  plan = with_min_red(with_min_red(four_phases(left: 10s), main_line, 12s), left_turn, 15s)
+  inputs: List<Input> = [
+    :cars(left_turn, 0, 0),
+    :cars(main_line, 0, 0),
+    :cars(left_turn, 11, 11),
+    :waiting_tram(main_line, 16, 33, 22),
+  ]
+  history = run(plan, inputs, 33)
+  expect history[20..23].all(signals => is_all_red(signals))
+  expect greens(history, left_turn) == "0-5 vehicle/gap_out, 23-28 vehicle/gap_out"
+  expect greens(history, main_line) == "10-15 vehicle/gap_out, 33- tram"
+  expect skips(history, left_turn) == ""
+}
+
 test "neither recall nor a failed detector shortens a min_red" {
   var plan = with_min_red(two_streets(), main_street, 1m)
   is_on_recall = each(false, true)

@@ -301,6 +301,10 @@ data Scene {
   overdue: Set<Int>,
 }
 
+fn Scene.may_turn_green(self, index: Int, now: Moment) -> Bool {
+  @watches[index].may_turn_green(@plan.phases[index], now)
+}
+
 // Returns the phases that have a tram to which this one gives way.
 fn Scene.gives_way_to(self, index: Int) -> List<Int> {
   near = @trams.filter(tram => tram.arrives_in <= @plan.tram_lead)
@@ -362,7 +366,7 @@ fn Visit.check_turns(edit self, scene: Scene, free_rings: [Ring], signals: [Sign
 
   for ring in free_rings {
     first = @route(scene, ring).first() else continue
-    if scene.watches[first].may_turn_green(phases[first], now) { @owed_a_turn.add(first) }
+    if scene.may_turn_green(first, now) { @owed_a_turn.add(first) }
   }
 
   @owed_a_turn.retain(index => {
@@ -393,8 +397,12 @@ fn Visit.check_order(edit self, scene: Scene, signals: [Signal], now: Moment) {
   @check_turns(scene, free_rings, signals, now)
   for ring in free_rings {
     var passed = List<Int>()
-    index = @next_in_ring(scene, ring, edit passed) else continue
-    if not scene.watches[index].may_turn_green(scene.plan.phases[index], now) { continue }
+    var index = @next_in_ring(scene, ring, edit passed) else continue
+    if index <= @latest[Int(ring)] and not scene.may_turn_green(index, now) {
+      (index, passed) = (@route(scene, ring)[0], [])
+    }
+
+    if not scene.may_turn_green(index, now) { continue }
 
     skipped.extend(passed)
     started.push(index)

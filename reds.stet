@@ -2,10 +2,10 @@
 // and call none of the code that decides.
 
 import ./bookkeeping { Latest, is_passed, turns_green }
-import ./endings { has_phase_to_run }
+import ./endings { has_phase_to_run, is_other_group_called }
 import ./phase_state { PhaseState }
 import ./plan { Phase, Plan, Ring }
-import ./rules { is_newly_skipped }
+import ./rules { is_green_or_called, is_newly_skipped }
 import ./skips { gives_way_in_ring }
 
 pub spec fn is_owed_red(state: PhaseState, phase: Phase, now: Moment) -> Bool {
@@ -13,6 +13,7 @@ pub spec fn is_owed_red(state: PhaseState, phase: Phase, now: Moment) -> Bool {
 }
 
 // Whether a phase is the first called one that its ring comes to which doesn't give way to a tram.
+// One that has just turned green was called too.
 pub spec fn is_picked(
   plan: Plan,
   before: [PhaseState],
@@ -23,11 +24,11 @@ pub spec fn is_picked(
   require before.size == after.size == plan.phases.size, index < after.size
 
   own = plan.phases[index]
-  after[index].signal.call is not none
+  is_green_or_called(after[index].signal)
     and not gives_way_in_ring(plan, before, after, index)
     and every other, phase in plan.phases {
       if (phase.ring, phase.group) == (own.ring, own.group)
-          and after[other].signal.call is not none
+          and is_green_or_called(after[other].signal)
           and comes_first(latest, own.ring, other, index) {
         gives_way_in_ring(plan, before, after, other)
       }
@@ -39,6 +40,27 @@ spec fn comes_first(latest: Latest, ring: Ring, index: Int, other: Int) -> Bool 
     is_passed(latest, ring, other) and index < other
   } else {
     is_passed(latest, ring, other) or index < other
+  }
+}
+
+// Whether a ring's pick is a phase that it's going back to, and that's still owed red. Nothing in
+// that ring gives way then.
+pub spec fn is_too_soon_to_go_back(
+  plan: Plan,
+  before: [PhaseState],
+  after: [PhaseState],
+  latest: Latest,
+  ring: Ring,
+  group: Int,
+  now: Moment,
+) -> Bool {
+  require before.size == after.size == plan.phases.size
+
+  not is_other_group_called(plan, after, group) and any index, phase in plan.phases {
+    (phase.ring, phase.group) == (ring, group)
+      and is_picked(plan, before, after, latest, index)
+      and is_passed(latest, ring, index)
+      and is_owed_red(after[index], phase, now)
   }
 }
 
@@ -102,10 +124,15 @@ pub spec fn only_waits_for_min_red(
     return true
   }
 
+  is_too_soon = is_too_soon_to_go_back(plan, before, after, latest, ring, group, now)
   any index, phase in plan.phases {
     (phase.ring, phase.group) == (ring, group)
-      and is_picked(plan, before, after, latest, index)
       and is_owed_red(after[index], phase, now)
+      and if is_too_soon {
+        is_first_called(plan, after, latest, index)
+      } else {
+        is_picked(plan, before, after, latest, index)
+      }
   }
 }
 

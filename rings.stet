@@ -233,9 +233,20 @@ fn Rings.start_next(edit self, ring: Ring) {
   @latest[Int(ring)] = index
 }
 
+// Nothing gives way while the ring would have to wait to go back. It gives that up if another group
+// is called, and a phase that had given way would then have lost its turn without being skipped.
+fn Rings.phase_to_start(self, ring: Ring) -> Size? {
+  pick = try @first_not_giving_way(ring)
+  if pick >= @first_ahead(ring) or @states[pick].has_had_min_red(@plan.phases[pick], @now) {
+    pick
+  } else {
+    @next_phase(ring)
+  }
+}
+
 // Returns the first called phase that the ring comes to which doesn't give way to a tram. A tram's
 // own phase never does, so skipping can't take the ring over the barrier.
-fn Rings.phase_to_start(self, ring: Ring) -> Size? {
+fn Rings.first_not_giving_way(self, ring: Ring) -> Size? {
   claim if result is some(first) {
     first < @states.size and @is_called_in(ring, first) and not @gives_way_in_ring(first)
   }

@@ -1,9 +1,11 @@
 // The terms for the claims about when a phase is skipped. They compare the phases before and after
 // a tick, and call none of the code that decides.
 
+import ./bookkeeping { Latest }
 import ./endings { is_other_group_called }
 import ./phase_state { PhaseState }
 import ./plan { Plan }
+import ./reds { is_too_soon_to_go_back }
 import ./rules { is_green_or_called, is_newly_skipped }
 
 // Whether a phase gives way to the nearest tram that's waiting on another and isn't overdue.
@@ -57,25 +59,27 @@ pub spec fn gives_way_at_barrier(
 }
 
 // In the group that's running, a phase is only skipped if it gives way inside its ring, and then it
-// never turns green. Any other is only skipped with its whole group, for another group's tram.
+// only turns green if it's too soon for the ring to go back. Any other is only skipped with its
+// whole group, for another group's tram. `place` is where the rings were when they picked.
 pub spec fn is_skipped_rightly(
   plan: Plan,
   before: [PhaseState],
   after: [PhaseState],
+  place: Latest,
   running_group: Int,
   index: Size,
+  now: Moment,
 ) -> Bool {
   require before.size == after.size == plan.phases.size, index < after.size
 
   (was, signal) = (before[index].signal, after[index].signal)
-  if was.light is not :green and signal.light is :green {
-    return not gives_way_in_ring(plan, before, after, index)
-  }
+  ring = plan.phases[index].ring
+  has_to_give_way = gives_way_in_ring(plan, before, after, index)
+    and not is_too_soon_to_go_back(plan, before, after, place, ring, running_group, now)
 
+  if was.light is not :green and signal.light is :green { return not has_to_give_way }
   if not is_newly_skipped(was, signal) { return true }
-  if plan.phases[index].group == running_group {
-    return gives_way_in_ring(plan, before, after, index)
-  }
+  if plan.phases[index].group == running_group { return has_to_give_way }
 
   gives_way_at_barrier(plan, before, after, index) and every other, phase in plan.phases {
     if phase.group == plan.phases[index].group and is_green_or_called(after[other].signal) {

@@ -82,9 +82,15 @@ proof fn priority_stays_shared(sensed: Rings, started: Rings, after: Rings) {
 }
 
 spec fn Rings.skips_rightly(self, before: Rings) -> Bool {
+  place = if not before.is_crossing and @group == before.group {
+    before.latest
+  } else {
+    [none, none]
+  }
+
   @states.size == before.states.size == @plan.phases.size
     and every index in 0..@states.size {
-      skips.is_skipped_rightly(@plan, before.states, @states, @group, index)
+      skips.is_skipped_rightly(@plan, before.states, @states, place, @group, index, @now)
     }
     and (@group == before.group or skips.must_be_entered(@plan, before.states, @states, @group))
 }
