@@ -701,6 +701,36 @@ test "a street that was cut isn't skipped on its next turn" {
   expect skips(history, side_road) == ""
 }
 
+// In the next tests, side is busy all along. It's cut at 5, and is green again from 20.
+fn after_a_cut(trams: [Input], seconds: Int) -> List<List<Signal>> {
+  run(four_phases(), [:cars(side_road, 0, seconds), :tram(main_line, 1, 11)] + trams, seconds)
+}
+
+test "a green that follows a cut can be cut once it has lasted its maximum, and not before" {
+  (reported, end) = each((21, 50), (49, 50), (50, 50), (51, 51))
+  history = after_a_cut([:waiting_tram(main_line, reported, 60, 55)], 52)
+  expect greens(history, side_road) == "0-5 vehicle/cut_for_tram, 20-{end} vehicle/cut_for_tram"
+}
+
+test "a cut that ends a full turn protects the next turn too" {
+  history = after_a_cut([:tram(main_line, 200, 210), :waiting_tram(main_line, 220, 251, 230)], 251)
+  expect greens(history, side_road)
+    == "0-5 vehicle/cut_for_tram, 20-200 vehicle/cut_for_tram, 216-246 vehicle/cut_for_tram"
+  expect greens(history, main_line) == "10-15 tram/gap_out, 205-211 tram/gap_out, 251- tram"
+}
+
+test "a green that follows a skip can be cut once it has lasted its maximum" {
+  inputs: List<Input> = [
+    :cars(main_line, 0, 0),
+    :cars(side_road, 1, 200),
+    :tram(main_line, 6, 18),
+    :tram(main_line, 200, 210),
+  ]
+  history = run(four_phases(side: 10s), inputs, 200)
+  expect skips(history, side_road) == "10-23"
+  expect greens(history, side_road) == "24-200 vehicle/cut_for_tram"
+}
+
 test "two groups and a phase can all be skipped at one tick" {
   var plan = four_phases(left: 10s, side: 10s, cross: 10s)
   plan.phases[cross_road].group = 3

@@ -133,6 +133,16 @@ for option in '' --no-priority; do
     diff - "$work/said"
 done
 
+# A road that rests in green is cut for one tram after another.
+cat > "$work/plan" <<END
+phase road 1 1  10 60 2.5 4 2 30
+phase rail 1 2  5  20 0   3 2 15
+road recall cars 1700
+rail trams 6 tram_extension 10
+END
+dist/bench "$work/plan" > "$work/out" 2> "$work/said"
+expect_priority 'road 0 0 0 11 0' 'rail 12 0 [0-9][0-9]* 0 0'
+
 # A dead detector on one of the sample plan's left turns is noticed.
 run_with 'west-left dead 60 3600'
 expect_line 'west-left: the detector is silent'
