@@ -13,6 +13,12 @@ spec fn may_end(phase: Phase, before: PhaseState, after: PhaseState, now: Moment
     and after.signal.walk is :dont_walk
 }
 
+// Whether a cut would leave the street two turns running without a full one. A green that has
+// lasted its maximum is a full turn.
+spec fn is_owed_a_turn(phase: Phase, before: PhaseState, now: Moment) -> Bool {
+  before.lost_last_turn and now - before.signal.light_since < phase.max_green
+}
+
 // Whether this is a true reason, at this tick, to say that the street has had all that it's owed.
 spec fn is_served(
   reason: Reason,
@@ -148,7 +154,7 @@ pub spec fn is_ready_to_end(
   if not may_end(phase, was, state, now) { return false }
   if has_had_its_share(phase, was, state, now) { return true }
 
-  not was.lost_last_turn and any waiting in 0..after.size {
+  not is_owed_a_turn(phase, was, now) and any waiting in 0..after.size {
     before[waiting].signal.light is not :green
       and cut_would_help(plan, after, latest, green, waiting)
   }

@@ -642,6 +642,35 @@ test "a street is only cut or skipped for a tram that gets through on its next g
   }
 }
 
+// Each tram comes long after the last. The lead gives the road time to clear, and isn't so long
+// that the tram's green could come and go before it arrives.
+test "no tram stops for a busy road that has had a full turn since the last one" (seed: u32) {
+  var rng = random.new(seed)
+  (road, rail) = (0, 1)
+  var phases: List<Phase> = [road, rail].map(group => Phase {
+    ..random_phase(edit rng, 0),
+    group,
+    is_on_recall: false,
+    silent_after: none,
+  })
+
+  spare = seconds(edit rng, 1, 6)
+  phases[rail].tram_extension += spare
+  tram_lead = phases[road].yellow + phases[road].red_clearance + spare
+  plan = Plan { phases, conflicts: [], tick: 1s, tram_lead, stuck_after: 1h }
+  readings = [road, rail].map(phase => Reading { is_occupied: phase == road, is_pressed: false })
+  var now = Moment.epoch(), controller = Controller.new(plan, now)
+  for id in 0..6 {
+    tram = Timetabled { id, phase: rail, arrives_at: now + seconds(edit rng, 60, 120) }
+    while now < tram.arrives_at {
+      _ = controller.tick(now, readings, [tram.report(now)])
+      now += 1s
+    }
+
+    expect controller.tick(now, readings, [tram.report(now)])[rail].light is :green
+  }
+}
+
 const longest = 1us * (1 << 60)
 
 test "a negative arrival time gives exactly the signals that 0 would" (seed: u32) {
