@@ -6,7 +6,7 @@
 3. Every green lasts its minimum, and is followed by a full yellow and a full red clearance.
 4. A green is held for a tram only if that tram can reach it before the hold runs out, and is never kept on for it in any other way. A tram that can reach it, and isn't overdue, gets its hold, and keeps it unless it falls behind.
 5. Once I've been detected or have pressed the button, I'm not forgotten, and I get my turn within a time that's known from the plan, whatever the trams and the detectors do. That holds even if I'm skipped, or a ring waits for a `min_red`.
-6. Trams never take two turns in a row from a street by cutting it or passing it over, reported or not.
+6. Trams never take two turns in a row from a street by cutting it or passing it over, reported or not. A green that has lasted its maximum is a full turn.
 7. A street is cut or skipped only for a tram that, if it keeps to its time, gets through on its phase's next green.
 8. A negative arrival time gives exactly the signals that 0 would.
 9. After a yellow, drivers see red for at least their phase's `min_red`, whatever the trams want.

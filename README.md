@@ -84,7 +84,7 @@ Build it as above, with your file in place of `hosts/c/*.c`. It prints `side is 
 - **Holding a green.** When a green would end, it's held if a tram will arrive within the phase's `tram_extension`. A string of trams shares that one extension, and only time that the green is held uses it up.
 - **An early green.** A tram within `tram_lead` calls its phase. It cuts a green in its way down to its minimum, but only once its own green could last until it arrives. So it has to arrive in strictly less than the sum of that green's yellow and red clearance, and its own phase's minimum green and `tram_extension`. Each green is judged by its own yellow and red clearance, and nothing is counted for phases that run in between. A tram never cuts a walk, a crossing or a clearance.
 - **Skipping.** A called phase with a `skip_within` may give way to a tram, as the next section says.
-- **Never twice in a row.** A street that was cut or skipped can be neither cut nor skipped on its next turn.
+- **Never twice in a row.** A street that was cut or skipped can't be skipped on its next turn, and that green can't be cut until it has lasted its maximum, counted from when it turned green. A cut after that protects the next turn in the same way.
 - **A proper red.** A phase doesn't turn green again until its `min_red` has passed, as "A minimum red" says.
 - **Competing trams.** The one that has the green keeps it by a hold, if it can arrive within the extension, since it would otherwise lose a whole cycle. The rest are served in ring order.
 - **Failed detectors.** A phase whose detector has been on for `stuck_after`, or off for `silent_after`, runs in every cycle with its `fallback_green`. A stuck button gets a walk in every cycle. A tram that's running `stuck_after` late is *overdue*, and keeps its turn and loses its priority. Each is reported in the phase's signal.
@@ -144,14 +144,14 @@ These hold for every plan and every series of ticks. A phase is *called* while i
 - **Nobody who's detected is forgotten.** A vehicle, a button press or a tram within the lead gets its signal or calls its phase. A call stays until it's served, with its first time and any walk.
 - **No call waits longer than `junction_Controller_longest_wait`.** That's about one full turn of every phase, with its `min_red`, and twice that for a phase with a `skip_within` above 0. It's the wait for the green or the walk, so a car at the back of a queue can wait longer.
 - That limit is only proved until the first late tick. Each accepted tick has to come within the plan's `tick` of the one before, and the first within that of the time given to `junction_Controller_new`.
-- **No street is cut or skipped twice in a row.** After a cut or a skip, it's neither cut nor skipped until it has had a green that wasn't cut. Only the cuts and skips that its signal reports count.
+- **No street loses two turns in a row.** After a cut or a skip, it's neither cut nor skipped until it has had a green that wasn't cut, or that has lasted its maximum. Only the cuts and skips that its signal reports count.
 - **A `min_red` that has passed never delays a green.** Inside a group, a free ring with a phase to run only stays red if the phase that it picks hasn't had its `min_red`, and then it skips nothing. Between groups, less is proved: if every light is red and has cleared while somebody waits, then some called phase hasn't had its `min_red`.
 
 **When a green ends**
 - A green only ends for a called phase that can't go until it does.
 - **A green isn't kept on for a tram that can't reach it.** Once somebody is waiting and it has had its minimum and its crossing time, it ends at a gap, its maximum or its fallback. Only two things keep it on. One is a hold, for a tram on that phase that says it will arrive before the hold runs out. The other is waiting at the barrier, while the other ring has a phase to run, a green that isn't ready to end, or a hold.
 - **A green stays on for a tram that can reach it,** unless the tram is overdue. That's one that says it will arrive before the rest of the extension runs out, or before the green has lasted for its minimum plus its extension. A tram that was held for keeps its green unless it falls behind. A green's holds share one extension, and waiting at the barrier uses none of it.
-- **A tram that's near enough gets its cut,** unless it's overdue. "An early green" says how near. A green in its way ends once it has had its minimum and its crossing time, unless that street was cut or skipped last time. A hold or the barrier can still keep it on, as above. If the tram has only just lost its own green, this holds from the next tick.
+- **A tram that's near enough gets its cut,** unless it's overdue. "An early green" says how near. A green in its way ends once it has had its minimum and its crossing time, unless that street was cut or skipped last time and this green hasn't yet lasted its maximum. A hold or the barrier can still keep it on, as above. If the tram has only just lost its own green, this holds from the next tick.
 - **The reason given for a yellow is true,** at that tick or at the tick when a hold put the yellow off. A green that ends before a gap, its maximum or its fallback is reported as cut. That only happens for a tram that it was keeping waiting, and that was near enough.
 
 **Skips, detectors and inputs**

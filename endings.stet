@@ -111,7 +111,7 @@ pub spec fn is_true_reason(
   if reason is not :cut_for_tram { return is_served(reason, phase, was, state, now) }
 
   not has_had_its_share(phase, was, state, now)
-    and not was.lost_last_turn
+    and not is_owed_a_turn(phase, was, now)
     and any waiting in 0..after.size { cut_would_help(plan, after, latest, green, waiting) }
 }
 

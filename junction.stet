@@ -280,8 +280,10 @@ export fn Controller.tick(
       and bookkeeping.follows_rings(plan, was, @rings.states, old @rings.latest, @rings.latest)
   }
 
-  // **Fair shares.** A green falls due only once, and no phase is cut or skipped twice in a row.
-  claim every index, state in @rings.states { state.shares_out_priority(was[index]) }
+  // **Fair shares.** A green falls due only once, and no phase loses two turns in a row.
+  claim every index, state in @rings.states {
+    state.shares_out_priority(was[index], plan.phases[index])
+  }
 
   // `longest_wait` has the limit on waits, which holds for as long as this does.
   claim if succeeds {

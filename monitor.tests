@@ -146,7 +146,8 @@ fn Watch.check_lamps(edit self, phase: Phase, signal: Signal, now: Moment) {
 
   if light is :green and signal.light is not :green {
     expect signal.light is :yellow and now - @green_began >= phase.min_green
-    expect not (@lost_turn and signal.light_reason is :cut_for_tram)
+    is_full_turn = now - @green_began >= phase.max_green
+    expect is_full_turn or not (@lost_turn and signal.light_reason is :cut_for_tram)
     (@yellow_began, @lost_turn) = (now, signal.light_reason is :cut_for_tram)
   }
 

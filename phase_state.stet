@@ -182,7 +182,9 @@ pub fn PhaseState.reason_to_end(self, phase: Phase, is_in_trams_way: Bool, now: 
   if now - opposed_since >= phase.max_green { return :max_out }
 
   // A street that only ever got its minimum would fill up, so it never loses two turns in a row.
-  if is_in_trams_way and not @lost_last_turn { return :cut_for_tram }
+  // A green that has lasted its maximum is a full turn.
+  is_owed_a_turn = @lost_last_turn and now - @signal.light_since < phase.max_green
+  if is_in_trams_way and not is_owed_a_turn { return :cut_for_tram }
   none
 }
 

@@ -38,7 +38,7 @@ spec fn PhaseState.may_have_ended(self, ended: Moment, phase: Phase, now: Moment
 }
 
 spec fn PhaseState.may_be_due(self, due: Reason, phase: Phase, now: Moment) -> Bool {
-  not (@lost_last_turn and due is :cut_for_tram)
+  not (@lost_last_turn and due is :cut_for_tram and now - @signal.light_since < phase.max_green)
     and @opposed_since is not none
     and @signal.walk is :dont_walk
     and now - @signal.light_since >= phase.min_green
@@ -57,11 +57,12 @@ spec fn PhaseState.may_be_skipped(self, phase: Phase) -> Bool {
 }
 
 // A green falls due once. Each cut and each skip is noted, and neither follows one of the two until
-// a green has ended uncut.
-pub spec fn PhaseState.shares_out_priority(self, before: PhaseState) -> Bool {
+// a green has ended uncut or has lasted its maximum.
+pub spec fn PhaseState.shares_out_priority(self, before: PhaseState, phase: Phase) -> Bool {
   if before.signal.light is :green and @signal.light is not :green {
+    is_full_turn = @signal.light_since - before.signal.light_since >= phase.max_green
     @lost_last_turn == (@signal.light_reason is :cut_for_tram)
-      and not (@lost_last_turn and before.lost_last_turn)
+      and (is_full_turn or not (@lost_last_turn and before.lost_last_turn))
   } else if is_newly_skipped(before.signal, @signal) {
     @lost_last_turn and not before.lost_last_turn
   } else {
@@ -87,7 +88,7 @@ pub spec fn PhaseState.is_sensed_from(self, before: PhaseState, phase: Phase, no
     and walk_is_in_order(phase, before.signal, @signal, now)
     and call_is_kept(before.signal, @signal, now)
     and (@signal.call is not none or before.signal.call is none)
-    and @shares_out_priority(before)
+    and @shares_out_priority(before, phase)
     and @signal.is_skipped == before.signal.is_skipped
     and (@signal.light is :green) == (before.signal.light is :green)
     and (@due, @opposed_since) == (before.due, before.opposed_since)
@@ -117,7 +118,7 @@ pub spec fn PhaseState.is_decided_from(
       // For all that this says, it may have been skipped first. proofs/skips.stet rules that out.
       @signal.call is none
     } else {
-      @shares_out_priority(before)
+      @shares_out_priority(before, phase)
     }
     and (@signal.light != before.signal.light or @signal.light_reason == before.signal.light_reason)
     and (@signal.call is none or @signal.call == before.signal.call or @signal.light is :yellow)
@@ -152,7 +153,7 @@ pub spec fn PhaseState.follows(self, before: PhaseState, phase: Phase, now: Mome
     and walk_is_in_order(phase, before.signal, @signal, now)
     and call_is_kept(before.signal, @signal, now)
     and skip_is_kept(before.signal, @signal)
-    and @shares_out_priority(before)
+    and @shares_out_priority(before, phase)
     and dates_yellow(before, self, now)
     and not (turns_green(before, self) and is_owed_red(self, phase, now))
 }

@@ -51,8 +51,9 @@ spec fn Rings.has_skipped_phases(self, ring: Ring, before: Rings) -> Bool {
 }
 
 spec fn Rings.shares_out_priority(self, before: Rings) -> Bool {
-  @states.size == before.states.size
-    and every index, state in @states { state.shares_out_priority(before.states[index]) }
+  @states.size == before.states.size == @plan.phases.size and every index, state in @states {
+    state.shares_out_priority(before.states[index], @plan.phases[index])
+  }
 }
 
 proof fn starting_shares_out_priority(
