@@ -147,6 +147,28 @@ expect_priority 'road 0 0 0 11 0' 'rail 12 0 [0-9][0-9]* 0 0'
 run_with 'west-left dead 60 3600'
 expect_line 'west-left: the detector is silent'
 
+# A second spell is tried as well as the sample's own.
+run_with 'south stuck 2000 2600'
+said=$(awk '/ south: the detector is / { printf "%s %s, ", $1, $NF }' "$work/out")
+[ "$said" = '14:59.8 on, 25:00.0 again, 38:20.0 on, 43:20.0 again, ' ] || { echo "South's detector gave: $said"; exit 1; }
+
+# A detector can't be stuck and dead at once, but one spell may start as the other ends.
+expect_refusal 'south dead 600 1500' 2 'a stuck spell and a dead one overlap on south'
+expect_line "^$work/plan:66: "
+for spell in 'dead 1500 1600' 'dead 700 700' 'stuck 3600 5000'; do
+  run_with "south $spell" 2> "$work/said"
+  diff /dev/null "$work/said"
+done
+
+# A spell that no tick would see gets a warning, and the run is the same.
+expect_untried() {
+  run_with "south stuck $1" 2> "$work/said"
+  dist/bench plans/rush-hour.plan | cmp - "$work/out"
+  echo "Warning: the stuck spell on south at line 66 is never tried, since it $2." | diff - "$work/said"
+}
+expect_untried '4000 5000' "starts after the run's last tick"
+expect_untried '100.01 100.1' 'falls between two ticks'
+
 # A spell that ends as it starts is empty.
 run_with 'south stuck 600 600'
 if grep 'south: the detector is stuck on' "$work/out"; then exit 1; fi
