@@ -248,6 +248,16 @@ for fault in 'stuck' 'cars 36000 dead'; do
   done
 done
 
+# Whatever spells a detector has, it's stuck or dead at just the ticks that they cover, and each one
+# that covers none is reported. The side street is always red, and is either empty or jammed.
+for seed in $(seq 400); do
+  awk -v seed="$seed" -v plan="$work/plan" -f test/spells.awk | sort > "$work/expected"
+  code=0
+  "$work/bench" "$work/plan" > "$work/out" 2> "$work/said" || code=$?
+  { echo "exit $code"; cat "$work/said"; sed -En 's/^ *(0:[0-9.]+) .* side: the detector is (stuck on|silent)$/\1 \2/p' "$work/out"; } |
+    sort | diff "$work/expected" - || { cat "$work/plan"; exit 1; }
+done
+
 # The same traffic arrives with priority and without, so their waits can be compared.
 counts() { "$work/bench" "$@" plans/rush-hour.plan | grep -E "$waits" | awk '{ print $1, $2, $3 }'; }
 counts > "$work/counts"
