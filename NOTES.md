@@ -11,6 +11,7 @@
 8. A negative arrival time gives exactly the signals that 0 would.
 9. After a yellow, drivers see red for at least their phase's `min_red`, whatever the trams want.
 10. A `min_red` that has already passed never delays a green.
+11. Every detector failure in a plan file is tried, or I'm told why not.
 
 ## Other rules
 - The plan's list of conflicts is taken on trust, since the library has no map of the junction. Two movements that the engineer forgot to list may be green together.
@@ -45,4 +46,5 @@
 - On the bench, a tick is 0.1 s, arrivals are random, a queue moves one car every 2 s and leaves the detector off for a tick behind each, nobody enters on a yellow, and trams have their own track and are seen 40 s ahead. Those still waiting at the end count in the waits.
 - In the bench's `Priority` table, a tram that's still waiting at the end has stopped, a cut counts when its yellow starts, and a green that only stays on beside a held one isn't held.
 - In a plan file, a negative `skip_within` or `min_red` is rejected at its line, like any other negative time.
-- In a plan file, a phase's name can't begin with `walk:`. A setting that's given twice keeps its last value, so a detector has one `stuck` spell and one `dead` spell. Each is a start and an end. One that ends before it starts is rejected, and one that ends as it starts is empty.
+- In a plan file, a phase's name can't begin with `walk:`. Times are rounded to a microsecond. A setting that's given twice keeps its last value, except that each `stuck` or `dead` adds a spell.
+- A spell that ends before it starts is rejected. One that ends as it starts is empty, so it clashes with nothing and gets no warning. Warnings about spells come once the plan is accepted, by phase and then by start.

@@ -29,6 +29,8 @@ The last table counts a phase's trams, those of them that had to wait at all, it
 
 To try your own plan, edit a copy of [plans/rush-hour.plan](plans/rush-hour.plan), which uses every setting. The bench exits with 1 if the library refuses the plan, and with 2 if the file can't be read. It warns on standard error of each phase that has neither `recall` nor `silent_after`, since a dead detector there would never be noticed.
 
+A detector may have any number of `stuck` and `dead` spells, each of which includes its start and not its end. Those of one kind may overlap, but a `stuck` and a `dead` one that share any time are rejected, at the line that gives the second. A spell that no tick would see, because it starts after the last tick or falls between two, gets a warning on standard error.
+
 ## Call the library
 Make a controller from a plan. Then on every tick, pass it the time, a reading for each phase, and the trams that are approaching. It returns a signal for each phase, with when and why each lamp last changed. Times are in microseconds, and a phase is named by its index in the plan. A tram with a negative arrival time is at the stop line, so you can pass its expected time minus the time now. dist/c/junction.h has all the types.
 ```c

@@ -52,8 +52,13 @@ while read -r name; do
 done < "$work/names"
 
 # Runs the sample plan with these lines added, and checks the lamps and the waits that it prints.
-run_with() {
-  printf '%s\n' "$@" | cat plans/rush-hour.plan - > "$work/plan"
+run_with() { run_edited '' "$@"; }
+
+# The same, but the first argument is a sed script that edits the sample plan.
+run_edited() {
+  sed "$1" plans/rush-hour.plan > "$work/plan"
+  shift
+  printf '%s\n' "$@" >> "$work/plan"
   dist/bench "$work/plan" > "$work/out"
   awk '
     function going(phase) { return substr($0, 9 + 3 * phase, 2) != ". " }
@@ -170,11 +175,11 @@ expect_untried '4000 5000' "starts after the run's last tick"
 expect_untried '100.01 100.1' 'falls between two ticks'
 
 # A spell that ends as it starts is empty.
-run_with 'south stuck 600 600'
+run_edited '/^south  *stuck /d' 'south stuck 600 600'
 if grep 'south: the detector is stuck on' "$work/out"; then exit 1; fi
 
 # With a tram every five seconds each way, the side street's queue doesn't build up.
-run_with 'east trams 720' 'west trams 720' 'north dead 0 0' 'run_for 14400'
+run_edited '/^north  *dead /d' 'east trams 720' 'west trams 720' 'run_for 14400'
 longest=$(awk '$1 == "cars" && $2 == "north" { print $5 }' "$work/out")
 expect_true "$longest < 240" 'the side street keeps moving'
 expect_true "$(short_reds) == 0" 'no tram shortens a min_red'

@@ -29,6 +29,20 @@ static void warn_of_unwatched_detectors(const junction_Plan *plan) {
   }
 }
 
+static void warn_of_untried_spells(const Scenario *scenario) {
+  for (size_t i = 0; i < scenario->plan.phases.size; i++) {
+    const Traffic *traffic = &scenario->traffic[i];
+    for (size_t j = 0; j < traffic->spell_count; j++) {
+      const Spell *spell = &traffic->spells[j];
+      junction_Moment first_tick = (spell->from + TICK - 1) / TICK * TICK;
+      if (first_tick <= scenario->length && first_tick < spell->until) continue;
+      fprintf(stderr, "Warning: the %s spell on %s at line %ld is never tried, since it %s.\n",
+              spell->failure == STUCK ? "stuck" : "dead", scenario->plan.phases.data[i].name.data, spell->line,
+              first_tick > scenario->length ? "starts after the run's last tick" : "falls between two ticks");
+    }
+  }
+}
+
 typedef struct {
   Scenario scenario;
   bool has_priority;
@@ -115,6 +129,7 @@ int main(int argc, char **argv) {
   const junction_Plan *plan = &bench.scenario.plan;
   bench.controller = start_controller(plan);
   warn_of_unwatched_detectors(plan);
+  warn_of_untried_spells(&bench.scenario);
   bench.streets = zeroed(plan->phases.size, sizeof(Street));
   bench.readings = zeroed(plan->phases.size, sizeof(junction_Reading));
   bench.lamps = zeroed(plan->phases.size, sizeof(junction_Signal));

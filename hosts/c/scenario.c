@@ -51,12 +51,26 @@ static double read_rate(Line line) {
   return per_hour;
 }
 
-static Spell read_spell(Line line) {
-  Spell spell;
+static void read_spell(Line line, Failure failure, const char *name, Traffic *traffic) {
+  Spell spell = {.failure = failure, .line = line.number};
   spell.from = read_seconds(line);
   spell.until = read_seconds(line);
   if (spell.until < spell.from) reject(line, "a spell can't end before it starts", "");
-  return spell;
+  if (spell.until == spell.from) return;
+
+  for (size_t i = 0; i < traffic->spell_count; i++) {
+    const Spell *other = &traffic->spells[i];
+    if (other->failure != failure && other->from < spell.until && spell.from < other->until) {
+      reject(line, "a stuck spell and a dead one overlap on ", name);
+    }
+  }
+  traffic->spells = resize(traffic->spells, traffic->spell_count + 1, sizeof spell);
+  traffic->spells[traffic->spell_count++] = spell;
+}
+
+static int compare_starts(const void *first, const void *second) {
+  const Spell *a = first, *b = second;
+  return (a->from > b->from) - (a->from < b->from);
 }
 
 static int64_t find_phase(const junction_Plan *plan, const char *name) {
@@ -127,8 +141,8 @@ static void read_settings(Line line, junction_Phase *phase, Traffic *traffic) {
     else if (!strcmp(word, "cars")) traffic->per_hour[CARS] = read_rate(line);
     else if (!strcmp(word, "people")) traffic->per_hour[PEOPLE] = read_rate(line);
     else if (!strcmp(word, "trams")) traffic->per_hour[TRAMS] = read_rate(line);
-    else if (!strcmp(word, "stuck")) traffic->stuck = read_spell(line);
-    else if (!strcmp(word, "dead")) traffic->dead = read_spell(line);
+    else if (!strcmp(word, "stuck")) read_spell(line, STUCK, phase->name.data, traffic);
+    else if (!strcmp(word, "dead")) read_spell(line, DEAD, phase->name.data, traffic);
     else if (!strcmp(word, "crosswalk")) {
       phase->crosswalk.is_some = true;
       phase->crosswalk.value.walk = read_seconds(line);
@@ -176,12 +190,19 @@ Scenario read_scenario(const char *path) {
 
   free(text);
   fclose(file);
+  for (size_t i = 0; i < scenario.plan.phases.size; i++) {
+    Traffic *traffic = &scenario.traffic[i];
+    if (traffic->spells) qsort(traffic->spells, traffic->spell_count, sizeof(Spell), compare_starts);
+  }
   return scenario;
 }
 
 void free_scenario(Scenario *scenario) {
   junction_Plan *plan = &scenario->plan;
-  for (size_t i = 0; i < plan->phases.size; i++) free((char *)plan->phases.data[i].name.data);
+  for (size_t i = 0; i < plan->phases.size; i++) {
+    free((char *)plan->phases.data[i].name.data);
+    free(scenario->traffic[i].spells);
+  }
   free(plan->phases.data);
   free(plan->conflicts.data);
   free(scenario->traffic);

@@ -9,11 +9,15 @@
 #define TICK (SECOND / 10)
 
 typedef enum { CARS, PEOPLE, TRAMS, KIND_COUNT } Kind;
-typedef struct { junction_Moment from, until; } Spell;
+
+// A time when a vehicle detector is always on, or always off. It includes its start and not its end.
+typedef enum { STUCK, DEAD } Failure;
+typedef struct { Failure failure; junction_Moment from, until; long line; } Spell;
 
 typedef struct {
   double per_hour[KIND_COUNT];
-  Spell stuck, dead;  // When the vehicle detector is always on, and when it's always off.
+  Spell *spells;  // In order of their starts. None is empty, and only those of one kind overlap.
+  size_t spell_count;
 } Traffic;
 
 typedef struct {

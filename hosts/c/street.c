@@ -39,15 +39,23 @@ void add_arrivals(Street *street, const Traffic *traffic, uint64_t *seed, juncti
   }
 }
 
-static bool is_during(Spell spell, junction_Moment now) { return spell.from <= now && now < spell.until; }
+// Returns a spell that the detector is in, or NULL. The time never goes back from one call to the next.
+static const Spell *current_spell(Street *street, const Traffic *traffic, junction_Moment now) {
+  for (; street->next_spell < traffic->spell_count; street->next_spell++) {
+    const Spell *spell = &traffic->spells[street->next_spell];
+    if (now < spell->until) return spell->from <= now ? spell : NULL;
+  }
+  return NULL;
+}
 
-junction_Reading read_detectors(const Street *street, const Traffic *traffic, bool has_priority, junction_Moment now) {
+junction_Reading read_detectors(Street *street, const Traffic *traffic, bool has_priority, junction_Moment now) {
   // A working detector sees a short gap behind each car, even in a queue.
   bool is_in_gap = street->queues[CARS].first > 0 && now <= street->last_car_left + TICK;
   bool has_car = is_waiting(&street->queues[CARS], now) && !is_in_gap;
   bool has_tram = !has_priority && is_waiting(&street->queues[TRAMS], now);
+  const Spell *spell = current_spell(street, traffic, now);
   return (junction_Reading){
-    .is_occupied = is_during(traffic->stuck, now) || ((has_car || has_tram) && !is_during(traffic->dead, now)),
+    .is_occupied = spell ? spell->failure == STUCK : has_car || has_tram,
     .is_pressed = is_waiting(&street->queues[PEOPLE], now),
   };
 }

@@ -17,13 +17,14 @@ typedef struct {
 typedef struct {
   Queue queues[KIND_COUNT];
   junction_Moment last_car_left;
+  size_t next_spell;  // The detector's spells before this one are over.
 } Street;
 
 // The same seed gives the same arrivals, whatever the signals do.
 void add_arrivals(Street *street, const Traffic *traffic, uint64_t *seed, junction_Moment now);
 
 // Without priority, a tram is only seen at the stop line, by the cars' detector.
-junction_Reading read_detectors(const Street *street, const Traffic *traffic, bool has_priority, junction_Moment now);
+junction_Reading read_detectors(Street *street, const Traffic *traffic, bool has_priority, junction_Moment now);
 
 void move_traffic(Street *street, const junction_Signal *signal, junction_Moment now);
 
