@@ -362,6 +362,30 @@ test "what's left of an extension is kept while the other ring runs one more pha
   expect greens(history, west) == "0-25 tram/gap_out"
 }
 
+// Side and cross would end at a gap at 5, and side is held until 13. Returns what their yellows
+// say.
+fn yellows_after_a_hold(later_cars: [Input]) -> List<Str> {
+  inputs: List<Input> = [
+    :cars(side_road, 0, 0),
+    :cars(cross_road, 0, 0),
+    :cars(main_line, 1, 1),
+    :tram(side_road, 0, 12),
+  ]
+  history = run(four_phases(), inputs + later_cars, 13)
+  signals = [side_road, cross_road].map(phase => history[13][phase])
+  expect signals.all(signal => signal.light is :yellow and signal.light_since == at(13))
+  signals.map(signal => describe(signal.light_reason))
+}
+
+test "a yellow after a hold only says that there's no more traffic if that's still so" {
+  (gap, hold) = ("no more traffic", "the hold for a tram is over")
+  expect yellows_after_a_hold([]) == [gap, gap]
+  expect yellows_after_a_hold([:cars(side_road, 8, 13)]) == [hold, gap]
+  expect yellows_after_a_hold([:cars(cross_road, 8, 13)]) == [gap, hold]
+  expect yellows_after_a_hold([:cars(side_road, 11, 11)]) == [gap, gap]
+  expect yellows_after_a_hold([:cars(side_road, 12, 12)]) == [hold, gap]
+}
+
 test "a tram cuts other greens short, but not below their minimum, and skips nobody" {
   history = run(crossroads(), [:cars(north, 0, 30), :cars(turn, 1, 30), :tram(east, 1, 16)], 30)
   expect greens(history, north) == "0-5 vehicle/cut_for_tram, 30- vehicle"
