@@ -217,6 +217,15 @@ export fn Controller.tick(
     }
   }
 
+  // "No more traffic" is true at the tick when its yellow starts, even after a hold.
+  claim if succeeds {
+    every index, state in @rings.states {
+      if before[index].light is :green and state.signal.light is :yellow {
+        state.signal.light_reason is not :gap_out or not state.has_traffic
+      }
+    }
+  }
+
   // **Greens rest.** One only ends for somebody who can't go until it does.
   claim if succeeds {
     every index, signal in result {

@@ -233,7 +233,8 @@ fn Watch.check_waits(
   if signal.walk is :walk { @walker_since = none }
 }
 
-// A call's reason was true when it was placed, and a green's is its call's, or a tram.
+// A call's reason was true when it was placed, and a green's is its call's, or a tram. What a
+// yellow says of the traffic is true as it starts.
 fn Watch.check_reasons(
   edit self,
   phase: Phase,
@@ -242,11 +243,12 @@ fn Watch.check_reasons(
   has_tram: Bool,
   now: Moment,
 ) {
-  if reading.is_occupied { @vehicle_until = now + max(phase.passage, 1us) }
+  if reading.is_occupied { @vehicle_until = now + phase.passage }
+  has_traffic = reading.is_occupied or now < @vehicle_until
   var causes = List<Reason>()
   if has_tram { causes.push(:tram) }
   if reading.is_pressed { causes.push(:button) }
-  if now < @vehicle_until { causes.push(:vehicle) }
+  if has_traffic { causes.push(:vehicle) }
   if phase.is_on_recall { causes.push(:recall) }
   if signal.detector is not :working { causes.push(:failed_detector) }
 
@@ -257,7 +259,8 @@ fn Watch.check_reasons(
     _ if signal.light == last.light => signal.light_reason == last.light_reason
     :green if has_tram => signal.light_reason is :tram
     :green => causes.has(signal.light_reason)
-    :yellow => signal.light_reason is :gap_out | :max_out | :fallback_over | :cut_for_tram
+    :yellow if signal.light_reason is :gap_out => not has_traffic
+    :yellow => signal.light_reason is :max_out | :fallback_over | :cut_for_tram
     :red_clearance => signal.light_reason is :yellow_over
     :red => signal.light_reason is :clearance_over
   }
