@@ -12,6 +12,7 @@
 9. After a yellow, drivers see red for at least their phase's `min_red`, whatever the trams want.
 10. A `min_red` that has already passed never delays a green.
 11. Every detector failure in a plan file is tried, or I'm told why not.
+12. "No more traffic" is true at the tick when its yellow starts.
 
 ## Other rules
 - The plan's list of conflicts is taken on trust, since the library has no map of the junction. Two movements that the engineer forgot to list may be green together.
@@ -34,7 +35,7 @@
 - Only time that a green is held uses its extension. A hold starts when the green would otherwise end, so not while the other ring is held, and what's left is kept for a later tram in the same green. So the two rings' holds can follow one another, and the next group then waits for both.
 - A ring goes back to an earlier phase of its group only if no other group is waiting. Once the rings have set off for the barrier, a new call in the old group waits for its next visit.
 - A tram has to arrive strictly before the hold runs out. The hold is dropped as soon as no tram can.
-- Once a hold has put off the end of a green, traffic that comes later doesn't renew it. It ends as soon as the trams and the barrier allow, with the reason that it first had.
+- Once a hold has put off the end of a green, traffic that comes later doesn't renew it. It ends as soon as the trams and the barrier allow, with the reason that it first had. But if that was a gap, and its detector is on or was within the passage time, it says "the hold for a tram is over". So does a green that stayed on beside the held one.
 - A tram is overdue while the arrival time that it gives is `stuck_after` or more behind the one that it first gave, even if it's still far off or is only waiting at a red. That's forgotten once a tick leaves its id out.
 - Trams are told apart by their ids alone, across all phases. Two with the same id aren't refused, and share one lateness.
 - A car or a person that keeps a detector or a button on for `stuck_after`, by waiting at a red, makes it count as stuck.

@@ -154,7 +154,7 @@ These hold for every plan and every series of ticks. A phase is *called* while i
 - **A green isn't kept on for a tram that can't reach it.** Once somebody is waiting and it has had its minimum and its crossing time, it ends at a gap, its maximum or its fallback. Only two things keep it on. One is a hold, for a tram on that phase that says it will arrive before the hold runs out. The other is waiting at the barrier, while the other ring has a phase to run, a green that isn't ready to end, or a hold.
 - **A green stays on for a tram that can reach it,** unless the tram is overdue. That's one that says it will arrive before the rest of the extension runs out, or before the green has lasted for its minimum plus its extension. A tram that was held for keeps its green unless it falls behind. A green's holds share one extension, and waiting at the barrier uses none of it.
 - **A tram that's near enough gets its cut,** unless it's overdue. "An early green" says how near. A green in its way ends once it has had its minimum and its crossing time, unless that street was cut or skipped last time and this green hasn't yet lasted its maximum. A hold or the barrier can still keep it on, as above. If the tram has only just lost its own green, this holds from the next tick.
-- **The reason given for a yellow is true,** at that tick or at the tick when a hold put the yellow off. A green that ends before a gap, its maximum or its fallback is reported as cut. That only happens for a tram that it was keeping waiting, and that was near enough.
+- **The reason given for a yellow is true,** at that tick or at the tick when a hold put the yellow off. "No more traffic" is always true at the tick when its yellow starts, as far as the detector shows. If a hold put it off and there's traffic again, the yellow says "the hold for a tram is over". A green that ends before a gap, its maximum or its fallback is reported as cut. That only happens for a tram that it was keeping waiting, and that was near enough.
 
 **Skips, detectors and inputs**
 - **A phase is only skipped if it gives way,** as "Skipping a phase" says. A phase that gives way inside its ring doesn't turn green, and the rings don't move to a group that gives way whole. A skipped phase stays red and called, and its signal says that it was skipped, until it turns green.

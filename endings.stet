@@ -116,7 +116,8 @@ pub spec fn is_true_reason(
 }
 
 // A green ends for a reason that's true at that tick. Or the reason was true at a tick when a hold
-// kept the green on, and has been remembered as `due` since then.
+// kept the green on, and has been remembered as `due` since then. If that was a gap and there's
+// traffic again, the yellow says that the hold is over.
 pub spec fn ends_for_a_true_reason(
   plan: Plan,
   before: [PhaseState],
@@ -130,6 +131,7 @@ pub spec fn ends_for_a_true_reason(
   (was, state) = (before[green], after[green])
   has_ended = was.signal.light is :green and state.signal.light is not :green
   given = if has_ended { state.signal.light_reason } else { state.due }
+  if has_ended and was.due == :gap_out and state.has_traffic { return given == :hold_over }
   if was.due is not none { return given == was.due }
 
   reason = given else return true

@@ -123,6 +123,8 @@ data Watch {
   // When the last tick was, if it showed a hold, and how long this green has been held in all.
   held_at: Moment? = none,
   held_for: Duration = 0s,
+  // Whether this green has been held, or has stayed on beside one that was.
+  has_seen_hold: Bool = false,
   // Whether the last turn was cut or skipped.
   lost_turn: Bool = false,
   // Whether a vehicle was on the detector all through this green, and whether the last green was
@@ -260,6 +262,7 @@ fn Watch.check_reasons(
     :green if has_tram => signal.light_reason is :tram
     :green => causes.has(signal.light_reason)
     :yellow if signal.light_reason is :gap_out => not has_traffic
+    :yellow if signal.light_reason is :hold_over => has_traffic and @has_seen_hold
     :yellow => signal.light_reason is :max_out | :fallback_over | :cut_for_tram
     :red_clearance => signal.light_reason is :yellow_over
     :red => signal.light_reason is :clearance_over
@@ -466,6 +469,8 @@ fn watch_a_run(edit rng: random.Rng, plan: Plan, edit street: Street, has_late_t
       }
 
       watches[index].check_reasons(phase, signal, reading, has_tram, now)
+      watches[index].has_seen_hold = signal.light is :green
+        and (watches[index].has_seen_hold or signals.any(other => other.hold is not none))
       watches[index].check_late_walk(signal, is_awaited)
       watches[index].check_hold(phase, signal, trams, now)
       watches[index].check_ending(phase, signal, reading.is_occupied, trams, now)

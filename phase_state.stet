@@ -208,12 +208,17 @@ pub fn PhaseState.hold_for_tram(edit self, phase: Phase, now: Moment) {
   }
 }
 
+// Traffic may have come since the gap, while a hold kept the green on.
+pub fn PhaseState.yellow_reason(self, due: Reason) -> Reason {
+  if due is :gap_out and @has_traffic { :hold_over } else { due }
+}
+
 // Ends the green if it's due and isn't held.
 pub fn PhaseState.end_green(edit self, phase: Phase, now: Moment) {
   due = @due else return
   if @signal.hold is not none { return }
 
-  @signal.show(:yellow, due, now)
+  @signal.show(:yellow, @yellow_reason(due), now)
   @opposed_since = none
   @due = none
   @held_for = 0s

@@ -8,7 +8,7 @@ pub type Light = red | green | yellow | red_clearance
 // People may only step off on `walk`. Those who did are still crossing while it's `flashing`.
 pub type Walk = dont_walk | walk | flashing
 
-// Why a signal changed.
+// Why a signal changed. C knows each by its position, so a new one goes last.
 pub table Reason  | words: Str {
   start_up        | "starting up"
   vehicle         | "a vehicle is waiting"
@@ -24,6 +24,7 @@ pub table Reason  | words: Str {
   clearance_over  | "the junction has cleared"
   walk_over       | "the walk time is over"
   crossing_over   | "the crossing time is over"
+  hold_over       | "the hold for a tram is over"
 }
 
 // A request for a turn. It stays until it's served, even if whoever made it is no longer detected.

@@ -62,7 +62,7 @@ spec fn Rings.has_acted_on_reason(self, ring: Ring, before: Rings) -> Bool {
   if state.signal.light is :green {
     state.due == reason
   } else {
-    state.signal.light_reason == reason
+    state.signal.light_reason == state.yellow_reason(reason)
   }
 }
 
@@ -70,7 +70,11 @@ spec fn Rings.keeps_reasons(self, before: Rings) -> Bool {
   @is_ended_from(before) and every index, state in @states {
     spec was = before.states[index]
     if was.signal.light is :green {
-      was.due == if state.signal.light is :green { state.due } else { state.signal.light_reason }
+      if state.signal.light is :green {
+        state.due == was.due
+      } else {
+        was.due is some(due) and state.signal.light_reason == state.yellow_reason(due)
+      }
     }
   }
 }

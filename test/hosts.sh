@@ -95,13 +95,13 @@ short_reds() {
 # If the sample plan's timeline or waits are meant to change, compare the runs and then update these sums.
 grep -Ev 'skip_within|min_red' plans/rush-hour.plan > "$work/plan"
 dist/bench "$work/plan" > "$work/out"
-[ "$(before_priority | cksum)" = '1422275705 96945' ] || { echo 'The output with no skip_within has changed.'; exit 1; }
+[ "$(before_priority | cksum)" = '1949136306 96981' ] || { echo 'The output with no skip_within has changed.'; exit 1; }
 expect_priority 'east 14 9 0 0 0' 'west 16 2 5 0 0' 'north 0 0 0 7 0'
 expect_line '15:00.0 .* south: the detector is stuck on'
 
 grep -v min_red plans/rush-hour.plan > "$work/plan"
 dist/bench "$work/plan" > "$work/out"
-[ "$(cksum < "$work/out")" = '458372908 98136' ] || { echo 'The output with no min_red has changed.'; exit 1; }
+[ "$(cksum < "$work/out")" = '1698037174 98172' ] || { echo 'The output with no min_red has changed.'; exit 1; }
 expect_priority 'east 14 2 0 0 0' 'west 16 0 3 0 0' 'north 0 0 0 3 7'
 expect_line '^trams  *east  *14  *1\.1 '
 expect_line '^trams  *west  *16  *0\.0 '
@@ -109,12 +109,13 @@ expect_true "$(grep -c ' north: skipped for a tram$' "$work/out") == 7" 'each sk
 expect_true "$(short_reds) == 9" 'skipping alone gives nine short reds'
 
 run_with '# nothing'
-[ "$(cksum < "$work/out")" = '2605383418 97993' ] || { echo "The sample plan's output has changed."; exit 1; }
+[ "$(cksum < "$work/out")" = '3792853239 98029' ] || { echo "The sample plan's output has changed."; exit 1; }
 expect_true "$(short_reds) == 0" 'east and west get their min_red'
 expect_priority 'east 14 1 1 0 0' 'west 16 0 5 0 0' 'north 0 0 0 4 8'
 expect_line '^trams  *east  *14  *1\.0 '
 expect_line '^trams  *west  *16  *0\.0 '
 expect_line 'held for a tram'
+for time in 12:43.6 40:22.9 46:19.6; do expect_line " $time .* west: yellow (the hold for a tram is over)"; done
 expect_line 'yellow (cut short for a tram)'
 expect_line '14:59.8 .* south: the detector is stuck on'  # A car is on it just before it sticks.
 expect_line 'north: green (its detector has failed)'
