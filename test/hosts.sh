@@ -139,6 +139,11 @@ for option in '' --no-priority; do
     diff - "$work/said"
 done
 
+# A tram that reaches a red at the last tick has stopped.
+run_with 'run_for 2318.6'
+expect_line '^trams  *east  *9  *0\.0  *0\.0  *1$'
+expect_priority 'east 9 1 0 0 0'
+
 # A road that rests in green is cut for one tram after another.
 cat > "$work/plan" <<END
 phase road 1 1  10 60 2.5 4 2 30
