@@ -134,6 +134,25 @@ priority  main  5  1  1  0  0  # One green was held for two trams.
 priority  side  0  0  0  1  1
 END
 
+# Whenever a run ends, the trams that stopped are those that met anything but a green.
+trams='0 3 12 19.9 20 24 30 30 33.3 41 48 55'
+{ printf '0 tram %s\n' $trams; printf '1 car %s\n' 2 3 25 26 44; } > "$work/tram-arrivals"
+for option in '' --no-priority; do
+  for end in $(for time in $trams; do awk "BEGIN { print $time, $time + 0.05, $time + 0.1, $time + 2 }"; done); do
+    echo "run_for $end" | cat "$work/two-streets" - > "$work/plan"
+    "$work/listed" $option "$work/plan" < "$work/tram-arrivals" > "$work/out" 2> "$work/said"
+    awk -v trams="$trams" -v end="$end" '
+      BEGIN { count = split(trams, arrival) }
+      /^ *0:/ { for (i = 1; i <= count; i++) if (substr($1, 3) + 0 <= arrival[i]) light[i] = $2 }
+      $1 == "priority" && $2 == "main" { printed = $4 }
+      END {
+        for (i = 1; i <= count; i++) stopped += arrival[i] <= end && light[i] != "G"
+        if (printed != stopped) { print "By " end " s, " stopped " trams had stopped, and the bench counted " printed; exit 1 }
+      }
+    ' "$work/out"
+  done
+done
+
 # A car that's there at the first tick is seen at once.
 echo '0 car 0' | "$work/listed" "$work/two-streets" > "$work/out"
 expect_rows "$timeline" <<END
