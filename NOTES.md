@@ -45,7 +45,7 @@
 - A mistake in the wiring or the clock refuses the whole tick, so that the caller notices it. The lamps stay as they were for as long as the caller goes on making it.
 - A tick may repeat the last one's time. Each interval counts from the tick that first showed it.
 - On the bench, a tick is 0.1 s, arrivals are random, a queue moves one car every 2 s and leaves the detector off for a tick behind each, nobody enters on a yellow, and trams have their own track and are seen 40 s ahead. Those still waiting at the end count in the waits.
-- In the bench's `Priority` table, a tram that's still waiting at the end has stopped, a cut counts when its yellow starts, and a green that only stays on beside a held one isn't held.
+- In the bench's `Priority` table, a tram that's still waiting at the end has stopped, even if it only came at the last tick, a cut counts when its yellow starts, and a green that only stays on beside a held one isn't held.
 - In a plan file, a negative `skip_within` or `min_red` is rejected at its line, like any other negative time.
 - In a plan file, a phase's name can't begin with `walk:`. Times are rounded to a microsecond. A setting that's given twice keeps its last value, except that each `stuck` or `dead` adds a spell.
 - A spell that ends before it starts is rejected. One that ends as it starts is empty, so it clashes with nothing and gets no warning. Warnings about spells come once the plan is accepted, by phase and then by start.

@@ -21,11 +21,16 @@ static void join(Queue *queue, junction_Moment arrival) {
   queue->arrivals[queue->size++] = arrival;
 }
 
-static void leave(Queue *queue, junction_Moment now) {
+// Takes the first member out of the queue, and returns how long it waited.
+static junction_Duration end_wait(Queue *queue, junction_Moment now) {
   junction_Duration wait = now - queue->arrivals[queue->first++];
   queue->total_wait += (double)wait;
-  if (wait > 0) queue->stopped++;
   if (wait > queue->longest_wait) queue->longest_wait = wait;
+  return wait;
+}
+
+static void leave(Queue *queue, junction_Moment now) {
+  if (end_wait(queue, now) > 0) queue->stopped++;
 }
 
 bool is_waiting(const Queue *queue, junction_Moment now) {
@@ -75,6 +80,7 @@ void move_traffic(Street *street, const junction_Signal *signal, junction_Moment
 
 size_t close_queue(Queue *queue, junction_Moment now) {
   size_t count = 0;
-  for (; is_waiting(queue, now); count++) leave(queue, now);
+  for (; is_waiting(queue, now); count++) end_wait(queue, now);
+  queue->stopped += count;  // Even one that only came at the last tick couldn't go.
   return count;
 }
