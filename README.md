@@ -146,7 +146,8 @@ These hold for every plan and every series of ticks. A phase is *called* while i
 - **Nobody who's detected is forgotten.** A vehicle, a button press or a tram within the lead gets its signal or calls its phase. A call stays until it's served, with its first time and any walk.
 - **No call waits longer than `junction_Controller_longest_wait`.** That's about one full turn of every phase, with its `min_red`, and twice that for a phase with a `skip_within` above 0. It's the wait for the green or the walk, so a car at the back of a queue can wait longer.
 - That limit is only proved until the first late tick. Each accepted tick has to come within the plan's `tick` of the one before, and the first within that of the time given to `junction_Controller_new`.
-- **No street loses two turns in a row.** After a cut or a skip, it's neither cut nor skipped until it has had a green that wasn't cut, or that has lasted its maximum. Only the cuts and skips that its signal reports count.
+- **No street is cut or skipped twice without a full turn in between.** After a cut or a skip, it's neither cut nor skipped until it has had a green that wasn't cut, or that has lasted its maximum. Only the cuts and skips that its signal reports count.
+- **A ring never waits to go back at another street's cost.** If a free ring has to go back for its first called phase, only that phase's own `min_red` keeps the ring red. So no phase is left giving way, with nothing reported, when another group's call takes the ring away.
 - **A `min_red` that has passed never delays a green.** Inside a group, a free ring with a phase to run only stays red if the phase that it picks hasn't had its `min_red`, and then it skips nothing. Between groups, less is proved: if every light is red and has cleared while somebody waits, then some called phase hasn't had its `min_red`.
 
 **When a green ends**
@@ -157,7 +158,7 @@ These hold for every plan and every series of ticks. A phase is *called* while i
 - **The reason given for a yellow is true,** at that tick or at the tick when a hold put the yellow off. "No more traffic" is always true at the tick when its yellow starts, as far as the detector shows. If a hold put it off and there's traffic again, the yellow says "the hold for a tram is over". A green that ends before a gap, its maximum or its fallback is reported as cut. That only happens for a tram that it was keeping waiting, and that was near enough.
 
 **Skips, detectors and inputs**
-- **A phase is only skipped if it gives way,** as "Skipping a phase" says. A phase that gives way inside its ring doesn't turn green, and the rings don't move to a group that gives way whole. A skipped phase stays red and called, and its signal says that it was skipped, until it turns green.
+- **A phase is only skipped if it gives way,** as "Skipping a phase" says. A phase that gives way inside its ring doesn't turn green, nothing there is skipped while the ring would have to wait to go back, and the rings don't move to a group that gives way whole. A skipped phase stays red and called, and its signal says that it was skipped, until it turns green.
 - A detector or a button is reported as failed exactly when the plan's time is up, and a tram as overdue exactly when it's running that late.
 - A phase that's on recall or has a failed detector is always green or called. No other phase is called unless somebody is detected, and there's no walk without a press.
 - A negative arrival time gives exactly the signals that 0 would, at that tick and at every later one.
@@ -165,6 +166,6 @@ These hold for every plan and every series of ticks. A phase is *called* while i
 
 The proofs stop at the library's inputs. They take the plan's list of conflicts, the readings and each tram's arrival time on trust.
 
-**Only tested:** that the tram which a street was cut or skipped for then gets through on its next green, the order in which called phases run, that a phase which is passed over for a tram is reported as skipped, when a press during a green gets its walk, that a distant tram changes nothing at all, the reasons given for changes other than a yellow, the explanation of a refused plan, which `BadTick` a refused tick gives, and all of the C. test/waits.sh checks the bench's timeline, counts and waits against runs that were worked out by hand. A monitor also checks conflicts, full times, waits, holds, lost turns, the order of phases, the tick when each green starts, skips, late walks and reasons from the signals alone, on random plans and traffic.
+**Only tested:** that the tram which a street was cut or skipped for then gets through on its next green, the order in which called phases run, that a phase which is passed over for a tram is reported as skipped, when a press during a green gets its walk, that a distant tram changes nothing at all, the reasons given for changes other than a yellow, the explanation of a refused plan, which `BadTick` a refused tick gives, and all of the C. test/waits.sh checks the bench's timeline, counts and waits against runs that were worked out by hand, and its spells against a model. A monitor also checks conflicts, full times, waits, holds, lost turns whether reported or not, the order of phases, the tick when each green starts, skips, late walks and reasons from the signals alone, on random plans and traffic.
 
 **Checked at run time:** C's values are tested as they come in. A bad enum, a name that isn't UTF-8 or a time beyond 18,000 years aborts the program, unless the call is inside `junction_TRY`. A length of time may be twice that, so one valid time minus another always passes, but an arrival time of `INT64_MIN` or `INT64_MAX` doesn't.

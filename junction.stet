@@ -248,8 +248,7 @@ export fn Controller.tick(
   // ring that would have to wait to go back.
   claim if succeeds {
     every index in 0..plan.phases.size {
-      spec is_same_visit = not old @rings.is_crossing and @rings.group == old @rings.group
-      spec place = if is_same_visit { old @rings.latest } else { [none, none] }
+      spec place = @rings.place_after(old @rings)
       skips.is_skipped_rightly(plan, was, @rings.states, place, @rings.group, index, now)
     }
   }

@@ -71,7 +71,7 @@ spec fn is_free(plan: Plan, states: [PhaseState], ring: Ring) -> Bool {
 }
 
 // Whether a phase is the first called one that its ring comes to.
-spec fn is_first_called(plan: Plan, states: [PhaseState], latest: Latest, index: Size) -> Bool {
+pub spec fn is_first_called(plan: Plan, states: [PhaseState], latest: Latest, index: Size) -> Bool {
   require states.size == plan.phases.size, index < states.size
 
   own = plan.phases[index]

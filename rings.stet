@@ -147,6 +147,7 @@ fn Rings.cross_barrier(edit self) {
   claim @has_work_if_called() and @is_prepared_from(old self) and @has_skipped_groups(old self)
   claim @latest == old @latest
     or (@latest == [none, none] and every state in @states { state.signal.light is :red })
+  claim every ring: Ring { @picks_from(@place_after(old self), ring) }
 
   if not @is_finished(:one) or not @is_finished(:two) { return }
 

@@ -31,6 +31,12 @@ spec fn Rings.has_skipped_groups(self, before: Rings) -> Bool {
     })
 }
 
+spec fn Rings.is_too_soon_to_go_back(self, ring: Ring) -> Bool {
+  @first_not_giving_way(ring) is some(pick)
+    and pick < @first_ahead(ring)
+    and not @states[pick].has_had_min_red(@plan.phases[pick], @now)
+}
+
 // What `start_next` does to them.
 spec fn Rings.has_skipped_phases(self, ring: Ring, before: Rings) -> Bool {
   require before.is_sound(), @is_decided_from(before)
@@ -39,13 +45,16 @@ spec fn Rings.has_skipped_phases(self, ring: Ring, before: Rings) -> Bool {
     spec was = before.states[index]
     state == was
       or (before.running(ring) is none
+        and before.next_phase(ring) is not none
         and before.is_called_in(ring, index)
         and if state.signal.light is :green {
           was.signal.light is :red
             and state.lost_last_turn == was.lost_last_turn
-            and not before.gives_way_in_ring(index)
+            and (not before.gives_way_in_ring(index) or before.is_too_soon_to_go_back(ring))
         } else {
-          state == was.as_skipped() and before.gives_way_in_ring(index)
+          state == was.as_skipped()
+            and before.gives_way_in_ring(index)
+            and not before.is_too_soon_to_go_back(ring)
         })
   }
 }
@@ -82,13 +91,18 @@ proof fn priority_stays_shared(sensed: Rings, started: Rings, after: Rings) {
   claim after.shares_out_priority(sensed)
 }
 
-spec fn Rings.skips_rightly(self, before: Rings) -> Bool {
-  place = if not before.is_crossing and @group == before.group {
-    before.latest
-  } else {
-    [none, none]
-  }
+// Where the rings picked from, in the tick that followed `before`.
+pub spec fn Rings.place_after(self, before: Rings) -> Latest {
+  if not before.is_crossing and @group == before.group { before.latest } else { [none, none] }
+}
 
+// The rings only come straight back to a group by skipping another, which is then still waiting.
+spec fn Rings.picks_from(self, place: Latest, ring: Ring) -> Bool {
+  @is_crossing or @is_other_group_waiting() or @latest[Int(ring)] == place[Int(ring)]
+}
+
+spec fn Rings.skips_rightly(self, before: Rings) -> Bool {
+  place = @place_after(before)
   @states.size == before.states.size == @plan.phases.size
     and every index in 0..@states.size {
       skips.is_skipped_rightly(@plan, before.states, @states, place, @group, index, @now)
@@ -108,12 +122,57 @@ proof fn gives_way_all_tick(sensed: Rings, asked: Rings, after: Rings, index: Si
     == skips.gives_way_in_ring(sensed.plan, sensed.states, after.states, index)
 }
 
+// Nor does whether it's too soon for a ring to go back.
+proof fn too_soon_all_tick(sensed: Rings, asked: Rings, after: Rings, place: Latest, ring: Ring) {
+  require sensed.is_sound(), asked.is_decided_from(sensed), after.is_decided_from(asked)
+  require asked.is_other_group_waiting() == after.is_other_group_waiting(),
+    after.group == asked.group
+  require asked.is_waiting(ring), asked.picks_from(place, ring)
+  require every index, phase in asked.plan.phases {
+    if (phase.ring, phase.group) == (ring, asked.group) {
+      asked.states[index] == sensed.states[index]
+        and rules.is_green_or_called(after.states[index].signal) == asked.is_called(index)
+    }
+  }
+
+  claim asked.is_too_soon_to_go_back(ring) == reds.is_too_soon_to_go_back(
+    sensed.plan, sensed.states, after.states, place, ring, asked.group, asked.now,
+  )
+
+  prove every index in 0..asked.states.size {
+    if asked.is_called_in(ring, index) {
+      asked.gives_way_in_ring(index)
+        == skips.gives_way_in_ring(sensed.plan, sensed.states, after.states, index)
+    }
+  } by {
+    gives_way_all_tick(sensed, asked, after, index)
+  }
+
+  pick_is_found(asked, ring)
+  if not asked.is_other_group_waiting() and asked.first_not_giving_way(ring) is some(pick) {
+    prove reds.is_picked(sensed.plan, sensed.states, after.states, place, pick)
+  }
+}
+
+// A ring that has a phase to run has a pick, and only goes back for it if no other group is
+// waiting.
+proof fn pick_is_found(rings: Rings, ring: Ring) {
+  require rings.is_sound(), rings.is_waiting(ring)
+  claim rings.first_not_giving_way(ring) is some(pick)
+    and (pick >= rings.first_ahead(ring) or not rings.is_other_group_waiting())
+}
+
 proof fn starting_skips_rightly(sensed: Rings, crossed: Rings, half_way: Rings, started: Rings) {
   require sensed.is_sound(), crossed.is_decided_from(sensed), crossed.has_skipped_groups(sensed)
   require half_way.is_decided_from(crossed), half_way.has_skipped_phases(:one, crossed)
   require started.is_decided_from(half_way), started.has_skipped_phases(:two, half_way)
   require half_way.only_changes(:one, crossed), started.only_changes(:two, half_way)
+  require every ring: Ring { crossed.picks_from(crossed.place_after(sensed), ring) }
   claim started.skips_rightly(sensed)
+
+  spec place = crossed.place_after(sensed)
+  if crossed.is_waiting(:one) { too_soon_all_tick(sensed, crossed, started, place, :one) }
+  if half_way.is_waiting(:two) { too_soon_all_tick(sensed, half_way, started, place, :two) }
 
   prove every index in 0..sensed.states.size {
     sensed.gives_way_at_barrier(index)
@@ -142,7 +201,40 @@ proof fn starting_skips_rightly(sensed: Rings, crossed: Rings, half_way: Rings, 
 proof fn skips_stay_right(sensed: Rings, started: Rings, after: Rings) {
   require sensed.is_sound(), started.is_decided_from(sensed), started.skips_rightly(sensed)
   require after.is_decided_from(started), after.only_changes_greens(started)
+  require started.only_skips_to_start(sensed)
   claim after.skips_rightly(sensed)
+
+  start_is_kept(sensed, started, after, :one)
+  start_is_kept(sensed, started, after, :two)
+}
+
+// A green that has just started can't end at the same tick, so its ring's pick still looks the
+// same.
+proof fn start_is_kept(sensed: Rings, started: Rings, after: Rings, ring: Ring) {
+  require sensed.is_sound(), started.is_decided_from(sensed)
+  require after.is_decided_from(started), after.only_changes_greens(started)
+
+  spec (plan, place, now) = (sensed.plan, started.place_after(sensed), sensed.now)
+  claim if started.has_started_from(ring, sensed) {
+    reds.is_too_soon_to_go_back(plan, sensed.states, after.states, place, ring, after.group, now)
+      == reds.is_too_soon_to_go_back(
+        plan, sensed.states, started.states, place, ring, after.group, now,
+      )
+  }
+
+  if started.has_started_from(ring, sensed) {
+    prove every index in 0..plan.phases.size {
+      skips.gives_way_in_ring(plan, sensed.states, after.states, index)
+          == skips.gives_way_in_ring(plan, sensed.states, started.states, index)
+        or plan.phases[index].group != after.group
+    }
+
+    prove every index, phase in plan.phases {
+      phase.ring != ring
+        or rules.is_green_or_called(after.states[index].signal)
+          == rules.is_green_or_called(started.states[index].signal)
+    }
+  }
 }
 
 proof fn sensing_changes_no_skip(before: Rings, sensed: Rings, after: Rings) {
