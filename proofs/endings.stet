@@ -122,6 +122,8 @@ proof fn leaving_gives_true_reasons(before: Rings, after: Rings) {
   claim after.gives_true_reasons(before)
 
   if before.green(:one) is some(green) { reason_is_true(before, after, green) }
+
+  // The greens end together, so the same goes for the other ring.
   if before.green(:two) is some(green) { reason_is_true(before, after, green) }
 }
 
