@@ -23,7 +23,7 @@
 - A skip counts nothing for what runs in between. So a phase or a group may be skipped although the next one doesn't give way, and the tram still has to stop.
 - The phases of a skipped group may each give way to a different tram. Only those that are called count as skipped.
 - A skipped phase is still waiting, so greens end for it, and a skipped group keeps the rings from going back in theirs.
-- Cuts and skips count nothing for a `min_red`. So a street may be cut, or a group skipped, for a tram whose own phase then has to stay red.
+- Cuts, and skips at the barrier, count nothing for a `min_red`. So a street may be cut, or a group skipped, for a tram whose own phase then has to stay red.
 - A phase that gives way to a tram waits for the `min_red` of the phase that's picked in its place, if that one lies ahead. That isn't a lost turn, unless it's skipped in the end.
 - A ring that's waiting for a `min_red` to go back to a phase gives that up if another group is called. The phase then waits for the next visit.
 - Every signal starts red, and the first call is served at once. There's no start-up flash. If several come at that tick, they can be skipped like any others.
