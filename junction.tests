@@ -262,6 +262,16 @@ test "a green is held for a tram that can reach it, until the tram has passed" {
   expect greens(history, east) == "0-13 tram/gap_out"
 }
 
+test "a green that's held past its maximum still ends for that reason" {
+  inputs: List<Input> = [:cars(side_road, 0, 41), :cars(main_line, 1, 1), :tram(side_road, 20, 35)]
+  history = run(four_phases(), inputs, 41)
+  expect history[30][side_road].hold is none
+  expect history[31][side_road].hold == Hold { tram: 2, until: at(41) }
+  expect greens(history, side_road) == "0-36 vehicle/max_out"
+  expect describe(history[36][side_road].light_reason) == "maximum green reached"
+  expect greens(history, main_line) == "41- vehicle"
+}
+
 test "a green isn't held at all for a tram that would only arrive as it ends" {
   history = run(crossroads(), [:tram(east, 0, 15), :cars(north, 1, 1)], 9)
   expect greens(history, east) == "0-5 tram/gap_out"
@@ -569,6 +579,24 @@ test "a tram's lateness is forgotten once it's gone" {
   expect not controller.tick(at(100), readings, [tram])[east].has_stuck_tram
 }
 
+test "trams with the same id share one lateness, even on different phases" {
+  id = each(1, 2)
+  var controller = Controller.new(Plan { ..four_phases(), stuck_after: 20s }, at(0))
+  readings = List.filled_by(4, phase => read_detectors([], phase, 0))
+  for second in 0..=35 {
+    trams = [
+      Tram { id: 1, phase: main_line, arrives_in: 1s * (10 - second) },
+      Tram { id, phase: side_road, arrives_in: 1s * (30 - second) },
+    ]
+
+    // Each is reported from 25 seconds before it arrives.
+    signals =
+      controller.tick(at(second), readings, trams.filter(one => 0s <= one.arrives_in <= 25s))
+    expect signals[side_road].has_stuck_tram == (id == 1 and 5 <= second <= 30)
+    expect not signals[main_line].has_stuck_tram
+  }
+}
+
 test "the limit on a wait is about one turn of every phase" {
   controller = Controller.new(crossroads(), at(0))
 
@@ -680,6 +708,14 @@ test "a group is skipped whole, and the one that the rings have left starts afre
   expect skips(history, side_road) == "10-23" and skips(history, cross_road) == "10-23"
   expect greens(history, side_road) == "24- vehicle" and greens(history, cross_road) == "24- button"
   expect walks(history, cross_road) == "24 walk"
+}
+
+test "a skip stands if its tram vanishes" {
+  history = before_a_barrier(four_phases(side: 10s), [:waiting_tram(main_line, 6, 10, 18)])
+  expect skips(history, side_road) == "10-19"
+  expect greens(history, main_line) == "0-5 vehicle/gap_out, 10-15 tram/gap_out"
+  expect history.all(signals => signals[main_line].hold is none)
+  expect greens(history, side_road) == "20- vehicle"
 }
 
 test "a group is only skipped for a tram that its green would last for" {

@@ -34,6 +34,23 @@ expect_refusal 'east-left people 5' 2 'people need a crosswalk'
 expect_refusal 'tram_lead 5 5' 2 'unexpected 5'
 expect_refusal 'south stuck 600 300' 2 "a spell can't end before it starts"
 expect_refusal 'north dead 50 49.9' 2 "a spell can't end before it starts"
+expect_refusal 'east colour 3' 2 'unknown setting colour'
+expect_refusal 'seed 1.5' 2 'expected a whole number'
+
+# Wrong arguments get this message on standard error, and exit code 2.
+expect_misuse() {
+  message=$1
+  shift
+  code=0
+  dist/bench "$@" > "$work/out" 2> "$work/said" || code=$?
+  diff /dev/null "$work/out"
+  [ "$code $(cat "$work/said")" = "2 $message" ] || { echo "For '$*', the bench gave: $code $(cat "$work/said")"; exit 1; }
+}
+usage='usage: bench [--no-priority] PLAN'
+expect_misuse "$usage"
+expect_misuse "$usage" --no-priority
+expect_misuse "$usage" plans/rush-hour.plan --no-priority
+expect_misuse "$work/missing: No such file or directory" "$work/missing"
 
 # Whatever a phase is called, its conflict with a phase that runs beside it stops the plan. The names
 # are all the words of the sample plan, each by itself and as a crosswalk.
@@ -138,6 +155,10 @@ for option in '' --no-priority; do
   printf 'Warning: a dead detector on %s would never be noticed. Give it recall or silent_after.\n' west-left north-left |
     diff - "$work/said"
 done
+
+# A setting that's given twice keeps its last value.
+run_with 'east min_red 60' 'east min_red 6'
+dist/bench plans/rush-hour.plan | cmp - "$work/out"
 
 # A tram that reaches a red at the last tick has stopped.
 run_with 'run_for 2318.6'

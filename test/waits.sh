@@ -212,6 +212,23 @@ expect_rows "$waits" <<END
 people  side  15000001  750000.0  1500000.0  15000001
 END
 
+# A person and a tram that wait at a red for stuck_after are reported.
+cat > "$work/plan" <<END
+phase main 1 1  60 60 2 3 1 60
+phase side 1 2  5 20 2 3 1 10
+main recall
+side recall crosswalk 4 6 people 36000 trams 36000
+stuck_after 10
+run_for 70
+END
+"$work/bench" "$work/plan" > "$work/out"
+expect_rows 'side: (the button is stuck|green|.*overdue)' <<END
+0:10.0  G  .   side: the button is stuck
+0:50.0  G  .   side: a tram is overdue, and has lost its priority
+1:04.0  .  GW  side: green (a tram is coming)
+1:04.1  .  GW  side: the overdue tram has gone
+END
+
 # A tram arrives 40 seconds after it's first seen.
 run_one_street 'main trams 36000' 'run_for 41'
 expect_rows "$waits" <<END
