@@ -142,14 +142,16 @@ pub fn PhaseState.start_green(edit self, now: Moment) {
   @signal.is_skipped = false
 }
 
-// Whether this phase may be skipped for a tram on another. That tram's green can't start before
-// now, so it's sure to last until the tram arrives.
-pub fn PhaseState.gives_way(self, phase: Phase, other: PhaseState, other_phase: Phase) -> Bool {
-  not @lost_last_turn
-    and not @trams.is_calling
-    and other.wants_early_green(other_phase, 0s)
-    and other.trams.nearest is some(tram)
-    and tram.arrives_in < phase.skip_within
+// Whether this phase would be skipped for a tram that was near enough. No tram is if `skip_within`
+// is 0, so that test only saves looking for one.
+pub fn PhaseState.can_give_way(self, phase: Phase) -> Bool {
+  phase.skip_within > 0s and not @lost_last_turn and not @trams.is_calling
+}
+
+// Whether this phase has a tram that's near enough to skip one with this `skip_within`. Its green
+// can't start before now, so it's sure to last until the tram arrives.
+pub fn PhaseState.wants_skip(self, phase: Phase, skip_within: Duration) -> Bool {
+  @wants_early_green(phase, 0s) and @trams.nearest is some(tram) and tram.arrives_in < skip_within
 }
 
 // The call stays as it is, for the next turn.

@@ -159,7 +159,7 @@ fn Rings.cross_barrier(edit self) {
 }
 
 fn Rings.is_finished(self, ring: Ring) -> Bool {
-  @running(ring) is none and @next_phase(ring) is none
+  @running(ring) is none and not @has_phase_left(ring)
 }
 
 // Returns the first group with a called phase that doesn't give way to a tram. A tram's own phase
@@ -173,13 +173,13 @@ fn Rings.next_group(self) -> Int? {
 
   claim every index, phase in @plan.phases {
     if @is_called(index) and not @gives_way_at_barrier(index) {
-      result is some(group) and not @comes_sooner(phase.group, group)
+      result is some(group) and not @group_comes_sooner(phase.group, group)
     }
   }
 
   var best: Int? = none
   for index, phase in @plan.phases {
-    is_sooner = best is not some(group) or @comes_sooner(phase.group, group)
+    is_sooner = best is not some(group) or @group_comes_sooner(phase.group, group)
     if @is_called(index) and is_sooner and not @gives_way_at_barrier(index) { best = phase.group }
   }
 
@@ -187,7 +187,7 @@ fn Rings.next_group(self) -> Int? {
 }
 
 // Groups come in rising order, from the one after this one and round to this one again.
-fn Rings.comes_sooner(self, group: Int, other: Int) -> Bool {
+fn Rings.group_comes_sooner(self, group: Int, other: Int) -> Bool {
   if (group > @group) == (other > @group) { group < other } else { group > @group }
 }
 
@@ -196,20 +196,21 @@ fn Rings.gives_way_at_barrier(self, index: Size) -> Bool {
   require index < @states.size
 
   own = @plan.phases[index]
-  own.skip_within > 0s and any other, phase in @plan.phases {
-    phase.group != own.group and @states[index].gives_way(own, @states[other], phase)
+  @states[index].can_give_way(own) and any other, phase in @plan.phases {
+    phase.group != own.group and @states[other].wants_skip(phase, own.skip_within)
   }
 }
 
 fn Rings.skip_groups_before(edit self, next: Int) {
   claim identical(self, Rings { ..old self, states: @states })
   claim every index, was in old @states {
-    spec is_passed = (old self).is_called(index) and @comes_sooner(@plan.phases[index].group, next)
+    spec is_passed =
+      (old self).is_called(index) and @group_comes_sooner(@plan.phases[index].group, next)
     @states[index] == if is_passed { was.as_skipped() } else { was }
   }
 
   for index, phase in @plan.phases {
-    if @is_called(index) and @comes_sooner(phase.group, next) { @states[index].skip() }
+    if @is_called(index) and @group_comes_sooner(phase.group, next) { @states[index].skip() }
   }
 }
 
@@ -224,110 +225,118 @@ fn Rings.start_next(edit self, ring: Ring) {
 
   if @running(ring) is not none { return }
 
-  index = @phase_to_start(ring) else return
-
-  // The ring picks afresh at the next tick, so it skips nothing yet.
-  if not @states[index].has_had_min_red(@plan.phases[index], @now) { return }
-
+  // A ring that waits picks afresh at the next tick, so it skips nothing yet.
+  :start(index) = @pick(ring) else return
+  proof pick_is_found(self, ring)
   @skip_phases_before(ring, index)
   @states[index].start_green(@now)
   @latest[Int(ring)] = index
 }
 
+// What a free ring does at a tick. When it waits, it's for that phase's minimum red.
+type Pick = start(Size) | wait(Size) | wait_to_go_back(Size) | nothing
+
 // Nothing gives way while the ring would have to wait to go back. It gives that up if another group
 // is called, and a phase that had given way would then have lost its turn without being skipped.
-fn Rings.phase_to_start(self, ring: Ring) -> Size? {
-  pick = try @first_not_giving_way(ring)
-  if pick >= @first_ahead(ring) or @states[pick].has_had_min_red(@plan.phases[pick], @now) {
-    pick
-  } else {
-    @next_phase(ring)
-  }
+fn Rings.pick(self, ring: Ring) -> Pick {
+  pick = @pick_first(ring, may_skip: true)
+  if pick is :wait_to_go_back(_) { @pick_first(ring, may_skip: false) } else { pick }
 }
 
-// Returns the first called phase that the ring comes to which doesn't give way to a tram. A tram's
-// own phase never does, so skipping can't take the ring over the barrier.
-fn Rings.first_not_giving_way(self, ring: Ring) -> Size? {
-  claim if result is some(first) {
-    first < @states.size and @is_called_in(ring, first) and not @gives_way_in_ring(first)
-  }
-
-  claim if @next_phase(ring) is none {
-    result is none
-  } else {
-    every index in 0..@states.size {
-      if @is_called_in(ring, index) and not @gives_way_in_ring(index) {
-        result is some(first) and not @is_reached_sooner(ring, index, first)
-      }
-    }
-  }
-
-  if @next_phase(ring) is none { return none }
-
-  var best: Size? = none
-  for index in 0..@states.size {
-    is_sooner = best is not some(other) or @is_reached_sooner(ring, index, other)
-    if @is_called_in(ring, index) and is_sooner and not @gives_way_in_ring(index) { best = index }
-  }
-
-  best
+fn Rings.pick_first(self, ring: Ring, may_skip: Bool) -> Pick {
+  index = @first_on_route(ring, may_skip) else return :nothing
+  if @states[index].has_had_min_red(@plan.phases[index], @now) { return :start(index) }
+  if @has_passed(ring, index) { :wait_to_go_back(index) } else { :wait(index) }
 }
 
-// A ring takes the phases that are ahead of it in order, and then those that it has to go back for.
-fn Rings.is_reached_sooner(self, ring: Ring, index: Size, other: Size) -> Bool {
-  ahead = @first_ahead(ring)
-  if (index >= ahead) == (other >= ahead) { index < other } else { index >= ahead }
-}
-
-// Whether a phase gives way to a tram that its ring would reach without crossing the barrier.
-fn Rings.gives_way_in_ring(self, index: Size) -> Bool {
+// Whether a phase gives way to a tram on its ring's route. A tram's own phase never does, so
+// skipping can't take the ring over the barrier.
+fn Rings.gives_way_on_route(self, index: Size) -> Bool {
   require index < @states.size
 
   own = @plan.phases[index]
-  any other, phase in @plan.phases {
-    (phase.ring, phase.group) == (own.ring, own.group)
-      and @states[index].gives_way(own, @states[other], phase)
-      and (other > index or not @is_other_group_waiting())
+  @states[index].can_give_way(own) and any other, phase in @plan.phases {
+    @states[other].wants_skip(phase, own.skip_within) and @is_on_route(own.ring, other)
   }
 }
 
 fn Rings.skip_phases_before(edit self, ring: Ring, next: Size) {
   claim identical(self, Rings { ..old self, states: @states })
   claim every index, was in old @states {
-    spec is_passed = (old self).is_called_in(ring, index) and @is_reached_sooner(ring, index, next)
+    spec is_passed = (old self).is_called_in(ring, index) and @phase_comes_sooner(ring, index, next)
     @states[index] == if is_passed { was.as_skipped() } else { was }
   }
 
   for index in 0..@states.size {
-    if @is_called_in(ring, index) and @is_reached_sooner(ring, index, next) {
+    if @is_called_in(ring, index) and @phase_comes_sooner(ring, index, next) {
       @states[index].skip()
     }
   }
 }
 
-// Returns the phase that a ring comes to next without crossing the barrier. Phases with no call are
-// left out. The ring may go back to an earlier one only if no other group is waiting.
-fn Rings.next_phase(self, ring: Ring) -> Size? {
-  if @is_crossing { return none }
-
-  @first_call(ring, @first_ahead(ring))
-    else if @is_other_group_waiting() { none } else { @first_call(ring, 0) }
-}
-
-// The ring's phases from this index on are still to have their turn in this group.
-fn Rings.first_ahead(self, ring: Ring) -> Size {
-  if @latest[Int(ring)] is some(latest) { latest + 1 } else { 0 }
-}
-
-fn Rings.first_call(self, ring: Ring, from: Size) -> Size? {
-  claim if result is some(first) { from <= first < @states.size and @is_called_in(ring, first) }
-  claim every index in from..(result else @states.size) { not @is_called_in(ring, index) }
-
-  for index in from..@states.size {
-    if @is_called_in(ring, index) { return index }
+// Returns the first phase on a ring's route, or with `may_skip`, the first that doesn't give way.
+fn Rings.first_on_route(self, ring: Ring, may_skip: Bool) -> Size? {
+  claim if result is some(first) {
+    first < @states.size
+      and @is_on_route(ring, first)
+      and not (may_skip and @gives_way_on_route(first))
   }
 
-  none
+  claim every index in 0..@states.size {
+    if @is_on_route(ring, index) and not (may_skip and @gives_way_on_route(index)) {
+      result is some(first) and not @phase_comes_sooner(ring, index, first)
+    }
+  }
+
+  if not @has_phase_left(ring) { return none }
+
+  var best: Size? = none
+  for index in 0..@states.size {
+    if not @is_called_in(ring, index) { continue }
+
+    is_sooner = best is not some(other) or @phase_comes_sooner(ring, index, other)
+    if is_sooner and not (may_skip and @gives_way_on_route(index)) { best = index }
+  }
+
+  // If this one has missed its turn, so have all that come after it.
+  first = try best
+  if @has_missed_turn(ring, first) { none } else { first }
+}
+
+// Whether a ring has any phase on its route. If so, the last that's called is one.
+fn Rings.has_phase_left(self, ring: Ring) -> Bool {
+  claim result == any index in 0..@states.size { @is_on_route(ring, index) }
+
+  if @is_crossing { return false }
+
+  for index in reverse 0..@states.size {
+    if @is_called_in(ring, index) { return not @has_missed_turn(ring, index) }
+  }
+
+  false
+}
+
+// A ring's route is the called phases that it can still come to without crossing the barrier.
+fn Rings.is_on_route(self, ring: Ring, index: Size) -> Bool {
+  require index < @states.size
+
+  not @is_crossing and @is_called_in(ring, index) and not @has_missed_turn(ring, index)
+}
+
+// A ring may go back to a phase only if no other group is waiting.
+fn Rings.has_missed_turn(self, ring: Ring, index: Size) -> Bool {
+  @has_passed(ring, index) and @is_other_group_waiting()
+}
+
+// A ring takes the phases that are ahead of it in order, and then those that it has to go back for.
+fn Rings.phase_comes_sooner(self, ring: Ring, index: Size, other: Size) -> Bool {
+  is_behind = @has_passed(ring, index)
+  if is_behind == @has_passed(ring, other) { index < other } else { not is_behind }
+}
+
+// Whether the ring has started this phase or a later one, in this visit to the group.
+fn Rings.has_passed(self, ring: Ring, index: Size) -> Bool {
+  @latest[Int(ring)] is some(latest) and index <= latest
 }
 
 fn Rings.is_called_in(self, ring: Ring, index: Size) -> Bool {
@@ -414,7 +423,7 @@ fn Rings.leave_group(edit self) {
 
 fn Rings.hold_or_set_off(edit self) {
   proved require @is_sound() and @is_due(:one) and @is_due(:two)
-  proved require @next_phase(:one) is none and @next_phase(:two) is none
+  proved require not @has_phase_left(:one) and not @has_phase_left(:two)
   proved require @is_ready_to_end_greens()
   claim @is_decided_from(old self) and @delays_nobody(old self)
   claim @is_making_progress() and @keeps_reasons(old self) and @latest == old @latest
@@ -444,9 +453,10 @@ fn Rings.move_on(edit self, ring: Ring) {
   claim if old @is_resting(ring) { self == old self }
   claim if old (not @is_at_barrier(ring) and not @is_resting(ring)) { @is_timing(ring) }
 
-  if @next_phase(ring) is none {
+  index = @green(ring) else return
+  if not @has_phase_left(ring) {
     // It's the other ring that keeps this green now, so the rest of its extension is saved.
-    if @green(ring) is some(index) { @states[index].signal.hold = none }
+    @states[index].signal.hold = none
     return
   }
 
@@ -456,10 +466,8 @@ fn Rings.move_on(edit self, ring: Ring) {
 }
 
 fn Rings.is_at_barrier(self, ring: Ring) -> Bool {
-  if @next_phase(ring) is not none { return false }
-
-  index = @green(ring) else return true
-  @reason_to_end(index) is not none
+  is_ready = @green(ring) is not some(index) or @reason_to_end(index) is not none
+  is_ready and not @has_phase_left(ring)
 }
 
 fn Rings.reason_to_end(self, green: Size) -> Reason? {
@@ -477,8 +485,7 @@ fn Rings.is_in_trams_way(self, green: Size) -> Bool {
   clearing = @plan.phases[green].yellow + @plan.phases[green].red_clearance
   any index, phase in @plan.phases {
     @states[index].wants_early_green(phase, clearing)
-      and (not phase.can_run_with(@plan.phases[green])
-        or (index < @first_ahead(phase.ring) and @is_other_group_waiting()))
+      and (not phase.can_run_with(@plan.phases[green]) or @has_missed_turn(phase.ring, index))
   }
 }
 

@@ -106,7 +106,7 @@ spec fn Rings.has_moved_on(self, ring: Ring, before: Rings) -> Bool {
 
   @is_ended_from(before)
     and @only_changes(ring, before)
-    and if before.next_phase(ring) is none {
+    and if not before.has_phase_left(ring) {
       before.green(ring) is not some(index)
         or (@green(ring) == index
           and not @is_held(ring)
@@ -193,9 +193,9 @@ proof fn waits_stay_dated(sensed: Rings, ready: Rings, after: Rings) {
 proof fn successor_is_next_phase(rings: Rings, ring: Ring) {
   require rings.is_sound(), not rings.is_crossing
   claim endings.has_phase_to_run(rings.plan, rings.states, rings.latest, ring, rings.group)
-    == (rings.next_phase(ring) is not none)
+    == rings.has_phase_left(ring)
   claim if rings.running(ring) is some(index) {
-    endings.has_successor(rings.plan, rings.states, index) == (rings.next_phase(ring) is not none)
+    endings.has_successor(rings.plan, rings.states, index) == rings.has_phase_left(ring)
   }
 }
 
@@ -212,7 +212,7 @@ proof fn ready_green_has_reason(before: Rings, after: Rings, green: Size) {
 
 proof fn leaving_ends_ready_greens(before: Rings, after: Rings) {
   require before.is_sound(), after.is_decided_from(before), after.has_left(before)
-  require before.next_phase(:one) is none, before.next_phase(:two) is none
+  require not before.has_phase_left(:one), not before.has_phase_left(:two)
   claim after.ends_ready_greens(before)
 
   if not before.is_crossing {

@@ -29,7 +29,7 @@ spec fn Rings.is_timing(self, ring: Ring) -> Bool {
 spec fn Rings.is_waiting(self, ring: Ring) -> Bool {
   require @is_sound()
 
-  @running(ring) is none and @next_phase(ring) is not none
+  @running(ring) is none and @has_phase_left(ring)
 }
 
 pub spec fn Rings.starts_on_time(self) -> Bool {
@@ -43,7 +43,7 @@ spec fn Rings.is_ahead(self, index: Size) -> Bool {
   require @is_sound(), index < @states.size
 
   phase = @plan.phases[index]
-  not @is_crossing and phase.group == @group and index >= @first_ahead(phase.ring)
+  not @is_crossing and phase.group == @group and not @has_passed(phase.ring, index)
 }
 
 spec fn Rings.is_leaving(self) -> Bool {
@@ -66,9 +66,7 @@ spec fn Rings.has_work_if_called(self) -> Bool {
 spec fn Rings.has_started(self, ring: Ring) -> Bool {
   require @is_sound()
 
-  not @is_waiting(ring)
-    or (@phase_to_start(ring) is some(index)
-      and not @states[index].has_had_min_red(@plan.phases[index], @now))
+  not @is_waiting(ring) or @pick(ring) is :wait(_) | :wait_to_go_back(_)
 }
 
 // The decisions about other phases don't change what a waiting ring picks.
@@ -89,7 +87,7 @@ proof fn pick_is_kept(before: Rings, after: Rings, ring: Ring) {
     prove before.is_waiting(ring)
     prove every index in 0..before.states.size {
       if before.is_called_in(ring, index) {
-        after.gives_way_in_ring(index) == before.gives_way_in_ring(index)
+        after.gives_way_on_route(index) == before.gives_way_on_route(index)
       }
     }
   }
@@ -125,7 +123,7 @@ spec fn Rings.only_changes(self, ring: Ring, before: Rings) -> Bool {
     and @is_crossing == before.is_crossing
     and @latest[Int(other)] == before.latest[Int(other)]
     and @is_other_group_waiting() == before.is_other_group_waiting()
-    and @next_phase(other) == before.next_phase(other)
+    and @has_phase_left(other) == before.has_phase_left(other)
     and every index, phase in @plan.phases {
       (phase.ring == ring and phase.group == @group) or @states[index] == before.states[index]
     }

@@ -18,7 +18,7 @@ proof fn waiting_is_for_the_pick(before: Rings, sensed: Rings, after: Rings, rin
   )
 
   successor_is_next_phase(after, ring)
-  if after.is_waiting(ring) and after.first_not_giving_way(ring) is some(pick) {
+  if after.is_waiting(ring) and after.first_on_route(ring, may_skip: true) is some(pick) {
     prove every index in 0..after.states.size {
       if after.is_called_in(ring, index) {
         after.gives_way_in_ring(index)
@@ -32,7 +32,7 @@ proof fn waiting_is_for_the_pick(before: Rings, sensed: Rings, after: Rings, rin
       after.plan, before.states, after.states, after.latest, ring, after.group, after.now,
     )
 
-    if after.next_phase(ring) is some(first) {
+    if after.first_on_route(ring, may_skip: false) is some(first) {
       prove reds.is_first_called(after.plan, after.states, after.latest, first)
     }
   }

@@ -32,9 +32,19 @@ spec fn Rings.has_skipped_groups(self, before: Rings) -> Bool {
 }
 
 spec fn Rings.is_too_soon_to_go_back(self, ring: Ring) -> Bool {
-  @first_not_giving_way(ring) is some(pick)
-    and pick < @first_ahead(ring)
-    and not @states[pick].has_had_min_red(@plan.phases[pick], @now)
+  @pick_first(ring, may_skip: true) is :wait_to_go_back(_)
+}
+
+// The rule's own test, which only counts a tram that the ring comes to after this phase.
+spec fn Rings.gives_way_in_ring(self, index: Size) -> Bool {
+  require index < @states.size
+
+  own = @plan.phases[index]
+  @states[index].can_give_way(own) and any other, phase in @plan.phases {
+    (phase.ring, phase.group) == (own.ring, own.group)
+      and @states[other].wants_skip(phase, own.skip_within)
+      and (other > index or not @is_other_group_waiting())
+  }
 }
 
 // What `start_next` does to them.
@@ -45,7 +55,7 @@ spec fn Rings.has_skipped_phases(self, ring: Ring, before: Rings) -> Bool {
     spec was = before.states[index]
     state == was
       or (before.running(ring) is none
-        and before.next_phase(ring) is not none
+        and before.has_phase_left(ring)
         and before.is_called_in(ring, index)
         and if state.signal.light is :green {
           was.signal.light is :red
@@ -149,17 +159,22 @@ proof fn too_soon_all_tick(sensed: Rings, asked: Rings, after: Rings, place: Lat
   }
 
   pick_is_found(asked, ring)
-  if not asked.is_other_group_waiting() and asked.first_not_giving_way(ring) is some(pick) {
+  if not asked.is_other_group_waiting()
+      and asked.first_on_route(ring, may_skip: true) is some(pick) {
     prove reds.is_picked(sensed.plan, sensed.states, after.states, place, pick)
   }
 }
 
-// A ring that has a phase to run has a pick, and only goes back for it if no other group is
-// waiting.
+// Not every phase on a route gives way. The search stops at the first tram's phase, so as far as it
+// goes, any tram on the route is one that the rule counts.
 proof fn pick_is_found(rings: Rings, ring: Ring) {
   require rings.is_sound(), rings.is_waiting(ring)
-  claim rings.first_not_giving_way(ring) is some(pick)
-    and (pick >= rings.first_ahead(ring) or not rings.is_other_group_waiting())
+  claim rings.first_on_route(ring, may_skip: true) is some(pick)
+    and every index in 0..rings.states.size {
+      if rings.is_called_in(ring, index) and not rings.phase_comes_sooner(ring, pick, index) {
+        rings.gives_way_in_ring(index) == (index != pick)
+      }
+    }
 }
 
 proof fn starting_skips_rightly(sensed: Rings, crossed: Rings, half_way: Rings, started: Rings) {

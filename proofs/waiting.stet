@@ -93,7 +93,7 @@ spec fn Rings.goes_first(self, other: Size, caller: Size) -> Bool {
 
   is_earlier
     or @is_ahead(other)
-    or @comes_sooner(@plan.phases[other].group, @plan.phases[caller].group)
+    or @group_comes_sooner(@plan.phases[other].group, @plan.phases[caller].group)
 }
 
 // No call that was already waiting has been put off.
@@ -184,7 +184,10 @@ proof fn a_tick_gains(before: Rings, after: Rings, caller: Size) {
   spec timer = if before.states[caller].signal.walk is :flashing {
     caller
   } else if before.is_waiting(ring) {
-    before.phase_to_start(ring) else caller
+    match before.pick(ring) {
+      :wait(index) | :wait_to_go_back(index) => index
+      :start(_) | :nothing => caller
+    }
   } else {
     before.latest[Int(ring)] else caller
   }
