@@ -1,6 +1,7 @@
 // Takes the two rings through their phases, and across the barriers between groups.
 
 part proofs/rings, proofs/progress, proofs/waiting, proofs/endings, proofs/skips, proofs/reds
+part proofs/deciding
 
 import ./bookkeeping { Latest }
 import ./endings
@@ -110,34 +111,13 @@ fn Rings.decide(edit self) {
   claim @only_skips_to_start(old self) and @keeps_its_place(old self)
   claim @ends_ready_greens(old self) and @dates_waits(old self) and @needs_its_holds(old self)
 
-  spec sensed = self
+  // proofs/deciding.stet shows that the steps' claims add up to these.
   @cross_barrier()
-  spec crossed = self
   @start_next(:one)
-  spec one_started = self
   @start_next(:two)
-  spec started = self
-  proof starting_shares_out_priority(sensed, crossed, one_started, started)
-  proof starting_skips_rightly(sensed, crossed, one_started, started)
-  proof pick_is_kept(one_started, started, :one)
-  prove @only_skips_to_start(sensed) and @keeps_its_place(sensed)
-  prove every index, state in @states { state.opposed_since == sensed.states[index].opposed_since }
   @rest_or_oppose(:one)
-  spec half_way = self
   @rest_or_oppose(:two)
-  spec ready = self
-  prove @is_prepared_from(sensed)
-  prove @dates_waits(sensed) by { both_waits_are_dated(started, half_way, ready) }
   @end_greens()
-  proof reasons_stay_true(sensed, ready, self)
-  proof greens_stay_ready(sensed, ready, self)
-  proof waits_stay_dated(sensed, ready, self)
-  prove @only_changes_greens(started)
-  proof priority_stays_shared(sensed, started, self)
-  proof skips_stay_right(sensed, started, self)
-  proof place_stays_kept(sensed, started, self)
-  proof pick_is_kept(started, self, :one)
-  proof pick_is_kept(started, self, :two)
 }
 
 // Moves on to the next group, once this one is finished and has cleared.

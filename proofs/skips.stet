@@ -60,6 +60,7 @@ spec fn Rings.has_skipped_phases(self, ring: Ring, before: Rings) -> Bool {
         and if state.signal.light is :green {
           was.signal.light is :red
             and state.lost_last_turn == was.lost_last_turn
+            and state.opposed_since is none
             and (not before.gives_way_in_ring(index) or before.is_too_soon_to_go_back(ring))
         } else {
           state == was.as_skipped()
