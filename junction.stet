@@ -205,7 +205,7 @@ export fn Controller.tick(
     @rings.tracker.follows(old @rings.tracker, counted, now)
       and every index, state in @rings.states {
         state.trams.sums_up(counted, index, @rings.tracker, plan, now)
-          and state.signal.has_stuck_tram == state.trams.has_stuck_tram
+          and state.signal.has_stuck_tram == state.trams.has_overdue_tram
       }
   }
 
@@ -267,7 +267,7 @@ export fn Controller.tick(
   }
 
   // **No needless reds.** A free ring only waits for the `min_red` of the phase that it picks.
-  claim if succeeds and not @rings.is_crossing {
+  claim if succeeds and not @rings.is_between_groups {
     every ring: Ring {
       reds.only_waits_for_min_red(plan, was, @rings.states, @rings.latest, ring, @rings.group, now)
     }
@@ -276,7 +276,7 @@ export fn Controller.tick(
   claim if succeeds { reds.wastes_no_time(plan, @rings.states, now) }
 
   // **No hidden lost turns.** A ring that has gone back for a phase never leaves it red for a tram.
-  claim if succeeds and not @rings.is_crossing {
+  claim if succeeds and not @rings.is_between_groups {
     every ring: Ring {
       reds.risks_no_turn(plan, @rings.states, @rings.latest, ring, @rings.group, now)
     }

@@ -554,7 +554,7 @@ test "a tram that never passes loses its priority, but keeps its turn" {
     == "20-25 recall/cut_for_tram, 40-47 vehicle/gap_out, 62-67 recall/gap_out"
 }
 
-test "a stuck tram doesn't take priority from the next one" {
+test "an overdue tram doesn't take priority from the next one" {
   history = run(
     quick_to_distrust(),
     [:parked_tram(east, 0, 100), :tram(east, 35, 45), :cars(north, 40, 40)],

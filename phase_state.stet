@@ -103,7 +103,7 @@ fn PhaseState.diagnose(
 
 fn PhaseState.observe(edit self, phase: Phase, reading: Reading, trams: Approach, now: Moment) {
   @trams = trams
-  @signal.has_stuck_tram = trams.has_stuck_tram
+  @signal.has_stuck_tram = trams.has_overdue_tram
   if reading.is_occupied { @last_vehicle = now }
   @has_traffic = reading.is_occupied or (@last_vehicle is some(seen) and now - seen < phase.passage)
   @place_call(phase, now)

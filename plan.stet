@@ -57,7 +57,8 @@ pub data Plan {
   tick: Duration,
   // A tram that's this close, or closer, asks for its green.
   tram_lead: Duration,
-  // A detector or a button that stays on for this long is stuck, and so is a tram that's this late.
+  // A detector or a button that stays on for this long is stuck. A tram that's this late is
+  // overdue.
   stuck_after: Duration,
 }
 

@@ -25,7 +25,7 @@ pub type Rings {
   // The phase that each ring started last, in this visit to the group.
   pub readonly latest: Latest = [none, none],
   // Once the rings have set off for the next group, a new call in this one has to wait.
-  pub readonly is_crossing: Bool = true,
+  pub readonly is_between_groups: Bool = true,
 }
   where states.size == plan.phases.size
     and every phase in latest { phase is not some(index) or index < states.size }
@@ -77,7 +77,7 @@ pub fn Rings.step(edit self, now: Moment, readings: [Reading], trams: [Tram]) {
   proof sensing_changes_no_ending(before, sensed, self)
   proof sensing_changes_no_skip(before, sensed, self)
   prove every ring: Ring {
-    if not @is_crossing {
+    if not @is_between_groups {
       reds.only_waits_for_min_red(@plan, before.states, @states, @latest, ring, @group, now)
     }
   } by {
@@ -135,7 +135,7 @@ fn Rings.cross_barrier(edit self) {
   @skip_groups_before(group)
   @group = group
   @latest = [none, none]
-  @is_crossing = false
+  @is_between_groups = false
 }
 
 fn Rings.is_finished(self, ring: Ring) -> Bool {
@@ -198,7 +198,7 @@ fn Rings.start_next(edit self, ring: Ring) {
   proved require @is_sound()
   claim @is_decided_from(old self) and @delays_nobody(old self)
   claim @only_changes(ring, old self) and @is_prepared_from(old self)
-  claim @has_started(ring) and @is_finished(ring) == old @is_finished(ring)
+  claim @starts_if_it_can(ring) and @is_finished(ring) == old @is_finished(ring)
   claim if old @is_finished(ring) { self == old self }
   claim @has_skipped_phases(ring, old self)
   claim self == old self or @has_started_from(ring, old self)
@@ -287,7 +287,7 @@ fn Rings.first_on_route(self, ring: Ring, may_skip: Bool) -> Size? {
 fn Rings.has_phase_left(self, ring: Ring) -> Bool {
   claim result == any index in 0..@states.size { @is_on_route(ring, index) }
 
-  if @is_crossing { return false }
+  if @is_between_groups { return false }
 
   for index in reverse 0..@states.size {
     if @is_called_in(ring, index) { return not @has_missed_turn(ring, index) }
@@ -300,7 +300,7 @@ fn Rings.has_phase_left(self, ring: Ring) -> Bool {
 fn Rings.is_on_route(self, ring: Ring, index: Size) -> Bool {
   require index < @states.size
 
-  not @is_crossing and @is_called_in(ring, index) and not @has_missed_turn(ring, index)
+  not @is_between_groups and @is_called_in(ring, index) and not @has_missed_turn(ring, index)
 }
 
 // A ring may go back to a phase only if no other group is waiting.
@@ -364,7 +364,7 @@ fn Rings.end_greens(edit self) {
   claim @is_making_progress() and @gives_true_reasons(old self)
   claim @ends_ready_greens(old self) and @is_ended_from(old self) and @needs_its_holds(old self)
   claim @only_ends_awaited_greens(old self) and @group == old @group
-  claim @latest == old @latest and (@is_crossing or not old @is_crossing)
+  claim @latest == old @latest and (@is_between_groups or not old @is_between_groups)
 
   spec before = self
   if @is_at_barrier(:one) and @is_at_barrier(:two) {
@@ -390,7 +390,9 @@ fn Rings.leave_group(edit self) {
   proved require @is_sound() and @is_at_barrier(:one) and @is_at_barrier(:two)
   proved require @is_ready_to_end_greens()
   claim @is_decided_from(old self) and @delays_nobody(old self)
-  claim @is_making_progress() and @has_left(old self) and (@is_crossing or not old @is_crossing)
+  claim @is_making_progress()
+    and @has_left(old self)
+    and (@is_between_groups or not old @is_between_groups)
 
   @fall_due(:one)
   prove @is_at_barrier(:two) and @is_due(:one)
@@ -408,7 +410,7 @@ fn Rings.hold_or_set_off(edit self) {
   claim @is_decided_from(old self) and @delays_nobody(old self)
   claim @is_making_progress() and @keeps_reasons(old self) and @latest == old @latest
   claim @holds_or_ends_both(old self) and @starts_holds_together(old self)
-  claim @is_crossing or not old @is_crossing
+  claim @is_between_groups or not old @is_between_groups
 
   // A hold only starts once no other is keeping the rings here, so waiting uses no extension.
   if @is_held(:one) or @is_held(:two) { return }
@@ -423,7 +425,7 @@ fn Rings.hold_or_set_off(edit self) {
   prove not @is_held(:two) and @is_due(:two)
   @end_green(:two)
   prove @green(:one) is none and @green(:two) is none
-  @is_crossing = true
+  @is_between_groups = true
 }
 
 fn Rings.move_on(edit self, ring: Ring) {

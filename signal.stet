@@ -54,6 +54,7 @@ pub data Signal {
   detector: Health = :working,
   // A stuck button still gets its walk in every cycle, since somebody may be standing there.
   is_button_stuck: Bool = false,
+  // Whether a tram on this phase is overdue. C callers know the field by this name.
   has_stuck_tram: Bool = false,
   // Whether the phase has given way to a tram, and is waiting for its next turn.
   is_skipped: Bool = false,

@@ -11,16 +11,17 @@ pub data Tram {
   arrives_in: Duration,
 }
 
-// A tram that's running far behind the time that it first gave is probably a stuck detector. In
-// case it's real, it still gets its turn like any vehicle, but it has no priority.
+// A tram that's far behind the time that it first gave is overdue, and may be a fault in its
+// detector. In case it's real, it still gets its turn like any vehicle, but it has no priority.
 pub data Approach {
-  // The first to arrive of those that aren't stuck. If it can't catch a green, none behind it can.
+  // The first to arrive of those that aren't overdue. If it can't catch a green, none behind it
+  // can.
   nearest: Tram? = none,
   // Whether any tram is close enough to ask for its green.
   is_calling: Bool = false,
-  // The same, leaving out those that are stuck.
+  // The same, leaving out those that are overdue.
   has_priority: Bool = false,
-  has_stuck_tram: Bool = false,
+  has_overdue_tram: Bool = false,
 }
 
 // Says what each field holds, given the trams that were reported at a tick.
@@ -44,7 +45,7 @@ pub spec fn Approach.sums_up(
     and @is_calling
       == any tram in trams { tram.phase == phase and tram.arrives_in <= plan.tram_lead }
     and @has_priority == (@nearest is some(nearest) and nearest.arrives_in <= plan.tram_lead)
-    and @has_stuck_tram
+    and @has_overdue_tram
       == any tram in trams { tram.phase == phase and tracker.is_overdue(tram, plan, now) }
 }
 
@@ -93,7 +94,7 @@ pub fn Tracker.approach(self, trams: [Tram], phase: Int, plan: Plan, now: Moment
     if is_close { approach.is_calling = true }
     arrival = now + tram.arrives_in
     if @first_expected.get(tram.id) is some(expected) and arrival - expected >= plan.stuck_after {
-      approach.has_stuck_tram = true
+      approach.has_overdue_tram = true
       continue
     }
 

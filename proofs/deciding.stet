@@ -24,7 +24,7 @@ proof fn starting_adds_up(sensed: Rings, crossed: Rings, half_way: Rings, starte
   require half_way.is_decided_from(crossed), half_way.has_skipped_phases(:one, crossed)
   require started.is_decided_from(half_way), started.has_skipped_phases(:two, half_way)
   require half_way.only_changes(:one, crossed), started.only_changes(:two, half_way)
-  require half_way.has_started(:one), started.has_started(:two)
+  require half_way.starts_if_it_can(:one), started.starts_if_it_can(:two)
   require half_way == crossed or half_way.has_started_from(:one, crossed)
   require started == half_way or started.has_started_from(:two, half_way)
   require every ring: Ring { crossed.picks_from(crossed.place_after(sensed), ring) }
@@ -65,7 +65,7 @@ proof fn ending_adds_up(
   require ready.is_decided_from(half_way), ready.has_dated_wait(:two, half_way)
   require ready.is_prepared_from(sensed), after.is_decided_from(ready), after.is_ended_from(ready)
   require after.gives_true_reasons(ready), after.ends_ready_greens(ready)
-  require after.group == started.group, after.is_crossing or not started.is_crossing
+  require after.group == started.group, after.is_between_groups or not started.is_between_groups
 
   claim after.has_picked_rightly(sensed) and after.gives_true_reasons(sensed)
   claim after.ends_ready_greens(sensed) and after.dates_waits(sensed)

@@ -191,7 +191,7 @@ proof fn waits_stay_dated(sensed: Rings, ready: Rings, after: Rings) {
 }
 
 proof fn successor_is_next_phase(rings: Rings, ring: Ring) {
-  require rings.is_sound(), not rings.is_crossing
+  require rings.is_sound(), not rings.is_between_groups
   claim endings.has_phase_to_run(rings.plan, rings.states, rings.latest, ring, rings.group)
     == rings.has_phase_left(ring)
   claim if rings.running(ring) is some(index) {
@@ -215,7 +215,7 @@ proof fn leaving_ends_ready_greens(before: Rings, after: Rings) {
   require not before.has_phase_left(:one), not before.has_phase_left(:two)
   claim after.ends_ready_greens(before)
 
-  if not before.is_crossing {
+  if not before.is_between_groups {
     successor_is_next_phase(before, :one)
     successor_is_next_phase(before, :two)
   }
@@ -230,7 +230,7 @@ proof fn moving_on_ends_ready_greens(before: Rings, between: Rings, after: Rings
 
   prove after.is_ended_from(before)
 
-  if not before.is_crossing {
+  if not before.is_between_groups {
     successor_is_next_phase(after, :one)
     successor_is_next_phase(after, :two)
   }
@@ -281,7 +281,7 @@ proof fn leaving_needs_its_holds(before: Rings, after: Rings) {
   require before.is_at_barrier(:one), before.is_at_barrier(:two)
   claim after.needs_its_holds(before)
 
-  if not before.is_crossing {
+  if not before.is_between_groups {
     successor_is_next_phase(before, :one)
     successor_is_next_phase(before, :two)
   }
@@ -292,7 +292,7 @@ proof fn moving_on_needs_its_holds(before: Rings, between: Rings, after: Rings) 
   require between.has_moved_on(:one, before), after.has_moved_on(:two, between)
   claim after.needs_its_holds(before)
 
-  if not before.is_crossing {
+  if not before.is_between_groups {
     successor_is_next_phase(after, :one)
     successor_is_next_phase(after, :two)
   }

@@ -161,7 +161,7 @@ pub spec fn PhaseState.follows(self, before: PhaseState, phase: Phase, now: Mome
 pub spec fn PhaseState.has_heard(self, reading: Reading, phase: Phase) -> Bool {
   (@has_traffic or not reading.is_occupied)
     and (is_green_or_called(@signal) or not needs_green(self, phase))
-    and @signal.has_stuck_tram == @trams.has_stuck_tram
+    and @signal.has_stuck_tram == @trams.has_overdue_tram
     and (is_walk_or_called(@signal) or not reading.is_pressed)
 }
 

@@ -35,7 +35,7 @@ spec fn Rings.is_waiting(self, ring: Ring) -> Bool {
 pub spec fn Rings.starts_on_time(self) -> Bool {
   require @is_sound()
 
-  @has_started(:one) and @has_started(:two)
+  @starts_if_it_can(:one) and @starts_if_it_can(:two)
 }
 
 // Whether a phase is still to have its turn in this visit to the group.
@@ -43,13 +43,13 @@ spec fn Rings.is_ahead(self, index: Size) -> Bool {
   require @is_sound(), index < @states.size
 
   phase = @plan.phases[index]
-  not @is_crossing and phase.group == @group and not @has_passed(phase.ring, index)
+  not @is_between_groups and phase.group == @group and not @has_passed(phase.ring, index)
 }
 
 spec fn Rings.is_leaving(self) -> Bool {
   require @is_sound()
 
-  @is_crossing or @is_other_group_waiting()
+  @is_between_groups or @is_other_group_waiting()
 }
 
 // The rest are what the decisions establish, one after another, on the way to progress.
@@ -63,7 +63,7 @@ spec fn Rings.has_work_if_called(self) -> Bool {
 }
 
 // A ring has started the phase that it picks, unless that one is still in its minimum red.
-spec fn Rings.has_started(self, ring: Ring) -> Bool {
+spec fn Rings.starts_if_it_can(self, ring: Ring) -> Bool {
   require @is_sound()
 
   not @is_waiting(ring) or @pick(ring) is :wait(_) | :wait_to_go_back(_)
@@ -71,16 +71,16 @@ spec fn Rings.has_started(self, ring: Ring) -> Bool {
 
 // The decisions about other phases don't change what a waiting ring picks.
 proof fn pick_is_kept(before: Rings, after: Rings, ring: Ring) {
-  require before.is_sound(), after.is_decided_from(before), before.has_started(ring)
+  require before.is_sound(), after.is_decided_from(before), before.starts_if_it_can(ring)
   require after.group == before.group, after.latest[Int(ring)] == before.latest[Int(ring)]
-  require after.is_crossing or not before.is_crossing
+  require after.is_between_groups or not before.is_between_groups
   require every index, phase in before.plan.phases {
     spec may_change = phase.group == before.group
       and (phase.ring != ring or before.states[index].signal.light is :green)
     may_change or after.states[index] == before.states[index]
   }
 
-  claim after.has_started(ring)
+  claim after.starts_if_it_can(ring)
 
   if after.is_waiting(ring) {
     prove after.is_other_group_waiting() == before.is_other_group_waiting()
@@ -120,7 +120,7 @@ spec fn Rings.only_changes(self, ring: Ring, before: Rings) -> Bool {
 
   other = if ring is :one { Ring.two } else { Ring.one }
   @group == before.group
-    and @is_crossing == before.is_crossing
+    and @is_between_groups == before.is_between_groups
     and @latest[Int(other)] == before.latest[Int(other)]
     and @is_other_group_waiting() == before.is_other_group_waiting()
     and @has_phase_left(other) == before.has_phase_left(other)

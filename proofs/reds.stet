@@ -4,14 +4,16 @@ part of rings
 
 pub spec fn Rings.waits_rightly(self, before: Rings) -> Bool {
   @states.size == before.states.size == @plan.phases.size and every ring: Ring {
-    @is_crossing
+    @is_between_groups
       or reds.only_waits_for_min_red(@plan, before.states, @states, @latest, ring, @group, @now)
   }
 }
 
 proof fn waiting_is_for_the_pick(before: Rings, sensed: Rings, after: Rings, ring: Ring) {
   require before.is_sound(), sensed.is_sensed_from(before), after.is_decided_from(sensed)
-  require after.shares_out_priority(sensed), after.has_started(ring), not after.is_crossing
+  require after.shares_out_priority(sensed),
+    after.starts_if_it_can(ring),
+    not after.is_between_groups
   require after.only_skips_to_start(sensed)
   claim reds.only_waits_for_min_red(
     after.plan, before.states, after.states, after.latest, ring, after.group, after.now,

@@ -10,7 +10,7 @@ pub spec fn Rings.is_sound(self) -> Bool {
       state.is_sound(@plan.phases[index], @now)
         and (state.signal.light is :red or @latest[Int(@plan.phases[index].ring)] == index)
         and (state.opposed_since is none or bookkeeping.is_awaited(@plan, @states, index))
-        and not (@is_crossing and state.signal.light is :green)
+        and not (@is_between_groups and state.signal.light is :green)
     }
 }
 

@@ -104,12 +104,12 @@ proof fn priority_stays_shared(sensed: Rings, started: Rings, after: Rings) {
 
 // Where the rings picked from, in the tick that followed `before`.
 pub spec fn Rings.place_after(self, before: Rings) -> Latest {
-  if not before.is_crossing and @group == before.group { before.latest } else { [none, none] }
+  if not before.is_between_groups and @group == before.group { before.latest } else { [none, none] }
 }
 
 // The rings only come straight back to a group by skipping another, which is then still waiting.
 spec fn Rings.picks_from(self, place: Latest, ring: Ring) -> Bool {
-  @is_crossing or @is_other_group_waiting() or @latest[Int(ring)] == place[Int(ring)]
+  @is_between_groups or @is_other_group_waiting() or @latest[Int(ring)] == place[Int(ring)]
 }
 
 spec fn Rings.skips_rightly(self, before: Rings) -> Bool {

@@ -143,7 +143,8 @@ spec fn Rings.is_sensed_from(self, before: Rings) -> Bool {
     and @plan == before.plan
     and @now >= before.now
     and @states.size == before.states.size
-    and (@group, @latest, @is_crossing) == (before.group, before.latest, before.is_crossing)
+    and (@group, @latest, @is_between_groups)
+      == (before.group, before.latest, before.is_between_groups)
     and every index, state in @states {
       state.is_sensed_from(before.states[index], @plan.phases[index], @now)
         and bookkeeping.counts_holds(before.states[index], state, @now - before.now)
