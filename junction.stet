@@ -5,15 +5,17 @@
 must not panic
 must terminate
 
-import ./bookkeeping
-import ./endings
 import ./phase_state { Reading }
 import ./plan { Plan, Refusal, Ring }
-import ./reds
 import ./rings { Rings }
-import ./rules
 import ./signal { Reason, Signal }
-import ./skips
+import ./terms/calls
+import ./terms/endings
+import ./terms/holds
+import ./terms/lamps
+import ./terms/reds
+import ./terms/ring_order
+import ./terms/skips
 import ./trams { Tram }
 import ./wait_limit
 
@@ -60,7 +62,7 @@ export fn Controller.new(plan: Plan, now: Moment) -> Controller fails Refusal {
   }
 
   claim if succeeds {
-    every state in result.rings.states { bookkeeping.knows_nothing(state, now) }
+    every state in result.rings.states { calls.knows_nothing(state, now) }
   }
 
   plan.check()
@@ -78,7 +80,7 @@ export fn Controller.tick(
   spec before = old @signals()
   spec was = old @rings.states
   spec elapsed = now - old @rings.now
-  spec counted = rules.with_negatives_as_zero(trams)
+  spec counted = calls.with_negatives_as_zero(trams)
 
   claim fails == not (old self).rings.can_take(now, readings, trams)
   claim if fails { identical(self, old self) } else { @rings.now == now }
@@ -89,15 +91,15 @@ export fn Controller.tick(
   // **No conflicts.** Neither starts until the other has cleared.
   claim if succeeds {
     every conflict in plan.conflicts {
-      not (rules.is_in_use(result, conflict.first) and rules.is_in_use(result, conflict.second))
+      not (lamps.is_in_use(result, conflict.first) and lamps.is_in_use(result, conflict.second))
     }
   }
 
   // **Full times.** No green, yellow, red clearance, walk or crossing time is skipped or shortened.
   claim if succeeds {
     every index, phase in plan.phases {
-      rules.light_is_in_order(phase, before[index], result[index], now)
-        and rules.walk_is_in_order(phase, before[index], result[index], now)
+      lamps.light_is_in_order(phase, before[index], result[index], now)
+        and lamps.walk_is_in_order(phase, before[index], result[index], now)
     }
   }
 
@@ -116,16 +118,16 @@ export fn Controller.tick(
   // **Nobody is forgotten.** Whoever is detected gets their signal or a call, and the call is kept.
   claim if succeeds {
     every index, signal in result {
-      rules.call_is_kept(before[index], signal, now)
-        and rules.skip_is_kept(before[index], signal)
-        and (rules.is_green_or_called(signal) or not readings[index].is_occupied)
-        and (rules.is_walk_or_called(signal) or not readings[index].is_pressed)
+      calls.call_is_kept(before[index], signal, now)
+        and skips.skip_is_kept(before[index], signal)
+        and (calls.is_green_or_called(signal) or not readings[index].is_occupied)
+        and (calls.is_walk_or_called(signal) or not readings[index].is_pressed)
     }
   }
 
   claim if succeeds {
     every tram in counted {
-      tram.arrives_in > plan.tram_lead or rules.is_green_or_called(result[tram.phase])
+      tram.arrives_in > plan.tram_lead or calls.is_green_or_called(result[tram.phase])
     }
   }
 
@@ -133,15 +135,15 @@ export fn Controller.tick(
   claim if succeeds {
     every index, state in @rings.states {
       spec phase = plan.phases[index]
-      bookkeeping.reads_detectors(was[index], state, readings[index], phase, plan.stuck_after, now)
-        and bookkeeping.invents_nobody(was[index], state, readings[index].is_pressed, phase)
-        and (rules.is_green_or_called(state.signal) or not bookkeeping.needs_green(state, phase))
+      calls.reads_detectors(was[index], state, readings[index], phase, plan.stuck_after, now)
+        and calls.invents_nobody(was[index], state, readings[index].is_pressed, phase)
+        and (calls.is_green_or_called(state.signal) or not calls.needs_green(state, phase))
     }
   }
 
   // **Useful holds.** All of a green's holds share one extension, and nothing else uses it up.
   claim if succeeds {
-    every index, signal in result { rules.hold_is_useful(signal, index, counted, now) }
+    every index, signal in result { holds.hold_is_useful(signal, index, counted, now) }
   }
 
   claim every index, state in @rings.states {
@@ -153,22 +155,22 @@ export fn Controller.tick(
   }
 
   claim if succeeds {
-    every index, state in @rings.states { bookkeeping.counts_holds(was[index], state, elapsed) }
+    every index, state in @rings.states { holds.counts_holds(was[index], state, elapsed) }
   }
 
   // **Whole extensions.** Time spent waiting at the barrier is never shown as a hold.
   claim if succeeds {
     every index in 0..plan.phases.size {
-      endings.holds_only_if_needed(plan, was, @rings.states, @rings.latest, index)
+      holds.holds_only_if_needed(plan, was, @rings.states, @rings.latest, index)
     }
   }
 
   // **Holds are given.** A green never ends in the face of a tram that can reach it.
   claim if succeeds {
     every tram in counted {
-      spec used = bookkeeping.extension_used(was[tram.phase], elapsed)
+      spec used = holds.extension_used(was[tram.phase], elapsed)
       if before[tram.phase].light is :green
-          and rules.can_reach(tram, plan.phases[tram.phase], used, now)
+          and holds.can_reach(tram, plan.phases[tram.phase], used, now)
           and not @rings.tracker.is_overdue(tram, plan, now) {
         result[tram.phase].light is :green
       }
@@ -181,7 +183,7 @@ export fn Controller.tick(
     every tram in counted {
       spec (phase, signal) = (plan.phases[tram.phase], before[tram.phase])
       if signal.light is :green
-          and rules.can_reach(tram, phase, (now - signal.light_since) - phase.min_green, now)
+          and holds.can_reach(tram, phase, (now - signal.light_since) - phase.min_green, now)
           and not @rings.tracker.is_overdue(tram, plan, now) {
         result[tram.phase].light is :green
       }
@@ -230,7 +232,7 @@ export fn Controller.tick(
   claim if succeeds {
     every index, signal in result {
       if before[index].light is :green and signal.light is not :green {
-        bookkeeping.is_awaited(plan, @rings.states, index)
+        endings.is_awaited(plan, @rings.states, index)
       }
     }
   }
@@ -239,7 +241,7 @@ export fn Controller.tick(
   claim if succeeds {
     every index in 0..plan.phases.size {
       endings.ends_when_ready(plan, was, @rings.states, @rings.latest, index, now)
-        and bookkeeping.dates_wait(plan, was, @rings.states, index, now)
+        and endings.dates_wait(plan, was, @rings.states, index, now)
     }
   }
 
@@ -260,9 +262,9 @@ export fn Controller.tick(
   // **A proper red.** No phase turns green until its `min_red` has passed since its last yellow.
   claim if succeeds {
     every index, state in @rings.states {
-      bookkeeping.dates_yellow(was[index], state, now)
-        and not (bookkeeping.turns_green(was[index], state)
-          and reds.is_owed_red(state, plan.phases[index], now))
+      lamps.dates_yellow(was[index], state, now)
+        and not (lamps.turns_green(was[index], state)
+          and lamps.is_owed_red(state, plan.phases[index], now))
     }
   }
 
@@ -284,8 +286,8 @@ export fn Controller.tick(
 
   // A ring that waits skips nothing, and keeps its place.
   claim if succeeds {
-    reds.only_skips_to_start(plan, was, @rings.states, @rings.group)
-      and bookkeeping.follows_rings(plan, was, @rings.states, old @rings.latest, @rings.latest)
+    skips.only_skips_to_start(plan, was, @rings.states, @rings.group)
+      and ring_order.follows_rings(plan, was, @rings.states, old @rings.latest, @rings.latest)
   }
 
   // **Fair shares.** A green falls due only once, and no phase loses two turns in a row.

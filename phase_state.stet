@@ -3,15 +3,15 @@
 
 part proofs/phase_state
 
-import ./bookkeeping { dates_yellow, invents_nobody, needs_green, turns_green }
 import ./detector { Detector }
 import ./plan { Phase }
-import ./reds { is_owed_red }
-import ./rules {
-  call_is_kept, can_reach, is_green_or_called, is_newly_skipped, is_walk_or_called,
-  light_is_in_order, skip_is_kept, walk_is_in_order,
-}
 import ./signal { Call, Hold, Reason, Signal }
+import ./terms/calls {
+  call_is_kept, invents_nobody, is_green_or_called, is_walk_or_called, needs_green,
+}
+import ./terms/holds { can_reach }
+import ./terms/lamps { dates_yellow, is_owed_red, light_is_in_order, turns_green, walk_is_in_order }
+import ./terms/skips { is_newly_skipped, skip_is_kept }
 import ./trams { Approach }
 import ./wait_limit { clearing_time, red_wait_time, timer, turn_time }
 

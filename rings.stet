@@ -3,14 +3,16 @@
 part proofs/rings, proofs/progress, proofs/waiting, proofs/endings, proofs/skips, proofs/reds
 part proofs/deciding
 
-import ./bookkeeping { Latest }
-import ./endings
 import ./phase_state { PhaseState, Reading }
 import ./plan { Plan, Ring }
-import ./reds
-import ./rules
 import ./signal { Reason }
-import ./skips
+import ./terms/calls
+import ./terms/endings
+import ./terms/holds
+import ./terms/lamps
+import ./terms/reds
+import ./terms/ring_order { Latest }
+import ./terms/skips
 import ./trams { Tracker, Tram }
 import ./wait_limit
 
@@ -52,14 +54,14 @@ pub fn Rings.step(edit self, now: Moment, readings: [Reading], trams: [Tram]) {
   claim @gives_true_reasons(old self) and @ends_ready_greens(old self) and @dates_waits(old self)
   claim every index, state in @states {
     state.follows((old self).states[index], @plan.phases[index], now)
-      and bookkeeping.counts_holds((old self).states[index], state, now - old @now)
+      and holds.counts_holds((old self).states[index], state, now - old @now)
   }
 
   claim every index, state in @states {
     spec was = (old self).states[index]
     if was.signal.light is :green and state.trams.nearest is some(tram) {
-      spec used = bookkeeping.extension_used(was, now - old @now)
-      state.signal.light is :green or not rules.can_reach(tram, @plan.phases[index], used, now)
+      spec used = holds.extension_used(was, now - old @now)
+      state.signal.light is :green or not holds.can_reach(tram, @plan.phases[index], used, now)
     }
   }
 

@@ -1,4 +1,4 @@
-// Shows that the rings end their greens as endings.stet says.
+// Shows that the rings end their greens as terms/endings.stet says.
 
 part of rings
 
@@ -146,7 +146,7 @@ spec fn Rings.ends_ready_greens(self, before: Rings) -> Bool {
 
 spec fn Rings.dates_waits(self, before: Rings) -> Bool {
   @states.size == before.states.size == @plan.phases.size and every index in 0..@states.size {
-    bookkeeping.dates_wait(@plan, before.states, @states, index, @now)
+    endings.dates_wait(@plan, before.states, @states, index, @now)
   }
 }
 
@@ -190,13 +190,10 @@ proof fn waits_stay_dated(sensed: Rings, ready: Rings, after: Rings) {
   claim after.dates_waits(sensed)
 }
 
-proof fn successor_is_next_phase(rings: Rings, ring: Ring) {
+proof fn phase_left_is_phase_to_run(rings: Rings, ring: Ring) {
   require rings.is_sound(), not rings.is_between_groups
-  claim endings.has_phase_to_run(rings.plan, rings.states, rings.latest, ring, rings.group)
+  claim ring_order.has_phase_to_run(rings.plan, rings.states, rings.latest, ring, rings.group)
     == rings.has_phase_left(ring)
-  claim if rings.running(ring) is some(index) {
-    endings.has_successor(rings.plan, rings.states, index) == rings.has_phase_left(ring)
-  }
 }
 
 // The code finds a reason to end each green that's ready.
@@ -216,8 +213,8 @@ proof fn leaving_ends_ready_greens(before: Rings, after: Rings) {
   claim after.ends_ready_greens(before)
 
   if not before.is_between_groups {
-    successor_is_next_phase(before, :one)
-    successor_is_next_phase(before, :two)
+    phase_left_is_phase_to_run(before, :one)
+    phase_left_is_phase_to_run(before, :two)
   }
 }
 
@@ -231,8 +228,8 @@ proof fn moving_on_ends_ready_greens(before: Rings, between: Rings, after: Rings
   prove after.is_ended_from(before)
 
   if not before.is_between_groups {
-    successor_is_next_phase(after, :one)
-    successor_is_next_phase(after, :two)
+    phase_left_is_phase_to_run(after, :one)
+    phase_left_is_phase_to_run(after, :two)
   }
 
   if before.green(:one) is some(green) and not before.is_resting(:one) {
@@ -265,14 +262,14 @@ proof fn sensing_changes_no_ending(before: Rings, sensed: Rings, after: Rings) {
 spec fn Rings.only_ends_awaited_greens(self, before: Rings) -> Bool {
   @states.size == before.states.size == @plan.phases.size and every index, state in @states {
     if before.states[index].signal.light is :green and state.signal.light is not :green {
-      bookkeeping.is_awaited(@plan, @states, index)
+      endings.is_awaited(@plan, @states, index)
     }
   }
 }
 
 spec fn Rings.needs_its_holds(self, before: Rings) -> Bool {
   @states.size == before.states.size == @plan.phases.size and every index in 0..@states.size {
-    endings.holds_only_if_needed(@plan, before.states, @states, @latest, index)
+    holds.holds_only_if_needed(@plan, before.states, @states, @latest, index)
   }
 }
 
@@ -282,8 +279,8 @@ proof fn leaving_needs_its_holds(before: Rings, after: Rings) {
   claim after.needs_its_holds(before)
 
   if not before.is_between_groups {
-    successor_is_next_phase(before, :one)
-    successor_is_next_phase(before, :two)
+    phase_left_is_phase_to_run(before, :one)
+    phase_left_is_phase_to_run(before, :two)
   }
 }
 
@@ -293,7 +290,7 @@ proof fn moving_on_needs_its_holds(before: Rings, between: Rings, after: Rings) 
   claim after.needs_its_holds(before)
 
   if not before.is_between_groups {
-    successor_is_next_phase(after, :one)
-    successor_is_next_phase(after, :two)
+    phase_left_is_phase_to_run(after, :one)
+    phase_left_is_phase_to_run(after, :two)
   }
 }

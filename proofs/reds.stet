@@ -1,4 +1,4 @@
-// Shows that a ring only waits as reds.stet says.
+// Shows that a ring only waits as terms/reds.stet says.
 
 part of rings
 
@@ -19,7 +19,7 @@ proof fn waiting_is_for_the_pick(before: Rings, sensed: Rings, after: Rings, rin
     after.plan, before.states, after.states, after.latest, ring, after.group, after.now,
   )
 
-  successor_is_next_phase(after, ring)
+  phase_left_is_phase_to_run(after, ring)
   if after.is_waiting(ring) and after.first_on_route(ring, may_skip: true) is some(pick) {
     prove every index in 0..after.states.size {
       if after.is_called_in(ring, index) {
@@ -28,14 +28,14 @@ proof fn waiting_is_for_the_pick(before: Rings, sensed: Rings, after: Rings, rin
       }
     }
 
-    prove reds.is_picked(after.plan, before.states, after.states, after.latest, pick)
+    prove skips.is_picked(after.plan, before.states, after.states, after.latest, pick)
     pick_is_found(after, ring)
-    prove after.is_too_soon_to_go_back(ring) == reds.is_too_soon_to_go_back(
+    prove after.is_too_soon_to_go_back(ring) == skips.is_too_soon_to_go_back(
       after.plan, before.states, after.states, after.latest, ring, after.group, after.now,
     )
 
     if after.first_on_route(ring, may_skip: false) is some(first) {
-      prove reds.is_first_called(after.plan, after.states, after.latest, first)
+      prove ring_order.is_first_called(after.plan, after.states, after.latest, first)
     }
   }
 }
@@ -43,18 +43,17 @@ proof fn waiting_is_for_the_pick(before: Rings, sensed: Rings, after: Rings, rin
 spec fn Rings.has_started_from(self, ring: Ring, before: Rings) -> Bool {
   require before.is_sound(), @is_decided_from(before)
 
-  @latest[Int(ring)] is some(index)
-    and bookkeeping.turns_green(before.states[index], @states[index])
+  @latest[Int(ring)] is some(index) and lamps.turns_green(before.states[index], @states[index])
 }
 
 pub spec fn Rings.only_skips_to_start(self, before: Rings) -> Bool {
   @states.size == before.states.size == @plan.phases.size
-    and reds.only_skips_to_start(@plan, before.states, @states, @group)
+    and skips.only_skips_to_start(@plan, before.states, @states, @group)
 }
 
 pub spec fn Rings.keeps_its_place(self, before: Rings) -> Bool {
   @states.size == before.states.size == @plan.phases.size
-    and bookkeeping.follows_rings(@plan, before.states, @states, before.latest, @latest)
+    and ring_order.follows_rings(@plan, before.states, @states, before.latest, @latest)
 }
 
 proof fn place_stays_kept(sensed: Rings, started: Rings, after: Rings) {

@@ -9,7 +9,7 @@ pub spec fn Rings.is_sound(self) -> Bool {
     and every index, state in @states {
       state.is_sound(@plan.phases[index], @now)
         and (state.signal.light is :red or @latest[Int(@plan.phases[index].ring)] == index)
-        and (state.opposed_since is none or bookkeeping.is_awaited(@plan, @states, index))
+        and (state.opposed_since is none or endings.is_awaited(@plan, @states, index))
         and not (@is_between_groups and state.signal.light is :green)
     }
 }
@@ -55,8 +55,8 @@ pub spec fn Rings.has_read(self, before: Rings, readings: [Reading]) -> Bool {
     and every index, state in @states {
       spec was = before.states[index]
       spec phase = @plan.phases[index]
-      bookkeeping.reads_detectors(was, state, readings[index], phase, @plan.stuck_after, @now)
-        and bookkeeping.invents_nobody(was, state, readings[index].is_pressed, phase)
+      calls.reads_detectors(was, state, readings[index], phase, @plan.stuck_after, @now)
+        and calls.invents_nobody(was, state, readings[index].is_pressed, phase)
     }
 }
 

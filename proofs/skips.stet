@@ -1,4 +1,4 @@
-// Shows that the rings skip phases as skips.stet says, and never start one that they've just
+// Shows that the rings skip phases as terms/skips.stet says, and never start one that they've just
 // skipped.
 
 part of rings
@@ -6,7 +6,7 @@ part of rings
 spec fn Rings.has_skipped(self, index: Size, before: Rings) -> Bool {
   require index < @states.size, index < before.states.size
 
-  rules.is_newly_skipped(before.states[index].signal, @states[index].signal)
+  skips.is_newly_skipped(before.states[index].signal, @states[index].signal)
 }
 
 // What `cross_barrier` does to the phases.
@@ -142,11 +142,11 @@ proof fn too_soon_all_tick(sensed: Rings, asked: Rings, after: Rings, place: Lat
   require every index, phase in asked.plan.phases {
     if (phase.ring, phase.group) == (ring, asked.group) {
       asked.states[index] == sensed.states[index]
-        and rules.is_green_or_called(after.states[index].signal) == asked.is_called(index)
+        and calls.is_green_or_called(after.states[index].signal) == asked.is_called(index)
     }
   }
 
-  claim asked.is_too_soon_to_go_back(ring) == reds.is_too_soon_to_go_back(
+  claim asked.is_too_soon_to_go_back(ring) == skips.is_too_soon_to_go_back(
     sensed.plan, sensed.states, after.states, place, ring, asked.group, asked.now,
   )
 
@@ -162,7 +162,7 @@ proof fn too_soon_all_tick(sensed: Rings, asked: Rings, after: Rings, place: Lat
   pick_is_found(asked, ring)
   if not asked.is_other_group_waiting()
       and asked.first_on_route(ring, may_skip: true) is some(pick) {
-    prove reds.is_picked(sensed.plan, sensed.states, after.states, place, pick)
+    prove skips.is_picked(sensed.plan, sensed.states, after.states, place, pick)
   }
 }
 
@@ -232,8 +232,8 @@ proof fn start_is_kept(sensed: Rings, started: Rings, after: Rings, ring: Ring) 
 
   spec (plan, place, now) = (sensed.plan, started.place_after(sensed), sensed.now)
   claim if started.has_started_from(ring, sensed) {
-    reds.is_too_soon_to_go_back(plan, sensed.states, after.states, place, ring, after.group, now)
-      == reds.is_too_soon_to_go_back(
+    skips.is_too_soon_to_go_back(plan, sensed.states, after.states, place, ring, after.group, now)
+      == skips.is_too_soon_to_go_back(
         plan, sensed.states, started.states, place, ring, after.group, now,
       )
   }
@@ -247,8 +247,8 @@ proof fn start_is_kept(sensed: Rings, started: Rings, after: Rings, ring: Ring) 
 
     prove every index, phase in plan.phases {
       phase.ring != ring
-        or rules.is_green_or_called(after.states[index].signal)
-          == rules.is_green_or_called(started.states[index].signal)
+        or calls.is_green_or_called(after.states[index].signal)
+          == calls.is_green_or_called(started.states[index].signal)
     }
   }
 }

@@ -147,7 +147,7 @@ spec fn Rings.is_sensed_from(self, before: Rings) -> Bool {
       == (before.group, before.latest, before.is_between_groups)
     and every index, state in @states {
       state.is_sensed_from(before.states[index], @plan.phases[index], @now)
-        and bookkeeping.counts_holds(before.states[index], state, @now - before.now)
+        and holds.counts_holds(before.states[index], state, @now - before.now)
         and state.uses_up_time(
           before.states[index],
           @plan.phases[index],

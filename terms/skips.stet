@@ -1,12 +1,22 @@
-// The terms for the claims about when a phase is skipped. They compare the phases before and after
-// a tick, and call none of the code that decides.
+// The terms for when a phase is skipped, and which one is picked in its place.
+// They call none of the code that they judge.
 
-import ./bookkeeping { Latest }
-import ./endings { is_other_group_called }
-import ./phase_state { PhaseState }
-import ./plan { Plan }
-import ./reds { is_too_soon_to_go_back }
-import ./rules { is_green_or_called, is_newly_skipped }
+import ../phase_state { PhaseState }
+import ../plan { Plan, Ring }
+import ../signal { Signal }
+import ./calls { is_green_or_called }
+import ./lamps { is_owed_red, turns_green }
+import ./ring_order { Latest, comes_first, is_other_group_called, is_passed }
+
+pub spec fn is_newly_skipped(before: Signal, after: Signal) -> Bool {
+  after.is_skipped and not before.is_skipped
+}
+
+// A signal only says that it was skipped while it's red and called, and says so until it's green.
+pub spec fn skip_is_kept(before: Signal, after: Signal) -> Bool {
+  if after.is_skipped { return after.light is :red and after.call is not none }
+  not before.is_skipped or after.light is :green
+}
 
 // Whether a phase gives way to the nearest tram that's waiting on another and isn't overdue.
 pub spec fn gives_way(
@@ -58,6 +68,50 @@ pub spec fn gives_way_at_barrier(
   }
 }
 
+// Whether a phase is the first called one that its ring comes to which doesn't give way to a tram.
+// One that has just turned green was called too.
+pub spec fn is_picked(
+  plan: Plan,
+  before: [PhaseState],
+  after: [PhaseState],
+  latest: Latest,
+  index: Size,
+) -> Bool {
+  require before.size == after.size == plan.phases.size, index < after.size
+
+  own = plan.phases[index]
+  is_green_or_called(after[index].signal)
+    and not gives_way_in_ring(plan, before, after, index)
+    and every other, phase in plan.phases {
+      if (phase.ring, phase.group) == (own.ring, own.group)
+          and is_green_or_called(after[other].signal)
+          and comes_first(latest, own.ring, other, index) {
+        gives_way_in_ring(plan, before, after, other)
+      }
+    }
+}
+
+// Whether a ring's pick is a phase that it's going back to, and that's still owed red. Nothing in
+// that ring gives way then.
+pub spec fn is_too_soon_to_go_back(
+  plan: Plan,
+  before: [PhaseState],
+  after: [PhaseState],
+  latest: Latest,
+  ring: Ring,
+  group: Int,
+  now: Moment,
+) -> Bool {
+  require before.size == after.size == plan.phases.size
+
+  not is_other_group_called(plan, after, group) and any index, phase in plan.phases {
+    (phase.ring, phase.group) == (ring, group)
+      and is_picked(plan, before, after, latest, index)
+      and is_passed(latest, ring, index)
+      and is_owed_red(after[index], phase, now)
+  }
+}
+
 // In the group that's running, a phase is only skipped if it gives way inside its ring, and then it
 // only turns green if it's too soon for the ring to go back. Any other is only skipped with its
 // whole group, for another group's tram. `place` is where the rings were when they picked.
@@ -101,5 +155,23 @@ pub spec fn must_be_entered(
     phase.group == group
       and is_green_or_called(after[index].signal)
       and not gives_way_at_barrier(plan, before, after, index)
+  }
+}
+
+// A ring skips nothing while it waits.
+pub spec fn only_skips_to_start(
+  plan: Plan,
+  before: [PhaseState],
+  after: [PhaseState],
+  group: Int,
+) -> Bool {
+  require before.size == after.size == plan.phases.size
+
+  every index, phase in plan.phases {
+    if phase.group == group and is_newly_skipped(before[index].signal, after[index].signal) {
+      any other, started in plan.phases {
+        started.ring == phase.ring and turns_green(before[other], after[other])
+      }
+    }
   }
 }

@@ -1,10 +1,40 @@
-// The terms for the claims about when a green ends. They compare the phases before and after a
-// tick, and call none of the code that decides. bookkeeping.stet says what the fields mean.
+// The terms for when a green ends, and the reason that it gives.
+// They call none of the code that they judge.
 
-import ./bookkeeping { Latest, is_awaited, is_passed }
-import ./phase_state { PhaseState }
-import ./plan { Phase, Plan, Ring }
-import ./signal { Reason }
+import ../phase_state { PhaseState }
+import ../plan { Phase, Plan }
+import ../signal { Reason }
+import ./ring_order {
+  Latest, is_other_group_called, is_other_ring_busy, is_own_ring_busy, is_passed,
+}
+
+// Whether anybody has a call that can't be served until this green ends.
+pub spec fn is_awaited(plan: Plan, states: [PhaseState], green: Size) -> Bool {
+  require states.size == plan.phases.size, green < states.size
+
+  any index, phase in plan.phases {
+    index != green
+      and states[index].signal.call is not none
+      and (phase.ring == plan.phases[green].ring or phase.group != plan.phases[green].group)
+  }
+}
+
+// The maximum green counts from the first tick at which the green is awaited.
+pub spec fn dates_wait(
+  plan: Plan,
+  before: [PhaseState],
+  after: [PhaseState],
+  index: Size,
+  now: Moment,
+) -> Bool {
+  require before.size == after.size == plan.phases.size, index < after.size
+
+  state = after[index]
+  if state.signal.light is not :green { return state.opposed_since is none }
+  if before[index].opposed_since is some(since) { return state.opposed_since == since }
+
+  state.opposed_since == if is_awaited(plan, after, index) { now } else { none }
+}
 
 // Whether the green has had its minimum, and nobody is crossing beside it.
 spec fn may_end(phase: Phase, before: PhaseState, after: PhaseState, now: Moment) -> Bool {
@@ -45,14 +75,6 @@ spec fn has_had_its_share(
   is_served(:gap_out, phase, before, after, now)
     or is_served(:fallback_over, phase, before, after, now)
     or is_served(:max_out, phase, before, after, now)
-}
-
-pub spec fn is_other_group_called(plan: Plan, states: [PhaseState], group: Int) -> Bool {
-  require states.size == plan.phases.size
-
-  any index, phase in plan.phases {
-    phase.group != group and states[index].signal.call is not none
-  }
 }
 
 // Whether a tram within the lead is waiting on a phase that can't start until this green ends. One
@@ -162,41 +184,6 @@ pub spec fn is_ready_to_end(
   }
 }
 
-// Whether this phase's ring has another phase to run before the barrier.
-pub spec fn has_successor(plan: Plan, states: [PhaseState], running: Size) -> Bool {
-  require states.size == plan.phases.size, running < states.size
-
-  any index, phase in plan.phases {
-    (phase.ring, phase.group) == (plan.phases[running].ring, plan.phases[running].group)
-      and states[index].signal.call is not none
-      and (index > running or not is_other_group_called(plan, states, phase.group))
-  }
-}
-
-// The same for any ring of the running group, including one that's waiting for a minimum red.
-pub spec fn has_phase_to_run(
-  plan: Plan,
-  states: [PhaseState],
-  latest: Latest,
-  ring: Ring,
-  group: Int,
-) -> Bool {
-  require states.size == plan.phases.size
-
-  any index, phase in plan.phases {
-    (phase.ring, phase.group) == (ring, group)
-      and states[index].signal.call is not none
-      and (not is_passed(latest, ring, index) or not is_other_group_called(plan, states, group))
-  }
-}
-
-spec fn is_other_ring_busy(plan: Plan, states: [PhaseState], latest: Latest, green: Size) -> Bool {
-  require states.size == plan.phases.size, green < states.size
-
-  own = plan.phases[green]
-  has_phase_to_run(plan, states, latest, if own.ring is :one { :two } else { :one }, own.group)
-}
-
 // A green that's awaited and ready to end only stays on if it's held, or if it's at the barrier and
 // the other ring has another phase to run, a green that isn't ready, or a hold.
 pub spec fn ends_when_ready(
@@ -213,7 +200,7 @@ pub spec fn ends_when_ready(
   if not is_awaited(plan, after, green) { return true }
   if not is_ready_to_end(plan, before, after, latest, green, now) { return true }
 
-  if has_successor(plan, after, green) { return false }
+  if is_own_ring_busy(plan, after, latest, green) { return false }
 
   is_other_ring_busy(plan, after, latest, green) or any other, state in after {
     other != green
@@ -221,27 +208,5 @@ pub spec fn ends_when_ready(
       and (state.signal.hold is not none
         or (state.signal.light is :green
           and not is_ready_to_end(plan, before, after, latest, other, now)))
-  }
-}
-
-// A green is only held if nothing else is keeping it on. At the barrier, that means that the other
-// ring has finished too, and a hold doesn't start beside one that's already running.
-pub spec fn holds_only_if_needed(
-  plan: Plan,
-  before: [PhaseState],
-  after: [PhaseState],
-  latest: Latest,
-  green: Size,
-) -> Bool {
-  require before.size == after.size == plan.phases.size, green < after.size
-
-  if after[green].signal.hold is none or has_successor(plan, after, green) { return true }
-
-  not is_other_ring_busy(plan, after, latest, green) and every other, state in after {
-    if other != green and state.signal.light is not :red {
-      spec is_still_held = state.signal.hold is not none and before[other].signal.hold is not none
-      (state.signal.light is not :green or state.due is not none)
-        and (before[green].signal.hold is not none or not is_still_held)
-    }
   }
 }
