@@ -5,6 +5,8 @@
 must not panic
 must terminate
 
+part negative_arrivals
+
 import ./phase_state { Reading }
 import ./plan { Plan, Refusal, Ring }
 import ./rings { Rings }
@@ -88,12 +90,18 @@ export fn Controller.tick(
     result == @signals() and result.size == plan.phases.size and @plan() == plan
   }
 
+  // The rest follow the numbered rules of NOTES.md.
+
+  // --- Rule 1: movements that conflict never go together.
+
   // **No conflicts.** Neither starts until the other has cleared.
   claim if succeeds {
     every conflict in plan.conflicts {
       not (lamps.is_in_use(result, conflict.first) and lamps.is_in_use(result, conflict.second))
     }
   }
+
+  // --- Rules 2 and 3: crossings, greens and clearances get their full time.
 
   // **Full times.** No green, yellow, red clearance, walk or crossing time is skipped or shortened.
   claim if succeeds {
@@ -115,31 +123,7 @@ export fn Controller.tick(
     }
   }
 
-  // **Nobody is forgotten.** Whoever is detected gets their signal or a call, and the call is kept.
-  claim if succeeds {
-    every index, signal in result {
-      calls.call_is_kept(before[index], signal, now)
-        and skips.skip_is_kept(before[index], signal)
-        and (calls.is_green_or_called(signal) or not readings[index].is_occupied)
-        and (calls.is_walk_or_called(signal) or not readings[index].is_pressed)
-    }
-  }
-
-  claim if succeeds {
-    every tram in counted {
-      tram.arrives_in > plan.tram_lead or calls.is_green_or_called(result[tram.phase])
-    }
-  }
-
-  // **Detectors.** One that has failed is noticed, and its phase is called as if it were on recall.
-  claim if succeeds {
-    every index, state in @rings.states {
-      spec phase = plan.phases[index]
-      calls.reads_detectors(was[index], state, readings[index], phase, plan.stuck_after, now)
-        and calls.invents_nobody(was[index], state, readings[index].is_pressed, phase)
-        and (calls.is_green_or_called(state.signal) or not calls.needs_green(state, phase))
-    }
-  }
+  // --- Rule 4: a green is held for just the trams that can reach it.
 
   // **Useful holds.** All of a green's holds share one extension, and nothing else uses it up.
   claim if succeeds {
@@ -202,46 +186,66 @@ export fn Controller.tick(
     }
   }
 
-  // **Overdue trams.** Only a tram that's late by `stuck_after` loses its priority.
+  // **No needless greens, and cuts are given.** A tram can only keep a green on by a hold.
   claim if succeeds {
-    @rings.tracker.follows(old @rings.tracker, counted, now)
-      and every index, state in @rings.states {
-        state.trams.sums_up(counted, index, @rings.tracker, plan, now)
-          and state.signal.has_stuck_tram == state.trams.has_overdue_tram
-      }
+    every index in 0..plan.phases.size {
+      endings.ends_when_ready(plan, was, @rings.states, @rings.latest, index, now)
+        and endings.dates_wait(plan, was, @rings.states, index, now)
+    }
   }
+
+  // --- Rule 5: nobody is forgotten, and every wait has a limit.
+
+  // **Nobody is forgotten.** Whoever is detected gets their signal or a call, and the call is kept.
+  claim if succeeds {
+    every index, signal in result {
+      calls.call_is_kept(before[index], signal, now)
+        and skips.skip_is_kept(before[index], signal)
+        and (calls.is_green_or_called(signal) or not readings[index].is_occupied)
+        and (calls.is_walk_or_called(signal) or not readings[index].is_pressed)
+    }
+  }
+
+  claim if succeeds {
+    every tram in counted {
+      tram.arrives_in > plan.tram_lead or calls.is_green_or_called(result[tram.phase])
+    }
+  }
+
+  // `longest_wait` has the limit on waits, which holds for as long as this does.
+  claim if succeeds {
+    @is_punctual == old (@is_punctual and now - @rings.now <= plan.tick)
+  }
+
+  // That includes the last stretch of a wait, up to the tick that serves it.
+  claim if succeeds and @is_punctual {
+    every index, signal in before {
+      signal.call is not some(call)
+        or (now - call.since).micros() <= wait_limit.wait_bound(plan, index)
+    }
+  }
+
+  // --- Rule 6: trams never take two turns in a row from a street.
+
+  // **Fair shares.** A green falls due only once, and no phase loses two turns in a row.
+  claim every index, state in @rings.states {
+    state.shares_out_priority(was[index], plan.phases[index])
+  }
+
+  // **No hidden lost turns.** A ring that has gone back for a phase never leaves it red for a tram.
+  claim if succeeds and not @rings.is_between_groups {
+    every ring: Ring {
+      reds.risks_no_turn(plan, @rings.states, @rings.latest, ring, @rings.group, now)
+    }
+  }
+
+  // --- Rule 7: a street is only cut or skipped for a tram that gets through.
 
   // **True reasons.** A green that ends before a gap, its maximum or its fallback is reported as
   // cut, and that only happens for a tram that it's keeping waiting, and that the cut would help.
   claim if succeeds {
     every index in 0..plan.phases.size {
       endings.ends_for_a_true_reason(plan, was, @rings.states, @rings.latest, index, now)
-    }
-  }
-
-  // "No more traffic" is true at the tick when its yellow starts, even after a hold.
-  claim if succeeds {
-    every index, state in @rings.states {
-      if before[index].light is :green and state.signal.light is :yellow {
-        state.signal.light_reason is not :gap_out or not state.has_traffic
-      }
-    }
-  }
-
-  // **Greens rest.** One only ends for somebody who can't go until it does.
-  claim if succeeds {
-    every index, signal in result {
-      if before[index].light is :green and signal.light is not :green {
-        endings.is_awaited(plan, @rings.states, index)
-      }
-    }
-  }
-
-  // **No needless greens, and cuts are given.** A tram can only keep a green on by a hold.
-  claim if succeeds {
-    every index in 0..plan.phases.size {
-      endings.ends_when_ready(plan, was, @rings.states, @rings.latest, index, now)
-        and endings.dates_wait(plan, was, @rings.states, index, now)
     }
   }
 
@@ -259,6 +263,10 @@ export fn Controller.tick(
     skips.must_be_entered(plan, was, @rings.states, @rings.group)
   }
 
+  // --- Rule 8 compares two ticks, so it's in negative_arrivals.stet.
+
+  // --- Rule 9: a red lasts for its `min_red`.
+
   // **A proper red.** No phase turns green until its `min_red` has passed since its last yellow.
   claim if succeeds {
     every index, state in @rings.states {
@@ -267,6 +275,8 @@ export fn Controller.tick(
           and lamps.is_owed_red(state, plan.phases[index], now))
     }
   }
+
+  // --- Rule 10: a `min_red` that has passed delays no green.
 
   // **No needless reds.** A free ring only waits for the `min_red` of the phase that it picks.
   claim if succeeds and not @rings.is_between_groups {
@@ -277,35 +287,51 @@ export fn Controller.tick(
 
   claim if succeeds { reds.wastes_no_time(plan, @rings.states, now) }
 
-  // **No hidden lost turns.** A ring that has gone back for a phase never leaves it red for a tram.
-  claim if succeeds and not @rings.is_between_groups {
-    every ring: Ring {
-      reds.risks_no_turn(plan, @rings.states, @rings.latest, ring, @rings.group, now)
-    }
-  }
-
   // A ring that waits skips nothing, and keeps its place.
   claim if succeeds {
     skips.only_skips_to_start(plan, was, @rings.states, @rings.group)
       and ring_order.follows_rings(plan, was, @rings.states, old @rings.latest, @rings.latest)
   }
 
-  // **Fair shares.** A green falls due only once, and no phase loses two turns in a row.
-  claim every index, state in @rings.states {
-    state.shares_out_priority(was[index], plan.phases[index])
-  }
+  // --- Rule 12: "no more traffic" is true. Rule 11 is the bench's, and test/spells.sh tests it.
 
-  // `longest_wait` has the limit on waits, which holds for as long as this does.
+  // "No more traffic" is true at the tick when its yellow starts, even after a hold.
   claim if succeeds {
-    @is_punctual == old (@is_punctual and now - @rings.now <= plan.tick)
+    every index, state in @rings.states {
+      if before[index].light is :green and state.signal.light is :yellow {
+        state.signal.light_reason is not :gap_out or not state.has_traffic
+      }
+    }
   }
 
-  // That includes the last stretch of a wait, up to the tick that serves it.
-  claim if succeeds and @is_punctual {
-    every index, signal in before {
-      signal.call is not some(call)
-        or (now - call.since).micros() <= wait_limit.wait_bound(plan, index)
+  // --- The rules that have no number.
+
+  // **Greens rest.** One only ends for somebody who can't go until it does.
+  claim if succeeds {
+    every index, signal in result {
+      if before[index].light is :green and signal.light is not :green {
+        endings.is_awaited(plan, @rings.states, index)
+      }
     }
+  }
+
+  // **Detectors.** One that has failed is noticed, and its phase is called as if it were on recall.
+  claim if succeeds {
+    every index, state in @rings.states {
+      spec phase = plan.phases[index]
+      calls.reads_detectors(was[index], state, readings[index], phase, plan.stuck_after, now)
+        and calls.invents_nobody(was[index], state, readings[index].is_pressed, phase)
+        and (calls.is_green_or_called(state.signal) or not calls.needs_green(state, phase))
+    }
+  }
+
+  // **Overdue trams.** Only a tram that's late by `stuck_after` loses its priority.
+  claim if succeeds {
+    @rings.tracker.follows(old @rings.tracker, counted, now)
+      and every index, state in @rings.states {
+        state.trams.sums_up(counted, index, @rings.tracker, plan, now)
+          and state.signal.has_stuck_tram == state.trams.has_overdue_tram
+      }
   }
 
   if @mistake_in(now, readings, trams) is some(mistake) { fail mistake }

@@ -1,9 +1,6 @@
-// A law that compares two ticks. This file is only here for its proof.
+// Rule 8 of NOTES.md, which compares two ticks. This file is only here for its proof.
 
-import ./junction { Controller }
-import ./phase_state { Reading }
-import ./signal { Signal }
-import ./trams { Tram }
+part of junction
 
 // A tick with negative arrival times gives the signals that it would with 0 in their place. It also
 // leaves the controller the same, so all later signals are the same too.
