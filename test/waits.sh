@@ -9,7 +9,7 @@ stet build --lib c junction.stet -o "$work/c"
 
 # With -ftrapv, any signed overflow stops the bench.
 compile() { cc -O2 -ftrapv -Wall -Wextra -Werror -iquote "$work/c" -iquote hosts/c "$@"; }
-link() { compile "$@" hosts/c/report.c hosts/c/scenario.c hosts/c/street.c "$work/c/junction_rt.c" "$work/c/libjunction.a" -pthread; }
+link() { compile "$@" hosts/c/report.c hosts/c/scenario.c hosts/c/street.c hosts/c/tally.c "$work/c/junction_rt.c" "$work/c/libjunction.a" -pthread; }
 link hosts/c/bench.c -o "$work/bench"
 
 # This one is the same bench, but for where its arrivals come from.

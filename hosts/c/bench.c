@@ -5,6 +5,7 @@
 #include <string.h>
 
 #include "report.h"
+#include "street.h"
 
 static junction_Controller start_controller(const junction_Plan *plan) {
   // The call would stop the program if a name in the file weren't UTF-8.
@@ -52,8 +53,7 @@ typedef struct {
   Street *streets;
   junction_Reading *readings;
   junction_Signal *lamps;
-  junction_Duration *longest_calls;
-  Priority *priorities;
+  Tally *tallies;
 
   junction_Tram *trams;
   size_t tram_count, tram_capacity;
@@ -71,7 +71,7 @@ static void detect_trams(Bench *bench, size_t phase, junction_Moment now) {
     bench->trams[bench->tram_count++] = (junction_Tram){
       .id = (int64_t)(i * bench->scenario.plan.phases.size + phase),
       .phase = (int64_t)phase,
-      .arrives_in = queue->arrivals[i] > now ? queue->arrivals[i] - now : 0,
+      .arrives_in = queue->arrivals[i] - now,
     };
   }
 }
@@ -95,11 +95,9 @@ static void tick(Bench *bench, junction_Moment now) {
 
   print_changes(&scenario->plan, bench->lamps, answer.ok.data, now);
   for (size_t i = 0; i < count; i++) {
-    junction_CallOrNone call = bench->lamps[i].call;
-    if (call.is_some && now - call.value.since > bench->longest_calls[i]) bench->longest_calls[i] = now - call.value.since;
-    count_priority(&bench->priorities[i], &bench->lamps[i], &answer.ok.data[i]);
+    count_signal(&bench->tallies[i], &bench->lamps[i], &answer.ok.data[i], now);
     bench->lamps[i] = answer.ok.data[i];
-    move_traffic(&bench->streets[i], &bench->lamps[i], now);
+    move_traffic(&bench->streets[i], &bench->lamps[i], &bench->tallies[i], now);
   }
   junction_drop_SignalList(&answer.ok);
 }
@@ -111,8 +109,7 @@ static void free_bench(Bench *bench) {
   free(bench->streets);
   free(bench->readings);
   free(bench->lamps);
-  free(bench->longest_calls);
-  free(bench->priorities);
+  free(bench->tallies);
   free(bench->trams);
   junction_drop_Controller(&bench->controller);
   free_scenario(&bench->scenario);
@@ -133,14 +130,14 @@ int main(int argc, char **argv) {
   bench.streets = zeroed(plan->phases.size, sizeof(Street));
   bench.readings = zeroed(plan->phases.size, sizeof(junction_Reading));
   bench.lamps = zeroed(plan->phases.size, sizeof(junction_Signal));
-  bench.longest_calls = zeroed(plan->phases.size, sizeof(junction_Duration));
-  bench.priorities = zeroed(plan->phases.size, sizeof(Priority));
+  bench.tallies = zeroed(plan->phases.size, sizeof(Tally));
 
   print_legend(plan);
   for (junction_Moment now = 0; now <= bench.scenario.length; now += TICK) tick(&bench, now);
-  print_waits(plan, bench.streets, bench.scenario.length);
-  print_calls(plan, &bench.controller, bench.longest_calls);
-  print_priority(plan, bench.streets, bench.priorities);
+  for (size_t i = 0; i < plan->phases.size; i++) tally_queues(&bench.streets[i], &bench.tallies[i], bench.scenario.length);
+  print_waits(plan, bench.tallies);
+  print_calls(plan, &bench.controller, bench.tallies);
+  print_priority(plan, bench.tallies);
   free_bench(&bench);
   if (fflush(stdout) == 0 && !ferror(stdout)) return 0;
 

@@ -76,44 +76,31 @@ void print_changes(const junction_Plan *plan, const junction_Signal *before, con
   }
 }
 
-void print_waits(const junction_Plan *plan, Street *streets, junction_Moment now) {
+void print_waits(const junction_Plan *plan, const Tally *tallies) {
   printf("\n%-21s %8s %8s %8s %14s\n", "Waits, in seconds", "count", "mean", "longest", "still waiting");
   for (Kind kind = 0; kind < KIND_COUNT; kind++) {
     for (size_t i = 0; i < plan->phases.size; i++) {
-      Queue *queue = &streets[i].queues[kind];
-      size_t left = close_queue(queue, now), count = queue->first;
-      if (count == 0) continue;
-      printf("%-7s %-13s %8zu %8.1f %8.1f %14zu\n", kind_names[kind], plan->phases.data[i].name.data, count,
-             queue->total_wait / SECOND / (double)count, seconds(queue->longest_wait), left);
+      const Waits *waits = &tallies[i].waits[kind];
+      if (waits->count == 0) continue;
+      printf("%-7s %-13s %8zu %8.1f %8.1f %14zu\n", kind_names[kind], plan->phases.data[i].name.data, waits->count,
+             waits->total / SECOND / (double)waits->count, seconds(waits->longest), waits->still_waiting);
     }
   }
 }
 
-void print_calls(const junction_Plan *plan, const junction_Controller *controller, const junction_Duration *longest_calls) {
+void print_calls(const junction_Plan *plan, const junction_Controller *controller, const Tally *tallies) {
   printf("\n%-21s %8s %8s\n", "Waits for a turn", "longest", "limit");
   for (size_t i = 0; i < plan->phases.size; i++) {
     junction_Duration limit = junction_Controller_longest_wait(controller, (int64_t)i).value;
-    printf("%-7s %-13s %8.1f %8.1f\n", "calls", plan->phases.data[i].name.data, seconds(longest_calls[i]), seconds(limit));
+    printf("%-7s %-13s %8.1f %8.1f\n", "calls", plan->phases.data[i].name.data, seconds(tallies[i].longest_call), seconds(limit));
   }
 }
 
-void count_priority(Priority *priority, const junction_Signal *was, const junction_Signal *is) {
-  if (is->hold.is_some && !priority->is_hold_counted) {
-    priority->held++;
-    priority->is_hold_counted = true;
-  }
-  if (was->light == junction_Light_green && is->light != junction_Light_green) {
-    if (is->light_reason == junction_Reason_cut_for_tram) priority->cut++;
-    priority->is_hold_counted = false;
-  }
-  if (is->is_skipped && !was->is_skipped) priority->skipped++;
-}
-
-void print_priority(const junction_Plan *plan, const Street *streets, const Priority *priorities) {
+void print_priority(const junction_Plan *plan, const Tally *tallies) {
   printf("\n%-21s %8s %8s %8s %8s %8s\n", "Priority", "trams", "stopped", "held", "cut", "skipped");
   for (size_t i = 0; i < plan->phases.size; i++) {
-    const Queue *trams = &streets[i].queues[TRAMS];
-    printf("priority %-12s %8zu %8zu %8zu %8zu %8zu\n", plan->phases.data[i].name.data, trams->first, trams->stopped,
-           priorities[i].held, priorities[i].cut, priorities[i].skipped);
+    const Waits *trams = &tallies[i].waits[TRAMS];
+    printf("priority %-12s %8zu %8zu %8zu %8zu %8zu\n", plan->phases.data[i].name.data, trams->count, trams->stopped,
+           tallies[i].held, tallies[i].cut, tallies[i].skipped);
   }
 }

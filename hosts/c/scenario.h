@@ -10,8 +10,10 @@
 
 typedef enum { CARS, PEOPLE, TRAMS, KIND_COUNT } Kind;
 
-// A time when a vehicle detector is always on, or always off. It includes its start and not its end.
+// A stuck vehicle detector is always on, and a dead one is always off.
 typedef enum { STUCK, DEAD } Failure;
+
+// A time when a vehicle detector has failed. It includes its start and not its end.
 typedef struct { Failure failure; junction_Moment from, until; long line; } Spell;
 
 typedef struct {

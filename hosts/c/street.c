@@ -21,19 +21,11 @@ static void join(Queue *queue, junction_Moment arrival) {
   queue->arrivals[queue->size++] = arrival;
 }
 
-// Takes the first member out of the queue, and returns how long it waited.
-static junction_Duration end_wait(Queue *queue, junction_Moment now) {
-  junction_Duration wait = now - queue->arrivals[queue->first++];
-  queue->total_wait += (double)wait;
-  if (wait > queue->longest_wait) queue->longest_wait = wait;
-  return wait;
+static void leave(Queue *queue, Waits *waits, junction_Moment now) {
+  count_departure(waits, now - queue->arrivals[queue->first++]);
 }
 
-static void leave(Queue *queue, junction_Moment now) {
-  if (end_wait(queue, now) > 0) queue->stopped++;
-}
-
-bool is_waiting(const Queue *queue, junction_Moment now) {
+static bool is_waiting(const Queue *queue, junction_Moment now) {
   return queue->first < queue->size && queue->arrivals[queue->first] <= now;
 }
 
@@ -55,7 +47,7 @@ static const Spell *current_spell(Street *street, const Traffic *traffic, juncti
 
 junction_Reading read_detectors(Street *street, const Traffic *traffic, bool has_priority, junction_Moment now) {
   // A working detector sees a short gap behind each car, even in a queue.
-  bool is_in_gap = street->queues[CARS].first > 0 && now <= street->last_car_left + TICK;
+  bool is_in_gap = street->has_any_car_left && now <= street->last_car_left + TICK;
   bool has_car = is_waiting(&street->queues[CARS], now) && !is_in_gap;
   bool has_tram = !has_priority && is_waiting(&street->queues[TRAMS], now);
   const Spell *spell = current_spell(street, traffic, now);
@@ -66,21 +58,24 @@ junction_Reading read_detectors(Street *street, const Traffic *traffic, bool has
 }
 
 // Nobody enters on a yellow, and trams have a track of their own.
-void move_traffic(Street *street, const junction_Signal *signal, junction_Moment now) {
+void move_traffic(Street *street, const junction_Signal *signal, Tally *tally, junction_Moment now) {
   Queue *cars = &street->queues[CARS], *people = &street->queues[PEOPLE], *trams = &street->queues[TRAMS];
-  while (signal->walk == junction_Walk_walk && is_waiting(people, now)) leave(people, now);
+  while (signal->walk == junction_Walk_walk && is_waiting(people, now)) leave(people, &tally->waits[PEOPLE], now);
   if (signal->light != junction_Light_green) return;
 
-  while (is_waiting(trams, now)) leave(trams, now);
+  while (is_waiting(trams, now)) leave(trams, &tally->waits[TRAMS], now);
   if (is_waiting(cars, now) && now >= signal->light_since + HEADWAY && now >= street->last_car_left + HEADWAY) {
-    leave(cars, now);
+    leave(cars, &tally->waits[CARS], now);
+    street->has_any_car_left = true;
     street->last_car_left = now;
   }
 }
 
-size_t close_queue(Queue *queue, junction_Moment now) {
-  size_t count = 0;
-  for (; is_waiting(queue, now); count++) end_wait(queue, now);
-  queue->stopped += count;  // Even one that only came at the last tick couldn't go.
-  return count;
+void tally_queues(const Street *street, Tally *tally, junction_Moment end) {
+  for (Kind kind = 0; kind < KIND_COUNT; kind++) {
+    const Queue *queue = &street->queues[kind];
+    for (size_t i = queue->first; i < queue->size && queue->arrivals[i] <= end; i++) {
+      count_still_waiting(&tally->waits[kind], end - queue->arrivals[i]);
+    }
+  }
 }
