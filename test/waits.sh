@@ -1,28 +1,11 @@
 #!/bin/sh
-# Checks the bench's timeline, counts and waits against figures that were worked out by hand.
-set -eu
+# Checks the bench's own simulation and counting, on small plans: its arrivals, what its detectors see,
+# and its timeline and tables, against figures that were worked out by hand.
+. test/common.sh
 
-work=$(mktemp -d)
-trap 'rm -r "$work"' EXIT
-
-stet build --lib c junction.stet -o "$work/c"
-
-# With -ftrapv, any signed overflow stops the bench.
-compile() { cc -O2 -ftrapv -Wall -Wextra -Werror -iquote "$work/c" -iquote hosts/c "$@"; }
-link() { compile "$@" hosts/c/report.c hosts/c/scenario.c hosts/c/street.c hosts/c/tally.c "$work/c/junction_rt.c" "$work/c/libjunction.a" -pthread; }
-link hosts/c/bench.c -o "$work/bench"
-
-# This one is the same bench, but for where its arrivals come from.
+# This is the same bench, but for where its arrivals come from.
 compile -Dadd_arrivals=listed_arrivals -c hosts/c/bench.c -o "$work/listed.o"
-link "$work/listed.o" test/listed_arrivals.c -o "$work/listed"
-
-# Compares the last run's rows that match a pattern with standard input, which may have comments.
-expect_rows() {
-  grep -E "$1" "$work/out" | awk '{ $1 = $1; print }' > "$work/printed"
-  sed 's/#.*//' | awk 'NF { $1 = $1; print }' | diff - "$work/printed"
-}
-timeline='^ *[0-9]+:'
-waits='^(cars|people|trams) '
+link "$work/listed.o" test/listed_arrivals.c hosts/c/report.c hosts/c/scenario.c hosts/c/street.c hosts/c/tally.c -o "$work/listed"
 
 cat > "$work/two-streets" <<END
 phase main 1 1  5 20 2 3 1 10
@@ -255,47 +238,3 @@ for fault in 'dead 0 901' 'dead 0 901 silent_after 30' 'stuck 0 901'; do
       { echo "A detector with '$fault' saw '$traffic'."; exit 1; }
   done
 done
-
-# Whatever times a spell has within the run, its failure is either tried or rejected at its line.
-# Only one that ends as it starts may change nothing.
-for fault in 'stuck' 'cars 36000 dead'; do
-  for from in 0 9.5 10 30; do
-    for until in 0 9.5 10 30; do
-      printf '%s\n' 'phase main 1 1  5 20 2 3 1 10' 'main recall silent_after 0.3' 'stuck_after 0.3' \
-        "main $fault $from $until" 'run_for 40' > "$work/plan"
-      sed "s/$from $until\$/0 0/" "$work/plan" > "$work/healthy"
-      code=0
-      "$work/bench" "$work/plan" > "$work/out" 2> "$work/said" || code=$?
-      if [ -s "$work/out" ] && "$work/bench" "$work/healthy" | cmp -s - "$work/out"; then
-        outcome=empty
-      elif [ -s "$work/out" ]; then
-        outcome=tried
-      else
-        outcome=$(cat "$work/said")
-      fi
-
-      case $(awk "BEGIN { print ($from < $until) - ($from > $until) }") in
-        1) expected='0 tried' ;;
-        0) expected='0 empty' ;;
-        *) expected="2 $work/plan:4: a spell can't end before it starts" ;;
-      esac
-      [ "$code $outcome" = "$expected" ] || { echo "For '$fault $from $until', the bench gave: $code $outcome"; exit 1; }
-    done
-  done
-done
-
-# Whatever spells a detector has, it's stuck or dead at just the ticks that they cover, and each one
-# that covers none is reported. The side street is always red, and is either empty or jammed.
-for seed in $(seq 400); do
-  awk -v seed="$seed" -v plan="$work/plan" -f test/spells.awk | sort > "$work/expected"
-  code=0
-  "$work/bench" "$work/plan" > "$work/out" 2> "$work/said" || code=$?
-  { echo "exit $code"; cat "$work/said"; sed -En 's/^ *(0:[0-9.]+) .* side: the detector is (stuck on|silent)$/\1 \2/p' "$work/out"; } |
-    sort | diff "$work/expected" - || { cat "$work/plan"; exit 1; }
-done
-
-# The same traffic arrives with priority and without, so their waits can be compared.
-counts() { "$work/bench" "$@" plans/rush-hour.plan | grep -E "$waits" | awk '{ print $1, $2, $3 }'; }
-counts > "$work/counts"
-[ "$(wc -l < "$work/counts")" -eq 14 ] || { echo 'The sample plan should have 14 rows of waits.'; exit 1; }
-counts --no-priority | diff "$work/counts" -
