@@ -1,7 +1,11 @@
+import ./junction { Controller }
 import ./samples { crossroads, crosswalk, traffic, turn, east, west, north }
 
 fn verdict(plan: Plan) -> Text {
-  plan.check() catch refusal { return "{refusal.problem}: {refusal.explanation}" }
+  _ = Controller.new(plan, Moment.epoch()) catch refusal {
+    return "{refusal.problem}: {refusal.explanation}"
+  }
+
   "accepted"
 }
 
@@ -67,7 +71,13 @@ test "the times for trams can't be negative" {
   expect verdict(Plan { ..crossroads(), tram_lead: -1s }) == "bad_time: the tram lead is negative"
   expect with_east((edit phase) => phase.tram_extension = -1s)
     == "bad_time: east: the tram extension is negative"
-  expect with_east((edit phase) => phase.skip_within = -1us)
+}
+
+test "a negative skip_within or min_red is refused" {
+  time = each(-1s, -1us)
+  expect with_east((edit phase) => phase.min_red = time)
+    == "bad_time: east: the minimum red is negative"
+  expect with_east((edit phase) => phase.skip_within = time)
     == "bad_time: east: the time within which it's skipped for a tram is negative"
 }
 

@@ -53,21 +53,21 @@ pub fn crossroads() -> Plan {
   Plan { phases, conflicts, tick: 1s, tram_lead: 15s, stuck_after: 5m }
 }
 
-// One ring, with a tram line on the main street and a long lead.
-pub const main_street = 0
-pub const side_street = 1
+// One ring, with a tram line on the avenue and a long lead.
+pub const avenue = 0
+pub const lane = 1
 
 pub fn two_streets() -> Plan {
   street = Phase {
-    ..sample_phase("main", :one, 1),
+    ..sample_phase("avenue", :one, 1),
     max_green: 30s,
     fallback_green: 15s,
     crosswalk: none,
   }
 
   Plan {
-    phases: [street, Phase { ..street, name: "side", group: 2 }],
-    conflicts: [Conflict { first: traffic(main_street), second: traffic(side_street) }],
+    phases: [street, Phase { ..street, name: "lane", group: 2 }],
+    conflicts: [Conflict { first: traffic(avenue), second: traffic(lane) }],
     tick: 1s,
     tram_lead: 30s,
     stuck_after: 300s,
@@ -84,10 +84,10 @@ pub const cross_road = 3
 
 // It takes each phase's `skip_within`.
 pub fn four_phases(left: Duration = 0s, side: Duration = 0s, cross: Duration = 0s) -> Plan {
-  street = two_streets().phases[main_street]
+  street = two_streets().phases[avenue]
   phases: List<Phase> = [
     Phase { ..street, name: "left", skip_within: left },
-    street,
+    Phase { ..street, name: "main" },
     Phase { ..street, name: "side", group: 2, skip_within: side },
     Phase {
       ..street,
