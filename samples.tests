@@ -101,3 +101,8 @@ pub fn four_phases(left: Duration = 0s, side: Duration = 0s, cross: Duration = 0
 
   Plan { ..two_streets(), phases }
 }
+
+pub fn with_min_red(take plan: Plan, phase: Int, min_red: Duration) -> Plan {
+  plan.phases[phase].min_red = min_red
+  plan
+}
