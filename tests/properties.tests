@@ -4,46 +4,91 @@ import random
 import ../junction { Controller }
 import ../phase_state { Reading }
 import ../plan { Phase, Plan }
+import ../signal { Signal }
 import ../trams { Tram }
-import ./random_inputs { most_phases, random_phase, random_plan, random_street, seconds }
+import ./random_inputs { Street, most_phases, random_phase, random_plan, random_street, seconds }
+
+// A tram that stays at the stop line once it has arrived.
+data Timetabled { id: Int, phase: Int, arrives_at: Moment }
+
+fn Timetabled.report(self, now: Moment) -> Tram {
+  Tram { id: @id, phase: @phase, arrives_in: max(@arrives_at - now, 0s) }
+}
+
+// A controller with a random plan, its random traffic, and the timetabled trams that are coming.
+data Trial {
+  rng: random.Rng,
+  plan: Plan,
+  controller: Controller,
+  street: Street,
+  coming: List<Timetabled> = [],
+}
+
+fn Trial.new(seed: u32, longest_lead: Int? = none) -> Trial {
+  var rng = random.new(seed)
+  var plan = random_plan(edit rng)
+  if longest_lead is some(most) { plan.tram_lead = seconds(edit rng, 0, most) }
+
+  street = random_street(edit rng, plan)
+  Trial { rng, controller: Controller.new(plan, Moment.epoch()), plan, street }
+}
+
+fn Trial.change_street(edit self) { @street.change(edit @rng, @plan) }
+
+fn Trial.uneven_gap(edit self) -> Duration { [0s, 300ms, 1s, 1s, 1s, 4s][@rng.below(6)] }
+
+fn Trial.tick(edit self, now: Moment, trams: [Tram]) -> List<Signal> {
+  @controller.tick(now, @street.readings, trams)
+}
+
+// By chance, adds a tram that arrives between `soonest` and `latest` seconds from now.
+fn Trial.may_add_tram(edit self, id: Int, now: Moment, one_in: Int, soonest: Int, latest: Int) {
+  if @rng.below(one_in) != 0 { return }
+
+  arrives_at = now + seconds(edit @rng, soonest, latest)
+  @coming.push(Timetabled { id, phase: @rng.below(@plan.phases.size), arrives_at })
+}
+
+fn Trial.reports(self, now: Moment) -> List<Tram> { @coming.map(tram => tram.report(now)) }
+
+// The trams that have arrived at a green cross, and are gone.
+fn Trial.let_through(edit self, signals: [Signal], now: Moment) {
+  @coming.retain(tram => tram.arrives_at > now or signals[tram.phase].light is not :green)
+}
 
 test "a tram that's beyond both the lead and the extension changes nothing" (seed: u32) {
-  var rng = random.new(seed)
-  plan = random_plan(edit rng)
-  var with_trams = Controller.new(plan, Moment.epoch())
-  var without = Controller.new(plan, Moment.epoch())
-  var street = random_street(edit rng, plan)
+  var trial = Trial.new(seed)
+  var without = copy trial.controller
+  plan = trial.plan
   for second in 0..300 {
     now = Moment.epoch() + 1s * second
-    street.change(edit rng, plan)
+    trial.change_street()
     far = List.filled_by(plan.phases.size, phase => Tram {
       id: second * most_phases + phase,
       phase,
       arrives_in: max(plan.tram_lead + 1us, plan.phases[phase].tram_extension),
     })
 
-    expect with_trams.tick(now, street.readings, far) == without.tick(now, street.readings, [])
+    expect trial.tick(now, far) == without.tick(now, trial.street.readings, [])
   }
 }
 
 test "a green that would end without its trams only stays on for one that can reach it" (
   seed: u32,
 ) {
-  var rng = random.new(seed)
-  plan = random_plan(edit rng)
-  var controller = Controller.new(plan, Moment.epoch())
-  var street = random_street(edit rng, plan)
+  var trial = Trial.new(seed)
+  plan = trial.plan
   var greens = List<Int>()
   for second in 0..300 {
     now = Moment.epoch() + 1s * second
-    street.change(edit rng, plan)
-    others = street.trams.filter(
+    trial.change_street()
+    others = trial.street.trams.filter(
       tram => not greens.has(tram.phase) or tram.arrives_in < plan.phases[tram.phase].tram_extension
     )
 
-    var twin = copy controller
-    without = twin.tick(now, street.readings, others)
-    signals = controller.tick(now, street.readings, street.trams)
+    var twin = copy trial.controller
+    without = twin.tick(now, trial.street.readings, others)
+    signals = trial.tick(now, trial.street.trams)
     expect greens.all(phase => without[phase].light is :green or signals[phase].light is not :green)
 
     greens = []
@@ -53,39 +98,26 @@ test "a green that would end without its trams only stays on for one that can re
   }
 }
 
-// Each tram keeps its word once it has been held for, and stays at the stop line until it has a
-// green.
-data Timetabled { id: Int, phase: Int, arrives_at: Moment }
-
-fn Timetabled.report(self, now: Moment) -> Tram {
-  Tram { id: @id, phase: @phase, arrives_in: max(@arrives_at - now, 0s) }
-}
-
+// Each tram keeps its word once it has been held for.
 test "a tram that was held for never has to stop" (seed: u32) {
   has_delays = each(false, true)
-  var rng = random.new(seed)
-  plan = random_plan(edit rng)
-  var controller = Controller.new(plan, Moment.epoch())
-  var street = random_street(edit rng, plan)
-  var coming = List<Timetabled>(), promised = Set<Int>()
+  var trial = Trial.new(seed), promised = Set<Int>()
   for second in 0..400 {
     now = Moment.epoch() + 1s * second
-    street.change(edit rng, plan)
-    if rng.below(3) == 0 {
-      arrives_at = now + seconds(edit rng, 0, 15)
-      coming.push(Timetabled { id: second, phase: rng.below(plan.phases.size), arrives_at })
-    }
-
-    for edit tram in coming {
-      if has_delays and not promised.has(tram.id) and rng.below(8) == 0 {
-        tram.arrives_at += seconds(edit rng, 1, 8)
+    trial.change_street()
+    trial.may_add_tram(second, now, one_in: 3, soonest: 0, latest: 15)
+    for edit tram in trial.coming {
+      if has_delays and not promised.has(tram.id) and trial.rng.below(8) == 0 {
+        tram.arrives_at += seconds(edit trial.rng, 1, 8)
       }
     }
 
-    signals = controller.tick(now, street.readings, coming.map(tram => tram.report(now)))
+    signals = trial.tick(now, trial.reports(now))
     promised.extend(signals.filter_map(signal => signal.hold?.tram))
-    expect coming.all(tram => signals[tram.phase].light is :green or not promised.has(tram.id))
-    coming.retain(tram => tram.arrives_at > now or signals[tram.phase].light is not :green)
+    expect trial.coming.all(
+      tram => signals[tram.phase].light is :green or not promised.has(tram.id)
+    )
+    trial.let_through(signals, now)
   }
 }
 
@@ -93,23 +125,17 @@ test "a tram that was held for never has to stop" (seed: u32) {
 // within the lead, and one of them has to cross before it sees a green end. They're few, so that
 // another seldom covers for the one that caused the cut.
 test "a street is only cut or skipped for a tram that gets through on its next green" (seed: u32) {
-  var rng = random.new(seed)
-  plan = Plan { ..random_plan(edit rng), tram_lead: seconds(edit rng, 0, 30) }
-  var now = Moment.epoch(), controller = Controller.new(plan, now)
-  var street = random_street(edit rng, plan)
-  var coming = List<Timetabled>(), was_green = plan.phases.map(_ => false)
+  var trial = Trial.new(seed, longest_lead: 30), now = Moment.epoch()
+  plan = trial.plan
+  var was_green = plan.phases.map(_ => false)
   var losses = List<List<Int>>(), was_skipped = plan.phases.map(_ => false)
   for id in 0..600 {
-    now += [0s, 300ms, 1s, 1s, 1s, 4s][rng.below(6)]
-    coming.retain(tram => tram.arrives_at >= now or not was_green[tram.phase])
-    street.change(edit rng, plan)
-    if rng.below(20) == 0 {
-      arrives_at = now + seconds(edit rng, 0, 30)
-      coming.push(Timetabled { id, phase: rng.below(plan.phases.size), arrives_at })
-    }
-
-    trams = coming.map(tram => tram.report(now))
-    signals = controller.tick(now, street.readings, trams)
+    now += trial.uneven_gap()
+    trial.coming.retain(tram => tram.arrives_at >= now or not was_green[tram.phase])
+    trial.change_street()
+    trial.may_add_tram(id, now, one_in: 20, soonest: 0, latest: 30)
+    trams = trial.reports(now)
+    signals = trial.tick(now, trams)
     is_green = signals.map(signal => signal.light is :green)
     for tram in trams {
       if was_green[tram.phase] and not is_green[tram.phase] {
@@ -131,7 +157,7 @@ test "a street is only cut or skipped for a tram that gets through on its next g
     }
 
     expect losses.all(waiting => not waiting.is_empty())
-    coming.retain(tram => tram.arrives_at > now or not is_green[tram.phase])
+    trial.let_through(signals, now)
     was_green = is_green
   }
 }
@@ -168,32 +194,28 @@ test "no tram stops for a busy road that has had a full turn since the last one"
 const longest = 1us * (1 << 60)
 
 test "a negative arrival time gives exactly the signals that 0 would" (seed: u32) {
-  var rng = random.new(seed)
-  plan = random_plan(edit rng)
-  var now = Moment.epoch(), with_zeros = Controller.new(plan, now)
-  var with_negatives = Controller.new(plan, now)
-  var street = random_street(edit rng, plan)
-  var coming = List<Timetabled>()
+  var trial = Trial.new(seed), now = Moment.epoch()
+  var with_negatives = copy trial.controller
   for id in 0..400 {
-    now += [0s, 300ms, 1s, 1s, 1s, 4s][rng.below(6)]
-    street.change(edit rng, plan)
-    if rng.below(3) == 0 {
-      arrives_at = now + seconds(edit rng, -5, 10)
-      coming.push(Timetabled { id, phase: rng.below(plan.phases.size), arrives_at })
-    }
-
-    trams = street.trams + coming.map(tram => tram.report(now))
+    now += trial.uneven_gap()
+    trial.change_street()
+    trial.may_add_tram(id, now, one_in: 3, soonest: -5, latest: 10)
+    trams = trial.street.trams + trial.reports(now)
     var negatives = copy trams
     for edit tram in negatives {
-      if tram.arrives_in == 0s { tram.arrives_in = -[1us, 1s, 7s, 1h, longest][rng.below(5)] }
+      if tram.arrives_in == 0s {
+        tram.arrives_in = -[1us, 1s, 7s, 1h, longest][trial.rng.below(5)]
+      }
     }
 
-    signals = with_zeros.tick(now, street.readings, trams)
-    expect with_negatives.tick(now, street.readings, negatives) == signals
+    signals = trial.tick(now, trams)
+    expect with_negatives.tick(now, trial.street.readings, negatives) == signals
 
     // A tram may stand at a green for a while, so that some become overdue.
-    coming.retain(
-      tram => tram.arrives_at > now or signals[tram.phase].light is not :green or rng.below(4) > 0
+    trial.coming.retain(
+      tram => tram.arrives_at > now
+        or signals[tram.phase].light is not :green
+        or trial.rng.below(4) > 0
     )
   }
 }
