@@ -74,10 +74,11 @@ proof fn ending_adds_up(
   reasons_stay_true(sensed, ready, after)
   greens_stay_ready(sensed, ready, after)
   waits_stay_dated(sensed, ready, after)
-  prove after.only_changes_greens(started)
   priority_stays_shared(sensed, started, after)
   skips_stay_right(sensed, started, after)
   place_stays_kept(sensed, started, after)
   pick_is_kept(started, after, :one)
+
+  // The same goes for the other ring, though the prover can find that by itself.
   pick_is_kept(started, after, :two)
 }
