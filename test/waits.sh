@@ -5,7 +5,7 @@
 
 # This is the same bench, but for where its arrivals come from.
 compile -Dadd_arrivals=listed_arrivals -c hosts/c/bench.c -o "$work/listed.o"
-link "$work/listed.o" test/listed_arrivals.c hosts/c/report.c hosts/c/scenario.c hosts/c/street.c hosts/c/tally.c -o "$work/listed"
+link "$work/listed.o" test/listed_arrivals.c hosts/c/report.c hosts/c/scenario.c hosts/c/street.c -o "$work/listed"
 
 cat > "$work/two-streets" <<END
 phase main 1 1  5 20 2 3 1 10
